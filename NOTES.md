@@ -1,0 +1,23 @@
+# Notes
+
+## Open questions
+- **What if the starting roster already breaks someone's limits?** It's taken as given, since that
+  may be why they want to trade. A trade still never gives them a shift without its rest, and never
+  adds minutes to a week that would end up over their limit.
+- **Which week do minutes count in?** Weeks run from Monday 00:00, and a shift that crosses that
+  midnight counts partly in each.
+- **What about clock changes?** Times are the shop's wall clock, with no time zone, so a night when
+  the clocks change is counted as it's written.
+- **How short is a short circle?** Two to four people, each with one shift in it.
+- **Is a received shift on offer again?** No. Offers are for shifts of the starting roster, so a
+  shift changes hands at most once in a run.
+
+## Rules that must always hold
+1. Every shift has exactly one responsible person.
+2. A circle takes effect wholly or not at all, and its recorded outcome never changes.
+3. I never lose a shift that I didn't offer, or get one that I didn't accept for it.
+4. I never get a shift that I lack the skills for, that cuts into my rest or that takes me over my
+   weekly minutes, however my other pending trades turn out.
+5. Once my phone can reach the store again, it shows the shifts that the store says are mine, and
+   none of them stays reserved.
+6. The report tells the truth about what was traded, what collided and what expired.
