@@ -1,0 +1,47 @@
+// A circular trade, and the ways that one can end.
+import ./rota { PersonId, ShiftId, Week }
+
+pub const longest_circle = 4
+
+// One person's part in a circle.
+pub data Leg { person: PersonId, gives: ShiftId, takes: ShiftId }
+
+// Each person takes the next one's shift, and the last takes the first one's.
+pub type Circle = List<Leg> where is_circle(it)
+
+fn is_circle(legs: [Leg]) -> Bool {
+  2 <= legs.size <= longest_circle and every i in 0..legs.size {
+    legs[i].takes == legs[if i + 1 == legs.size { 0 } else { i + 1 }].gives and every j in 0..i {
+      legs[i].person != legs[j].person and legs[i].gives != legs[j].gives
+    }
+  }
+}
+
+// Each attempt at a circle gets a new id, so that late messages about one can't affect the next.
+pub data TradeId { proposer: PersonId, serial: Int }
+
+pub data Trade { id: TradeId, legs: Circle }
+
+pub fn Trade.leg_of(self, person: PersonId) -> Leg? {
+  @legs.first_where(leg => leg.person == person)
+}
+
+// Every trade reserves its members' shifts in the order of their ids. So of two trades that want
+// the same shifts, the second is stopped at the first one that they share, and can't spoil the
+// other by reserving a later one.
+pub fn Trade.reserving_order(self) -> List<PersonId> { @legs.map(leg => leg.person).sorted() }
+
+// Why a person can't take their part in a trade. `pending` names their other trades that are in the
+// way, if the shifts that they already hold aren't reason enough.
+pub type Refusal =
+  | not_held
+  | not_accepted
+  | reserved_for(TradeId)
+  | lacks_skill(Text)
+  | too_little_rest(beside: ShiftId, pending: TradeId?)
+  | too_many_minutes(week: Week, pending: List<TradeId>)
+
+pub type Outcome =
+  | completed
+  | collided(person: PersonId, reason: Refusal)
+  | expired(silent: PersonId)
