@@ -1,0 +1,143 @@
+// The store's node, which keeps the roster and is the only one to decide how a trade ends.
+import ./rota { PersonId }
+import ./trade { Outcome, Refusal, Trade }
+
+// The members who have reserved their shifts for a trade that isn't decided yet.
+pub data Poll { deadline: Duration, reserved: List<PersonId> }
+
+pub data Decision { outcome: Outcome, at: Duration }
+
+// `holders` and `decisions` are saved together in each step. A crash loses `polls`, which the
+// phones fill again by repeating themselves.
+pub type Store {
+  pub readonly hold_time: Duration,
+  pub readonly holders: List<PersonId>,
+  pub readonly decisions: Map<Trade, Decision> = Map(),
+  pub readonly polls: Map<Trade, Poll> = Map(),
+}
+  // The roster has one holder for each shift, and no shift is added or dropped.
+  claim every method { @holders.size == old @holders.size }
+
+  claim every trade, _ in @polls { not @decisions.has(trade) }
+
+  // A recorded outcome never changes.
+  claim every method {
+    every trade, decision in old @decisions { @decisions.get(trade) == decision }
+  }
+
+pub fn Store.new(holders: [PersonId], hold_time: Duration) -> Store {
+  Store { hold_time, holders: copy holders }
+}
+
+pub fn Store.outcome(self, trade: Trade) -> Outcome? { @decisions.get(trade)?.outcome }
+
+spec fn Store.is_completed(self, trade: Trade) -> Bool {
+  @decisions.get(trade) is some(decision) and decision.outcome is :completed
+}
+
+// Whether `person` is the last member that the store was waiting for, and is in time.
+spec fn Store.is_last_word(self, trade: Trade, person: PersonId, now: Duration) -> Bool {
+  not @decisions.has(trade)
+    and @polls.get(trade) is some(poll)
+    and now < poll.deadline
+    and every leg in trade.legs { leg.person == person or poll.reserved.has(leg.person) }
+}
+
+// Whether the trade's shifts, and no others, have gone from their givers to their takers.
+spec fn is_traded(before: [PersonId], after: [PersonId], trade: Trade) -> Bool {
+  before.size == after.size
+    and every leg in trade.legs {
+      before.get(Int(leg.gives)) == leg.person and after.get(Int(leg.takes)) == leg.person
+    }
+    and every shift in 0..before.size {
+      after[shift] == before[shift] or any leg in trade.legs { Int(leg.takes) == shift }
+    }
+}
+
+// Whether no trade has been completed, no shift has moved and no member has been counted.
+spec fn trades_nothing(before: Store, after: Store) -> Bool {
+  after.holders == before.holders
+    and every trade: Trade { after.is_completed(trade) == before.is_completed(trade) }
+    and every trade, poll in after.polls { before.polls.get(trade) == poll }
+}
+
+// Notes that `person` has reserved their shift. The first such word starts the trade's hold time.
+pub fn Store.hear_reserved(edit self, trade: Trade, person: PersonId, now: Duration) {
+  // A trade is completed just when all of its members have reserved in time.
+  claim @is_completed(trade)
+    == ((old self).is_completed(trade) or (old self).is_last_word(trade, person, now))
+  claim every other: Trade {
+    other == trade or @decisions.get(other) == (old @decisions).get(other)
+  }
+
+  // Then all of its shifts move, and no others. Otherwise none does.
+  claim if (old self).is_last_word(trade, person, now) {
+    is_traded(old @holders, @holders, trade)
+  } else {
+    @holders == old @holders
+  }
+
+  // Nobody is counted for a trade without their own word on it.
+  claim every polled, poll in @polls {
+    every member in poll.reserved {
+      (polled == trade and member == person)
+        or ((old @polls).get(polled) is some(before) and before.reserved.has(member))
+    }
+  }
+
+  if @decisions.has(trade) { return }
+  edit poll = @polls.get_or_insert(trade, Poll { deadline: now + @hold_time, reserved: [] })
+  if now >= poll.deadline { return }
+  poll.reserved.push_unique(person)
+  if not trade.legs.all(leg => poll.reserved.has(leg.person)) { return }
+
+  hand_over(edit @holders, trade)
+  _ = @polls.swap_remove(trade)
+  @decisions[trade] = Decision { outcome: :completed, at: now }
+}
+
+fn hand_over(edit holders: List<PersonId>, trade: Trade) {
+  claim is_traded(old holders, holders, trade)
+
+  // A phone reserves only a shift that it holds, and for one trade at a time.
+  if not trade.legs.all(leg => holders.get(Int(leg.gives)) == leg.person) {
+    panic("a phone reserved a shift that wasn't its owner's")
+  }
+
+  for leg in trade.legs { holders[Int(leg.takes)] = leg.person }
+}
+
+pub fn Store.hear_refusal(
+  edit self,
+  trade: Trade,
+  person: PersonId,
+  reason: Refusal,
+  now: Duration,
+) {
+  claim trades_nothing(old self, self) and @decisions.has(trade)
+
+  if @decisions.has(trade) { return }
+  _ = @polls.swap_remove(trade)
+  @decisions[trade] = Decision { outcome: :collided(person, reason), at: now }
+}
+
+// Calls off the trades whose hold time is up, and returns them.
+pub fn Store.expire(edit self, now: Duration) -> List<Trade> {
+  claim trades_nothing(old self, self)
+
+  overdue = @polls.entry_list().filter(entry => now >= entry.value.deadline)
+  for entry in overdue {
+    silent = entry.key.reserving_order().first_where(person => not entry.value.reserved.has(person))
+      else panic("a trade is completed as soon as its last member has reserved")
+    _ = @polls.swap_remove(entry.key)
+    @decisions[entry.key] = Decision { outcome: :expired(silent), at: now }
+  }
+
+  overdue.map(entry => entry.key)
+}
+
+pub fn Store.crash(edit self) {
+  claim trades_nothing(old self, self)
+
+  @polls.clear()
+}

@@ -1,0 +1,54 @@
+import ./samples { trade_of }
+
+const ann = PersonId(0)
+const bo = PersonId(1)
+const cy = PersonId(2)
+
+fn new_store() -> Store { Store.new([ann, bo, cy, ann], 60s) }
+fn circle() -> Trade { trade_of(1, [(0, 0), (1, 1), (2, 2)]) }
+
+test "the shifts move together when the last member has reserved" {
+  var store = new_store()
+  for person in [ann, bo, bo, ann] { store.hear_reserved(circle(), person, 1s) }
+  expect store.outcome(circle()) is none and store.holders == [ann, bo, cy, ann]
+
+  store.hear_reserved(circle(), cy, 60s)
+  expect store.outcome(circle()) == :completed and store.holders == [cy, ann, bo, ann]
+}
+
+test "late and repeated words don't change a completed trade" {
+  var store = new_store()
+  for person in [ann, bo, cy, ann, bo, cy] { store.hear_reserved(circle(), person, 1s) }
+  store.hear_refusal(circle(), bo, :not_held, 2s)
+  expect store.expire(1h).is_empty()
+  expect store.outcome(circle()) == :completed and store.holders == [cy, ann, bo, ann]
+}
+
+test "one refusal calls the trade off for good" {
+  var store = new_store()
+  store.hear_refusal(circle(), bo, :not_held, 1s)
+  for person in [ann, bo, cy] { store.hear_reserved(circle(), person, 2s) }
+  expect store.outcome(circle()) == :collided(bo, :not_held) and store.holders == [ann, bo, cy, ann]
+}
+
+test "a trade expires at its deadline, and names the first silent member" {
+  var store = new_store()
+  for person in [ann, cy] { store.hear_reserved(circle(), person, 1s) }
+  expect store.expire(60s).is_empty()
+
+  store.hear_reserved(circle(), bo, 61s)
+  expect store.expire(61s) == [circle()]
+  expect store.outcome(circle()) == :expired(bo) and store.holders == [ann, bo, cy, ann]
+}
+
+test "after a crash, the members have to repeat themselves" {
+  var store = new_store()
+  for person in [ann, bo] { store.hear_reserved(circle(), person, 1s) }
+  store.crash()
+  store.hear_reserved(circle(), cy, 2s)
+  expect store.outcome(circle()) is none
+
+  for person in [ann, bo] { store.hear_reserved(circle(), person, 3s) }
+  store.crash()
+  expect store.outcome(circle()) == :completed and store.holders == [cy, ann, bo, ann]
+}
