@@ -1,0 +1,193 @@
+// One person's shifts and reservations, and the check that lets them into a trade.
+import ./rota { Shift, ShiftId, Week, are_apart, week_of }
+import ./trade { Refusal, Trade }
+
+pub data Limits { skills: List<Text>, rest_minutes: u32, weekly_minutes: u32 }
+
+pub data Reservation { trade: Trade, takes: Shift }
+
+// A shift that the person holds. It's on offer if they accept anything for it.
+pub data Slot { shift: Shift, accepts: List<ShiftId> = [], reservation: Reservation? = none }
+
+// Any of the reservations may be completed or called off, whatever happens to the others, so the
+// claims hold for the worst mix of the two.
+pub type Diary { pub readonly limits: Limits, pub readonly slots: List<Slot> }
+  claim every slot in @slots {
+    if slot.reservation is some(held) {
+      slot.accepts.has(held.takes.id) and is_qualified(@limits, held.takes)
+    }
+  }
+
+  claim every i in 0..@slots.size {
+    every j in 0..@slots.size {
+      if i != j and @slots[i].reservation is some(held) {
+        leaves_rest(@limits, held.takes, @slots[j])
+      }
+    }
+  }
+
+  claim every week: Week {
+    most_minutes(@slots, week) <= max(Int(@limits.weekly_minutes), minutes(@slots, week))
+  }
+
+  // Whatever is done to a diary, and in whatever order, it does its owner no harm.
+  claim every method { is_harmless(old self, self) }
+
+spec fn is_qualified(limits: Limits, shift: Shift) -> Bool {
+  every skill in shift.skills { limits.skills.has(skill) }
+}
+
+// Whether there's rest between the shift and whichever one ends up in the slot.
+spec fn leaves_rest(limits: Limits, shift: Shift, slot: Slot) -> Bool {
+  are_apart(shift, slot.shift, limits.rest_minutes)
+    and if slot.reservation is some(held) { are_apart(shift, held.takes, limits.rest_minutes) }
+}
+
+spec fn minutes(slots: [Slot], week: Week) -> Int { slots.sum(slot => slot.shift.minutes_in(week)) }
+
+spec fn most_minutes(slots: [Slot], week: Week) -> Int {
+  slots.sum(slot => slot.most_minutes_in(week))
+}
+
+// Each new shift replaces one that it was accepted for, needs no skill that the person lacks, and
+// leaves rest before and after all their others. No week gains minutes and ends up over the limit.
+spec fn is_harmless(before: Diary, after: Diary) -> Bool {
+  limits = before.limits
+  after.limits == limits
+    and after.slots.size == before.slots.size
+    and every i, slot in after.slots {
+      if slot.shift == before.slots[i].shift {
+        slot.accepts.is_empty() or slot.accepts == before.slots[i].accepts
+      } else {
+        before.slots[i].accepts.has(slot.shift.id)
+          and slot.accepts.is_empty()
+          and is_qualified(limits, slot.shift)
+          and every j, other in after.slots {
+            j == i
+              or slot.shift.end + limits.rest_minutes <= other.shift.start
+              or other.shift.end + limits.rest_minutes <= slot.shift.start
+          }
+      }
+    }
+    and every week: Week {
+      minutes(after.slots, week) <= max(Int(limits.weekly_minutes), minutes(before.slots, week))
+    }
+}
+
+// Whether the shift in slot `at` can be swapped for `takes`, whatever the other trades do.
+spec fn Diary.fits(self, at: Int, takes: Shift) -> Bool {
+  slot = @slots[at]
+  slot.reservation is none
+    and slot.accepts.has(takes.id)
+    and is_qualified(@limits, takes)
+    and every j, other in @slots { j == at or leaves_rest(@limits, takes, other) }
+    and every week: Week {
+      gain = takes.minutes_in(week) - slot.shift.minutes_in(week)
+      gain <= 0 or most_minutes(@slots, week) + gain <= @limits.weekly_minutes
+    }
+}
+
+fn Slot.most_minutes_in(self, week: Week) -> Int {
+  held = @reservation else return @shift.minutes_in(week)
+  max(@shift.minutes_in(week), held.takes.minutes_in(week))
+}
+
+pub fn Slot.is_reserved_for(self, trade: Trade) -> Bool {
+  @reservation is some(held) and held.trade == trade
+}
+
+pub fn Diary.new(limits: Limits, slots: [Slot]) -> Diary {
+  require slots.all(slot => slot.reservation is none)
+
+  Diary { limits, slots }
+}
+
+pub fn Diary.is_reserved_for(self, trade: Trade) -> Bool {
+  @slots.any(slot => slot.is_reserved_for(trade))
+}
+
+pub fn Diary.pending(self) -> List<Trade> { @slots.filter_map(slot => slot.reservation?.trade) }
+
+fn Diary.position(self, id: ShiftId) -> Size? { @slots.find_where(slot => slot.shift.id == id) }
+
+// Says why the person can't swap `gives` for `takes` just now, or returns none if they can.
+pub fn Diary.refusal(self, gives: ShiftId, takes: Shift) -> Refusal? {
+  // A swap is refused only if it could break a rule.
+  claim (result is none) == (@position(gives) is some(at) and @fits(at, takes))
+
+  at = @position(gives) else return :not_held
+  slot = @slots[at]
+  if not slot.accepts.has(takes.id) { return :not_accepted }
+  if slot.reservation is some(held) { return :reserved_for(held.trade.id) }
+  if takes.skills.first_where(skill => not @limits.skills.has(skill)) is some(skill) {
+    return :lacks_skill(skill)
+  }
+
+  @rest_refusal(at, takes)
+    else @minutes_refusal(slot.shift, takes, week_of(takes.start))
+    else @minutes_refusal(slot.shift, takes, week_of(takes.end - 1))
+}
+
+fn Diary.rest_refusal(self, at: Size, takes: Shift) -> Refusal? {
+  claim (result is none)
+    == every j, other in @slots { j == at or leaves_rest(@limits, takes, other) }
+
+  for j, other in @slots {
+    if j == at { continue }
+    if not are_apart(takes, other.shift, @limits.rest_minutes) {
+      return :too_little_rest(other.shift.id, none)
+    }
+
+    if other.reservation is some(held) and not are_apart(takes, held.takes, @limits.rest_minutes) {
+      return :too_little_rest(held.takes.id, held.trade.id)
+    }
+  }
+
+  none
+}
+
+fn Diary.minutes_refusal(self, gives: Shift, takes: Shift, week: Week) -> Refusal? {
+  gain = takes.minutes_in(week) - gives.minutes_in(week)
+  if gain <= 0 { return none }
+  room = Int(@limits.weekly_minutes) - gain
+  if @slots.sum(slot => slot.most_minutes_in(week)) <= room { return none }
+  if @slots.sum(slot => slot.shift.minutes_in(week)) > room { return :too_many_minutes(week, []) }
+
+  longer = @slots.filter(slot => slot.most_minutes_in(week) > slot.shift.minutes_in(week))
+  :too_many_minutes(week, longer.filter_map(slot => slot.reservation?.trade.id))
+}
+
+// Sets `gives` aside for the trade, or says why it can't be.
+pub fn Diary.reserve(edit self, trade: Trade, gives: ShiftId, takes: Shift) -> Refusal? {
+  claim result == (old self).refusal(gives, takes)
+  claim if result is none {
+    (old self).position(gives) is some(at)
+      and @slots == (old @slots).with_item_at(at, Slot {
+        ..(old @slots)[at],
+        reservation: Reservation { trade, takes },
+      })
+  } else {
+    @slots == old @slots
+  }
+
+  if @refusal(gives, takes) is some(reason) { return reason }
+  at = @position(gives) else panic("a shift that isn't held is refused")
+  @slots[at].reservation = Reservation { trade, takes }
+  none
+}
+
+// Ends the trade's reservation, if there is one, with the new shift or with the old.
+pub fn Diary.settle(edit self, trade: Trade, is_completed: Bool) {
+  claim match (old @slots).find_where(slot => slot.is_reserved_for(trade)) {
+    some(at) => @slots == (old @slots).with_item_at(at, (old @slots)[at].settled(is_completed))
+    none => @slots == old @slots
+  }
+
+  at = @slots.find_where(slot => slot.is_reserved_for(trade)) else return
+  @slots[at] = @slots[at].settled(is_completed)
+}
+
+fn Slot.settled(self, is_completed: Bool) -> Slot {
+  if is_completed and @reservation is some(held) { return Slot { shift: held.takes } }
+  Slot { ..self, reservation: none }
+}

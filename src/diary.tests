@@ -1,0 +1,83 @@
+import ./samples { shift, trade_of }
+
+// Its owner accepts any of the shifts 10 to 13 for each of theirs, and needs 11 hours of rest.
+fn diary_of(weekly_hours: u32, shifts: [Shift]) -> Diary {
+  limits = Limits { skills: ["till"], rest_minutes: 660, weekly_minutes: weekly_hours * 60 }
+  accepts = [10, 11, 12, 13].map(id => ShiftId(id))
+  Diary.new(limits, shifts.map(held => Slot { shift: held, accepts }))
+}
+
+// Monday and Friday, from 9 to 17.
+fn two_days(weekly_hours: u32) -> Diary {
+  diary_of(weekly_hours, [shift(0, 9, 17), shift(1, 105, 113)])
+}
+
+fn first() -> Trade { trade_of(1, [(0, 0), (1, 10)]) }
+
+fn Diary.held(self) -> List<Int> { @slots.map(slot => Int(slot.shift.id)) }
+
+test "a swap needs a held shift, an accepted one and its skills" {
+  diary = two_days(40)
+  expect diary.refusal(ShiftId(0), shift(10, 57, 65, ["till"])) is none
+  expect diary.refusal(ShiftId(2), shift(10, 57, 65)) == :not_held
+  expect diary.refusal(ShiftId(0), shift(14, 57, 65)) == :not_accepted
+  expect diary.refusal(ShiftId(0), shift(10, 57, 65, ["till", "keys"])) == :lacks_skill("keys")
+}
+
+test "a shift is reserved for one trade at a time" {
+  var diary = two_days(40)
+  expect diary.reserve(first(), ShiftId(0), shift(10, 57, 65)) is none
+  expect diary.refusal(ShiftId(0), shift(11, 33, 41)) == :reserved_for(first().id)
+
+  diary.settle(first(), false)
+  expect diary.held() == [0, 1] and diary.refusal(ShiftId(0), shift(11, 33, 41)) is none
+}
+
+test "a completed trade replaces the shift once, and the new one isn't on offer" {
+  var diary = two_days(40)
+  expect diary.reserve(first(), ShiftId(0), shift(10, 57, 65)) is none
+  diary.settle(first(), true)
+  diary.settle(first(), true)
+  expect diary.held() == [10, 1] and diary.pending().is_empty()
+  expect diary.refusal(ShiftId(10), shift(11, 33, 41)) == :not_accepted
+}
+
+test "rest is kept from a shift that may arrive, and from one that may stay" {
+  var diary = two_days(40)
+  expect diary.reserve(first(), ShiftId(0), shift(10, 62, 70)) is none
+  expect diary.refusal(ShiftId(1), shift(11, 78, 86)) == :too_little_rest(ShiftId(10), first().id)
+  expect diary.refusal(ShiftId(1), shift(12, 18, 22)) == :too_little_rest(ShiftId(0), none)
+  expect diary.refusal(ShiftId(1), shift(13, 106, 114)) is none
+
+  diary.settle(first(), true)
+  expect diary.refusal(ShiftId(1), shift(12, 18, 22)) is none
+}
+
+test "minutes that a pending trade may add are counted" {
+  var diary = two_days(19)
+  expect diary.refusal(ShiftId(0), shift(10, 33, 45)) == :too_many_minutes(0, [])
+  expect diary.reserve(first(), ShiftId(0), shift(10, 33, 43)) is none
+  expect diary.refusal(ShiftId(1), shift(11, 81, 91)) == :too_many_minutes(0, [first().id])
+  expect diary.refusal(ShiftId(1), shift(11, 81, 90)) is none
+}
+
+test "minutes that a pending trade may free aren't counted until it has" {
+  var diary = two_days(16)
+  expect diary.reserve(first(), ShiftId(0), shift(10, 33, 37)) is none
+  expect diary.refusal(ShiftId(1), shift(11, 81, 91)) == :too_many_minutes(0, [])
+
+  diary.settle(first(), true)
+  expect diary.refusal(ShiftId(1), shift(11, 81, 91)) is none
+}
+
+test "a Sunday night is checked against the next week too" {
+  diary = diary_of(12, [shift(0, 9, 17), shift(1, 201, 209)])
+  expect diary.refusal(ShiftId(0), shift(10, 166, 174)) == :too_many_minutes(1, [])
+  expect diary.refusal(ShiftId(0), shift(10, 164, 172)) is none
+}
+
+test "someone who starts over their limit may trade, but not for more" {
+  diary = two_days(10)
+  expect diary.refusal(ShiftId(0), shift(10, 33, 41)) is none
+  expect diary.refusal(ShiftId(0), shift(10, 33, 42)) == :too_many_minutes(0, [])
+}
