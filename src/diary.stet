@@ -187,7 +187,7 @@ pub fn Diary.settle(edit self, trade: Trade, is_completed: Bool) {
   @slots[at] = @slots[at].settled(is_completed)
 }
 
-fn Slot.settled(self, is_completed: Bool) -> Slot {
+pub fn Slot.settled(self, is_completed: Bool) -> Slot {
   if is_completed and @reservation is some(held) { return Slot { shift: held.takes } }
   Slot { ..self, reservation: none }
 }

@@ -1,0 +1,11 @@
+// What the nodes say to each other. Any message may be lost, repeated or overtaken.
+import ./board { Board }
+import ./rota { PersonId }
+import ./trade { Outcome, Refusal, Trade }
+
+pub type ToPhone = offers(Board) | reserve(Trade) | decided(Trade, Outcome)
+pub type ToStore = reserved(Trade) | refused(Trade, Refusal)
+
+pub type Letter =
+  | to_phone(to: PersonId, message: ToPhone)
+  | to_store(from: PersonId, message: ToStore)

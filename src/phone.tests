@@ -1,0 +1,87 @@
+import ./diary { Limits }
+import ./samples { shift, trade_of }
+
+const ann = PersonId(0)
+const bo = PersonId(1)
+const cy = PersonId(2)
+
+// Person i holds shift i. Only the last shift needs a skill, which nobody has.
+fn three_days() -> Rota {
+  Rota {
+    shifts: [shift(0, 9, 17), shift(1, 33, 41), shift(2, 57, 65, ["keys"])],
+    holders: [ann, bo, cy],
+  }
+}
+
+fn phone_of(person: PersonId, accepts: [Int]) -> Phone {
+  slot = Slot { shift: three_days().shifts[Int(person)], accepts: accepts.map(id => ShiftId(id)) }
+  limits = Limits { skills: [], rest_minutes: 660, weekly_minutes: 2400 }
+  Phone.new(person, Diary.new(limits, [slot]), 3)
+}
+
+fn Phone.hear_from(edit self, edit other: Phone) {
+  :to_phone(_, message) = other.share_offers(three_days(), @owner) else panic("offers go to phones")
+  _ = @receive(three_days(), message)
+}
+
+fn swap_with_bo(serial: Int) -> Trade { trade_of(serial, [(0, 0), (1, 1)]) }
+
+fn announcement(trade: Trade) -> List<Letter> {
+  [:to_store(ann, :reserved(trade)), :to_phone(bo, :reserve(trade))]
+}
+
+test "an offer is passed along by a third phone, and leads to one proposal" {
+  var first = phone_of(ann, [1]), second = phone_of(bo, [0]), third = phone_of(cy, [])
+  expect first.propose(three_days()).is_empty()
+
+  third.hear_from(edit second)
+  first.hear_from(edit third)
+  expect first.propose(three_days()) == announcement(swap_with_bo(1))
+  expect first.propose(three_days()).is_empty()
+}
+
+test "a replacement that doesn't fit isn't advertised" {
+  var first = phone_of(ann, [1]), second = phone_of(bo, [2]), third = phone_of(cy, [0])
+  first.hear_from(edit second)
+  first.hear_from(edit third)
+  expect first.propose(three_days()).is_empty()
+}
+
+test "a second trade for a reserved shift is refused" {
+  var phone = phone_of(bo, [0])
+  expect phone.receive(three_days(), :reserve(swap_with_bo(1)))
+    == [:to_store(bo, :reserved(swap_with_bo(1)))]
+  expect phone.receive(three_days(), :reserve(swap_with_bo(1))).is_empty()
+  expect phone.receive(three_days(), :reserve(swap_with_bo(2)))
+    == [:to_store(bo, :refused(swap_with_bo(2), :reserved_for(swap_with_bo(1).id)))]
+}
+
+test "a reservation outlasts a crash, and is repeated until the store answers" {
+  var phone = phone_of(ann, [1])
+  _ = phone.receive(three_days(), :reserve(swap_with_bo(1)))
+  phone.crash()
+  expect phone.remind() == announcement(swap_with_bo(1))
+
+  _ = phone.receive(three_days(), :decided(swap_with_bo(1), :completed))
+  expect phone.remind().is_empty() and phone.diary.slots[0].shift.id == ShiftId(1)
+}
+
+test "a request that was overtaken by its outcome reserves nothing" {
+  var phone = phone_of(bo, [0])
+  _ = phone.receive(three_days(), :decided(swap_with_bo(1), :expired(bo)))
+  expect phone.receive(three_days(), :reserve(swap_with_bo(1))).is_empty()
+  expect phone.diary.pending().is_empty()
+}
+
+test "an expired circle is tried again, under a new id, once the silent member is heard from" {
+  var first = phone_of(ann, [1]), second = phone_of(bo, [0])
+  first.hear_from(edit second)
+  _ = first.propose(three_days())
+  _ = first.receive(three_days(), :decided(swap_with_bo(1), :expired(bo)))
+  expect first.propose(three_days()).is_empty()
+
+  first.crash()
+  second.crash()
+  first.hear_from(edit second)
+  expect first.propose(three_days()) == announcement(swap_with_bo(2))
+}
