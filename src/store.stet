@@ -1,4 +1,5 @@
 // The store's node, which keeps the roster and is the only one to decide how a trade ends.
+import ./messages { Letter, ToStore }
 import ./rota { PersonId }
 import ./trade { Outcome, Refusal, Trade }
 
@@ -61,8 +62,46 @@ spec fn trades_nothing(before: Store, after: Store) -> Bool {
     and every trade, poll in after.polls { before.polls.get(trade) == poll }
 }
 
+// Whether each letter gives an outcome just as it's recorded.
+spec fn Store.stands_by(self, letters: [Letter]) -> Bool {
+  every letter in letters {
+    letter is :to_phone(_, :decided(trade, outcome))
+      and @decisions.get(trade) is some(decision)
+      and decision.outcome == outcome
+  }
+}
+
+// Every member is told of a new outcome. One who missed it gets it in reply to their next reminder.
+pub fn Store.receive(edit self, from: PersonId, message: ToStore, now: Duration) -> List<Letter> {
+  claim @stands_by(result)
+
+  trade = match message {
+    :reserved(about) | :refused(about, _) => about
+  }
+
+  if @outcome(trade) is some(outcome) { return [:to_phone(from, :decided(trade, outcome))] }
+  match message {
+    :reserved(_) => @hear_reserved(trade, from, now)
+    :refused(_, reason) => @hear_refusal(trade, from, reason, now)
+  }
+
+  @tell_members(trade)
+}
+
+pub fn Store.tick(edit self, now: Duration) -> List<Letter> {
+  claim @stands_by(result) and trades_nothing(old self, self)
+
+  expired = @expire(now)
+  expired.flat_map(trade => @tell_members(trade))
+}
+
+fn Store.tell_members(self, trade: Trade) -> List<Letter> {
+  outcome = @outcome(trade) else return []
+  trade.legs.map(leg => Letter.to_phone(leg.person, :decided(trade, outcome)))
+}
+
 // Notes that `person` has reserved their shift. The first such word starts the trade's hold time.
-pub fn Store.hear_reserved(edit self, trade: Trade, person: PersonId, now: Duration) {
+fn Store.hear_reserved(edit self, trade: Trade, person: PersonId, now: Duration) {
   // A trade is completed just when all of its members have reserved in time.
   claim @is_completed(trade)
     == ((old self).is_completed(trade) or (old self).is_last_word(trade, person, now))
@@ -107,13 +146,7 @@ fn hand_over(edit holders: List<PersonId>, trade: Trade) {
   for leg in trade.legs { holders[Int(leg.takes)] = leg.person }
 }
 
-pub fn Store.hear_refusal(
-  edit self,
-  trade: Trade,
-  person: PersonId,
-  reason: Refusal,
-  now: Duration,
-) {
+fn Store.hear_refusal(edit self, trade: Trade, person: PersonId, reason: Refusal, now: Duration) {
   claim trades_nothing(old self, self) and @decisions.has(trade)
 
   if @decisions.has(trade) { return }
@@ -122,7 +155,7 @@ pub fn Store.hear_refusal(
 }
 
 // Calls off the trades whose hold time is up, and returns them.
-pub fn Store.expire(edit self, now: Duration) -> List<Trade> {
+fn Store.expire(edit self, now: Duration) -> List<Trade> {
   claim trades_nothing(old self, self)
 
   overdue = @polls.entry_list().filter(entry => now >= entry.value.deadline)

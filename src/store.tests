@@ -52,3 +52,27 @@ test "after a crash, the members have to repeat themselves" {
   store.crash()
   expect store.outcome(circle()) == :completed and store.holders == [cy, ann, bo, ann]
 }
+
+fn told(people: [PersonId], outcome: Outcome) -> List<Letter> {
+  people.map(person => Letter.to_phone(person, :decided(circle(), outcome)))
+}
+
+test "all members are told of an outcome, and then whoever asks again" {
+  var store = new_store()
+  for person in [ann, bo] {
+    expect store.receive(person, :reserved(circle()), 1s).is_empty()
+  }
+
+  expect store.receive(cy, :reserved(circle()), 2s) == told([ann, bo, cy], :completed)
+  expect store.receive(bo, :reserved(circle()), 3s) == told([bo], :completed)
+}
+
+test "all members are told of a collision or an expiry" {
+  var store = new_store()
+  expect store.receive(bo, :refused(circle(), :not_held), 1s)
+    == told([ann, bo, cy], :collided(bo, :not_held))
+
+  store = new_store()
+  _ = store.receive(ann, :reserved(circle()), 0s)
+  expect store.tick(60s) == told([ann, bo, cy], :expired(bo)) and store.tick(65s).is_empty()
+}
