@@ -1,0 +1,165 @@
+// Reads the JSON file that describes a shop, its staff's offers and the faults to simulate.
+import json { Json }
+import time
+import ./diary { Diary, Limits, Slot }
+import ./network { Links, Node, Outage, OutageKind }
+import ./rota { PersonId, Rota, Shift, ShiftId, midnight_of, minutes_per_day }
+
+// The names and the diaries are in the order of their ids.
+pub data Scenario {
+  people: List<Text>,
+  shift_names: List<Text>,
+  rota: Rota,
+  diaries: List<Diary>,
+  links: Links,
+  outages: List<Outage>,
+  seed: Int,
+  trading_time: Duration,
+  settling_time: Duration,
+  hold_time: Duration,
+}
+
+pub data Invalid { message: Text }
+
+type Name = Text
+  where not it.is_blank(), "can't be blank",
+    it.chars.all(c => not c.is_unsafe_to_print()), "can't have control characters"
+
+type WholeMinute = time.TimeOfDay where it.second == 0 and it.ms == 0, "must be written as HH:MM"
+type Replacements = List<Name> where not it.is_empty(), "can't be empty"
+type HoldSeconds = u32 where it >= 1
+
+data ScenarioFile is Json {
+  shifts: List<ShiftEntry>,
+  people: List<PersonEntry>,
+  network: Links = Links {},
+  store_outages: List<OutageEntry> = [],
+  seed: Int = 1,
+  trading_seconds: u32 = 900,
+  settling_seconds: u32 = 900,
+  hold_seconds: HoldSeconds = 60,
+}
+
+data ShiftEntry {
+  id: Name,
+  date: time.Date,
+  from: WholeMinute,
+  to: WholeMinute,
+  holder: Name,
+  skills: List<Name> = [],
+}
+
+data PersonEntry {
+  name: Name,
+  skills: List<Name> = [],
+  rest_minutes: u32,
+  weekly_minutes: u32,
+  offers: List<OfferEntry> = [],
+  outages: List<OutageEntry> = [],
+}
+
+data OfferEntry { gives: Name, accepts: Replacements }
+
+data OutageEntry { kind: OutageKind, from_seconds: u32, until_seconds: u32? }
+  where not (until_seconds is some(end) and end <= from_seconds), "must end after it starts"
+
+pub fn parse(source: [u8]) -> Scenario {
+  file = json.decode_strict<ScenarioFile>(source) catch e { fail Invalid { message: "{e}" } }
+  people = Names.new("person", file.people.map(person => Text(person.name)))
+  shifts = Names.new("shift", file.shifts.map(shift => Text(shift.id)))
+  rota = Rota {
+    shifts: List.filled_by(file.shifts.size, id => file.shifts[id].to_shift(ShiftId(id))),
+    holders: file.shifts.map(shift => PersonId(people.position(shift.holder))),
+  }
+
+  var diaries = List<Diary>(), outages = file.store_outages.map(entry => entry.to_outage(:store))
+  for id, person in file.people {
+    diaries.push(person.to_diary(PersonId(id), rota, shifts))
+    outages.append(person.outages.map(entry => entry.to_outage(:phone(PersonId(id)))))
+  }
+
+  Scenario {
+    people: people.positions.keys(),
+    shift_names: shifts.positions.keys(),
+    rota,
+    diaries,
+    links: file.network,
+    outages,
+    seed: file.seed,
+    trading_time: Duration.from_seconds(file.trading_seconds),
+    settling_time: Duration.from_seconds(file.settling_seconds),
+    hold_time: Duration.from_seconds(file.hold_seconds),
+  }
+}
+
+type Names { noun: Text, positions: Map<Text, Size> }
+
+fn Names.new(noun: Str, names: [Text]) -> Names {
+  var positions = Map<Text, Size>()
+  for position, name in names {
+    if positions.has(name) {
+      fail Invalid { message: "the {noun} {name} is listed twice" }
+    }
+
+    positions[name] = position
+  }
+
+  Names { noun, positions }
+}
+
+fn Names.position(self, name: Str) -> Size {
+  @positions.get(name) else fail Invalid { message: "there's no {@noun} called {name}" }
+}
+
+// A shift that ends at or before its starting time ends on the next day.
+fn ShiftEntry.to_shift(self, id: ShiftId) -> Shift {
+  start = midnight_of(@date) + @from.hour * 60 + @from.minute
+  end = midnight_of(@date) + @to.hour * 60 + @to.minute
+  Shift {
+    id,
+    start,
+    end: if end <= start { end + minutes_per_day } else { end },
+    skills: @skills.map(skill => Text(skill)),
+  }
+}
+
+fn PersonEntry.to_diary(self, me: PersonId, rota: Rota, shifts: Names) -> Diary {
+  var slots = Map<ShiftId, Slot>()
+  for shift in rota.shifts {
+    if rota.holder(shift.id) == me { slots[shift.id] = Slot { shift } }
+  }
+
+  for offer in @offers {
+    edit slot = slots.get(ShiftId(shifts.position(offer.gives)))
+      else fail Invalid { message: "{@name} offers {offer.gives}, which is someone else's" }
+    if not slot.accepts.is_empty() {
+      fail Invalid { message: "{@name} offers {offer.gives} twice" }
+    }
+
+    for name in offer.accepts {
+      id = ShiftId(shifts.position(name))
+      if rota.holder(id) == me {
+        fail Invalid { message: "{@name} accepts {name}, which is their own" }
+      }
+
+      slot.accepts.push_unique(id)
+    }
+  }
+
+  limits = Limits {
+    skills: @skills.map(skill => Text(skill)),
+    rest_minutes: @rest_minutes,
+    weekly_minutes: @weekly_minutes,
+  }
+
+  Diary.new(limits, slots.values())
+}
+
+fn OutageEntry.to_outage(self, node: Node) -> Outage {
+  Outage {
+    node,
+    kind: @kind,
+    from: Duration.from_seconds(@from_seconds),
+    until: @until_seconds.map(seconds => Duration.from_seconds(seconds)),
+  }
+}

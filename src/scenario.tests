@@ -1,0 +1,63 @@
+const sample = """
+  \{"shifts": [
+    \{"id": "day", "date": "2027-01-11", "from": "09:00", "to": "17:30", "holder": "ann"},
+    \{"id": "night", "date": "2027-01-17", "from": "22:00", "to": "06:00", "holder": "bo",
+     "skills": ["keys"]}],
+   "people": [
+    \{"name": "ann", "skills": ["keys"], "rest_minutes": 660, "weekly_minutes": 2400,
+     "offers": [\{"gives": "day", "accepts": ["night"]}]},
+    \{"name": "bo", "rest_minutes": 0, "weekly_minutes": 600,
+     "outages": [\{"kind": "offline", "from_seconds": 5}]}],
+   "network": \{"min_delay_ms": 1, "max_delay_ms": 9, "loss_percent": 10, "duplicate_percent": 20},
+   "store_outages": [\{"kind": "crash", "from_seconds": 1, "until_seconds": 2}],
+   "seed": 7, "trading_seconds": 100, "settling_seconds": 200, "hold_seconds": 30}
+  """
+
+test "every part of a scenario is read" {
+  scenario = parse(sample)
+  expect scenario.people == ["ann", "bo"] and scenario.shift_names == ["day", "night"]
+  expect scenario.rota.holders == [PersonId(0), PersonId(1)]
+  expect scenario.rota.shifts.map(shift => shift.end - shift.start) == [510, 480]
+  expect scenario.rota.shifts[1].start - scenario.rota.shifts[0].start == (6 * 24 + 13) * 60
+  expect scenario.rota.shifts[1].skills == ["keys"]
+  expect scenario.diaries[0].limits
+    == Limits { skills: ["keys"], rest_minutes: 660, weekly_minutes: 2400 }
+  expect scenario.diaries[0].slots
+    == [Slot { shift: scenario.rota.shifts[0], accepts: [ShiftId(1)] }]
+  expect scenario.diaries[1].slots == [Slot { shift: scenario.rota.shifts[1] }]
+  expect scenario.links
+    == Links { min_delay_ms: 1, max_delay_ms: 9, loss_percent: 10, duplicate_percent: 20 }
+  expect scenario.outages == [
+    Outage { node: :store, kind: :crash, from: 1s, until: 2s },
+    Outage { node: :phone(PersonId(1)), kind: :offline, from: 5s, until: none },
+  ]
+  expect (scenario.seed, scenario.trading_time, scenario.settling_time, scenario.hold_time)
+    == (7, 100s, 200s, 30s)
+}
+
+// The message for the sample with one mistake in it.
+fn complaint(right: Str, wrong: Str) -> Text {
+  _ = parse(sample.replace(right, wrong)) catch e { return e.message }
+  "accepted"
+}
+
+test complaint {
+  `"name": "bo"`, `"name": "ann"`             => "the person ann is listed twice"
+  `"id": "night"`, `"id": "day"`              => "the shift day is listed twice"
+  `"holder": "bo"`, `"holder": "cy"`          => "there's no person called cy"
+  `["night"]`, `["dusk"]`                     => "there's no shift called dusk"
+  `["night"]`, `["day"]`                      => "ann accepts day, which is their own"
+  `"gives": "day"`, `"gives": "night"`        => "ann offers night, which is someone else's"
+  `["night"]}`, `["night"]}, {"gives": "day", "accepts": ["night"]}` => "ann offers day twice"
+  `["night"]`, `[]`                           => `"people[0].offers[0].accepts": can't be empty`
+  `"name": "bo"`, `"name": "b\no"`            => `"people[1].name": can't have control characters`
+  `17:30`, `17:30:15`                         => `"shifts[0].to": must be written as HH:MM`
+  `"until_seconds": 2`, `"until_seconds": 1`  => `"store_outages[0]": must end after it starts`
+  `"max_delay_ms": 9`, `"max_delay_ms": 0`    => `"network": min_delay_ms is above max_delay_ms`
+  `"loss_percent": 10`, `"loss_percent": 101` => `"network.loss_percent": must be 0 to 100`
+}
+
+test "a misspelled or missing limit is refused" {
+  expect complaint(`"skills": ["keys"]}`, `"skill": ["keys"]}`).contains("skill")
+  expect complaint(`"rest_minutes": 0,`, "").contains("rest_minutes")
+}
