@@ -1,0 +1,84 @@
+// Generates small, busy shops, in which many trades overlap and the limits are tight.
+import random
+import ./diary { Diary, Limits, Slot }
+import ./network { Links, Node, Outage }
+import ./rota { PersonId, Rota, Shift, ShiftId }
+import ./samples { shift }
+import ./scenario { Scenario }
+
+// The shifts run from a Friday to a Tuesday, so they're in two weeks. There are no faults.
+pub fn calm_shop(seed: Int) -> Scenario {
+  var rng = random.new(seed)
+  people = rng.between(2, 9)
+  shifts = List.filled_by(people * rng.between(1, 3), id => {
+    start = rng.between(4 * 24, 9 * 24)
+    shift(id, start, start + rng.between(3, 10), if rng.chance(0.2) { ["keys"] } else { [] })
+  })
+
+  rota = Rota { shifts, holders: List.filled_by(shifts.size, id => PersonId(id % people)) }
+  mixing = rng.float()
+  Scenario {
+    people: List.filled_by(people, id => "p{id}"),
+    shift_names: List.filled_by(shifts.size, id => "s{id}"),
+    rota,
+    diaries: List.filled_by(people, id => random_diary(edit rng, rota, PersonId(id), mixing)),
+    links: Links {},
+    outages: [],
+    seed,
+    trading_time: 200s,
+    settling_time: 30s,
+    hold_time: 20s,
+  }
+}
+
+fn random_diary(edit rng: random.Rng, rota: Rota, me: PersonId, mixing: F64) -> Diary {
+  limits = Limits {
+    skills: if rng.chance(0.6) { ["keys"] } else { [] },
+    rest_minutes: u32(rng.below(12) * 60),
+    weekly_minutes: u32(rng.between(8, 20) * 60),
+  }
+
+  // Favoring the next of four teams makes long circles that have no shortcut.
+  others = rota.shifts.map(other => other.id).filter(id => {
+    holder = rota.holder(id)
+    holder != me and (Int(holder) % 4 == (Int(me) + 1) % 4 or rng.chance(mixing))
+  })
+
+  var slots = List<Slot>()
+  for held in rota.shifts {
+    if rota.holder(held.id) != me { continue }
+    slots.push(Slot { shift: held, accepts: rng.sample(others, min(rng.below(7), others.size)) })
+  }
+
+  Diary.new(limits, slots)
+}
+
+// The same shop on a bad network, with outages that are all over 120 seconds in.
+pub fn stormy_shop(seed: Int) -> Scenario {
+  var rng = random.stream(seed, 2), shop = calm_shop(seed)
+  shop.links = Links {
+    max_delay_ms: u32(rng.between(20, 9000)),
+    loss_percent: rng.below(35),
+    duplicate_percent: rng.below(50),
+  }
+
+  for _ in 0..rng.below(20) {
+    node: Node = if rng.chance(0.3) {
+      :store
+    } else {
+      :phone(PersonId(rng.below(shop.people.size)))
+    }
+
+    from = rng.below(80_000) * 1ms
+    until = from + rng.between(1, if rng.chance(0.5) { 1000 } else { 40_000 }) * 1ms
+    shop.outages.push(Outage {
+      node,
+      kind: if rng.chance(0.6) { :crash } else { :offline },
+      from,
+      until,
+    })
+  }
+
+  shop.settling_time = 300s
+  shop
+}

@@ -1,0 +1,146 @@
+// The rules of NOTES.md for the nodes together. The checks here work from the rosters alone, and
+// use none of the diary's arithmetic.
+import ./rota { Shift }
+import ./shops { calm_shop, stormy_shop }
+
+fn accepts_of(shop: Scenario, gives: Int) -> List<Int> {
+  slots = shop.diaries[Int(shop.rota.holders[gives])].slots
+  slots
+    .filter(slot => Int(slot.shift.id) == gives)
+    .flat_map(slot => slot.accepts.map(id => Int(id)))
+}
+
+fn shifts_of(shop: Scenario, holders: [PersonId], person: PersonId) -> List<Shift> {
+  shop.rota.shifts.filter(shift => holders[Int(shift.id)] == person)
+}
+
+// Generated shifts are in whole hours.
+fn weekly_minutes(shifts: [Shift], week: Int) -> Int {
+  var minutes = 0
+  for shift in shifts {
+    for hour in shift.start / 60..shift.end / 60 {
+      if hour / 168 == week { minutes += 60 }
+    }
+  }
+
+  minutes
+}
+
+// Whether the holder of `gives` may have `takes` in its place.
+fn may_swap(shop: Scenario, holders: [PersonId], gives: Int, takes: Int) -> Bool {
+  limits = shop.diaries[Int(holders[gives])].limits
+  before = shifts_of(shop, holders, holders[gives])
+  kept = before.filter(shift => Int(shift.id) != gives)
+  new = shop.rota.shifts[takes]
+  holders[gives] == shop.rota.holders[gives]
+    and accepts_of(shop, gives).has(takes)
+    and new.skills.all(skill => limits.skills.has(skill))
+    and kept.all(
+      other => new.start - other.end >= limits.rest_minutes
+        or other.start - new.end >= limits.rest_minutes
+    )
+    and [0, 1].all(week => {
+      after = weekly_minutes(kept + [new], week)
+      after <= limits.weekly_minutes or after <= weekly_minutes(before, week)
+    })
+}
+
+// Runs the shop, and checks after each event that the roster has changed only by a whole, allowed
+// circle that's recorded as completed.
+fn checked_run(shop: Scenario) -> Simulation {
+  var simulation = Simulation.new(shop), holders = shop.rota.holders, seen = 0
+  while simulation.step() {
+    if simulation.store.decisions.size > seen {
+      for entry in simulation.store.decisions.entry_list()[seen..] {
+        if entry.value.outcome is not :completed { continue }
+        expect entry.key.legs.all(leg => holders[Int(leg.gives)] == leg.person)
+        expect entry.key.legs.all(leg => may_swap(shop, holders, Int(leg.gives), Int(leg.takes)))
+        for leg in entry.key.legs { holders[Int(leg.takes)] = leg.person }
+      }
+
+      seen = simulation.store.decisions.size
+    }
+
+    expect simulation.store.holders == holders
+    for device in simulation.phones { expect_in_step(simulation.store, device) }
+  }
+
+  simulation
+}
+
+// A phone shows the store's roster, apart from completed trades that it hasn't heard of yet.
+fn expect_in_step(record: Store, device: Phone) {
+  expect record.holders.count(holder => holder == device.owner) == device.diary.slots.size
+  for slot in device.diary.slots {
+    var id = slot.shift.id
+    if slot.reservation is some(held) and record.outcome(held.trade) == :completed {
+      id = held.takes.id
+    }
+
+    expect record.holders[Int(id)] == device.owner
+  }
+}
+
+fn is_settled(simulation: Simulation) -> Bool {
+  simulation.phones.all(device => device.diary.pending().is_empty())
+}
+
+// Whether the shifts in `path` begin a circle that could still be traded.
+fn has_circle(shop: Scenario, holders: [PersonId], path: List<Int>) -> Bool {
+  last = path[path.size - 1]
+  accepts_of(shop, last).any(
+    next => may_swap(shop, holders, last, next)
+      and (next == path[0]
+        or (path.size < 4
+          and path.all(id => holders[id] != holders[next])
+          and has_circle(shop, holders, path + [next])))
+  )
+}
+
+fn expect_no_circle_left(shop: Scenario, simulation: Simulation) {
+  for id in 0..shop.rota.shifts.size { expect not has_circle(shop, simulation.store.holders, [id]) }
+}
+
+test "on a calm network, trading goes on until no circle is left, and nothing expires" (seed: u32) {
+  shop = calm_shop(seed)
+  simulation = checked_run(shop)
+  expect is_settled(simulation)
+  expect not simulation.store.decisions.any((_, decision) => decision.outcome is :expired(_))
+  expect_no_circle_left(shop, simulation)
+}
+
+test "the rules hold through crashes and a bad network, and every phone catches up" (seed: u32) {
+  expect is_settled(checked_run(stormy_shop(seed)))
+}
+
+test "given time after the outages, no circle is left" (seed: u32) {
+  shop = Scenario { ..stormy_shop(seed), trading_time: 1000s, hold_time: 60s }
+  expect_no_circle_left(shop, run(shop))
+}
+
+test "a seed repeats its run" (seed: u32) {
+  expect run(stormy_shop(seed)).store == run(stormy_shop(seed)).store
+}
+
+test "the generated shops reach every way for a trade to end" {
+  set_time_limit(120s)
+  var kinds = Set<Text>()
+  for seed in 0..150 {
+    for trade, decision in checked_run(stormy_shop(seed)).store.decisions {
+      kinds.add(match decision.outcome {
+        :completed => "circle of {trade.legs.size}"
+        :expired(_) => "expired"
+        :collided(_, :reserved_for(_)) => "reserved"
+        :collided(_, :not_held) => "gone"
+        :collided(_, :too_little_rest(_, some(_))) => "pending rest"
+        :collided(_, :too_many_minutes(_, pending)) if not pending.is_empty() => "pending minutes"
+        :collided(_, _) => continue
+      })
+    }
+  }
+
+  expect kinds.keys().sorted() == [
+    "circle of 2", "circle of 3", "circle of 4", "expired", "gone", "pending minutes",
+    "pending rest", "reserved",
+  ]
+}
