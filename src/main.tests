@@ -1,0 +1,82 @@
+// These tests run the real main on a simulated machine.
+import server/scenarios { CommandResult, run_command }
+
+const circle: Str = embed "../examples/circle.json"
+const stormy: Str = embed "../examples/stormy.json"
+const stormy_report: Str = embed "../test/stormy.out"
+
+fn with_tool(scene: fn()) {
+  scenarios.run(main, autostart: false, files: [("circle", circle), ("stormy", stormy)], scene)
+}
+
+// Runs the circle of three with more top-level settings, and with these outages of cy's phone.
+fn circle_with(settings: Str, outages: Str = "") -> Text {
+  source = circle.replace(`"people":`, "{settings} \"people\":")
+  run_command(
+    "-",
+    input: source.replace(`"name": "cy",`, "\"name\": \"cy\", \"outages\": [{outages}],"),
+  ).stdout
+}
+
+test "three people who can't swap in pairs trade in a circle" with scenarios {
+  expected = """
+    Roster
+      2027-01-11  09:00-17:00  mon  cy   from ann, in ann#1
+      2027-01-12  09:00-17:00  tue  ann  from bo, in ann#1
+      2027-01-13  22:00-06:00  wed  bo   from cy, in ann#1
+
+    Trades: 1 completed, 0 collided, 0 expired
+      ann#1 completed at 12.0s
+        ann: mon for tue
+        bo: tue for wed
+        cy: wed for mon
+
+    """
+  with_tool(() => {
+    expect run_command("circle") == CommandResult { stdout: expected }
+  })
+}
+
+test "overlapping circles collide, and one with a crashed phone expires" with scenarios {
+  with_tool(() => {
+    expect run_command("stormy") == CommandResult { stdout: stormy_report }
+    expect run_command("stormy --seed 2").stdout.contains("ann#1 completed")
+  })
+}
+
+test "nothing moves if the store never comes back" with scenarios {
+  with_tool(() => {
+    text = circle_with(`"store_outages": [{"kind": "crash", "from_seconds": 0}],`)
+    expect text.contains("0 completed, 0 collided, 0 expired, 1 undecided\n  ann#1 was undecided")
+    expect not text.contains("from")
+  })
+}
+
+// Every message takes 4 seconds here, so cy's word has left at 26s, and the outcome hasn't arrived.
+test "a trade stands if a member's phone dies after it has reserved" with scenarios {
+  with_tool(() => {
+    text = circle_with(
+      `"network": {"min_delay_ms": 4000, "max_delay_ms": 4000},`,
+      `{"kind": "crash", "from_seconds": 26}`,
+    )
+    expect text.contains("mon  cy   from ann, in ann#1")
+    expect text.ends_with("Phones that are behind\n  cy hasn't heard how ann#1 ended\n")
+  })
+}
+
+test "an empty shop has an empty roster" with scenarios {
+  with_tool(() => {
+    expect run_command("-", input: `{"shifts": [], "people": []}`).stdout
+      == "Roster\n\nTrades: 0 completed, 0 collided, 0 expired\n"
+  })
+}
+
+test "bad input exits with 2" with scenarios {
+  with_tool(() => {
+    expect run_command("x")
+      == CommandResult { exit_code: 2, stderr: "shift-swaps: \"x\": no such file or folder\n" }
+    expect run_command("-", input: circle.replace(`["wed"]`, `["thu"]`))
+      == CommandResult { exit_code: 2, stderr: "shift-swaps: there's no shift called thu\n" }
+    expect run_command("circle --seed soon").exit_code == 2
+  })
+}

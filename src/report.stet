@@ -1,0 +1,135 @@
+// Puts the end of a run into words: the new roster, and what became of each trade.
+import unicode
+import ./rota { Minute, PersonId, ShiftId, date_of, minutes_per_day, minutes_per_week }
+import ./scenario { Scenario }
+import ./simulation { Simulation }
+import ./trade { Leg, Outcome, Refusal, Trade, TradeId }
+
+type Report { scenario: read Scenario, run: read Simulation, traded_in: Map<ShiftId, TradeId> }
+
+pub fn render(scenario: Scenario, run: Simulation) -> Text {
+  var traded_in = Map<ShiftId, TradeId>()
+  for trade, decision in run.store.decisions {
+    if decision.outcome is :completed {
+      for leg in trade.legs { traded_in[leg.gives] = trade.id }
+    }
+  }
+
+  report = Report { scenario, run, traded_in }
+  sections = [report.roster(), report.trades(), report.phones_behind()]
+  sections.filter(section => not section.is_empty()).join("\n")
+}
+
+fn Report.person(self, id: PersonId) -> Str { @scenario.people[Int(id)] }
+fn Report.shift(self, id: ShiftId) -> Str { @scenario.shift_names[Int(id)] }
+fn Report.trade(self, id: TradeId) -> Text { "{@person(id.proposer)}#{id.serial}" }
+
+fn clock(minute: Minute) -> Text {
+  of_day = minute.floor_mod(minutes_per_day)
+  "{(of_day / 60).zero_pad(2)}:{(of_day % 60).zero_pad(2)}"
+}
+
+fn Report.roster(self) -> Text {
+  var rows = List<List<Text>>()
+  for shift in @scenario.rota.shifts.sorted_by(shift => shift.start) {
+    var row: List<Text> = [
+      "  {date_of(shift.start)}",
+      "{clock(shift.start)}-{clock(shift.end)}",
+      @shift(shift.id),
+      @person(@run.store.holders[Int(shift.id)]),
+    ]
+    if @traded_in.get(shift.id) is some(id) {
+      row.push("from {@person(@scenario.rota.holder(shift.id))}, in {@trade(id)}")
+    }
+
+    rows.push(row)
+  }
+
+  "Roster\n" + unicode.format_table(rows, [])
+}
+
+fn Report.trades(self) -> Text {
+  decisions = @run.store.decisions
+  var undecided = Set<Trade>()
+  for phone in @run.phones {
+    undecided.extend(phone.diary.pending().filter(trade => not decisions.has(trade)))
+  }
+
+  completed = decisions.count((_, decision) => decision.outcome is :completed)
+  collided = decisions.count((_, decision) => decision.outcome is :collided(_, _))
+  expired = decisions.count((_, decision) => decision.outcome is :expired(_))
+  var text = "Trades: {completed} completed, {collided} collided, {expired} expired"
+  text.add(if undecided.is_empty() { "\n" } else { ", {undecided.size} undecided\n" })
+  for trade, decision in decisions {
+    text.add("  {@trade(trade.id)} {@ending(trade, decision.outcome, decision.at)}\n{@legs(trade)}")
+  }
+
+  for trade in undecided {
+    text.add("  {@trade(trade.id)} was undecided when the run ended, and has had no effect\n")
+    text.add(@legs(trade))
+  }
+
+  text
+}
+
+fn Report.legs(self, trade: Trade) -> Text {
+  trade.legs
+    .map(leg => "    {@person(leg.person)}: {@shift(leg.gives)} for {@shift(leg.takes)}\n")
+    .join("")
+}
+
+fn Report.ending(self, trade: Trade, outcome: Outcome, at: Duration) -> Text {
+  when = "{at.float_seconds().to_fixed(1)}s"
+  match outcome {
+    :completed => "completed at {when}"
+    :collided(person, reason) => {
+      leg = trade.leg_of(person) else panic("only a member refuses a trade")
+      "collided at {when}: {@explain(leg, reason)}"
+    }
+    :expired(silent) => "expired at {when}: the store didn't hear from {@person(silent)} in time"
+  }
+}
+
+fn Report.explain(self, leg: Leg, reason: Refusal) -> Text {
+  (person, gives, takes) = (@person(leg.person), @shift(leg.gives), @shift(leg.takes))
+  match reason {
+    :not_held => {
+      rival = @traded_in.get(leg.gives) else panic("a shift only leaves by a completed trade")
+      "{person} had already traded {gives} in {@trade(rival)}"
+    }
+    :not_accepted => "{person} doesn't accept {takes} for {gives}"
+    :reserved_for(rival) => "{person} had reserved {gives} for {@trade(rival)}"
+    :lacks_skill(skill) => "{person} lacks the skill {skill} for {takes}"
+    :too_little_rest(beside, some(rival)) if beside == leg.takes =>
+      "{person} was already due to take {takes} in {@trade(rival)}"
+    :too_little_rest(beside, none) if beside == leg.takes => "{person} had already taken {takes}"
+    :too_little_rest(beside, pending) => {
+      counting = if pending is some(rival) { @counting([rival]) } else { "" }
+      "{person} would have too little rest between {takes} and {@shift(beside)}{counting}"
+    }
+    :too_many_minutes(week, pending) => {
+      limit = @scenario.diaries[Int(leg.person)].limits.weekly_minutes
+      day = date_of(max(@scenario.rota.shift(leg.takes).start, week * minutes_per_week))
+      "{takes} would put {person} over {limit} minutes in the week that includes {day}{@counting(pending)}"
+    }
+  }
+}
+
+fn Report.counting(self, pending: [TradeId]) -> Text {
+  if pending.is_empty() { return "" }
+  ", counting the pending {pending.map(id => @trade(id)).join(" and ")}"
+}
+
+// The phones that still hold a reservation for a trade that the store has decided.
+fn Report.phones_behind(self) -> Text {
+  var lines = ""
+  for phone in @run.phones {
+    for trade in phone.diary.pending() {
+      if @run.store.decisions.has(trade) {
+        lines.add("  {@person(phone.owner)} hasn't heard how {@trade(trade.id)} ended\n")
+      }
+    }
+  }
+
+  if lines.is_empty() { "" } else { "Phones that are behind\n" + lines }
+}

@@ -1,0 +1,75 @@
+import ./shops { stormy_shop }
+
+const stormy: [u8] = embed "../examples/stormy.json"
+
+// Explains why ann can't swap mon-early for tue-early.
+fn explained(reason: Refusal) -> Text {
+  shop = scenario.parse(stormy)
+  run = simulation.run(Scenario { ..shop, trading_time: 0s, settling_time: 0s })
+  report = Report { scenario: shop, run, traded_in: Map.of_pairs([(ShiftId(0), by_bo(1))]) }
+  report.explain(Leg { person: PersonId(0), gives: ShiftId(0), takes: ShiftId(2) }, reason)
+}
+
+fn by_bo(serial: Int) -> TradeId { TradeId { proposer: PersonId(1), serial } }
+
+// The week of 2027-01-11.
+const week = 2976
+
+test explained {
+  :not_held                                     => "ann had already traded mon-early in bo#1"
+  :not_accepted                                 => "ann doesn't accept tue-early for mon-early"
+  :reserved_for(by_bo(2))                       => "ann had reserved mon-early for bo#2"
+  :lacks_skill("keys")                          => "ann lacks the skill keys for tue-early"
+  :too_little_rest(ShiftId(2), none)            => "ann had already taken tue-early"
+  :too_little_rest(ShiftId(2), by_bo(2))        => "ann was already due to take tue-early in bo#2"
+  :too_little_rest(ShiftId(1), none)            => "ann would have too little rest between tue-early and mon-late"
+  :too_little_rest(ShiftId(1), by_bo(2))        =>
+    "ann would have too little rest between tue-early and mon-late, counting the pending bo#2"
+  :too_many_minutes(week, [])                   =>
+    "tue-early would put ann over 2400 minutes in the week that includes 2027-01-12"
+  :too_many_minutes(week, [by_bo(2), by_bo(3)]) => "tue-early would put ann over 2400 minutes in the week that includes 2027-01-12, counting the pending bo#2 and bo#3"
+}
+
+// The runs are cut short, so that some trades are undecided and some phones are behind.
+test "the printed roster is the starting one with just the trades that are printed as completed" (
+  seed: u32,
+) {
+  shop = Scenario { ..stormy_shop(seed), trading_time: (seed % 150) * 1s, settling_time: 0s }
+  run = simulation.run(shop)
+  text = render(shop, run)
+  sections = text.split_text("\n\n").list()
+
+  var expected = Map<Text, Text>(), is_completed = false
+  for id, holder in shop.rota.holders { expected["s{id}"] = "p{holder}" }
+  for line in sections[1].lines()[1..] {
+    words = line.words().list()
+    if not line.starts_with("    ") {
+      is_completed = words[1] == "completed"
+    } else if is_completed {
+      expected[words[3]] = words[0].trim_suffix(":")
+    }
+  }
+
+  rows = sections[0].lines()[1..].map(line => line.words().list())
+  expect rows.size == expected.size and rows.all(row => expected.get(row[2]) == row[3])
+  for id, holder in run.store.holders { expect expected.get("s{id}") == "p{holder}" }
+}
+
+test "every trade that was started is listed once, with the store's outcome" (seed: u32) {
+  shop = Scenario { ..stormy_shop(seed), trading_time: (seed % 150) * 1s, settling_time: 0s }
+  run = simulation.run(shop)
+  text = render(shop, run)
+  lines = text.lines()
+  for trade in run.store.decisions.keys() + run.phones.flat_map(phone => phone.diary.pending()) {
+    ending = match run.store.outcome(trade) {
+      some(:completed) => "completed"
+      some(:collided(_, _)) => "collided"
+      some(:expired(_)) => "expired"
+      none => "was undecided"
+    }
+
+    expect lines.count(
+      line => line.starts_with("  p{trade.id.proposer}#{trade.id.serial} {ending}")
+    ) == 1
+  }
+}
