@@ -21,7 +21,7 @@
      "offers": [{"gives": "mon-late", "accepts": ["thu-early"]}]},
     {"name": "eve", "rest_minutes": 660, "weekly_minutes": 780,
      "offers": [{"gives": "thu-early", "accepts": ["wed-late"]},
-                {"gives": "fri-short", "accepts": ["mon-late", "sat-long"]}]},
+                {"gives": "fri-short", "accepts": ["mon-late", "tue-early"]}]},
     {"name": "fay", "rest_minutes": 660, "weekly_minutes": 2400,
      "offers": [{"gives": "sat-long", "accepts": ["sun-short"]}],
      "outages": [{"kind": "crash", "from_seconds": 8, "until_seconds": 240}]}

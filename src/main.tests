@@ -60,6 +60,7 @@ test "a trade stands if a member's phone dies after it has reserved" with scenar
       `{"kind": "crash", "from_seconds": 26}`,
     )
     expect text.contains("mon  cy   from ann, in ann#1")
+    expect not text.contains("cy keeps wed")
     expect text.ends_with("Phones that are behind\n  cy hasn't heard how ann#1 ended\n")
   })
 }

@@ -1,5 +1,6 @@
-// Puts the end of a run into words: the new roster, and what became of each trade.
+// Puts the end of a run into words: the new roster, and what became of each trade and offer.
 import unicode
+import ./diary { Diary }
 import ./rota { Minute, PersonId, ShiftId, date_of, minutes_per_day, minutes_per_week }
 import ./scenario { Scenario }
 import ./simulation { Simulation }
@@ -16,7 +17,7 @@ pub fn render(scenario: Scenario, run: Simulation) -> Text {
   }
 
   report = Report { scenario, run, traded_in }
-  sections = [report.roster(), report.trades(), report.phones_behind()]
+  sections = [report.roster(), report.trades(), report.offers_left(), report.phones_behind()]
   sections.filter(section => not section.is_empty()).join("\n")
 }
 
@@ -118,6 +119,53 @@ fn Report.explain(self, leg: Leg, reason: Refusal) -> Text {
 fn Report.counting(self, pending: [TradeId]) -> Text {
   if pending.is_empty() { return "" }
   ", counting the pending {pending.map(id => @trade(id)).join(" and ")}"
+}
+
+fn Report.offers_left(self) -> Text {
+  var lines = "", offered = Set<ShiftId>()
+  for diary in @scenario.diaries {
+    for slot in diary.slots {
+      if not slot.accepts.is_empty() { offered.add(slot.shift.id) }
+    }
+  }
+
+  for phone in @run.phones {
+    diary = @caught_up(phone.diary)
+    for slot in diary.slots {
+      if slot.accepts.is_empty() { continue }
+      lines.add("  {@person(phone.owner)} keeps {@shift(slot.shift.id)}\n")
+      for takes in slot.accepts {
+        leg = Leg { person: phone.owner, gives: slot.shift.id, takes }
+        lines.add("    {@obstacle(diary, leg, offered.has(takes))}\n")
+      }
+    }
+  }
+
+  if lines.is_empty() { "" } else { "Offers that weren't traded\n" + lines }
+}
+
+// The diary as it will be once its phone has heard all that the store has decided.
+fn Report.caught_up(self, take diary: Diary) -> Diary {
+  for trade in diary.pending() {
+    if @run.store.outcome(trade) is some(outcome) { diary.settle(trade, outcome is :completed) }
+  }
+
+  diary
+}
+
+// What stands in the way of an accepted replacement at the end of the run.
+fn Report.obstacle(self, diary: Diary, leg: Leg, is_offered: Bool) -> Text {
+  (takes, holder) = (@shift(leg.takes), @person(@run.store.holders[Int(leg.takes)]))
+  if @traded_in.get(leg.takes) is some(id) { return "{takes} went to {holder} in {@trade(id)}" }
+  if diary.refusal(leg.gives, @scenario.rota.shift(leg.takes)) is some(reason) {
+    return @explain(leg, reason)
+  }
+
+  if is_offered {
+    "{takes} would fit, but no circle with it was completed"
+  } else {
+    "{holder} doesn't offer {takes}"
+  }
 }
 
 // The phones that still hold a reservation for a trade that the store has decided.

@@ -73,3 +73,9 @@ test "every trade that was started is listed once, with the store's outcome" (se
     ) == 1
   }
 }
+
+test "a replacement that its holder doesn't offer is pointed out" {
+  shop = scenario.parse(stormy.replace(`{"gives": "tue-early", "accepts": ["wed-late"]},`, ""))
+  expect render(shop, simulation.run(shop))
+    .contains("  ann keeps mon-early\n    bo doesn't offer tue-early\n")
+}

@@ -23,3 +23,12 @@ Trades: 2 completed, 1 collided, 1 expired
   bo#2 completed at 280.6s
     bo: sun-short for sat-long
     fay: sat-long for sun-short
+
+Offers that weren't traded
+  ann keeps mon-early
+    tue-early would fit, but no circle with it was completed
+  bo keeps tue-early
+    wed-late went to eve in cy#1
+  eve keeps fri-short
+    mon-late went to cy in cy#1
+    tue-early would put eve over 780 minutes in the week that includes 2027-01-12
