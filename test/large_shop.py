@@ -1,0 +1,88 @@
+#!/usr/bin/env python3
+"""Runs a large shop on a bad network through the built program, and checks the printed roster.
+
+Its optional arguments are the number of people, and the replacements that each offer accepts.
+"""
+import json
+import os
+import random
+import subprocess
+import sys
+from collections import Counter
+from datetime import datetime, timedelta
+
+REST_MINUTES = 660
+WEEKLY_MINUTES = 1900
+FIRST_MONDAY = datetime(2027, 1, 11)
+
+
+def make_shop(people_count, accepts_count):
+    """Everyone starts within their limits, with four shifts in each of four weeks."""
+    rng = random.Random(1)
+    shifts, people, spans = [], [], {}
+    for number in range(people_count):
+        name = f"p{number}"
+        skills = rng.sample(["till", "keys", "bakery"], 2)
+        for day in [week * 7 + weekday for week in range(4) for weekday in rng.sample(range(7), 4)]:
+            start = FIRST_MONDAY + timedelta(days=day, hours=rng.choice([6, 9, 12]))
+            end = start + timedelta(hours=rng.choice([4, 6, 7]))
+            shift_id = f"s{len(shifts)}"
+            spans[shift_id] = (start, end)
+            shifts.append({"id": shift_id, "date": f"{start:%F}", "from": f"{start:%R}",
+                           "to": f"{end:%R}", "holder": name, "skills": [rng.choice(skills)]})
+        people.append({"name": name, "skills": skills, "rest_minutes": REST_MINUTES,
+                       "weekly_minutes": WEEKLY_MINUTES, "offers": [], "outages": []})
+
+    offered = rng.sample(shifts, len(shifts) // 3)
+    for shift in offered:
+        wanted = [other["id"] for other in rng.sample(offered, accepts_count)
+                  if other["holder"] != shift["holder"]]
+        people[int(shift["holder"][1:])]["offers"].append({"gives": shift["id"], "accepts": wanted})
+    for person in rng.sample(people, people_count // 2):
+        start = rng.randrange(120)
+        person["outages"].append({"kind": rng.choice(["crash", "offline"]), "from_seconds": start,
+                                  "until_seconds": start + rng.randrange(1, 300)})
+
+    network = {"max_delay_ms": 3000, "loss_percent": 15, "duplicate_percent": 10}
+    crash = {"kind": "crash", "from_seconds": 40, "until_seconds": 55}
+    return {"shifts": shifts, "people": people, "network": network, "store_outages": [crash]}, spans
+
+
+def check(shop, spans, report):
+    rows = [line.split() for line in report.split("\n\n")[0].splitlines()[1:]]
+    assert sorted(row[2] for row in rows) == sorted(spans), "each shift is listed once"
+    shifts = {shift["id"]: shift for shift in shop["shifts"]}
+    held = {person["name"]: [] for person in shop["people"]}
+    for row in rows:
+        held[row[3]].append(row[2])
+    starting_counts = Counter(shift["holder"] for shift in shop["shifts"])
+
+    for person in shop["people"]:
+        name, mine = person["name"], sorted(held[person["name"]], key=spans.get)
+        given = [offer for offer in person["offers"] if offer["gives"] not in mine]
+        taken = [shift for shift in mine if shifts[shift]["holder"] != name]
+        assert len(mine) == starting_counts[name] and len(given) == len(taken), name
+        for shift in taken:
+            assert any(shift in offer["accepts"] for offer in given), (name, shift)
+            assert set(shifts[shift]["skills"]) <= set(person["skills"]), (name, shift)
+        for earlier, later in zip(mine, mine[1:]):
+            assert spans[later][0] - spans[earlier][1] >= timedelta(minutes=REST_MINUTES), name
+        weeks = Counter()
+        for start, end in map(spans.get, mine):
+            weeks[start.isocalendar()[1]] += (end - start).seconds // 60
+        assert max(weeks.values()) <= WEEKLY_MINUTES, name
+
+    assert any(row[3] != shifts[row[2]]["holder"] for row in rows), "nothing was traded"
+    assert "undecided" not in report and "behind" not in report
+
+
+def main():
+    people_count, accepts_count = map(int, sys.argv[1:] or [200, 30])
+    shop, spans = make_shop(people_count, accepts_count)
+    report = subprocess.run([os.environ["PROGRAM"], "-"], input=json.dumps(shop), text=True,
+                            stdout=subprocess.PIPE, check=True).stdout
+    check(shop, spans, report)
+    print(len(spans), "shifts.", report.split("\n\n")[1].splitlines()[0])
+
+
+main()
