@@ -16,6 +16,14 @@ pub type Phone {
   board: Board,
   ended: Set<TradeId> = Set(),
 }
+  // The swap that the diary checked is the one that the store would carry out.
+  claim every slot in @diary.slots {
+    if slot.reservation is some(held) {
+      held.trade.leg_of(@owner) is some(leg)
+        and leg.gives == slot.shift.id
+        and leg.takes == held.takes.id
+    }
+  }
 
 // The store is told that a shift is reserved only if it is, and only in the owner's name.
 spec fn Phone.stands_by(self, letters: [Letter]) -> Bool {
@@ -37,6 +45,8 @@ spec fn keeps_promises(before: Diary, after: Diary) -> Bool {
 }
 
 pub fn Phone.new(owner: PersonId, take diary: Diary, people: Size) -> Phone {
+  require diary.slots.all(slot => slot.reservation is none)
+
   Phone { owner, diary, people, board: Board.new(people) }
 }
 

@@ -21,7 +21,8 @@ pub data Shift { id: ShiftId, start: Minute, end: Minute, skills: List<Text> }
   where start < end <= start + minutes_per_day
 
 // The starting roster, which every phone has a copy of.
-pub data Rota { shifts: List<Shift>, holders: List<PersonId> } where shifts.size == holders.size
+pub data Rota { shifts: List<Shift>, holders: List<PersonId> }
+  where shifts.size == holders.size, every i, shift in shifts { Int(shift.id) == i }
 
 pub fn Rota.shift(self, id: ShiftId) -> read Shift { @shifts[Int(id)] }
 pub fn Rota.holder(self, id: ShiftId) -> PersonId { @holders[Int(id)] }

@@ -21,6 +21,21 @@ pub type Store {
 
   claim every trade, _ in @polls { not @decisions.has(trade) }
 
+  // All of a trade's shifts move in the step that records it as completed, and none moves
+  // otherwise.
+  claim every method {
+    every trade, _ in @decisions {
+      if @is_completed(trade) and not (old self).is_completed(trade) {
+        is_traded(old @holders, @holders, trade)
+      }
+    }
+  }
+
+  claim every method {
+    @holders == old @holders
+      or any trade, _ in @decisions { @is_completed(trade) and not (old self).is_completed(trade) }
+  }
+
   // A recorded outcome never changes.
   claim every method {
     every trade, decision in old @decisions { @decisions.get(trade) == decision }
@@ -75,6 +90,21 @@ spec fn Store.stands_by(self, letters: [Letter]) -> Bool {
 pub fn Store.receive(edit self, from: PersonId, message: ToStore, now: Duration) -> List<Letter> {
   claim @stands_by(result)
 
+  // A trade is completed just when all of its members have reserved in time.
+  claim every trade: Trade {
+    @is_completed(trade)
+      == ((old self).is_completed(trade)
+        or (message == :reserved(trade) and (old self).is_last_word(trade, from, now)))
+  }
+
+  // Nobody is counted for a trade without their own word on it.
+  claim every trade, poll in @polls {
+    every member in poll.reserved {
+      (message == :reserved(trade) and member == from)
+        or ((old @polls).get(trade) is some(before) and before.reserved.has(member))
+    }
+  }
+
   trade = match message {
     :reserved(about) | :refused(about, _) => about
   }
@@ -102,21 +132,18 @@ fn Store.tell_members(self, trade: Trade) -> List<Letter> {
 
 // Notes that `person` has reserved their shift. The first such word starts the trade's hold time.
 fn Store.hear_reserved(edit self, trade: Trade, person: PersonId, now: Duration) {
-  // A trade is completed just when all of its members have reserved in time.
   claim @is_completed(trade)
     == ((old self).is_completed(trade) or (old self).is_last_word(trade, person, now))
   claim every other: Trade {
     other == trade or @decisions.get(other) == (old @decisions).get(other)
   }
 
-  // Then all of its shifts move, and no others. Otherwise none does.
   claim if (old self).is_last_word(trade, person, now) {
     is_traded(old @holders, @holders, trade)
   } else {
     @holders == old @holders
   }
 
-  // Nobody is counted for a trade without their own word on it.
   claim every polled, poll in @polls {
     every member in poll.reserved {
       (polled == trade and member == person)
