@@ -21,3 +21,21 @@
 5. Once my phone can reach the store again, it shows the shifts that the store says are mine, and
    none of them stays reserved.
 6. The report tells the truth about what was traded, what collided and what expired.
+
+## Other rules
+- A shift whose `to` is at or before its `from` ends on the next day, so it lasts at most 24 hours.
+- Rest and weekly minutes may be met exactly. With no rest, shifts may touch but not overlap.
+- Names and skills are compared exactly as they're written. They can't be blank or have control
+  characters.
+- A scenario is refused if it has an unknown field or name, lists a person or a shift twice, or if
+  someone offers a shift twice, offers another's, accepts their own or accepts nothing.
+- A shorter circle is preferred to a better replacement. Between rival circles, the first to reserve
+  wins, so the most trades possible aren't promised.
+- A circle that collided or expired is proposed again, as a new trade, if it's still possible once
+  there's fresh news from the member who held it up.
+- An offline node keeps working, and a crashed one doesn't. Messages to or from either are lost.
+- The hold time starts when the store first hears of a reservation for the trade, and starts again
+  if the store crashes.
+- The store's roster is the one that counts. A trade that's undecided when the run ends has no
+  effect, and a completed one stands even if a member's phone never hears of it. The report lists
+  both.
