@@ -53,7 +53,7 @@ In src/, phone, diary and board are the phone's rules, and store is the store's.
 simulation modules drive them.
 
 ## What's proved
-These are proved of each step of one node, whatever messages it gets.
+These are proved of each step that one node finishes, whatever messages it gets.
 - **The store** has one holder for each shift. It completes a trade just when every member's own
   word has reached it in time. All of that trade's shifts then move together, and no shift moves
   otherwise. It never changes an outcome, or announces one that it hasn't recorded.
@@ -70,8 +70,8 @@ These are proved of each step of one node, whatever messages it gets.
 **Only tested:** that the nodes together keep the rules in NOTES.md, so that the store's roster and
 the phones agree. The tests check that after every event, in generated shops with crashes and bad
 networks. Also only tested are that phones catch up after an outage, that circles are found until
-none is left, reading the scenario, and the report. Saving is simulated: a crash comes between two
-steps, and keeps all that was saved.
+none is left, when a hold time runs out, reading the scenario, and the report. Saving is simulated:
+a crash comes between two steps, and keeps all that was saved.
 
 ## Size
 With the default times, 200 people with 3,200 shifts take about a second, and 2,000 with 32,000

@@ -36,12 +36,15 @@ spec fn Phone.stands_by(self, letters: [Letter]) -> Bool {
   }
 }
 
-// No shift has changed hands, and no reservation has been given up.
+// No limit, offer or shift has changed, and no reservation has been given up.
 spec fn keeps_promises(before: Diary, after: Diary) -> Bool {
-  after.slots.size == before.slots.size and every i, slot in before.slots {
-    after.slots[i].shift == slot.shift
-      and (slot.reservation is none or after.slots[i].reservation == slot.reservation)
-  }
+  after.limits == before.limits
+    and after.slots.size == before.slots.size
+    and every i, slot in before.slots {
+      after.slots[i].shift == slot.shift
+        and after.slots[i].accepts == slot.accepts
+        and (slot.reservation is none or after.slots[i].reservation == slot.reservation)
+    }
 }
 
 pub fn Phone.new(owner: PersonId, take diary: Diary, people: Size) -> Phone {
@@ -63,10 +66,13 @@ pub fn Phone.receive(edit self, rota: Rota, message: ToPhone) -> List<Letter> {
   // Only the store's word ends a reservation, and only the one for that trade. The phone has no
   // timeout of its own, since the trade may have been completed while it was out of touch.
   claim if message is :decided(trade, outcome) {
-    @diary.slots.size == old @diary.slots.size and every i, slot in old @diary.slots {
-      @diary.slots[i] == slot
-        or (slot.is_reserved_for(trade) and @diary.slots[i] == slot.settled(outcome is :completed))
-    }
+    @diary.limits == old @diary.limits
+      and @diary.slots.size == old @diary.slots.size
+      and every i, slot in old @diary.slots {
+        @diary.slots[i] == slot
+          or (slot.is_reserved_for(trade)
+            and @diary.slots[i] == slot.settled(outcome is :completed))
+      }
   } else {
     keeps_promises(old @diary, @diary)
   }
