@@ -1,7 +1,7 @@
 // Generates small, busy shops, in which many trades overlap and the limits are tight.
 import random
 import ./diary { Diary, Limits, Slot }
-import ./network { Links, Node, Outage }
+import ./network { Links, Node, Outage, OutageKind }
 import ./rota { PersonId, Rota, Shift, ShiftId }
 import ./samples { shift }
 import ./scenario { Scenario }
@@ -81,4 +81,34 @@ pub fn stormy_shop(seed: Int) -> Scenario {
 
   shop.settling_time = 300s
   shop
+}
+
+// A stormy shop in which up to three phones go down for good, at any point in their trades.
+pub fn shop_with_lost_phones(seed: Int) -> Scenario {
+  var rng = random.stream(seed, 3), shop = stormy_shop(seed)
+  for _ in 0..rng.between(1, 3) {
+    shop.outages.push(lasting_outage(edit rng, :phone(PersonId(rng.below(shop.people.size)))))
+  }
+
+  shop
+}
+
+// The same, where a message may also outlast the hold time, and the store may go down for good.
+pub fn harsh_shop(seed: Int) -> Scenario {
+  var rng = random.stream(seed, 4), shop = shop_with_lost_phones(seed)
+  shop.hold_time = rng.between(1, 20) * 1s
+  shop.links.max_delay_ms = u32(shop.hold_time.ms() * rng.between(1, 3))
+  if rng.chance(0.2) { shop.links.min_delay_ms = u32(shop.hold_time.ms()) }
+  if rng.chance(0.2) { shop.outages.push(lasting_outage(edit rng, :store)) }
+  shop.settling_time = 700s
+  shop
+}
+
+fn lasting_outage(edit rng: random.Rng, node: Node) -> Outage {
+  kind: OutageKind = if rng.chance(0.5) { :crash } else { :offline }
+  Outage { node, kind, from: rng.below(100_000) * 1ms, until: none }
+}
+
+pub fn is_down_for_good(shop: Scenario, node: Node) -> Bool {
+  shop.outages.any(outage => outage.node == node and outage.until is none)
 }

@@ -1,7 +1,7 @@
 // The rules of NOTES.md for the nodes together. The checks here work from the rosters alone, and
 // use none of the diary's arithmetic.
 import ./rota { Shift }
-import ./shops { calm_shop, stormy_shop }
+import ./shops { calm_shop, harsh_shop, is_down_for_good, shop_with_lost_phones, stormy_shop }
 
 fn accepts_of(shop: Scenario, gives: Int) -> List<Int> {
   slots = shop.diaries[Int(shop.rota.holders[gives])].slots
@@ -85,9 +85,10 @@ fn is_settled(simulation: Simulation) -> Bool {
   simulation.phones.all(device => device.diary.pending().is_empty())
 }
 
-// Whether the shifts in `path` begin a circle that could still be traded.
+// Whether the shifts in `path` begin a circle that could still be traded, by phones that are up.
 fn has_circle(shop: Scenario, holders: [PersonId], path: List<Int>) -> Bool {
   last = path[path.size - 1]
+  if is_down_for_good(shop, :phone(holders[last])) { return false }
   accepts_of(shop, last).any(
     next => may_swap(shop, holders, last, next)
       and (next == path[0]
@@ -118,6 +119,21 @@ test "given time after the outages, no circle is left" (seed: u32) {
   expect_no_circle_left(shop, run(shop))
 }
 
+test "the rules hold with late messages and lost nodes, and phones in reach catch up" (seed: u32) {
+  set_time_limit(120s)
+  shop = harsh_shop(seed)
+  simulation = checked_run(shop)
+  for device in simulation.phones {
+    if is_down_for_good(shop, :store) or is_down_for_good(shop, :phone(device.owner)) { continue }
+    expect device.diary.pending().is_empty()
+  }
+}
+
+test "phones that are down for good don't stop the others from trading" (seed: u32) {
+  shop = Scenario { ..shop_with_lost_phones(seed), trading_time: 1000s, hold_time: 60s }
+  expect_no_circle_left(shop, run(shop))
+}
+
 test "a seed repeats its run" (seed: u32) {
   expect run(stormy_shop(seed)).store == run(stormy_shop(seed)).store
 }
@@ -143,4 +159,28 @@ test "the generated shops reach every way for a trade to end" {
     "circle of 2", "circle of 3", "circle of 4", "expired", "gone", "pending minutes",
     "pending rest", "reserved",
   ]
+}
+
+test "the harsh shops reach trades that outlive a node, and words that come too late" {
+  set_time_limit(120s)
+  var kinds = Set<Text>()
+  for seed in 0..150 {
+    shop = harsh_shop(seed)
+    simulation = run(shop)
+    for trade in simulation.phones.flat_map(device => device.diary.pending()) {
+      kinds.add(match simulation.store.outcome(trade) {
+        none => "left undecided"
+        some(:completed) => "completed unheard"
+        some(_) => "called off unheard"
+      })
+    }
+
+    if shop.links.min_delay_ms < shop.hold_time.ms() { continue }
+    for _, decision in simulation.store.decisions {
+      if decision.outcome is :expired(_) { kinds.add("expired by delay") }
+    }
+  }
+
+  expect kinds.keys().sorted()
+    == ["called off unheard", "completed unheard", "expired by delay", "left undecided"]
 }
