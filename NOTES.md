@@ -29,8 +29,11 @@
   characters.
 - A scenario is refused if it has an unknown field or name, lists a person or a shift twice, or if
   someone offers a shift twice, offers another's, accepts their own or accepts nothing.
-- A shorter circle is preferred to a better replacement. Between rival circles, the first to reserve
-  wins, so the most trades possible aren't promised.
+- A shorter circle is preferred to a better replacement. Of the equally short circles that a phone
+  has heard of and may propose, it takes its owner's best replacement, and then the next member's.
+  It doesn't wait for a better offer to arrive.
+- Between rival circles, the first to reserve wins. So neither the most trades possible nor anyone's
+  first choice is promised.
 - A circle that collided or expired is proposed again, as a new trade, if it's still possible once
   there's fresh news from the member who held it up.
 - An offline node keeps working, and a crashed one doesn't. Messages to or from either are lost.

@@ -31,8 +31,9 @@ pub fn Board.set_aside(edit self, person: PersonId) {
   @post(person, @notices[Int(person)].version, Map())
 }
 
-// Finds a shortest circle in which `me` gives `gives` for one of `accepts`. A circle is left to its
-// member with the lowest id, so that two phones never propose the same one.
+// Finds a shortest circle in which `me` gives `gives` for one of `accepts`. Of those, it's the one
+// with my best replacement, and then the next member's. A circle is left to its member with the
+// lowest id, so that two phones never propose the same one.
 pub fn Board.find_circle(
   self,
   rota: Rota,

@@ -86,7 +86,15 @@ fn Market.circles_from(self, path: List<Int>) -> List<List<Int>> {
   circles
 }
 
-test "the search finds a shortest circle whenever there is one" (seed: u32) {
+// How far down its list each member goes for their replacement, starting with the proposer.
+fn Market.ranks(self, circle: [Int]) -> List<Int> {
+  List.filled_by(circle.size, i => {
+    @accepts[circle[i]].find(circle[(i + 1) % circle.size])
+      else panic("a circle's legs are accepted")
+  })
+}
+
+test "the search finds the best of the shortest circles, whenever there is one" (seed: u32) {
   var rng = random.new(seed)
   size = rng.between(2, 24)
   market = Market {
@@ -96,9 +104,18 @@ test "the search finds a shortest circle whenever there is one" (seed: u32) {
 
   board = market.board(1)
   for gives in 0..size {
-    circles = market.circles_from([gives])
-    found = market.found(board, gives)
-    expect found.size == (circles.map(circle => circle.size).min() else 0)
-    expect found.is_empty() or circles.has(found)
+    best = market.circles_from([gives]).min_by(circle => (circle.size, market.ranks(circle)))
+    expect market.found(board, gives) == (best else [])
   }
+}
+
+test "a shorter circle comes first, then the proposer's choice, and then the next member's" {
+  var market = Market { holders: [0, 1, 2, 3, 4], accepts: [[2, 1], [3, 4], [4, 3], [0], [0]] }
+  expect market.found(market.board(1), 0) == [0, 2, 4]
+
+  market.accepts[0] = [1, 2]
+  expect market.found(market.board(1), 0) == [0, 1, 3]
+
+  market.accepts[0] = [1, 2, 4]
+  expect market.found(market.board(1), 0) == [0, 4]
 }

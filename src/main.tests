@@ -65,6 +65,31 @@ test "a trade stands if a member's phone dies after it has reserved" with scenar
   })
 }
 
+// ann can swap with bo or with cy. Her phone only starts once theirs have heard from each other.
+const two_choices = """
+  \{"shifts": [
+    \{"id": "mon", "date": "2027-01-11", "from": "09:00", "to": "17:00", "holder": "ann"},
+    \{"id": "tue", "date": "2027-01-12", "from": "09:00", "to": "17:00", "holder": "bo"},
+    \{"id": "wed", "date": "2027-01-13", "from": "09:00", "to": "17:00", "holder": "cy"}],
+   "people": [
+    \{"name": "ann", "rest_minutes": 660, "weekly_minutes": 2400,
+     "offers": [\{"gives": "mon", "accepts": CHOICES}],
+     "outages": [\{"kind": "crash", "from_seconds": 0, "until_seconds": 200}]},
+    \{"name": "bo", "rest_minutes": 660, "weekly_minutes": 2400,
+     "offers": [\{"gives": "tue", "accepts": ["mon"]}]},
+    \{"name": "cy", "rest_minutes": 660, "weekly_minutes": 2400,
+     "offers": [\{"gives": "wed", "accepts": ["mon"]}]}]}
+  """
+
+test "a phone that has heard of two swaps takes the one that's listed first" with scenarios {
+  (best, other) = each(("tue", "wed"), ("wed", "tue"))
+  with_tool(() => {
+    source = two_choices.replace("CHOICES", "[\"{best}\", \"{other}\"]")
+    text = run_command("-", input: source).stdout
+    expect text.contains("1 completed, 0 collided") and text.contains("ann: mon for {best}\n")
+  })
+}
+
 test "an empty shop has an empty roster" with scenarios {
   with_tool(() => {
     expect run_command("-", input: `{"shifts": [], "people": []}`).stdout

@@ -13,10 +13,10 @@ fn three_days() -> Rota {
   }
 }
 
-fn phone_of(person: PersonId, accepts: [Int]) -> Phone {
-  slot = Slot { shift: three_days().shifts[Int(person)], accepts: accepts.map(id => ShiftId(id)) }
+fn phone_of(person: PersonId, accepts: [Int], rota: Rota = three_days()) -> Phone {
+  slot = Slot { shift: rota.shifts[Int(person)], accepts: accepts.map(id => ShiftId(id)) }
   limits = Limits { skills: [], rest_minutes: 660, weekly_minutes: 2400 }
-  Phone.new(person, Diary.new(limits, [slot]), 3)
+  Phone.new(person, Diary.new(limits, [slot]), rota.holders.size)
 }
 
 fn Phone.hear_from(edit self, edit other: Phone) {
@@ -38,6 +38,23 @@ test "an offer is passed along by a third phone, and leads to one proposal" {
   first.hear_from(edit third)
   expect first.propose(three_days()) == announcement(swap_with_bo(1))
   expect first.propose(three_days()).is_empty()
+}
+
+test "a phone advertises its owner's replacements best first, and the proposer follows that" {
+  rota = Rota {
+    shifts: List.filled_by(4, day => shift(day, day * 24 + 9, day * 24 + 17)),
+    holders: List.filled_by(4, person => PersonId(person)),
+  }
+
+  (best, other) = each((2, 3), (3, 2))
+  accepts: List<List<Int>> = [[1], [best, other], [0], [0]]
+  var phones = List.filled_by(4, id => phone_of(PersonId(id), accepts[id], rota))
+  for id in 1..4 {
+    :to_phone(_, message) = phones[id].share_offers(rota, ann) else panic("offers go to phones")
+    _ = phones[0].receive(rota, message)
+  }
+
+  expect phones[0].propose(rota) == announcement(trade_of(1, [(0, 0), (1, 1), (best, best)]))
 }
 
 test "a replacement that doesn't fit isn't advertised" {
