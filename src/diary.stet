@@ -1,6 +1,6 @@
 // One person's shifts and reservations, and the check that lets them into a trade.
 import ./rota { Shift, ShiftId, Week, are_apart, week_of }
-import ./trade { Refusal, Trade }
+import ./trade { Refusal, Trade, TradeId }
 
 pub data Limits { skills: List<Text>, rest_minutes: u32, weekly_minutes: u32 }
 
@@ -87,6 +87,68 @@ spec fn Diary.fits(self, at: Int, takes: Shift) -> Bool {
     }
 }
 
+// Whether all that `reason` says about swapping `gives` for `takes` is so.
+pub spec fn Diary.bears_out(self, gives: ShiftId, takes: Shift, reason: Refusal) -> Bool {
+  at = @position(gives) else return reason is :not_held
+  slot = @slots[at]
+  match reason {
+    :not_held => false
+    :not_accepted => not slot.accepts.has(takes.id)
+    :reserved_for(rival) => slot.reservation is some(held) and held.trade.id == rival
+    :lacks_skill(skill) => takes.skills.has(skill) and not @limits.skills.has(skill)
+    :too_little_rest(beside, pending) => @is_too_close(at, takes, beside, pending)
+    :too_many_minutes(week, pending) => @is_too_long(slot.shift, takes, week, pending)
+  }
+}
+
+// Whether `takes` leaves too little rest around `beside`, which the person holds in another slot,
+// or would get by the pending trade.
+spec fn Diary.is_too_close(
+  self,
+  at: Int,
+  takes: Shift,
+  beside: ShiftId,
+  pending: TradeId?,
+) -> Bool {
+  rest = @limits.rest_minutes
+  any j, other in @slots {
+    j != at and match pending {
+      none => other.shift.id == beside and not are_apart(takes, other.shift, rest)
+      some(rival) => other.reservation is some(held)
+        and held.trade.id == rival
+        and held.takes.id == beside
+        and not are_apart(takes, held.takes, rest)
+    }
+  }
+}
+
+// Whether the swap adds minutes that take the week over its limit. Pending trades are blamed only
+// if it would fit without them, and then they're just the ones that add minutes to that week.
+spec fn Diary.is_too_long(
+  self,
+  gives: Shift,
+  takes: Shift,
+  week: Week,
+  pending: [TradeId],
+) -> Bool {
+  gain = takes.minutes_in(week) - gives.minutes_in(week)
+  gain > 0
+    and most_minutes(@slots, week) + gain > @limits.weekly_minutes
+    and if minutes(@slots, week) + gain > @limits.weekly_minutes {
+      pending.is_empty()
+    } else {
+      every id: TradeId {
+        pending.has(id) == any slot in @slots { slot.gains_by(id, week) }
+      }
+    }
+}
+
+spec fn Slot.gains_by(self, id: TradeId, week: Week) -> Bool {
+  @reservation is some(held)
+    and held.trade.id == id
+    and held.takes.minutes_in(week) > @shift.minutes_in(week)
+}
+
 fn Slot.most_minutes_in(self, week: Week) -> Int {
   held = @reservation else return @shift.minutes_in(week)
   max(@shift.minutes_in(week), held.takes.minutes_in(week))
@@ -115,6 +177,9 @@ pub fn Diary.refusal(self, gives: ShiftId, takes: Shift) -> Refusal? {
   // A swap is refused only if it could break a rule.
   claim (result is none) == (@position(gives) is some(at) and @fits(at, takes))
 
+  // The reason that's given is true.
+  claim if result is some(reason) { @bears_out(gives, takes, reason) }
+
   at = @position(gives) else return :not_held
   slot = @slots[at]
   if not slot.accepts.has(takes.id) { return :not_accepted }
@@ -131,6 +196,9 @@ pub fn Diary.refusal(self, gives: ShiftId, takes: Shift) -> Refusal? {
 fn Diary.rest_refusal(self, at: Size, takes: Shift) -> Refusal? {
   claim (result is none)
     == every j, other in @slots { j == at or leaves_rest(@limits, takes, other) }
+  claim if result is some(reason) {
+    reason is :too_little_rest(beside, pending) and @is_too_close(at, takes, beside, pending)
+  }
 
   for j, other in @slots {
     if j == at { continue }
