@@ -41,11 +41,22 @@ pub fn Board.find_circle(
   gives: ShiftId,
   accepts: Set<ShiftId>,
 ) -> Circle? {
+  // The circle starts with a swap that I asked for, and its other members come after me.
+  claim if result is some(legs) {
+    legs[0].gives == gives
+      and accepts.has(legs[0].takes)
+      and every i in 1..legs.size { legs[i].person > me }
+  }
+
   // A chain is the shifts after mine, each accepted for the one before it.
   var chains: List<List<ShiftId>> = [[]]
   for _ in 1..longest_circle {
+    invariant every chain in chains { can_follow(rota, me, accepts, chain) }
+
     var longer = List<List<ShiftId>>(), reached = Map<ShiftId, List<PersonId>>()
     for chain in chains {
+      invariant every next in longer { can_follow(rota, me, accepts, next) }
+
       wanted = if chain.last() is some(last) {
         @accepted_for(rota, last) else continue
       } else {
@@ -53,6 +64,8 @@ pub fn Board.find_circle(
       }
 
       for shift in wanted {
+        invariant every next in longer { can_follow(rota, me, accepts, next) }
+
         giver = rota.holder(shift)
         if giver <= me or chain.any(earlier => rota.holder(earlier) == giver) { continue }
         replacements = @accepted_for(rota, shift) else continue
@@ -74,11 +87,21 @@ pub fn Board.find_circle(
   none
 }
 
+spec fn can_follow(rota: Rota, me: PersonId, accepts: Set<ShiftId>, chain: [ShiftId]) -> Bool {
+  (chain.is_empty() or accepts.has(chain[0]))
+    and every shift in chain { rota.holders.get(Int(shift)) is some(giver) and giver > me }
+}
+
 fn Board.accepted_for(self, rota: Rota, shift: ShiftId) -> read Set<ShiftId>? {
   @notices[Int(rota.holder(shift))].offers.get(shift)
 }
 
 fn circle_of(rota: Rota, shifts: [ShiftId]) -> Circle {
+  claim result.size == shifts.size and result[0].takes == shifts[1]
+  claim every i, leg in result {
+    leg.gives == shifts[i] and rota.holders.get(Int(shifts[i])) == leg.person
+  }
+
   List.filled_by(shifts.size, i => Leg {
     person: rota.holder(shifts[i]),
     gives: shifts[i],

@@ -25,25 +25,105 @@ pub type Phone {
     }
   }
 
-// The store is told that a shift is reserved only if it is, and only in the owner's name.
-spec fn Phone.stands_by(self, letters: [Letter]) -> Bool {
+  // A trade reserves at most one shift, so its outcome leaves nothing behind.
+  claim every i, slot in @diary.slots {
+    every j, other in @diary.slots {
+      if i != j and slot.reservation is some(held) { not other.is_reserved_for(held.trade) }
+    }
+  }
+
+  claim every method { @owner == old @owner }
+
+  // A trade counts as ended only once its outcome has arrived.
+  claim every method except [receive, finish] {
+    every id in @ended { (old @ended).has(id) }
+  }
+
+// The store is told that a shift is reserved only if it is, and only in the owner's name. Only a
+// member of such a trade is asked to join it. No letter is an outcome or a refusal.
+pub spec fn Phone.stands_by(self, letters: [Letter]) -> Bool {
   every letter in letters {
     match letter {
       :to_store(from, :reserved(trade)) => from == @owner and @diary.is_reserved_for(trade)
-      :to_phone(_, :decided(_, _)) => false
-      else => true
+      :to_phone(to, :reserve(trade)) => @diary.is_reserved_for(trade) and trade.has_member(to)
+      :to_phone(_, :offers(_)) => true
+      :to_store(_, :refused(_, _)) | :to_phone(_, :decided(_, _)) => false
     }
   }
 }
 
-// No limit, offer or shift has changed, and no reservation has been given up.
-spec fn keeps_promises(before: Diary, after: Diary) -> Bool {
+// Whether the letters are one refusal, in the owner's name and for a true reason, of a trade that
+// they're in and haven't reserved.
+pub spec fn Phone.refuses(self, rota: Rota, trade: Trade, letters: [Letter]) -> Bool {
+  letters is [:to_store(from, :refused(about, reason))]
+    and from == @owner
+    and about == trade
+    and not @diary.is_reserved_for(trade)
+    and trade.leg_of(@owner) is some(leg)
+    and rota.shifts.get(Int(leg.takes)) is some(takes)
+    and @diary.bears_out(leg.gives, takes, reason)
+}
+
+// Whether the owner could take their part in the trade.
+spec fn Phone.has_room_for(self, rota: Rota, trade: Trade) -> Bool {
+  trade.leg_of(@owner) is some(leg)
+    and rota.shifts.get(Int(leg.takes)) is some(takes)
+    and @diary.refusal(leg.gives, takes) is none
+}
+
+// Whether a request to reserve was answered. Only a repeat, or one that was overtaken by its
+// outcome, is ignored.
+spec fn is_answered(
+  before: Phone,
+  after: Phone,
+  rota: Rota,
+  trade: Trade,
+  letters: [Letter],
+) -> Bool {
+  if before.ended.has(trade.id) or before.diary.is_reserved_for(trade) {
+    letters.is_empty() and after.diary == before.diary
+  } else if before.has_room_for(rota, trade) {
+    after.stands_by(letters) and announces(letters, before.owner, trade)
+  } else {
+    after.refuses(rota, trade, letters) and after.diary == before.diary
+  }
+}
+
+spec fn announces(letters: [Letter], person: PersonId, trade: Trade) -> Bool {
+  letters.has(:to_store(person, :reserved(trade)))
+}
+
+// No limit, offer or shift has changed, and no reservation has been given up. A new one was checked
+// against the very times and skills that the rota gives its shift.
+pub spec fn keeps_promises(rota: Rota, before: Diary, after: Diary) -> Bool {
   after.limits == before.limits
     and after.slots.size == before.slots.size
     and every i, slot in before.slots {
       after.slots[i].shift == slot.shift
         and after.slots[i].accepts == slot.accepts
-        and (slot.reservation is none or after.slots[i].reservation == slot.reservation)
+        and (after.slots[i].reservation == slot.reservation
+          or (slot.reservation is none
+            and after.slots[i].reservation is some(held)
+            and rota.has(held.takes)))
+    }
+}
+
+// Whether the trade's reservation has ended as the outcome says, and nothing else has changed.
+pub spec fn carries_out(before: Diary, after: Diary, trade: Trade, outcome: Outcome) -> Bool {
+  after.limits == before.limits
+    and after.slots.size == before.slots.size
+    and every i, slot in before.slots {
+      now = after.slots[i]
+      if slot.reservation is some(held) and held.trade == trade {
+        now.reservation is none
+          and if outcome is :completed {
+            now.shift == held.takes and now.accepts.is_empty()
+          } else {
+            now.shift == slot.shift and now.accepts == slot.accepts
+          }
+      } else {
+        now == slot
+      }
     }
 }
 
@@ -61,20 +141,22 @@ pub fn Phone.crash(edit self) {
 }
 
 pub fn Phone.receive(edit self, rota: Rota, message: ToPhone) -> List<Letter> {
-  claim @stands_by(result)
+  claim if message is :reserve(trade) {
+    is_answered(old self, self, rota, trade, result)
+  } else {
+    result.is_empty()
+  }
 
-  // Only the store's word ends a reservation, and only the one for that trade. The phone has no
+  // The store's word always ends that trade's reservation, and nothing else does. The phone has no
   // timeout of its own, since the trade may have been completed while it was out of touch.
   claim if message is :decided(trade, outcome) {
-    @diary.limits == old @diary.limits
-      and @diary.slots.size == old @diary.slots.size
-      and every i, slot in old @diary.slots {
-        @diary.slots[i] == slot
-          or (slot.is_reserved_for(trade)
-            and @diary.slots[i] == slot.settled(outcome is :completed))
-      }
+    carries_out(old @diary, @diary, trade, outcome)
   } else {
-    keeps_promises(old @diary, @diary)
+    keeps_promises(rota, old @diary, @diary)
+  }
+
+  claim every id in @ended {
+    (old @ended).has(id) or (message is :decided(trade, _) and trade.id == id)
   }
 
   match message {
@@ -87,7 +169,8 @@ pub fn Phone.receive(edit self, rota: Rota, message: ToPhone) -> List<Letter> {
 }
 
 fn Phone.join(edit self, rota: Rota, trade: Trade) -> List<Letter> {
-  claim @stands_by(result) and keeps_promises(old @diary, @diary) and @owner == old @owner
+  claim is_answered(old self, self, rota, trade, result)
+  claim keeps_promises(rota, old @diary, @diary)
 
   if @ended.has(trade.id) or @diary.is_reserved_for(trade) { return [] }
   leg = trade.leg_of(@owner) else panic("a trade is only sent to its members")
@@ -109,9 +192,9 @@ fn Phone.announce(self, trade: Trade) -> List<Letter> {
 }
 
 fn Phone.finish(edit self, trade: Trade, outcome: Outcome) {
+  @diary.settle(trade, outcome is :completed)
   if @ended.has(trade.id) { return }
   @ended.add(trade.id)
-  @diary.settle(trade, outcome is :completed)
 
   // Waiting for fresh news stops the same doomed circle from tying up shifts again and again.
   match outcome {
@@ -123,16 +206,21 @@ fn Phone.finish(edit self, trade: Trade, outcome: Outcome) {
 // Announces each pending trade again. The store answers with the outcome once there is one.
 pub fn Phone.remind(self) -> List<Letter> {
   claim @stands_by(result)
+  claim every slot in @diary.slots {
+    if slot.reservation is some(held) { announces(result, @owner, held.trade) }
+  }
 
   @diary.pending().flat_map(trade => @announce(trade))
 }
 
 // Starts a trade for each offered shift that has a circle.
 pub fn Phone.propose(edit self, rota: Rota) -> List<Letter> {
-  claim @stands_by(result) and keeps_promises(old @diary, @diary)
+  claim @stands_by(result) and keeps_promises(rota, old @diary, @diary)
 
   var letters = List<Letter>()
   for at in 0..@diary.slots.size {
+    invariant @stands_by(letters) and keeps_promises(rota, old @diary, @diary)
+
     slot = @diary.slots[at]
     legs = @board.find_circle(rota, @owner, slot.shift.id, @could_take(rota, slot)) else continue
     @proposals += 1
@@ -160,5 +248,9 @@ pub fn Phone.share_offers(edit self, rota: Rota, colleague: PersonId) -> Letter 
 
 // The accepted replacements that fit just now. Nobody else learns why the others don't.
 fn Phone.could_take(self, rota: Rota, slot: Slot) -> Set<ShiftId> {
+  claim every id in result {
+    if rota.shifts.get(Int(id)) is some(takes) { @diary.refusal(slot.shift.id, takes) is none }
+  }
+
   Set.of(slot.accepts.filter(id => @diary.refusal(slot.shift.id, rota.shift(id)) is none))
 }

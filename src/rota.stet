@@ -27,6 +27,9 @@ pub data Rota { shifts: List<Shift>, holders: List<PersonId> }
 pub fn Rota.shift(self, id: ShiftId) -> read Shift { @shifts[Int(id)] }
 pub fn Rota.holder(self, id: ShiftId) -> PersonId { @holders[Int(id)] }
 
+// Whether the shift has just the times and skills that were published under its id.
+pub spec fn Rota.has(self, shift: Shift) -> Bool { @shifts.get(Int(shift.id)) == shift }
+
 pub fn midnight_of(date: time.Date) -> Minute {
   (date.day_number() + days_since_monday) * minutes_per_day
 }

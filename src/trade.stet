@@ -26,6 +26,10 @@ pub fn Trade.leg_of(self, person: PersonId) -> Leg? {
   @legs.first_where(leg => leg.person == person)
 }
 
+pub spec fn Trade.has_member(self, person: PersonId) -> Bool {
+  any leg in @legs { leg.person == person }
+}
+
 // Every trade reserves its members' shifts in the order of their ids. So of two trades that want
 // the same shifts, the second is stopped at the first one that they share, and can't spoil the
 // other by reserving a later one.
