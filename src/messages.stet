@@ -9,3 +9,9 @@ pub type ToStore = reserved(Trade) | refused(Trade, Refusal)
 pub type Letter =
   | to_phone(to: PersonId, message: ToPhone)
   | to_store(from: PersonId, message: ToStore)
+
+pub fn ToStore.trade(self) -> read Trade {
+  match self {
+    :reserved(trade) | :refused(trade, _) => trade
+  }
+}

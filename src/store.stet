@@ -41,6 +41,18 @@ pub type Store {
     every trade, decision in old @decisions { @decisions.get(trade) == decision }
   }
 
+  // Nobody's word is dropped, and no deadline is put off, except by a crash.
+  claim every method except [crash] {
+    every trade, before in old @polls {
+      @decisions.has(trade)
+        or (@polls.get(trade) is some(poll)
+          and poll.deadline == before.deadline
+          and every member in before.reserved { poll.reserved.has(member) })
+    }
+  }
+
+  claim every method { @hold_time == old @hold_time }
+
 pub fn Store.new(holders: [PersonId], hold_time: Duration) -> Store {
   Store { hold_time, holders: copy holders }
 }
@@ -86,6 +98,34 @@ spec fn Store.stands_by(self, letters: [Letter]) -> Bool {
   }
 }
 
+// Whether the trade has been called off just now, after its deadline, in the name of a member who
+// hadn't been counted.
+spec fn expires(before: Store, after: Store, trade: Trade, now: Duration) -> Bool {
+  before.polls.get(trade) is some(poll)
+    and poll.deadline <= now
+    and after.decisions.get(trade) is some(decision)
+    and decision.at == now
+    and decision.outcome is :expired(silent)
+    and trade.has_member(silent)
+    and not poll.reserved.has(silent)
+}
+
+// Whether the overdue trades have expired, and no other has been decided.
+spec fn expires_overdue(before: Store, after: Store, now: Duration) -> Bool {
+  every trade, poll in before.polls { now < poll.deadline or expires(before, after, trade, now) }
+    and every trade, _ in after.decisions {
+      before.decisions.has(trade) or expires(before, after, trade, now)
+    }
+}
+
+// Whether the trade has ended or has a deadline, and a word that came before that has been counted.
+spec fn counts(before: Store, after: Store, trade: Trade, person: PersonId, now: Duration) -> Bool {
+  after.decisions.has(trade)
+    or (after.polls.get(trade) is some(poll)
+      and (before.polls.has(trade) or poll.deadline == now + before.hold_time)
+      and (now >= poll.deadline or poll.reserved.has(person)))
+}
+
 // Every member is told of a new outcome. One who missed it gets it in reply to their next reminder.
 pub fn Store.receive(edit self, from: PersonId, message: ToStore, now: Duration) -> List<Letter> {
   claim @stands_by(result)
@@ -105,10 +145,27 @@ pub fn Store.receive(edit self, from: PersonId, message: ToStore, now: Duration)
     }
   }
 
-  trade = match message {
-    :reserved(about) | :refused(about, _) => about
+  // A collision is recorded with the name and the reason of the member who refused.
+  claim every trade, decision in @decisions {
+    (old @decisions).has(trade)
+      or (decision.at == now and match decision.outcome {
+        :completed => message == :reserved(trade)
+        :collided(person, reason) => person == from and message == :refused(trade, reason)
+        :expired(_) => false
+      })
   }
 
+  // No word is ignored, and a member who asks about a trade that has ended is told how.
+  claim match message {
+    :reserved(trade) => counts(old self, self, trade, from, now)
+    :refused(trade, _) => @decisions.has(trade)
+  }
+
+  claim if message.trade().has_member(from) and @decisions.get(message.trade()) is some(decision) {
+    result.has(:to_phone(from, :decided(message.trade(), decision.outcome)))
+  }
+
+  trade = message.trade()
   if @outcome(trade) is some(outcome) { return [:to_phone(from, :decided(trade, outcome))] }
   match message {
     :reserved(_) => @hear_reserved(trade, from, now)
@@ -120,6 +177,7 @@ pub fn Store.receive(edit self, from: PersonId, message: ToStore, now: Duration)
 
 pub fn Store.tick(edit self, now: Duration) -> List<Letter> {
   claim @stands_by(result) and trades_nothing(old self, self)
+  claim expires_overdue(old self, self, now)
 
   expired = @expire(now)
   expired.flat_map(trade => @tell_members(trade))
@@ -149,6 +207,11 @@ fn Store.hear_reserved(edit self, trade: Trade, person: PersonId, now: Duration)
       (polled == trade and member == person)
         or ((old @polls).get(polled) is some(before) and before.reserved.has(member))
     }
+  }
+
+  claim counts(old self, self, trade, person, now)
+  claim if not (old @decisions).has(trade) and @decisions.get(trade) is some(decision) {
+    decision == Decision { outcome: :completed, at: now }
   }
 
   if @decisions.has(trade) { return }
@@ -183,12 +246,26 @@ fn Store.hear_refusal(edit self, trade: Trade, person: PersonId, reason: Refusal
 
 // Calls off the trades whose hold time is up, and returns them.
 fn Store.expire(edit self, now: Duration) -> List<Trade> {
-  claim trades_nothing(old self, self)
+  claim trades_nothing(old self, self) and expires_overdue(old self, self, now)
 
   overdue = @polls.entry_list().filter(entry => now >= entry.value.deadline)
-  for entry in overdue {
+  prove every entry in overdue {
+    @polls.get(entry.key) == entry.value and now >= entry.value.deadline
+  }
+
+  prove every trade, poll in @polls {
+    now < poll.deadline or any entry in overdue { entry.key == trade }
+  }
+
+  for done, entry in overdue {
+    invariant every i in 0..done { expires(old self, self, overdue[i].key, now) }
+    invariant every trade, _ in @decisions {
+      (old @decisions).has(trade) or expires(old self, self, trade, now)
+    }
+
     silent = entry.key.reserving_order().first_where(person => not entry.value.reserved.has(person))
       else panic("a trade is completed as soon as its last member has reserved")
+    prove entry.key.has_member(silent)
     _ = @polls.swap_remove(entry.key)
     @decisions[entry.key] = Decision { outcome: :expired(silent), at: now }
   }
@@ -197,7 +274,7 @@ fn Store.expire(edit self, now: Duration) -> List<Trade> {
 }
 
 pub fn Store.crash(edit self) {
-  claim trades_nothing(old self, self)
+  claim trades_nothing(old self, self) and identical(@decisions, old @decisions)
 
   @polls.clear()
 }

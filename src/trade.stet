@@ -33,7 +33,11 @@ pub spec fn Trade.has_member(self, person: PersonId) -> Bool {
 // Every trade reserves its members' shifts in the order of their ids. So of two trades that want
 // the same shifts, the second is stopped at the first one that they share, and can't spoil the
 // other by reserving a later one.
-pub fn Trade.reserving_order(self) -> List<PersonId> { @legs.map(leg => leg.person).sorted() }
+pub fn Trade.reserving_order(self) -> List<PersonId> {
+  claim every person in result { @has_member(person) }
+
+  @legs.map(leg => leg.person).sorted()
+}
 
 // Why a person can't take their part in a trade. `pending` names their other trades that are in the
 // way, if the shifts that they already hold aren't reason enough.
