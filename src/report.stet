@@ -1,14 +1,14 @@
 // Puts the end of a run into words: the new roster, and what became of each trade and offer.
 import unicode
 import ./diary { Diary }
+import ./nodes { Nodes }
 import ./rota { Minute, PersonId, ShiftId, date_of, minutes_per_day, minutes_per_week }
 import ./scenario { Scenario }
-import ./simulation { Simulation }
 import ./trade { Leg, Outcome, Refusal, Trade, TradeId }
 
-type Report { scenario: read Scenario, run: read Simulation, traded_in: Map<ShiftId, TradeId> }
+type Report { scenario: read Scenario, run: read Nodes, traded_in: Map<ShiftId, TradeId> }
 
-pub fn render(scenario: Scenario, run: Simulation) -> Text {
+pub fn render(scenario: Scenario, run: Nodes) -> Text {
   var traded_in = Map<ShiftId, TradeId>()
   for trade, decision in run.store.decisions {
     if decision.outcome is :completed {

@@ -1,4 +1,5 @@
 import ./shops { stormy_shop }
+import ./simulation
 
 const stormy: [u8] = embed "../examples/stormy.json"
 

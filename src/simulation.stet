@@ -2,10 +2,9 @@
 import random
 import ./messages { Letter }
 import ./network { Network, Node }
-import ./phone { Phone }
-import ./rota { PersonId, Rota }
+import ./nodes { Nodes }
+import ./rota { PersonId }
 import ./scenario { Scenario }
-import ./store { Store }
 
 // How often each node acts by itself.
 const tick_period = 5s
@@ -17,10 +16,8 @@ data Scheduled { at: Duration, order: Int, event: Event }
 
 fn is_earlier(a: Scheduled, b: Scheduled) -> Bool { (a.at, a.order) < (b.at, b.order) }
 
-pub type Simulation {
-  pub readonly store: Store,
-  pub readonly phones: List<Phone>,
-  rota: Rota,
+type Simulation {
+  nodes: Nodes,
   network: Network,
   rng: random.Rng,
   trading_ends: Duration,
@@ -30,18 +27,16 @@ pub type Simulation {
   scheduled: Int = 0,
 }
 
-pub fn run(scenario: Scenario) -> Simulation {
+// Returns the nodes as they are when the run ends.
+pub fn run(scenario: Scenario) -> Nodes {
   var simulation = Simulation.new(scenario)
   while simulation.step() {}
-  simulation
+  simulation.nodes
 }
 
 fn Simulation.new(scenario: Scenario) -> Simulation {
-  people = scenario.people.size
   var simulation = Simulation {
-    store: Store.new(scenario.rota.holders, scenario.hold_time),
-    phones: List.filled_by(people, id => Phone.new(PersonId(id), scenario.diaries[id], people)),
-    rota: scenario.rota,
+    nodes: Nodes.new(scenario),
     network: Network.new(scenario.links, scenario.outages, random.stream(scenario.seed, 0)),
     rng: random.stream(scenario.seed, 1),
     trading_ends: scenario.trading_time,
@@ -53,7 +48,7 @@ fn Simulation.new(scenario: Scenario) -> Simulation {
   }
 
   simulation.schedule(0s, :tick(:store))
-  for id in 0..people {
+  for id in 0..scenario.people.size {
     first_tick = simulation.rng.below(tick_period.ms()) * 1ms
     simulation.schedule(first_tick, :tick(:phone(PersonId(id))))
   }
@@ -76,29 +71,31 @@ fn Simulation.step(edit self) -> Bool {
       if @network.is_running(node, @now) { @send(node, @tick(node)) }
       @schedule(@now + tick_period, :tick(node))
     }
-    :crash(:store) => @store.crash()
-    :crash(:phone(person)) => @phones[Int(person)].crash()
-    :arrival(:to_store(from, message)) => if @network.is_connected(:store, @now) {
-      @send(:store, @store.receive(from, message, @now))
-    }
-    :arrival(:to_phone(to, message)) => if @network.is_connected(:phone(to), @now) {
-      @send(:phone(to), @phones[Int(to)].receive(@rota, message))
+    :crash(node) => @nodes.crash(node)
+    :arrival(letter) => if @network.is_connected(recipient(letter), @now) {
+      @send(recipient(letter), @nodes.deliver(letter, @now))
     }
   }
 
   true
 }
 
+fn recipient(letter: Letter) -> Node {
+  match letter {
+    :to_store(_, _) => :store
+    :to_phone(to, _) => :phone(to)
+  }
+}
+
 // Once trading has ended, the phones only see their pending trades through.
 fn Simulation.tick(edit self, node: Node) -> List<Letter> {
-  :phone(person) = node else return @store.tick(@now)
-  people = @phones.size
-  edit device = @phones[Int(person)]
-  var letters = device.remind()
+  :phone(person) = node else return @nodes.tick_store(@now)
+  people = @nodes.phones.size
+  var letters = @nodes.remind(person)
   if @now < @trading_ends and people > 1 {
     colleague = PersonId((Int(person) + @rng.between(1, people - 1)) % people)
-    letters.append(device.propose(@rota))
-    letters.push(device.share_offers(@rota, colleague))
+    letters.append(@nodes.propose(person))
+    letters.push(@nodes.share_offers(person, colleague))
   }
 
   letters

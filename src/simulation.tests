@@ -1,7 +1,9 @@
 // The rules of NOTES.md for the nodes together. The checks here work from the rosters alone, and
 // use none of the diary's arithmetic.
+import ./phone { Phone }
 import ./rota { Shift }
 import ./shops { calm_shop, harsh_shop, is_down_for_good, shop_with_lost_phones, stormy_shop }
+import ./store { Store }
 
 fn accepts_of(shop: Scenario, gives: Int) -> List<Int> {
   slots = shop.diaries[Int(shop.rota.holders[gives])].slots
@@ -47,25 +49,26 @@ fn may_swap(shop: Scenario, holders: [PersonId], gives: Int, takes: Int) -> Bool
 
 // Runs the shop, and checks after each event that the roster has changed only by a whole, allowed
 // circle that's recorded as completed.
-fn checked_run(shop: Scenario) -> Simulation {
+fn checked_run(shop: Scenario) -> Nodes {
   var simulation = Simulation.new(shop), holders = shop.rota.holders, seen = 0
   while simulation.step() {
-    if simulation.store.decisions.size > seen {
-      for entry in simulation.store.decisions.entry_list()[seen..] {
+    nodes = simulation.nodes
+    if nodes.store.decisions.size > seen {
+      for entry in nodes.store.decisions.entry_list()[seen..] {
         if entry.value.outcome is not :completed { continue }
         expect entry.key.legs.all(leg => holders[Int(leg.gives)] == leg.person)
         expect entry.key.legs.all(leg => may_swap(shop, holders, Int(leg.gives), Int(leg.takes)))
         for leg in entry.key.legs { holders[Int(leg.takes)] = leg.person }
       }
 
-      seen = simulation.store.decisions.size
+      seen = nodes.store.decisions.size
     }
 
-    expect simulation.store.holders == holders
-    for device in simulation.phones { expect_in_step(simulation.store, device) }
+    expect nodes.store.holders == holders
+    for device in nodes.phones { expect_in_step(nodes.store, device) }
   }
 
-  simulation
+  simulation.nodes
 }
 
 // A phone shows the store's roster, apart from completed trades that it hasn't heard of yet.
@@ -81,8 +84,8 @@ fn expect_in_step(record: Store, device: Phone) {
   }
 }
 
-fn is_settled(simulation: Simulation) -> Bool {
-  simulation.phones.all(device => device.diary.pending().is_empty())
+fn is_settled(nodes: Nodes) -> Bool {
+  nodes.phones.all(device => device.diary.pending().is_empty())
 }
 
 // Whether the shifts in `path` begin a circle that could still be traded, by phones that are up.
@@ -98,16 +101,16 @@ fn has_circle(shop: Scenario, holders: [PersonId], path: List<Int>) -> Bool {
   )
 }
 
-fn expect_no_circle_left(shop: Scenario, simulation: Simulation) {
-  for id in 0..shop.rota.shifts.size { expect not has_circle(shop, simulation.store.holders, [id]) }
+fn expect_no_circle_left(shop: Scenario, nodes: Nodes) {
+  for id in 0..shop.rota.shifts.size { expect not has_circle(shop, nodes.store.holders, [id]) }
 }
 
 test "on a calm network, trading goes on until no circle is left, and nothing expires" (seed: u32) {
   shop = calm_shop(seed)
-  simulation = checked_run(shop)
-  expect is_settled(simulation)
-  expect not simulation.store.decisions.any((_, decision) => decision.outcome is :expired(_))
-  expect_no_circle_left(shop, simulation)
+  nodes = checked_run(shop)
+  expect is_settled(nodes)
+  expect not nodes.store.decisions.any((_, decision) => decision.outcome is :expired(_))
+  expect_no_circle_left(shop, nodes)
 }
 
 test "the rules hold through crashes and a bad network, and every phone catches up" (seed: u32) {
@@ -122,8 +125,8 @@ test "given time after the outages, no circle is left" (seed: u32) {
 test "the rules hold with late messages and lost nodes, and phones in reach catch up" (seed: u32) {
   set_time_limit(120s)
   shop = harsh_shop(seed)
-  simulation = checked_run(shop)
-  for device in simulation.phones {
+  nodes = checked_run(shop)
+  for device in nodes.phones {
     if is_down_for_good(shop, :store) or is_down_for_good(shop, :phone(device.owner)) { continue }
     expect device.diary.pending().is_empty()
   }
@@ -166,9 +169,9 @@ test "the harsh shops reach trades that outlive a node, and words that come too 
   var kinds = Set<Text>()
   for seed in 0..150 {
     shop = harsh_shop(seed)
-    simulation = run(shop)
-    for trade in simulation.phones.flat_map(device => device.diary.pending()) {
-      kinds.add(match simulation.store.outcome(trade) {
+    nodes = run(shop)
+    for trade in nodes.phones.flat_map(device => device.diary.pending()) {
+      kinds.add(match nodes.store.outcome(trade) {
         none => "left undecided"
         some(:completed) => "completed unheard"
         some(_) => "called off unheard"
@@ -176,7 +179,7 @@ test "the harsh shops reach trades that outlive a node, and words that come too 
     }
 
     if shop.links.min_delay_ms < shop.hold_time.ms() { continue }
-    for _, decision in simulation.store.decisions {
+    for _, decision in nodes.store.decisions {
       if decision.outcome is :expired(_) { kinds.add("expired by delay") }
     }
   }
