@@ -19,6 +19,25 @@ pub data Scenario {
   hold_time: Duration,
 }
 
+// Whether each shift starts in its holder's diary, and in no other.
+pub spec fn Scenario.is_consistent(self) -> Bool {
+  every holder in @rota.holders { Int(holder) < @diaries.size }
+    and every id, diary in @diaries { lists_shifts_of(@rota, PersonId(id), diary.slots) }
+}
+
+// Whether the slots have just the person's shifts, each once and as it was published.
+pub spec fn lists_shifts_of(rota: Rota, person: PersonId, slots: [Slot]) -> Bool {
+  every slot in slots {
+    rota.has(slot.shift) and rota.holders.get(Int(slot.shift.id)) == person
+  }
+    and every i, slot in slots {
+      every j, other in slots { i == j or slot.shift.id != other.shift.id }
+    }
+    and every id, holder in rota.holders {
+      holder != person or any slot in slots { Int(slot.shift.id) == id }
+    }
+}
+
 pub data Invalid { message: Text }
 
 type Name = Text
@@ -64,6 +83,8 @@ data OutageEntry { kind: OutageKind, from_seconds: u32, until_seconds: u32? }
   where not (until_seconds is some(end) and end <= from_seconds), "must end after it starts"
 
 pub fn parse(source: [u8]) -> Scenario {
+  claim if succeeds { result.is_consistent() }
+
   file = json.decode_strict<ScenarioFile>(source) catch e { fail Invalid { message: "{e}" } }
   people = Names.new("person", file.people.map(person => Text(person.name)))
   shifts = Names.new("shift", file.shifts.map(shift => Text(shift.id)))
@@ -73,7 +94,11 @@ pub fn parse(source: [u8]) -> Scenario {
   }
 
   var diaries = List<Diary>(), outages = file.store_outages.map(entry => entry.to_outage(:store))
+  prove every holder in rota.holders { Int(holder) < file.people.size }
   for id, person in file.people {
+    invariant diaries.size == id
+    invariant every i, diary in diaries { lists_shifts_of(rota, PersonId(i), diary.slots) }
+
     diaries.push(person.to_diary(PersonId(id), rota, shifts))
     outages.append(person.outages.map(entry => entry.to_outage(:phone(PersonId(id)))))
   }
@@ -95,6 +120,10 @@ pub fn parse(source: [u8]) -> Scenario {
 type Names { noun: Text, positions: Map<Text, Size> }
 
 fn Names.new(noun: Str, names: [Text]) -> Names {
+  claim if succeeds {
+    every _, position in result.positions { position < names.size }
+  }
+
   var positions = Map<Text, Size>()
   for position, name in names {
     if positions.has(name) {
@@ -124,12 +153,18 @@ fn ShiftEntry.to_shift(self, id: ShiftId) -> Shift {
 }
 
 fn PersonEntry.to_diary(self, me: PersonId, rota: Rota, shifts: Names) -> Diary {
+  claim if succeeds { lists_shifts_of(rota, me, result.slots) }
+
   var slots = Map<ShiftId, Slot>()
-  for shift in rota.shifts {
+  for done, shift in rota.shifts {
+    invariant indexes_shifts_of(rota, me, slots, done)
+
     if rota.holder(shift.id) == me { slots[shift.id] = Slot { shift } }
   }
 
   for offer in @offers {
+    invariant indexes_shifts_of(rota, me, slots, rota.shifts.size)
+
     edit slot = slots.get(ShiftId(shifts.position(offer.gives)))
       else fail Invalid { message: "{@name} offers {offer.gives}, which is someone else's" }
     if not slot.accepts.is_empty() {
@@ -153,6 +188,21 @@ fn PersonEntry.to_diary(self, me: PersonId, rota: Rota, shifts: Names) -> Diary 
   }
 
   Diary.new(limits, slots.values())
+}
+
+// Whether the slots are for the person's shifts among the first `count`, each under its own id.
+spec fn indexes_shifts_of(
+  rota: Rota,
+  person: PersonId,
+  slots: Map<ShiftId, Slot>,
+  count: Int,
+) -> Bool {
+  every id, slot in slots {
+    slot.shift.id == id and rota.has(slot.shift) and rota.holders.get(Int(id)) == person
+  }
+    and every id, holder in rota.holders {
+      id >= count or holder != person or slots.has(ShiftId(id))
+    }
 }
 
 fn OutageEntry.to_outage(self, node: Node) -> Outage {
