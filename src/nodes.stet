@@ -1,19 +1,62 @@
 // The store and all the phones, with each step that one of them can take. When a step happens,
 // and what becomes of its letters, is up to the caller.
-import ./messages { Letter }
+import ./agreement { agrees }
+import ./messages { Letter, ToPhone, ToStore }
 import ./network { Node }
 import ./phone { Phone }
 import ./rota { PersonId, Rota }
 import ./scenario { Scenario }
-import ./store { Store }
+import ./store { Store, are_held }
+import ./trade { Trade }
 
 pub type Nodes {
   pub readonly rota: Rota,
   pub readonly store: Store,
   pub readonly phones: List<Phone>,
 }
+  // Everyone who holds a shift or is counted for a trade has a phone, which agrees with the store.
+  claim every id, phone in @phones { Int(phone.owner) == id }
+  claim @store.holders.size == @rota.shifts.size
+  claim every holder in @store.holders { Int(holder) < @phones.size }
+  claim every _, poll in @store.polls {
+    every member in poll.reserved { Int(member) < @phones.size }
+  }
+  claim every phone in @phones { agrees(@rota, @store, phone) }
+
+  // Only a member is ever named as having refused a trade.
+  claim every trade, decision in @store.decisions {
+    if decision.outcome is :collided(person, _) { trade.has_member(person) }
+  }
+
+  // A letter stays safe to deliver, however late it is and however often it arrives.
+  claim every method {
+    every letter: Letter {
+      if (old self).is_sound(letter) { @is_sound(letter) }
+    }
+  }
+
+// Whether what the letter says is still so, or can no longer matter.
+pub spec fn Nodes.is_sound(self, letter: Letter) -> Bool {
+  match letter {
+    :to_store(from, :reserved(trade)) => @store.decisions.has(trade) or @has_reserved(from, trade)
+    :to_store(from, :refused(trade, _)) => trade.has_member(from)
+    :to_phone(to, :reserve(trade)) => trade.has_member(to)
+    :to_phone(_, :decided(trade, outcome)) => @store.outcome(trade) == outcome
+    :to_phone(_, :offers(_)) => true
+  }
+}
+
+pub spec fn Nodes.are_sound(self, letters: [Letter]) -> Bool {
+  every letter in letters { @is_sound(letter) }
+}
+
+spec fn Nodes.has_reserved(self, person: PersonId, trade: Trade) -> Bool {
+  @phones.get(Int(person)) is some(phone) and phone.diary.is_reserved_for(trade)
+}
 
 pub fn Nodes.new(scenario: Scenario) -> Nodes {
+  proved require scenario.is_consistent()
+
   people = scenario.diaries.size
   Nodes {
     rota: scenario.rota,
@@ -23,27 +66,105 @@ pub fn Nodes.new(scenario: Scenario) -> Nodes {
 }
 
 pub fn Nodes.deliver(edit self, letter: Letter, now: Duration) -> List<Letter> {
+  proved require @is_sound(letter)
+
+  claim @are_sound(result)
+
   match letter {
-    :to_store(from, message) => @store.receive(from, message, now)
-    :to_phone(to, message) => @phones[Int(to)].receive(@rota, message)
+    :to_store(from, message) => @deliver_to_store(from, message, now)
+    :to_phone(to, message) => @deliver_to_phone(to, message)
   }
 }
 
-pub fn Nodes.tick_store(edit self, now: Duration) -> List<Letter> { @store.tick(now) }
+fn Nodes.deliver_to_store(
+  edit self,
+  from: PersonId,
+  message: ToStore,
+  now: Duration,
+) -> List<Letter> {
+  proved require @is_sound(:to_store(from, message))
 
-pub fn Nodes.remind(self, person: PersonId) -> List<Letter> { @phones[Int(person)].remind() }
+  claim @are_sound(result)
+
+  spec before = @store
+  spec trade = message.trade()
+  spec completes = message is :reserved(_) and before.is_last_word(trade, from, now)
+  prove if completes {
+    every leg in trade.legs { @has_reserved(leg.person, trade) }
+  }
+
+  prove if completes { are_held(before.holders, trade) }
+  letters = @store.receive(from, message, now)
+  prove every phone in @phones { agreement.backs_polls(@store, phone) }
+  prove every phone in @phones { agrees(@rota, @store, phone) } by {
+    if completes {
+      agreement.store_completes(@rota, before, @store, phone, trade)
+    } else {
+      agreement.store_moves_nothing(@rota, before, @store, phone)
+    }
+  }
+
+  letters
+}
+
+fn Nodes.deliver_to_phone(edit self, to: PersonId, message: ToPhone) -> List<Letter> {
+  proved require @is_sound(:to_phone(to, message))
+
+  claim @are_sound(result)
+
+  letters = @phones[Int(to)].receive(@rota, message)
+  spec before = (old @phones)[Int(to)]
+  spec after = @phones[Int(to)]
+  prove agrees(@rota, @store, after) and agreement.keeps_word(@store, before, after) by {
+    if message is :decided(trade, outcome) {
+      agreement.phone_settles(@rota, @store, before, after, trade, outcome)
+    } else {
+      agreement.phone_reserves(@rota, @store, before, after)
+    }
+  }
+
+  letters
+}
+
+pub fn Nodes.tick_store(edit self, now: Duration) -> List<Letter> {
+  claim @are_sound(result)
+
+  letters = @store.tick(now)
+  prove every phone in @phones { agrees(@rota, @store, phone) } by {
+    agreement.store_moves_nothing(@rota, old @store, @store, phone)
+  }
+
+  letters
+}
+
+pub fn Nodes.remind(self, person: PersonId) -> List<Letter> {
+  claim @are_sound(result)
+
+  @phones[Int(person)].remind()
+}
 
 pub fn Nodes.propose(edit self, person: PersonId) -> List<Letter> {
-  @phones[Int(person)].propose(@rota)
+  claim @are_sound(result)
+
+  letters = @phones[Int(person)].propose(@rota)
+  proof agreement.phone_reserves(@rota, @store, (old @phones)[Int(person)], @phones[Int(person)])
+  letters
 }
 
 pub fn Nodes.share_offers(edit self, person: PersonId, colleague: PersonId) -> Letter {
+  claim @is_sound(result)
+
   @phones[Int(person)].share_offers(@rota, colleague)
 }
 
 pub fn Nodes.crash(edit self, node: Node) {
   match node {
-    :store => @store.crash()
+    :store => {
+      @store.crash()
+      prove every phone in @phones { agrees(@rota, @store, phone) } by {
+        agreement.store_moves_nothing(@rota, old @store, @store, phone)
+      }
+    }
     :phone(person) => @phones[Int(person)].crash()
   }
 }

@@ -26,15 +26,23 @@ type Simulation {
   agenda: Heap<Scheduled> = Heap(),
   scheduled: Int = 0,
 }
+  // Every letter that's on its way is safe to deliver.
+  claim every next in @agenda.items() {
+    if next.event is :arrival(letter) { @nodes.is_sound(letter) }
+  }
 
 // Returns the nodes as they are when the run ends.
 pub fn run(scenario: Scenario) -> Nodes {
+  proved require scenario.is_consistent()
+
   var simulation = Simulation.new(scenario)
   while simulation.step() {}
   simulation.nodes
 }
 
 fn Simulation.new(scenario: Scenario) -> Simulation {
+  proved require scenario.is_consistent()
+
   var simulation = Simulation {
     nodes: Nodes.new(scenario),
     network: Network.new(scenario.links, scenario.outages, random.stream(scenario.seed, 0)),
@@ -57,6 +65,8 @@ fn Simulation.new(scenario: Scenario) -> Simulation {
 }
 
 fn Simulation.schedule(edit self, at: Duration, take event: Event) {
+  proved require if event is :arrival(letter) { @nodes.is_sound(letter) }
+
   if at >= @ends { return }
   @scheduled += 1
   @agenda.push(Scheduled { at, order: @scheduled, event }, is_earlier)
@@ -89,6 +99,8 @@ fn recipient(letter: Letter) -> Node {
 
 // Once trading has ended, the phones only see their pending trades through.
 fn Simulation.tick(edit self, node: Node) -> List<Letter> {
+  claim @nodes.are_sound(result)
+
   :phone(person) = node else return @nodes.tick_store(@now)
   people = @nodes.phones.size
   var letters = @nodes.remind(person)
@@ -102,6 +114,8 @@ fn Simulation.tick(edit self, node: Node) -> List<Letter> {
 }
 
 fn Simulation.send(edit self, sender: Node, letters: [Letter]) {
+  proved require @nodes.are_sound(letters)
+
   for letter in letters {
     for at in @network.arrivals(sender, @now) { @schedule(at, :arrival(letter)) }
   }

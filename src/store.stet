@@ -59,20 +59,25 @@ pub fn Store.new(holders: [PersonId], hold_time: Duration) -> Store {
 
 pub fn Store.outcome(self, trade: Trade) -> Outcome? { @decisions.get(trade)?.outcome }
 
-spec fn Store.is_completed(self, trade: Trade) -> Bool {
+pub spec fn Store.is_completed(self, trade: Trade) -> Bool {
   @decisions.get(trade) is some(decision) and decision.outcome is :completed
 }
 
 // Whether `person` is the last member that the store was waiting for, and is in time.
-spec fn Store.is_last_word(self, trade: Trade, person: PersonId, now: Duration) -> Bool {
+pub spec fn Store.is_last_word(self, trade: Trade, person: PersonId, now: Duration) -> Bool {
   not @decisions.has(trade)
     and @polls.get(trade) is some(poll)
     and now < poll.deadline
     and every leg in trade.legs { leg.person == person or poll.reserved.has(leg.person) }
 }
 
+// Whether each member holds the shift that they'd give.
+pub spec fn are_held(holders: [PersonId], trade: Trade) -> Bool {
+  every leg in trade.legs { holders.get(Int(leg.gives)) == leg.person }
+}
+
 // Whether the trade's shifts, and no others, have gone from their givers to their takers.
-spec fn is_traded(before: [PersonId], after: [PersonId], trade: Trade) -> Bool {
+pub spec fn is_traded(before: [PersonId], after: [PersonId], trade: Trade) -> Bool {
   before.size == after.size
     and every leg in trade.legs {
       before.get(Int(leg.gives)) == leg.person and after.get(Int(leg.takes)) == leg.person
@@ -83,14 +88,14 @@ spec fn is_traded(before: [PersonId], after: [PersonId], trade: Trade) -> Bool {
 }
 
 // Whether no trade has been completed, no shift has moved and no member has been counted.
-spec fn trades_nothing(before: Store, after: Store) -> Bool {
+pub spec fn trades_nothing(before: Store, after: Store) -> Bool {
   after.holders == before.holders
     and every trade: Trade { after.is_completed(trade) == before.is_completed(trade) }
     and every trade, poll in after.polls { before.polls.get(trade) == poll }
 }
 
 // Whether each letter gives an outcome just as it's recorded.
-spec fn Store.stands_by(self, letters: [Letter]) -> Bool {
+pub spec fn Store.stands_by(self, letters: [Letter]) -> Bool {
   every letter in letters {
     letter is :to_phone(_, :decided(trade, outcome))
       and @decisions.get(trade) is some(decision)
@@ -128,6 +133,10 @@ spec fn counts(before: Store, after: Store, trade: Trade, person: PersonId, now:
 
 // Every member is told of a new outcome. One who missed it gets it in reply to their next reminder.
 pub fn Store.receive(edit self, from: PersonId, message: ToStore, now: Duration) -> List<Letter> {
+  proved require if message is :reserved(trade) and @is_last_word(trade, from, now) {
+    are_held(@holders, trade)
+  }
+
   claim @stands_by(result)
 
   // A trade is completed just when all of its members have reserved in time.
@@ -190,6 +199,8 @@ fn Store.tell_members(self, trade: Trade) -> List<Letter> {
 
 // Notes that `person` has reserved their shift. The first such word starts the trade's hold time.
 fn Store.hear_reserved(edit self, trade: Trade, person: PersonId, now: Duration) {
+  proved require if @is_last_word(trade, person, now) { are_held(@holders, trade) }
+
   claim @is_completed(trade)
     == ((old self).is_completed(trade) or (old self).is_last_word(trade, person, now))
   claim every other: Trade {
@@ -226,9 +237,11 @@ fn Store.hear_reserved(edit self, trade: Trade, person: PersonId, now: Duration)
 }
 
 fn hand_over(edit holders: List<PersonId>, trade: Trade) {
+  proved require are_held(holders, trade)
+
   claim is_traded(old holders, holders, trade)
 
-  // A phone reserves only a shift that it holds, and for one trade at a time.
+  // The proof that the nodes agree rules this out. It stays in case a build skips the proofs.
   if not trade.legs.all(leg => holders.get(Int(leg.gives)) == leg.person) {
     panic("a phone reserved a shift that wasn't its owner's")
   }

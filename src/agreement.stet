@@ -1,0 +1,136 @@
+// What it means for a phone to agree with the store, and why each kind of step keeps that true.
+// Nothing here runs.
+import ./diary { Slot }
+import ./phone { Phone, carries_out, keeps_promises }
+import ./rota { Rota, Shift }
+import ./store { Store, are_held, is_traded }
+import ./trade { Outcome, Trade }
+
+// The shift that the slot will have once its phone has heard all that the store has decided.
+pub spec fn due_shift(store: Store, slot: Slot) -> Shift {
+  if slot.reservation is some(held) and store.is_completed(held.trade) {
+    held.takes
+  } else {
+    slot.shift
+  }
+}
+
+pub spec fn agrees(rota: Rota, store: Store, phone: Phone) -> Bool {
+  shows_roster(store, phone)
+    and follows_rota(rota, phone)
+    and backs_polls(store, phone)
+    and withdraws_traded(store, phone)
+}
+
+// The shifts that are due to the phone are just those that the store gives its owner, each once.
+pub spec fn shows_roster(store: Store, phone: Phone) -> Bool {
+  slots = phone.diary.slots
+  every slot in slots {
+    store.holders.get(Int(due_shift(store, slot).id)) == phone.owner
+  }
+    and every i, slot in slots {
+      every j, other in slots {
+        i == j or due_shift(store, slot).id != due_shift(store, other).id
+      }
+    }
+    and every id, holder in store.holders {
+      holder != phone.owner or any slot in slots { Int(due_shift(store, slot).id) == id }
+    }
+}
+
+// Every shift that the phone holds or has reserved is as it was published.
+spec fn follows_rota(rota: Rota, phone: Phone) -> Bool {
+  every slot in phone.diary.slots {
+    rota.has(slot.shift) and if slot.reservation is some(held) { rota.has(held.takes) }
+  }
+}
+
+// Wherever the store counts on the owner, their shift is still reserved.
+pub spec fn backs_polls(store: Store, phone: Phone) -> Bool {
+  every trade, poll in store.polls {
+    if poll.reserved.has(phone.owner) { phone.diary.is_reserved_for(trade) }
+  }
+}
+
+// A shift that has been traded is never free to reserve again, even if a late request for that
+// trade reaches a phone that has crashed and forgotten it.
+spec fn withdraws_traded(store: Store, phone: Phone) -> Bool {
+  every trade: Trade {
+    if store.is_completed(trade) and trade.leg_of(phone.owner) is some(leg) {
+      every slot in phone.diary.slots {
+        slot.shift.id != leg.gives or slot.accepts.is_empty() or slot.is_reserved_for(trade)
+      }
+    }
+  }
+}
+
+// Whether the same shifts are due to both phones, slot by slot.
+spec fn is_due_the_same(store: Store, before: Phone, after: Phone) -> Bool {
+  after.diary.slots.size == before.diary.slots.size and every i, slot in before.diary.slots {
+    due_shift(store, after.diary.slots[i]) == due_shift(store, slot)
+  }
+}
+
+// Whether the phone still holds each of its reservations for a trade that's undecided.
+pub spec fn keeps_word(store: Store, before: Phone, after: Phone) -> Bool {
+  every trade: Trade {
+    if before.diary.is_reserved_for(trade) and not store.decisions.has(trade) {
+      after.diary.is_reserved_for(trade)
+    }
+  }
+}
+
+pub proof fn phone_reserves(rota: Rota, store: Store, before: Phone, after: Phone) {
+  require agrees(rota, store, before), after.owner == before.owner
+  require keeps_promises(rota, before.diary, after.diary)
+
+  claim agrees(rota, store, after) and keeps_word(store, before, after)
+
+  prove is_due_the_same(store, before, after)
+  prove keeps_word(store, before, after)
+}
+
+pub proof fn phone_settles(
+  rota: Rota,
+  store: Store,
+  before: Phone,
+  after: Phone,
+  trade: Trade,
+  outcome: Outcome,
+) {
+  require agrees(rota, store, before), after.owner == before.owner
+  require store.outcome(trade) == outcome, carries_out(before.diary, after.diary, trade, outcome)
+
+  claim agrees(rota, store, after) and keeps_word(store, before, after)
+
+  prove is_due_the_same(store, before, after)
+  prove keeps_word(store, before, after)
+}
+
+pub proof fn store_moves_nothing(rota: Rota, before: Store, after: Store, phone: Phone) {
+  require agrees(rota, before, phone), backs_polls(after, phone), after.holders == before.holders
+  require every trade: Trade { after.is_completed(trade) == before.is_completed(trade) }
+
+  claim agrees(rota, after, phone)
+
+  prove every slot in phone.diary.slots { due_shift(after, slot) == due_shift(before, slot) }
+}
+
+pub proof fn store_completes(rota: Rota, before: Store, after: Store, phone: Phone, trade: Trade) {
+  require agrees(rota, before, phone), backs_polls(after, phone)
+  require not before.is_completed(trade), is_traded(before.holders, after.holders, trade)
+  require every other: Trade {
+    after.is_completed(other) == (other == trade or before.is_completed(other))
+  }
+
+  require if trade.has_member(phone.owner) { phone.diary.is_reserved_for(trade) }
+
+  claim agrees(rota, after, phone)
+
+  prove every slot in phone.diary.slots {
+    slot.is_reserved_for(trade) or due_shift(after, slot) == due_shift(before, slot)
+  }
+
+  prove withdraws_traded(after, phone)
+  prove shows_roster(after, phone)
+}
