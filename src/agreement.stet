@@ -1,8 +1,9 @@
 // What it means for a phone to agree with the store, and why each kind of step keeps that true.
 // Nothing here runs.
-import ./diary { Slot }
+import ./diary { Diary, Slot, is_harmless }
 import ./phone { Phone, carries_out, keeps_promises }
 import ./rota { Rota, Shift }
+import ./scenario { lists_shifts_of }
 import ./store { Store, are_held, is_traded }
 import ./trade { Outcome, Trade }
 
@@ -62,6 +63,30 @@ spec fn withdraws_traded(store: Store, phone: Phone) -> Bool {
       }
     }
   }
+}
+
+// The phone's slots, with each completed trade carried out.
+spec fn due_slots(store: Store, phone: Phone) -> [Slot] {
+  phone.diary.slots.map(
+    slot => if slot.reservation is some(held) and store.is_completed(held.trade) {
+      Slot { shift: held.takes }
+    } else {
+      slot
+    }
+  )
+}
+
+// Whether the shifts that the store gives the phone's owner do them no harm, next to the diary that
+// they started with. That doesn't wait for the phone to hear of its trades.
+pub spec fn is_fair(rota: Rota, store: Store, phone: Phone, start: Diary) -> Bool {
+  due = due_slots(store, phone)
+  lists_shifts_of(rota, store.holders, phone.owner, due)
+    and is_harmless(start.limits, start.slots, due)
+}
+
+// Whether the diary has come from `start` by steps that did no harm.
+pub spec fn descends(start: Diary, diary: Diary) -> Bool {
+  diary.limits == start.limits and is_harmless(start.limits, start.slots, diary.slots)
 }
 
 // Whether the same shifts are due to both phones, slot by slot.
@@ -133,4 +158,23 @@ pub proof fn store_completes(rota: Rota, before: Store, after: Store, phone: Pho
 
   prove withdraws_traded(after, phone)
   prove shows_roster(after, phone)
+}
+
+pub proof fn roster_is_fair(rota: Rota, store: Store, phone: Phone, start: Diary) {
+  require agrees(rota, store, phone), descends(start, phone.diary)
+
+  claim is_fair(rota, store, phone, start)
+
+  due = due_slots(store, phone)
+  prove every i, slot in phone.diary.slots { due[i].shift == due_shift(store, slot) }
+  diary.any_mix_is_harmless(phone.diary, due)
+  diary.harmless_steps_add_up(start.limits, start.slots, phone.diary.slots, due)
+}
+
+pub proof fn phone_descends(start: Diary, before: Diary, after: Diary) {
+  require descends(start, before), descends(before, after)
+
+  claim descends(start, after)
+
+  diary.harmless_steps_add_up(start.limits, start.slots, before.slots, after.slots)
 }

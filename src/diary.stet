@@ -31,7 +31,9 @@ pub type Diary { pub readonly limits: Limits, pub readonly slots: List<Slot> }
   }
 
   // Whatever is done to a diary, and in whatever order, it does its owner no harm.
-  claim every method { is_harmless(old self, self) }
+  claim every method {
+    @limits == old @limits and is_harmless(@limits, old @slots, @slots)
+  }
 
 spec fn is_qualified(limits: Limits, shift: Shift) -> Bool {
   every skill in shift.skills { limits.skills.has(skill) }
@@ -51,18 +53,16 @@ spec fn most_minutes(slots: [Slot], week: Week) -> Int {
 
 // Each new shift replaces one that it was accepted for, needs no skill that the person lacks, and
 // leaves rest before and after all their others. No week gains minutes and ends up over the limit.
-spec fn is_harmless(before: Diary, after: Diary) -> Bool {
-  limits = before.limits
-  after.limits == limits
-    and after.slots.size == before.slots.size
-    and every i, slot in after.slots {
-      if slot.shift == before.slots[i].shift {
-        slot.accepts.is_empty() or slot.accepts == before.slots[i].accepts
+pub spec fn is_harmless(limits: Limits, before: [Slot], after: [Slot]) -> Bool {
+  after.size == before.size
+    and every i, slot in after {
+      if slot.shift == before[i].shift {
+        slot.accepts.is_empty() or slot.accepts == before[i].accepts
       } else {
-        before.slots[i].accepts.has(slot.shift.id)
+        before[i].accepts.has(slot.shift.id)
           and slot.accepts.is_empty()
           and is_qualified(limits, slot.shift)
-          and every j, other in after.slots {
+          and every j, other in after {
             j == i
               or slot.shift.end + limits.rest_minutes <= other.shift.start
               or other.shift.end + limits.rest_minutes <= slot.shift.start
@@ -70,8 +70,29 @@ spec fn is_harmless(before: Diary, after: Diary) -> Bool {
       }
     }
     and every week: Week {
-      minutes(after.slots, week) <= max(Int(limits.weekly_minutes), minutes(before.slots, week))
+      minutes(after, week) <= max(Int(limits.weekly_minutes), minutes(before, week))
     }
+}
+
+pub proof fn harmless_steps_add_up(limits: Limits, first: [Slot], middle: [Slot], last: [Slot]) {
+  require is_harmless(limits, first, middle), is_harmless(limits, middle, last)
+
+  claim is_harmless(limits, first, last)
+}
+
+// Any of the pending trades may be completed together.
+pub proof fn any_mix_is_harmless(diary: Diary, after: [Slot]) {
+  require after.size == diary.slots.size
+  require every i, slot in diary.slots {
+    after[i] == slot
+      or (slot.reservation is some(held)
+        and after[i].shift == held.takes
+        and after[i].accepts.is_empty())
+  }
+
+  claim is_harmless(diary.limits, diary.slots, after)
+
+  prove every week: Week { minutes(after, week) <= most_minutes(diary.slots, week) }
 }
 
 // Whether the shift in slot `at` can be swapped for `takes`, whatever the other trades do.

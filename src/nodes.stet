@@ -1,6 +1,7 @@
 // The store and all the phones, with each step that one of them can take. When a step happens,
 // and what becomes of its letters, is up to the caller.
-import ./agreement { agrees }
+import ./agreement { agrees, descends }
+import ./diary { Diary }
 import ./messages { Letter, ToPhone, ToStore }
 import ./network { Node }
 import ./phone { Phone }
@@ -13,6 +14,7 @@ pub type Nodes {
   pub readonly rota: Rota,
   pub readonly store: Store,
   pub readonly phones: List<Phone>,
+  pub readonly starting_diaries: ProofOnly<List<Diary>>,
 }
   // Everyone who holds a shift or is counted for a trade has a phone, which agrees with the store.
   claim every id, phone in @phones { Int(phone.owner) == id }
@@ -22,6 +24,13 @@ pub type Nodes {
     every member in poll.reserved { Int(member) < @phones.size }
   }
   claim every phone in @phones { agrees(@rota, @store, phone) }
+
+  // Nobody's trades add up to any harm.
+  claim @starting_diaries.size == @phones.size
+  claim every id, phone in @phones { descends(@starting_diaries[id], phone.diary) }
+  claim every method {
+    @rota == old @rota and @starting_diaries == old @starting_diaries
+  }
 
   // Only a member is ever named as having refused a trade.
   claim every trade, decision in @store.decisions {
@@ -54,14 +63,21 @@ spec fn Nodes.has_reserved(self, person: PersonId, trade: Trade) -> Bool {
   @phones.get(Int(person)) is some(phone) and phone.diary.is_reserved_for(trade)
 }
 
+pub spec fn Nodes.is_for(self, scenario: Scenario) -> Bool {
+  @rota == scenario.rota and @starting_diaries == scenario.diaries
+}
+
 pub fn Nodes.new(scenario: Scenario) -> Nodes {
   proved require scenario.is_consistent()
+
+  claim result.is_for(scenario)
 
   people = scenario.diaries.size
   Nodes {
     rota: scenario.rota,
     store: Store.new(scenario.rota.holders, scenario.hold_time),
     phones: List.filled_by(people, id => Phone.new(PersonId(id), scenario.diaries[id], people)),
+    starting_diaries: proof_only(scenario.diaries),
   }
 }
 
@@ -115,6 +131,7 @@ fn Nodes.deliver_to_phone(edit self, to: PersonId, message: ToPhone) -> List<Let
   letters = @phones[Int(to)].receive(@rota, message)
   spec before = (old @phones)[Int(to)]
   spec after = @phones[Int(to)]
+  proof agreement.phone_descends(@starting_diaries[Int(to)], before.diary, after.diary)
   prove agrees(@rota, @store, after) and agreement.keeps_word(@store, before, after) by {
     if message is :decided(trade, outcome) {
       agreement.phone_settles(@rota, @store, before, after, trade, outcome)
@@ -147,7 +164,10 @@ pub fn Nodes.propose(edit self, person: PersonId) -> List<Letter> {
   claim @are_sound(result)
 
   letters = @phones[Int(person)].propose(@rota)
-  proof agreement.phone_reserves(@rota, @store, (old @phones)[Int(person)], @phones[Int(person)])
+  spec before = (old @phones)[Int(person)]
+  spec after = @phones[Int(person)]
+  proof agreement.phone_reserves(@rota, @store, before, after)
+  proof agreement.phone_descends(@starting_diaries[Int(person)], before.diary, after.diary)
   letters
 }
 

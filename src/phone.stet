@@ -1,7 +1,7 @@
 // The rules that each member of staff's phone follows. A step saves its changes before its letters
 // are sent.
 import ./board { Board, Offers }
-import ./diary { Diary, Slot }
+import ./diary { Diary, Slot, is_harmless }
 import ./messages { Letter, ToPhone }
 import ./rota { PersonId, Rota, ShiftId }
 import ./trade { Outcome, Trade, TradeId }
@@ -32,7 +32,8 @@ pub type Phone {
     }
   }
 
-  claim every method { @owner == old @owner }
+  claim every method { @owner == old @owner and @diary.limits == old @diary.limits }
+  claim every method { is_harmless(@diary.limits, old @diary.slots, @diary.slots) }
 
   // A trade counts as ended only once its outcome has arrived.
   claim every method except [receive, finish] {

@@ -21,19 +21,26 @@ pub data Scenario {
 
 // Whether each shift starts in its holder's diary, and in no other.
 pub spec fn Scenario.is_consistent(self) -> Bool {
-  every holder in @rota.holders { Int(holder) < @diaries.size }
-    and every id, diary in @diaries { lists_shifts_of(@rota, PersonId(id), diary.slots) }
+  every holder in @rota.holders { Int(holder) < @diaries.size } and every id, diary in @diaries {
+    lists_shifts_of(@rota, @rota.holders, PersonId(id), diary.slots)
+  }
 }
 
-// Whether the slots have just the person's shifts, each once and as it was published.
-pub spec fn lists_shifts_of(rota: Rota, person: PersonId, slots: [Slot]) -> Bool {
+// Whether the slots have just the shifts that `holders` gives the person, each once and as it
+// was published.
+pub spec fn lists_shifts_of(
+  rota: Rota,
+  holders: [PersonId],
+  person: PersonId,
+  slots: [Slot],
+) -> Bool {
   every slot in slots {
-    rota.has(slot.shift) and rota.holders.get(Int(slot.shift.id)) == person
+    rota.has(slot.shift) and holders.get(Int(slot.shift.id)) == person
   }
     and every i, slot in slots {
       every j, other in slots { i == j or slot.shift.id != other.shift.id }
     }
-    and every id, holder in rota.holders {
+    and every id, holder in holders {
       holder != person or any slot in slots { Int(slot.shift.id) == id }
     }
 }
@@ -97,7 +104,9 @@ pub fn parse(source: [u8]) -> Scenario {
   prove every holder in rota.holders { Int(holder) < file.people.size }
   for id, person in file.people {
     invariant diaries.size == id
-    invariant every i, diary in diaries { lists_shifts_of(rota, PersonId(i), diary.slots) }
+    invariant every i, diary in diaries {
+      lists_shifts_of(rota, rota.holders, PersonId(i), diary.slots)
+    }
 
     diaries.push(person.to_diary(PersonId(id), rota, shifts))
     outages.append(person.outages.map(entry => entry.to_outage(:phone(PersonId(id)))))
@@ -153,7 +162,7 @@ fn ShiftEntry.to_shift(self, id: ShiftId) -> Shift {
 }
 
 fn PersonEntry.to_diary(self, me: PersonId, rota: Rota, shifts: Names) -> Diary {
-  claim if succeeds { lists_shifts_of(rota, me, result.slots) }
+  claim if succeeds { lists_shifts_of(rota, rota.holders, me, result.slots) }
 
   var slots = Map<ShiftId, Slot>()
   for done, shift in rota.shifts {

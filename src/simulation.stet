@@ -1,5 +1,6 @@
 // Runs the phones and the store on a simulated clock and network. A seed always gives the same run.
 import random
+import ./agreement { is_fair }
 import ./messages { Letter }
 import ./network { Network, Node }
 import ./nodes { Nodes }
@@ -31,17 +32,40 @@ type Simulation {
     if next.event is :arrival(letter) { @nodes.is_sound(letter) }
   }
 
+  claim every method {
+    @nodes.rota == old @nodes.rota and @nodes.starting_diaries == old @nodes.starting_diaries
+  }
+
 // Returns the nodes as they are when the run ends.
 pub fn run(scenario: Scenario) -> Nodes {
   proved require scenario.is_consistent()
 
+  // The new roster gives each shift to one of the staff, and does none of them any harm.
+  claim result.store.holders.size == scenario.rota.shifts.size
+  claim every holder in result.store.holders { Int(holder) < scenario.diaries.size }
+  claim result.phones.size == scenario.diaries.size and every id, phone in result.phones {
+    Int(phone.owner) == id and is_fair(scenario.rota, result.store, phone, scenario.diaries[id])
+  }
+
   var simulation = Simulation.new(scenario)
-  while simulation.step() {}
+  while simulation.step() {
+    invariant simulation.nodes.is_for(scenario)
+  }
+
+  spec end = simulation.nodes
+  prove every id, phone in end.phones {
+    is_fair(scenario.rota, end.store, phone, scenario.diaries[id])
+  } by {
+    agreement.roster_is_fair(scenario.rota, end.store, phone, scenario.diaries[id])
+  }
+
   simulation.nodes
 }
 
 fn Simulation.new(scenario: Scenario) -> Simulation {
   proved require scenario.is_consistent()
+
+  claim result.nodes.is_for(scenario)
 
   var simulation = Simulation {
     nodes: Nodes.new(scenario),
