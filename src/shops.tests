@@ -112,3 +112,22 @@ fn lasting_outage(edit rng: random.Rng, node: Node) -> Outage {
 pub fn is_down_for_good(shop: Scenario, node: Node) -> Bool {
   shop.outages.any(outage => outage.node == node and outage.until is none)
 }
+
+pub fn accepts_of(shop: Scenario, gives: Int) -> List<Int> {
+  slots = shop.diaries[Int(shop.rota.holders[gives])].slots
+  slots
+    .filter(slot => Int(slot.shift.id) == gives)
+    .flat_map(slot => slot.accepts.map(id => Int(id)))
+}
+
+// Generated shifts are in whole hours.
+pub fn weekly_minutes(shifts: [Shift], week: Int) -> Int {
+  var minutes = 0
+  for shift in shifts {
+    for hour in shift.start / 60..shift.end / 60 {
+      if hour / 168 == week { minutes += 60 }
+    }
+  }
+
+  minutes
+}

@@ -1,31 +1,17 @@
 // The rules of NOTES.md for the nodes together. The checks here work from the rosters alone, and
 // use none of the diary's arithmetic.
+import ./audit { Audit }
 import ./phone { Phone }
+import ./report
 import ./rota { Shift }
-import ./shops { calm_shop, harsh_shop, is_down_for_good, shop_with_lost_phones, stormy_shop }
-import ./store { Store }
-
-fn accepts_of(shop: Scenario, gives: Int) -> List<Int> {
-  slots = shop.diaries[Int(shop.rota.holders[gives])].slots
-  slots
-    .filter(slot => Int(slot.shift.id) == gives)
-    .flat_map(slot => slot.accepts.map(id => Int(id)))
+import ./shops {
+  accepts_of, calm_shop, harsh_shop, is_down_for_good, shop_with_lost_phones, stormy_shop,
+  weekly_minutes,
 }
+import ./store { Store }
 
 fn shifts_of(shop: Scenario, holders: [PersonId], person: PersonId) -> List<Shift> {
   shop.rota.shifts.filter(shift => holders[Int(shift.id)] == person)
-}
-
-// Generated shifts are in whole hours.
-fn weekly_minutes(shifts: [Shift], week: Int) -> Int {
-  var minutes = 0
-  for shift in shifts {
-    for hour in shift.start / 60..shift.end / 60 {
-      if hour / 168 == week { minutes += 60 }
-    }
-  }
-
-  minutes
 }
 
 // Whether the holder of `gives` may have `takes` in its place.
@@ -186,4 +172,57 @@ test "the harsh shops reach trades that outlive a node, and words that come too 
 
   expect kinds.keys().sorted()
     == ["called off unheard", "completed unheard", "expired by delay", "left undecided"]
+}
+
+// Runs the shop, and checks its report against the messages that arrived.
+fn audited_report(shop: Scenario) -> Text {
+  var simulation = Simulation.new(shop), audit = Audit.new(shop)
+  while simulation.agenda.peek() is some(next) {
+    match next.event {
+      :arrival(letter) => audit.see_arrival(letter, next.at, simulation.nodes.phones)
+      :tick(:store) => audit.see_store_tick(next.at)
+      :tick(:phone(_)) | :crash(_) => {}
+    }
+
+    _ = simulation.step()
+  }
+
+  text = report.render(shop, simulation.nodes)
+  audit.expect_true(text, simulation.nodes.phones)
+  text
+}
+
+// It stops in the middle of trading, so that offers are left with trades still pending.
+fn cut_short(shop: Scenario) -> Scenario {
+  Scenario { ..shop, trading_time: (shop.seed % 150) * 1s, settling_time: 0s }
+}
+
+fn shops_to_audit(seed: Int) -> List<Scenario> {
+  [calm_shop(seed), stormy_shop(seed), harsh_shop(seed), cut_short(stormy_shop(seed))]
+}
+
+test "every line of the report is true, and none is missing" (seed: u32) {
+  set_time_limit(120s)
+  for shop in shops_to_audit(seed) { _ = audited_report(shop) }
+}
+
+// The rarest reason comes up about once in 300 seeds.
+test "the audited reports reach every kind of reason" {
+  set_time_limit(120s)
+  text = List.filled_by(1000, seed => shops_to_audit(seed).map(audited_report).join("")).join("")
+  collisions = text.lines().filter(line => line.contains(" collided at "))
+  for phrase in ["already traded", "had reserved", "already taken", "already due"] {
+    expect collisions.any(line => line.contains(phrase))
+  }
+
+  for phrase in ["too little rest", "would put"] {
+    lines = collisions.filter(line => line.contains(phrase))
+    expect 0 < lines.count(line => line.contains("counting the pending")) < lines.size
+  }
+
+  others = [
+    "didn't hear from", "was undecided", "went to", "lacks the skill", "doesn't offer", "would fit",
+    "hasn't heard",
+  ]
+  for phrase in others { expect text.contains(phrase) }
 }

@@ -1,0 +1,263 @@
+// Watches the messages of a generated shop's run, and works out from them what its report may
+// truthfully say. It uses none of the rules of the store, the diary or the report.
+import ./messages { Letter }
+import ./network { Node }
+import ./phone { Phone }
+import ./rota { PersonId, ShiftId, date_of }
+import ./scenario { Scenario }
+import ./shops { accepts_of, weekly_minutes }
+import ./trade { Leg, Trade }
+
+// The true ways to write one line. There are several if a swap breaks several rules.
+type Wordings = List<Text>
+
+// A member's word that they've reserved, and when it reached the store.
+data Word { from: PersonId, at: Duration }
+
+data Ending { at: Duration, ways: Wordings }
+
+pub type Audit {
+  shop: Scenario,
+  words: Map<Trade, List<Word>> = Map(),
+  grounds: Map<(Trade, PersonId), Wordings> = Map(),
+  endings: Map<Trade, Ending> = Map(),
+  traded_in: Map<ShiftId, Trade> = Map(),
+}
+
+pub fn Audit.new(shop: Scenario) -> Audit { Audit { shop } }
+
+fn name(trade: Trade) -> Text { "p{trade.id.proposer}#{trade.id.serial}" }
+fn seconds(at: Duration) -> Text { "{at.float_seconds().to_fixed(1)}s" }
+
+fn part_of(trade: Trade, person: PersonId) -> Leg {
+  trade.legs.first_where(leg => leg.person == person) else panic("only members take part")
+}
+
+fn Audit.is_down(self, node: Node, now: Duration, only_crashes: Bool = false) -> Bool {
+  @shop.outages.any(
+    outage => outage.node == node
+      and (outage.kind is :crash or not only_crashes)
+      and outage.from <= now < (outage.until else now + 1s)
+  )
+}
+
+// `phones` are as they were just before the letter arrived.
+pub fn Audit.see_arrival(edit self, letter: Letter, now: Duration, phones: [Phone]) {
+  match letter {
+    :to_phone(to, :reserve(trade)) if not @is_down(:phone(to), now) => {
+      diary = phones[Int(to)].diary
+      if diary.pending().has(trade) { return }
+      held = diary.slots.map(slot => slot.shift.id)
+      reasons = @reasons(part_of(trade, to), held, diary.pending())
+      @grounds.get_or_insert((trade, to), []).append(reasons)
+    }
+    :to_store(from, message) if not @is_down(:store, now) => match message {
+      :reserved(trade) if not @endings.has(trade) => @hear_word(trade, Word { from, at: now })
+      :refused(trade, _) if not @endings.has(trade) => {
+        reasons = @grounds.get((trade, from)) else panic("a member refuses only when they're asked")
+        ways = reasons.map(reason => "collided at {seconds(now)}: {reason}")
+        @endings[trade] = Ending { at: now, ways }
+      }
+      else => {}
+    }
+    else => {}
+  }
+}
+
+fn Audit.hear_word(edit self, trade: Trade, word: Word) {
+  @words.get_or_insert(trade, []).push(word)
+  if not @silent_members(trade, word.at).is_empty() { return }
+  @endings[trade] = Ending { at: word.at, ways: ["completed at {seconds(word.at)}"] }
+  for leg in trade.legs { @traded_in[leg.takes] = trade }
+}
+
+pub fn Audit.see_store_tick(edit self, now: Duration) {
+  if @is_down(:store, now, only_crashes: true) { return }
+  for trade in @words.keys() {
+    if @endings.has(trade) { continue }
+    first = @words_since_crash(trade, now).first() else continue
+    if now < first.at + @shop.hold_time { continue }
+    silent = @silent_members(trade, now)[0]
+    way = "expired at {seconds(now)}: the store didn't hear from p{silent} in time"
+    @endings[trade] = Ending { at: now, ways: [way] }
+  }
+}
+
+fn Audit.words_since_crash(self, trade: Trade, now: Duration) -> List<Word> {
+  crashes = @shop.outages.filter(outage => outage.node is :store and outage.kind is :crash)
+  @words[trade].filter(word => not crashes.any(crash => word.at < crash.from <= now))
+}
+
+fn Audit.silent_members(self, trade: Trade, now: Duration) -> List<PersonId> {
+  words = @words_since_crash(trade, now)
+  heard = words.filter(word => word.at < words[0].at + @shop.hold_time).map(word => word.from)
+  trade.legs.map(leg => leg.person).filter(person => not heard.has(person)).sorted()
+}
+
+// Every true reason why someone with these shifts and pending trades can't make the swap.
+fn Audit.reasons(self, leg: Leg, held: [ShiftId], pending: [Trade]) -> Wordings {
+  (person, gives, takes) = ("p{leg.person}", "s{leg.gives}", "s{leg.takes}")
+  if not held.has(leg.gives) {
+    return ["{person} had already traded {gives} in {name(@traded_in[leg.gives])}"]
+  }
+
+  var reasons = @minutes_reasons(leg, held, pending)
+  for skill in @shop.rota.shift(leg.takes).skills {
+    if not @shop.diaries[Int(leg.person)].limits.skills.has(skill) {
+      reasons.push("{person} lacks the skill {skill} for {takes}")
+    }
+  }
+
+  too_close = "{person} would have too little rest between {takes} and"
+  for other in held {
+    if other == leg.takes {
+      reasons.push("{person} had already taken {takes}")
+    } else if other != leg.gives and @cuts_rest(leg, other) {
+      reasons.push("{too_close} s{other}")
+    }
+  }
+
+  for rival in pending {
+    other = part_of(rival, leg.person)
+    if other.gives == leg.gives {
+      reasons.push("{person} had reserved {gives} for {name(rival)}")
+    } else if other.takes == leg.takes {
+      reasons.push("{person} was already due to take {takes} in {name(rival)}")
+    } else if @cuts_rest(leg, other.takes) {
+      reasons.push("{too_close} s{other.takes}, counting the pending {name(rival)}")
+    }
+  }
+
+  reasons
+}
+
+fn Audit.cuts_rest(self, leg: Leg, beside: ShiftId) -> Bool {
+  rest = @shop.diaries[Int(leg.person)].limits.rest_minutes
+  (new, other) = (@shop.rota.shift(leg.takes), @shop.rota.shift(beside))
+  new.start < other.end + rest and other.start < new.end + rest
+}
+
+fn Audit.minutes(self, shifts: [ShiftId], week: Int) -> Int {
+  weekly_minutes(shifts.map(id => @shop.rota.shift(id)), week)
+}
+
+fn Audit.gain(self, leg: Leg, week: Int) -> Int {
+  @minutes([leg.takes], week) - @minutes([leg.gives], week)
+}
+
+fn Audit.minutes_reasons(self, leg: Leg, held: [ShiftId], pending: [Trade]) -> Wordings {
+  limit = @shop.diaries[Int(leg.person)].limits.weekly_minutes
+  var reasons = List<Text>()
+  for week in [0, 1] {
+    if @gain(leg, week) <= 0 { continue }
+    day = date_of(max(@shop.rota.shift(leg.takes).start, week * 168 * 60))
+    over =
+      "s{leg.takes} would put p{leg.person} over {limit} minutes in the week that includes {day}"
+    total = @minutes(held, week) + @gain(leg, week)
+    longer = pending.filter(rival => @gain(part_of(rival, leg.person), week) > 0)
+    if total > limit {
+      reasons.push(over)
+    } else if total + longer.sum(rival => @gain(part_of(rival, leg.person), week)) > limit {
+      reasons.push("{over}, counting the pending {longer.map(name).join(" and ")}")
+    }
+  }
+
+  reasons
+}
+
+fn Audit.holder(self, shift: ShiftId) -> PersonId {
+  trade = @traded_in.get(shift) else return @shop.rota.holder(shift)
+  trade.legs.filter(leg => leg.takes == shift)[0].person
+}
+
+// Each row's words after the date and the times, with the earliest shift first.
+fn Audit.roster_rows(self) -> List<Text> {
+  @shop.rota.shifts.sorted_by(shift => shift.start).map(shift => {
+    row = "s{shift.id} p{@holder(shift.id)}"
+    trade = @traded_in.get(shift.id) else return row
+    "{row} from p{@shop.rota.holder(shift.id)}, in {name(trade)}"
+  })
+}
+
+fn Audit.undecided(self, phone: Phone) -> List<Trade> {
+  phone.diary.pending().filter(trade => not @endings.has(trade))
+}
+
+// Trades are listed as they ended. Those that ended together may be in any order, so theirs is
+// taken from the report.
+fn Audit.trade_lines(self, report: Str, phones: [Phone]) -> List<Wordings> {
+  var endings = copy @endings
+  for trade in phones.flat_map(phone => @undecided(phone)) {
+    way = "was undecided when the run ended, and has had no effect"
+    endings[trade] = Ending { at: @shop.trading_time + @shop.settling_time, ways: [way] }
+  }
+
+  // A reason names its rival by id, so no two trades may share one.
+  expect Set.of(endings.keys().map(name)).size == endings.size
+
+  var counts = ["completed", "collided", "expired"].map(
+    kind => "{endings.count((_, ending) => ending.ways.any(way => way.starts_with(kind)))} {kind}"
+  )
+  if endings.size > @endings.size { counts.push("{endings.size - @endings.size} undecided") }
+  var lines: List<Wordings> = [["Trades: {counts.join(", ")}"]]
+  trades = endings.keys()
+    .sorted_by(trade => (endings[trade].at, report.find_bytes("\n  {name(trade)} ") else 0))
+  for trade in trades {
+    lines.push(endings[trade].ways.map(way => "  {name(trade)} {way}"))
+    for leg in trade.legs {
+      lines.push(["    p{leg.person}: s{leg.gives} for s{leg.takes}"])
+    }
+  }
+
+  lines
+}
+
+fn Audit.offer_lines(self, phone: Phone) -> List<Wordings> {
+  held = @shop.rota.shifts.map(shift => shift.id).filter(id => @holder(id) == phone.owner)
+  var lines = List<Wordings>()
+  for gives in held {
+    accepts = accepts_of(@shop, Int(gives))
+    if accepts.is_empty() or @traded_in.has(gives) { continue }
+    lines.push(["  p{phone.owner} keeps s{gives}"])
+    for takes in accepts {
+      leg = Leg { person: phone.owner, gives, takes: ShiftId(takes) }
+      lines.push(@obstacles(leg, held, @undecided(phone)).map(obstacle => "    {obstacle}"))
+    }
+  }
+
+  lines
+}
+
+fn Audit.obstacles(self, leg: Leg, held: [ShiftId], pending: [Trade]) -> Wordings {
+  (takes, holder) = ("s{leg.takes}", "p{@holder(leg.takes)}")
+  if @traded_in.get(leg.takes) is some(trade) {
+    return ["{takes} went to {holder} in {name(trade)}"]
+  }
+
+  reasons = @reasons(leg, held, pending)
+  if not reasons.is_empty() { return reasons }
+  if accepts_of(@shop, Int(leg.takes)).is_empty() { return ["{holder} doesn't offer {takes}"] }
+  ["{takes} would fit, but no circle with it was completed"]
+}
+
+fn Audit.behind_lines(self, phone: Phone) -> List<Wordings> {
+  unheard = phone.diary.pending().filter(trade => @endings.has(trade))
+  unheard.map(trade => ["  p{phone.owner} hasn't heard how {name(trade)} ended"])
+}
+
+fn section(title: Str, lines: [Wordings]) -> List<Wordings> {
+  if lines.is_empty() { [] } else { [[""], [title]] + lines }
+}
+
+// Checks that each line is true, and that none is missing. `phones` are as the run left them.
+pub fn Audit.expect_true(self, report: Str, phones: [Phone]) {
+  (roster, some(rest)) = report.cut_text("\n\n") else panic("the trades follow the roster")
+  expect roster.lines()[1..].map(row => row.words().list()[2..].join(" ")) == @roster_rows()
+
+  expected = @trade_lines(report, phones)
+    + section("Offers that weren't traded", phones.flat_map(phone => @offer_lines(phone)))
+    + section("Phones that are behind", phones.flat_map(phone => @behind_lines(phone)))
+  lines = rest.lines()
+  expect lines.size == expected.size
+  for i, line in lines { expect expected[i].has(line) }
+}
