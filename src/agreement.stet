@@ -39,10 +39,13 @@ pub spec fn shows_roster(store: Store, phone: Phone) -> Bool {
     }
 }
 
-// Every shift that the phone holds or has reserved is as it was published.
-spec fn follows_rota(rota: Rota, phone: Phone) -> Bool {
+// Every shift that the phone holds or has reserved is as it was published, and it offers only
+// shifts that its owner started with.
+pub spec fn follows_rota(rota: Rota, phone: Phone) -> Bool {
   every slot in phone.diary.slots {
-    rota.has(slot.shift) and if slot.reservation is some(held) { rota.has(held.takes) }
+    rota.has(slot.shift)
+      and (slot.accepts.is_empty() or rota.holders.get(Int(slot.shift.id)) == phone.owner)
+      and if slot.reservation is some(held) { rota.has(held.takes) }
   }
 }
 
@@ -63,6 +66,22 @@ spec fn withdraws_traded(store: Store, phone: Phone) -> Bool {
       }
     }
   }
+}
+
+// The roster is the starting one with the whole of each completed trade, and no other change. Each
+// trade was of shifts that its members started with, so none has undone part of another.
+pub spec fn accounts_for_roster(rota: Rota, store: Store) -> Bool {
+  every trade: Trade {
+    if store.is_completed(trade) {
+      are_held(rota.holders, trade)
+        and every leg in trade.legs { store.holders.get(Int(leg.takes)) == leg.person }
+    }
+  }
+    and every id, holder in store.holders {
+      rota.holders.get(id) == holder or any trade: Trade {
+        store.is_completed(trade) and any leg in trade.legs { Int(leg.takes) == id }
+      }
+    }
 }
 
 // The phone's slots, with each completed trade carried out.
@@ -177,4 +196,25 @@ pub proof fn phone_descends(start: Diary, before: Diary, after: Diary) {
   claim descends(start, after)
 
   diary.harmless_steps_add_up(start.limits, start.slots, before.slots, after.slots)
+}
+
+pub proof fn trade_is_accounted_for(rota: Rota, before: Store, after: Store, trade: Trade) {
+  require accounts_for_roster(rota, before), are_held(rota.holders, trade)
+  require is_traded(before.holders, after.holders, trade)
+  require every other: Trade {
+    after.is_completed(other) == (other == trade or before.is_completed(other))
+  }
+
+  claim accounts_for_roster(rota, after)
+
+  // The shifts of this trade haven't moved before, and those of each earlier one have.
+  prove every leg in trade.legs {
+    before.holders.get(Int(leg.takes)) == rota.holders.get(Int(leg.takes))
+  }
+
+  prove every other: Trade {
+    if before.is_completed(other) {
+      every leg in other.legs { rota.holders.get(Int(leg.takes)) != leg.person }
+    }
+  }
 }

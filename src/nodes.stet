@@ -1,6 +1,6 @@
 // The store and all the phones, with each step that one of them can take. When a step happens,
 // and what becomes of its letters, is up to the caller.
-import ./agreement { agrees, descends }
+import ./agreement { accounts_for_roster, agrees, descends }
 import ./diary { Diary }
 import ./messages { Letter, ToPhone, ToStore }
 import ./network { Node }
@@ -24,6 +24,12 @@ pub type Nodes {
     every member in poll.reserved { Int(member) < @phones.size }
   }
   claim every phone in @phones { agrees(@rota, @store, phone) }
+
+  // A circle takes effect wholly or not at all, and its recorded outcome never changes.
+  claim accounts_for_roster(@rota, @store)
+  claim every method {
+    every trade, decision in old @store.decisions { @store.decisions.get(trade) == decision }
+  }
 
   // Nobody's trades add up to any harm.
   claim @starting_diaries.size == @phones.size
@@ -110,7 +116,14 @@ fn Nodes.deliver_to_store(
   }
 
   prove if completes { are_held(before.holders, trade) }
+  prove if completes { are_held(@rota.holders, trade) }
   letters = @store.receive(from, message, now)
+  prove accounts_for_roster(@rota, @store) by {
+    if completes {
+      agreement.trade_is_accounted_for(@rota, before, @store, trade)
+    }
+  }
+
   prove every phone in @phones { agreement.backs_polls(@store, phone) }
   prove every phone in @phones { agrees(@rota, @store, phone) } by {
     if completes {
