@@ -8,7 +8,7 @@ import ./store { Store, are_held, is_traded }
 import ./trade { Outcome, Trade }
 
 // The shift that the slot will have once its phone has heard all that the store has decided.
-pub spec fn due_shift(store: Store, slot: Slot) -> Shift {
+spec fn due_shift(store: Store, slot: Slot) -> Shift {
   if slot.reservation is some(held) and store.is_completed(held.trade) {
     held.takes
   } else {
@@ -24,7 +24,7 @@ pub spec fn agrees(rota: Rota, store: Store, phone: Phone) -> Bool {
 }
 
 // The shifts that are due to the phone are just those that the store gives its owner, each once.
-pub spec fn shows_roster(store: Store, phone: Phone) -> Bool {
+spec fn shows_roster(store: Store, phone: Phone) -> Bool {
   slots = phone.diary.slots
   every slot in slots {
     store.holders.get(Int(due_shift(store, slot).id)) == phone.owner
@@ -41,7 +41,7 @@ pub spec fn shows_roster(store: Store, phone: Phone) -> Bool {
 
 // Every shift that the phone holds or has reserved is as it was published, and it offers only
 // shifts that its owner started with.
-pub spec fn follows_rota(rota: Rota, phone: Phone) -> Bool {
+spec fn follows_rota(rota: Rota, phone: Phone) -> Bool {
   every slot in phone.diary.slots {
     rota.has(slot.shift)
       and (slot.accepts.is_empty() or rota.holders.get(Int(slot.shift.id)) == phone.owner)
@@ -131,7 +131,6 @@ pub proof fn phone_reserves(rota: Rota, store: Store, before: Phone, after: Phon
   claim agrees(rota, store, after) and keeps_word(store, before, after)
 
   prove is_due_the_same(store, before, after)
-  prove keeps_word(store, before, after)
 }
 
 pub proof fn phone_settles(
@@ -148,7 +147,6 @@ pub proof fn phone_settles(
   claim agrees(rota, store, after) and keeps_word(store, before, after)
 
   prove is_due_the_same(store, before, after)
-  prove keeps_word(store, before, after)
 }
 
 pub proof fn store_moves_nothing(rota: Rota, before: Store, after: Store, phone: Phone) {
@@ -156,8 +154,6 @@ pub proof fn store_moves_nothing(rota: Rota, before: Store, after: Store, phone:
   require every trade: Trade { after.is_completed(trade) == before.is_completed(trade) }
 
   claim agrees(rota, after, phone)
-
-  prove every slot in phone.diary.slots { due_shift(after, slot) == due_shift(before, slot) }
 }
 
 pub proof fn store_completes(rota: Rota, before: Store, after: Store, phone: Phone, trade: Trade) {
@@ -187,15 +183,6 @@ pub proof fn roster_is_fair(rota: Rota, store: Store, phone: Phone, start: Diary
   due = due_slots(store, phone)
   prove every i, slot in phone.diary.slots { due[i].shift == due_shift(store, slot) }
   diary.any_mix_is_harmless(phone.diary, due)
-  diary.harmless_steps_add_up(start.limits, start.slots, phone.diary.slots, due)
-}
-
-pub proof fn phone_descends(start: Diary, before: Diary, after: Diary) {
-  require descends(start, before), descends(before, after)
-
-  claim descends(start, after)
-
-  diary.harmless_steps_add_up(start.limits, start.slots, before.slots, after.slots)
 }
 
 pub proof fn trade_is_accounted_for(rota: Rota, before: Store, after: Store, trade: Trade) {
@@ -207,14 +194,8 @@ pub proof fn trade_is_accounted_for(rota: Rota, before: Store, after: Store, tra
 
   claim accounts_for_roster(rota, after)
 
-  // The shifts of this trade haven't moved before, and those of each earlier one have.
+  // This trade's shifts haven't moved before, so they're in no earlier one.
   prove every leg in trade.legs {
     before.holders.get(Int(leg.takes)) == rota.holders.get(Int(leg.takes))
-  }
-
-  prove every other: Trade {
-    if before.is_completed(other) {
-      every leg in other.legs { rota.holders.get(Int(leg.takes)) != leg.person }
-    }
   }
 }

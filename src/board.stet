@@ -55,8 +55,6 @@ pub fn Board.find_circle(
 
     var longer = List<List<ShiftId>>(), reached = Map<ShiftId, List<PersonId>>()
     for chain in chains {
-      invariant every next in longer { can_follow(rota, me, accepts, next) }
-
       wanted = if chain.last() is some(last) {
         @accepted_for(rota, last) else continue
       } else {
@@ -64,8 +62,6 @@ pub fn Board.find_circle(
       }
 
       for shift in wanted {
-        invariant every next in longer { can_follow(rota, me, accepts, next) }
-
         giver = rota.holder(shift)
         if giver <= me or chain.any(earlier => rota.holder(earlier) == giver) { continue }
         replacements = @accepted_for(rota, shift) else continue

@@ -74,12 +74,6 @@ pub spec fn is_harmless(limits: Limits, before: [Slot], after: [Slot]) -> Bool {
     }
 }
 
-pub proof fn harmless_steps_add_up(limits: Limits, first: [Slot], middle: [Slot], last: [Slot]) {
-  require is_harmless(limits, first, middle), is_harmless(limits, middle, last)
-
-  claim is_harmless(limits, first, last)
-}
-
 // Any of the pending trades may be completed together.
 pub proof fn any_mix_is_harmless(diary: Diary, after: [Slot]) {
   require after.size == diary.slots.size
@@ -91,8 +85,6 @@ pub proof fn any_mix_is_harmless(diary: Diary, after: [Slot]) {
   }
 
   claim is_harmless(diary.limits, diary.slots, after)
-
-  prove every week: Week { minutes(after, week) <= most_minutes(diary.slots, week) }
 }
 
 // Whether the shift in slot `at` can be swapped for `takes`, whatever the other trades do.

@@ -111,6 +111,8 @@ fn Nodes.deliver_to_store(
   spec before = @store
   spec trade = message.trade()
   spec completes = message is :reserved(_) and before.is_last_word(trade, from, now)
+
+  // Each member still holds the reservation that they announced, and so the shift that it's on.
   prove if completes {
     every leg in trade.legs { @has_reserved(leg.person, trade) }
   }
@@ -144,7 +146,6 @@ fn Nodes.deliver_to_phone(edit self, to: PersonId, message: ToPhone) -> List<Let
   letters = @phones[Int(to)].receive(@rota, message)
   spec before = (old @phones)[Int(to)]
   spec after = @phones[Int(to)]
-  proof agreement.phone_descends(@starting_diaries[Int(to)], before.diary, after.diary)
   prove agrees(@rota, @store, after) and agreement.keeps_word(@store, before, after) by {
     if message is :decided(trade, outcome) {
       agreement.phone_settles(@rota, @store, before, after, trade, outcome)
@@ -180,7 +181,6 @@ pub fn Nodes.propose(edit self, person: PersonId) -> List<Letter> {
   spec before = (old @phones)[Int(person)]
   spec after = @phones[Int(person)]
   proof agreement.phone_reserves(@rota, @store, before, after)
-  proof agreement.phone_descends(@starting_diaries[Int(person)], before.diary, after.diary)
   letters
 }
 

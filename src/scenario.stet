@@ -104,9 +104,6 @@ pub fn parse(source: [u8]) -> Scenario {
   prove every holder in rota.holders { Int(holder) < file.people.size }
   for id, person in file.people {
     invariant diaries.size == id
-    invariant every i, diary in diaries {
-      lists_shifts_of(rota, rota.holders, PersonId(i), diary.slots)
-    }
 
     diaries.push(person.to_diary(PersonId(id), rota, shifts))
     outages.append(person.outages.map(entry => entry.to_outage(:phone(PersonId(id)))))

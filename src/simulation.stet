@@ -48,9 +48,7 @@ pub fn run(scenario: Scenario) -> Nodes {
   }
 
   var simulation = Simulation.new(scenario)
-  while simulation.step() {
-    invariant simulation.nodes.is_for(scenario)
-  }
+  while simulation.step() {}
 
   spec end = simulation.nodes
   prove every id, phone in end.phones {
