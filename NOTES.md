@@ -39,6 +39,10 @@
 - An offline node keeps working, and a crashed one doesn't. Messages to or from either are lost.
 - The hold time starts when the store first hears of a reservation for the trade, and starts again
   if the store crashes.
+- An expired trade names the first member, in the scenario's order, whose word didn't reach the store
+  in that hold time. A word from before the store's crash doesn't count.
+- If a swap breaks several rules, the report gives one of them. A collision's reason is as things
+  stood when the member refused, and a leftover offer's is as they stand at the end.
 - The store's roster is the one that counts. A trade that's undecided when the run ends has no
   effect, and a completed one stands even if a member's phone never hears of it. The report lists
   both.

@@ -41,37 +41,67 @@ It's a JSON file, or `-` for standard input. A field with a default may be left 
 ## The rules that the nodes follow
 1. Every 5 seconds, a phone passes all the offers that it has heard of to a random colleague. It
    advertises only the replacements that its owner could take just then.
-2. The member of a circle who's listed first in the scenario proposes it. The members reserve their
-   shifts one after another, in the order that they're listed. Each checks skills, rest and minutes
-   against the worst way that their other pending trades could end, saves the reservation, and
-   tells the store.
+2. The member of a circle who's listed first in the scenario proposes it. Their phone picks the
+   shortest circle that it has heard of, and then the best replacements, its owner's first. The
+   members reserve their shifts one after another, in the order that they're listed. Each checks
+   skills, rest and minutes against the worst way that their other pending trades could end, saves
+   the reservation, and tells the store.
 3. The store completes a trade in one step, when it has heard from every member. A trade *collides*
    if a member refuses it, and *expires* if the hold time runs out.
 4. A phone never drops a reservation by itself. It reminds the store until it hears the outcome.
 
-In src/, phone, diary and board are the phone's rules, and store is the store's. The network and
-simulation modules drive them.
+In src/, phone, diary and board are the phone's rules, and store is the store's. The nodes module
+puts them together, and agreement says what it means for them to agree. The network and simulation
+modules drive them.
 
 ## What's proved
-These are proved of each step that one node finishes, whatever messages it gets.
-- **The store** has one holder for each shift. It completes a trade just when every member's own
-  word has reached it in time. All of that trade's shifts then move together, and no shift moves
-  otherwise. It never changes an outcome, or announces one that it hasn't recorded.
-- **A phone** replaces a shift only with one that its owner accepted for it, has the skills for and
-  has rest around. No week gains minutes and ends up over the limit. That holds however its pending
-  trades end, and in any order.
-- A phone's check refuses a swap of an offered, unreserved shift for an accepted one only if the
-  skills, rest or minutes could be broken.
-- A phone tells the store that it has reserved only when it has, for the very swap that the trade
-  names. It gives a reservation up only on hearing that trade's outcome.
+**Of the nodes together,** for every scenario that's accepted. Messages may be lost, repeated or
+delayed for any time, and any node may crash or stay down for good.
+- Every shift has exactly one holder. The store's roster is the starting one with the whole of each
+  completed trade, and no other change. A recorded outcome never changes.
+- Each phone shows just the shifts that the store gives its owner, apart from completed trades that
+  it still holds a reservation for.
+- In the store's final roster, each of a person's new shifts replaces one that they offered, is one
+  that they accepted for it, needs no skill that they lack, and has rest around it. No week has
+  gained minutes and ended up over their limit. That holds even if their phone is behind.
+- When a trade is completed, each giver holds their shift. The store also checks that as it runs,
+  and that check is proved never to fail.
 
-**Checked on every trade:** the store stops the program if a giver doesn't hold their shift.
+**Of the store's steps:**
+- It completes a trade just when every member's own word has reached it in time. All of that trade's
+  shifts then move together. It never announces an outcome that it hasn't recorded.
+- It records a collision only on a member's refusal, with that member's name and reason.
+- A member's word gives an undecided trade a deadline, which only a crash puts off. Each tick expires
+  just the trades whose deadline has come, and names a member who hadn't been counted.
+- A member who asks about a trade that has ended is told how.
 
-**Only tested:** that the nodes together keep the rules in NOTES.md, so that the store's roster and
-the phones agree. The tests check that after every event, in generated shops with crashes and bad
-networks. Also only tested are that phones catch up after an outage, that circles are found until
-none is left, when a hold time runs out, reading the scenario, and the report. Saving is simulated:
-a crash comes between two steps, and keeps all that was saved.
+**Of a phone's steps:**
+- It checks a swap against the shift's published times and skills, and against every way that its
+  pending trades could end. It refuses an offered, unreserved shift's swap for an accepted one only
+  if the skills, rest or minutes could be broken.
+- The reason that it gives for a refusal is true at that moment, including the skill, shift, week or
+  rival trades that it names. It refuses only in its owner's name, and never a trade that it has
+  reserved.
+- It answers each request to reserve, unless it has already reserved or heard the outcome. It tells
+  the store that it has reserved only when it has, for the very swap that the trade names, and each
+  reminder covers all of its reservations.
+- Hearing a trade's outcome always ends that reservation, as the outcome says, and nothing else does.
+
+**Where the proofs stop.** They start from the scenario as it was read, and end at the nodes' final
+state. They don't say that anything is ever traded, or that a run ends without a panic. No message
+is forged or corrupted. Saving is simulated: a crash comes between two steps, and keeps all that was
+saved.
+
+**Only tested,** in generated shops with crashes, lost nodes and messages that outlast the hold time:
+- That a phone which can reach the store does catch up. Each step of that is proved above, but not
+  that the steps are taken.
+- That the printed report is true. Each line of it is compared with what the run's messages show,
+  including who refused and why, who was silent, and why an offer stayed. Shifts' dates and times
+  are checked only in fixed examples.
+
+Also only tested are that circles are found until none is left among the phones that are up, that
+the shortest and then the best one is proposed, the simulated network, and that the scenario's times,
+limits and offers are read as they're written.
 
 ## Size
 With the default times, 200 people with 3,200 shifts take about a second, and 2,000 with 32,000
