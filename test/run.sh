@@ -1,6 +1,6 @@
 #!/bin/sh
 set -e
-# Tests the built program, $PROGRAM, on a real file, a pipe and a full disk.
+# Tests the built program, $PROGRAM, on a real file, a pipe, a full disk and a closed pipe.
 
 cat > shop.json <<'JSON'
 {"shifts": [
@@ -20,5 +20,15 @@ diff from_file from_pipe
 
 code=0
 "$PROGRAM" shop.json > /dev/full 2> errors || code=$?
+test "$code" = 3
+grep -qF 'the output is incomplete' errors
+
+# The program gets its input only once the reader of its output has gone.
+mkfifo input output
+"$PROGRAM" - > output < input 2> errors &
+: < output
+cat shop.json > input
+code=0
+wait $! || code=$?
 test "$code" = 3
 grep -qF 'the output is incomplete' errors
