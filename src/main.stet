@@ -26,7 +26,7 @@ fn main() -> u8 {
 
   if options.seed is some(seed) { shop.seed = seed }
   text = report.render(shop, simulation.run(shop))
-  io.with_stdout(add => add(text)) catch e {
+  io.write_stdout(text) catch e {
     return io.report(3, "shift-swaps: the output is incomplete: {e}")
   }
 
