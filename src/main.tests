@@ -65,6 +65,19 @@ test "a trade stands if a member's phone dies after it has reserved" with scenar
   })
 }
 
+// cy hears at 31s that the trade has expired, and bo's request for it arrives after the crash.
+test "a phone that heard an outcome and then crashed isn't said to be behind" with scenarios {
+  with_tool(() => {
+    text = circle_with(
+      `"network": {"min_delay_ms": 6000, "max_delay_ms": 6000}, "hold_seconds": 1,`,
+      `{"kind": "crash", "from_seconds": 32, "until_seconds": 33},`
+        + `{"kind": "offline", "from_seconds": 36}`,
+    )
+    expect text.contains("ann#1 expired at 25.0s")
+    expect text.lines().filter(line => line.contains("hasn't heard")).is_empty()
+  })
+}
+
 // ann can swap with bo or with cy. Her phone only starts once theirs have heard from each other.
 const two_choices = """
   \{"shifts": [
