@@ -22,6 +22,7 @@ pub type Audit {
   grounds: Map<(Trade, PersonId), Wordings> = Map(),
   endings: Map<Trade, Ending> = Map(),
   traded_in: Map<ShiftId, Trade> = Map(),
+  told: Set<(Trade, PersonId)> = Set(),
 }
 
 pub fn Audit.new(shop: Scenario) -> Audit { Audit { shop } }
@@ -51,6 +52,7 @@ pub fn Audit.see_arrival(edit self, letter: Letter, now: Duration, phones: [Phon
       reasons = @reasons(part_of(trade, to), held, diary.pending())
       @grounds.get_or_insert((trade, to), []).append(reasons)
     }
+    :to_phone(to, :decided(trade, _)) if not @is_down(:phone(to), now) => @told.add((trade, to))
     :to_store(from, message) if not @is_down(:store, now) => match message {
       :reserved(trade) if not @endings.has(trade) => @hear_word(trade, Word { from, at: now })
       :refused(trade, _) if not @endings.has(trade) => {
@@ -242,6 +244,7 @@ fn Audit.obstacles(self, leg: Leg, held: [ShiftId], pending: [Trade]) -> Wording
 
 fn Audit.behind_lines(self, phone: Phone) -> List<Wordings> {
   unheard = phone.diary.pending().filter(trade => @endings.has(trade))
+  expect not unheard.any(trade => @told.has((trade, phone.owner)))
   unheard.map(trade => ["  p{phone.owner} hasn't heard how {name(trade)} ended"])
 }
 

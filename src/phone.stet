@@ -14,7 +14,7 @@ pub type Phone {
   proposals: Int = 0,
   notices: Int = 0,
   board: Board,
-  ended: Set<TradeId> = Set(),
+  ended: Set<Trade> = Set(),
 }
   // The swap that the diary checked is the one that the store would carry out.
   claim every slot in @diary.slots {
@@ -37,8 +37,15 @@ pub type Phone {
 
   // A trade counts as ended only once its outcome has arrived.
   claim every method except [receive, finish] {
-    every id in @ended { (old @ended).has(id) }
+    every trade in @ended { (old @ended).has(trade) }
   }
+
+  // From then on, whatever happens, that trade never ties up a shift again.
+  claim every method {
+    every trade in old @ended { @ended.has(trade) }
+  }
+
+  claim every trade in @ended { not @diary.is_reserved_for(trade) }
 
 // The store is told that a shift is reserved only if it is, and only in the owner's name. Only a
 // member of such a trade is asked to join it. No letter is an outcome or a refusal.
@@ -81,7 +88,7 @@ spec fn is_answered(
   trade: Trade,
   letters: [Letter],
 ) -> Bool {
-  if before.ended.has(trade.id) or before.diary.is_reserved_for(trade) {
+  if before.ended.has(trade) or before.diary.is_reserved_for(trade) {
     letters.is_empty() and after.diary == before.diary
   } else if before.has_room_for(rota, trade) {
     after.stands_by(letters) and announces(letters, before.owner, trade)
@@ -151,13 +158,13 @@ pub fn Phone.receive(edit self, rota: Rota, message: ToPhone) -> List<Letter> {
   // The store's word always ends that trade's reservation, and nothing else does. The phone has no
   // timeout of its own, since the trade may have been completed while it was out of touch.
   claim if message is :decided(trade, outcome) {
-    carries_out(old @diary, @diary, trade, outcome)
+    carries_out(old @diary, @diary, trade, outcome) and @ended.has(trade)
   } else {
     keeps_promises(rota, old @diary, @diary)
   }
 
-  claim every id in @ended {
-    (old @ended).has(id) or (message is :decided(trade, _) and trade.id == id)
+  claim every trade in @ended {
+    (old @ended).has(trade) or (message is :decided(about, _) and about == trade)
   }
 
   match message {
@@ -173,7 +180,7 @@ fn Phone.join(edit self, rota: Rota, trade: Trade) -> List<Letter> {
   claim is_answered(old self, self, rota, trade, result)
   claim keeps_promises(rota, old @diary, @diary)
 
-  if @ended.has(trade.id) or @diary.is_reserved_for(trade) { return [] }
+  if @ended.has(trade) or @diary.is_reserved_for(trade) { return [] }
   leg = trade.leg_of(@owner) else panic("a trade is only sent to its members")
   if @diary.reserve(trade, leg.gives, rota.shift(leg.takes)) is some(reason) {
     return [:to_store(@owner, :refused(trade, reason))]
@@ -194,8 +201,8 @@ fn Phone.announce(self, trade: Trade) -> List<Letter> {
 
 fn Phone.finish(edit self, trade: Trade, outcome: Outcome) {
   @diary.settle(trade, outcome is :completed)
-  if @ended.has(trade.id) { return }
-  @ended.add(trade.id)
+  if @ended.has(trade) { return }
+  @ended.add(trade)
 
   // Waiting for fresh news stops the same doomed circle from tying up shifts again and again.
   match outcome {
