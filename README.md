@@ -86,6 +86,7 @@ delayed for any time, and any node may crash or stay down for good.
   the store that it has reserved only when it has, for the very swap that the trade names, and each
   reminder covers all of its reservations.
 - Hearing a trade's outcome always ends that reservation, as the outcome says, and nothing else does.
+  The phone never reserves for that trade again, even after a crash.
 
 **Where the proofs stop.** They start from the scenario as it was read, and end at the nodes' final
 state. They don't say that anything is ever traded, or that a run ends without a panic. No message

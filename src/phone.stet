@@ -6,7 +6,7 @@ import ./messages { Letter, ToPhone }
 import ./rota { PersonId, Rota, ShiftId }
 import ./trade { Outcome, Trade, TradeId }
 
-// A crash loses `board` and `ended`. The rest is saved.
+// A crash loses `board`. The rest is saved.
 pub type Phone {
   pub readonly owner: PersonId,
   pub readonly diary: Diary,
@@ -145,7 +145,6 @@ pub fn Phone.crash(edit self) {
   claim @diary == old @diary
 
   @board = Board.new(@people)
-  @ended.clear()
 }
 
 pub fn Phone.receive(edit self, rota: Rota, message: ToPhone) -> List<Letter> {
