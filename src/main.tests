@@ -9,13 +9,12 @@ fn with_tool(scene: fn()) {
   scenarios.run(main, autostart: false, files: [("circle", circle), ("stormy", stormy)], scene)
 }
 
-// Runs the circle of three with more top-level settings, and with these outages of cy's phone.
-fn circle_with(settings: Str, outages: Str = "") -> Text {
+// Runs the circle of three with more top-level settings, and with these outages of one person's
+// phone.
+fn circle_with(settings: Str, outages: Str = "", person: Str = "cy") -> Text {
   source = circle.replace(`"people":`, "{settings} \"people\":")
-  run_command(
-    "-",
-    input: source.replace(`"name": "cy",`, "\"name\": \"cy\", \"outages\": [{outages}],"),
-  ).stdout
+  name = "\"name\": \"{person}\","
+  run_command("-", input: source.replace(name, "{name} \"outages\": [{outages}],")).stdout
 }
 
 test "three people who can't swap in pairs trade in a circle" with scenarios {
@@ -75,6 +74,20 @@ test "a phone that heard an outcome and then crashed isn't said to be behind" wi
     )
     expect text.contains("ann#1 expired at 25.0s")
     expect text.lines().filter(line => line.contains("hasn't heard")).is_empty()
+  })
+}
+
+// The words of ann, bo and cy reach the store at 20.4s, 24.4s and 28.4s, all within the hold time.
+test "a member whose word the store lost is only said to be silent after that" with scenarios {
+  with_tool(() => {
+    text = circle_with(
+      `"network": {"min_delay_ms": 4000, "max_delay_ms": 4000},`
+        + `"store_outages": [{"kind": "crash", "from_seconds": 27, "until_seconds": 28}],`,
+      `{"kind": "offline", "from_seconds": 20}`,
+      person: "ann",
+    )
+    expect text.lines().filter(line => line.contains("expired at"))
+      == ["  ann#1 expired at 90.0s: the store didn't hear from ann between 28.4s and 88.4s"]
   })
 }
 
