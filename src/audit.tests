@@ -78,11 +78,23 @@ pub fn Audit.see_store_tick(edit self, now: Duration) {
   for trade in @words.keys() {
     if @endings.has(trade) { continue }
     first = @words_since_crash(trade, now).first() else continue
-    if now < first.at + @shop.hold_time { continue }
+    deadline = first.at + @shop.hold_time
+    if now < deadline { continue }
     silent = @silent_members(trade, now)[0]
-    way = "expired at {seconds(now)}: the store didn't hear from p{silent} in time"
-    @endings[trade] = Ending { at: now, ways: [way] }
+    blame = "expired at {seconds(now)}: the store didn't hear from p{silent}"
+    var ways = List<Text>()
+    if @was_silent(trade, silent, 0s, deadline) { ways.push("{blame} in time") }
+    if @was_silent(trade, silent, first.at, deadline) {
+      ways.push("{blame} between {seconds(first.at)} and {seconds(deadline)}")
+    }
+
+    @endings[trade] = Ending { at: now, ways }
   }
+}
+
+// Every word that arrived counts here, even one that the store went on to lose.
+fn Audit.was_silent(self, trade: Trade, person: PersonId, from: Duration, until: Duration) -> Bool {
+  not @words[trade].any(word => word.from == person and from <= word.at < until)
 }
 
 fn Audit.words_since_crash(self, trade: Trade, now: Duration) -> List<Word> {
