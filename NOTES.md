@@ -40,7 +40,8 @@
 - The hold time starts when the store first hears of a reservation for the trade, and starts again
   if the store crashes.
 - An expired trade names the first member, in the scenario's order, whose word didn't reach the store
-  in that hold time. A word from before the store's crash doesn't count.
+  in that hold time, and says when the hold time began and ended. A word from before the store's
+  crash doesn't count.
 - If a swap breaks several rules, the report gives one of them. A collision's reason is as things
   stood when the member refused, and a leftover offer's is as they stand at the end.
 - The store's roster is the one that counts. A trade that's undecided when the run ends has no

@@ -81,20 +81,13 @@ pub fn Audit.see_store_tick(edit self, now: Duration) {
     deadline = first.at + @shop.hold_time
     if now < deadline { continue }
     silent = @silent_members(trade, now)[0]
-    blame = "expired at {seconds(now)}: the store didn't hear from p{silent}"
-    var ways = List<Text>()
-    if @was_silent(trade, silent, 0s, deadline) { ways.push("{blame} in time") }
-    if @was_silent(trade, silent, first.at, deadline) {
-      ways.push("{blame} between {seconds(first.at)} and {seconds(deadline)}")
-    }
 
-    @endings[trade] = Ending { at: now, ways }
+    // No word that arrived may belie the line, even one that the store went on to lose.
+    expect not @words[trade].any(word => word.from == silent and first.at <= word.at < deadline)
+    hold = "between {seconds(first.at)} and {seconds(deadline)}"
+    way = "expired at {seconds(now)}: the store didn't hear from p{silent} {hold}"
+    @endings[trade] = Ending { at: now, ways: [way] }
   }
-}
-
-// Every word that arrived counts here, even one that the store went on to lose.
-fn Audit.was_silent(self, trade: Trade, person: PersonId, from: Duration, until: Duration) -> Bool {
-  not @words[trade].any(word => word.from == person and from <= word.at < until)
 }
 
 fn Audit.words_since_crash(self, trade: Trade, now: Duration) -> List<Word> {

@@ -78,6 +78,7 @@ test "a phone that heard an outcome and then crashed isn't said to be behind" wi
 }
 
 // The words of ann, bo and cy reach the store at 20.4s, 24.4s and 28.4s, all within the hold time.
+// After the crash, a reminder from bo starts it again at 28.1s.
 test "a member whose word the store lost is only said to be silent after that" with scenarios {
   with_tool(() => {
     text = circle_with(
@@ -87,7 +88,7 @@ test "a member whose word the store lost is only said to be silent after that" w
       person: "ann",
     )
     expect text.lines().filter(line => line.contains("expired at"))
-      == ["  ann#1 expired at 90.0s: the store didn't hear from ann between 28.4s and 88.4s"]
+      == ["  ann#1 expired at 90.0s: the store didn't hear from ann between 28.1s and 88.1s"]
   })
 }
 

@@ -206,7 +206,7 @@ fn Phone.finish(edit self, trade: Trade, outcome: Outcome) {
   // Waiting for fresh news stops the same doomed circle from tying up shifts again and again.
   match outcome {
     :completed => for leg in trade.legs { @board.set_aside(leg.person) }
-    :collided(person, _) | :expired(person) => @board.set_aside(person)
+    :collided(person, _) | :expired(person, _) => @board.set_aside(person)
   }
 }
 

@@ -85,7 +85,7 @@ test "a reservation outlasts a crash, and is repeated until the store answers" {
 
 test "a request that was overtaken by its outcome reserves nothing" {
   var phone = phone_of(bo, [0])
-  _ = phone.receive(three_days(), :decided(swap_with_bo(1), :expired(bo)))
+  _ = phone.receive(three_days(), :decided(swap_with_bo(1), :expired(bo, 60s)))
   expect phone.receive(three_days(), :reserve(swap_with_bo(1))).is_empty()
   expect phone.diary.pending().is_empty()
 }
@@ -94,7 +94,7 @@ test "an expired circle is tried again, under a new id, once the silent member i
   var first = phone_of(ann, [1]), second = phone_of(bo, [0])
   first.hear_from(edit second)
   _ = first.propose(three_days())
-  _ = first.receive(three_days(), :decided(swap_with_bo(1), :expired(bo)))
+  _ = first.receive(three_days(), :decided(swap_with_bo(1), :expired(bo, 60s)))
   expect first.propose(three_days()).is_empty()
 
   first.crash()

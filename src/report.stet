@@ -58,7 +58,7 @@ fn Report.trades(self) -> Text {
 
   completed = decisions.count((_, decision) => decision.outcome is :completed)
   collided = decisions.count((_, decision) => decision.outcome is :collided(_, _))
-  expired = decisions.count((_, decision) => decision.outcome is :expired(_))
+  expired = decisions.count((_, decision) => decision.outcome is :expired(_, _))
   var text = "Trades: {completed} completed, {collided} collided, {expired} expired"
   text.add(if undecided.is_empty() { "\n" } else { ", {undecided.size} undecided\n" })
   for trade, decision in decisions {
@@ -79,15 +79,20 @@ fn Report.legs(self, trade: Trade) -> Text {
     .join("")
 }
 
+fn seconds(at: Duration) -> Text { "{at.float_seconds().to_fixed(1)}s" }
+
 fn Report.ending(self, trade: Trade, outcome: Outcome, at: Duration) -> Text {
-  when = "{at.float_seconds().to_fixed(1)}s"
+  when = seconds(at)
   match outcome {
     :completed => "completed at {when}"
     :collided(person, reason) => {
       leg = trade.leg_of(person) else panic("only a member refuses a trade")
       "collided at {when}: {@explain(leg, reason)}"
     }
-    :expired(silent) => "expired at {when}: the store didn't hear from {@person(silent)} in time"
+    :expired(silent, deadline) => {
+      hold = "between {seconds(deadline - @run.store.hold_time)} and {seconds(deadline)}"
+      "expired at {when}: the store didn't hear from {@person(silent)} {hold}"
+    }
   }
 }
 

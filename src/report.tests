@@ -65,7 +65,7 @@ test "every trade that was started is listed once, with the store's outcome" (se
     ending = match run.store.outcome(trade) {
       some(:completed) => "completed"
       some(:collided(_, _)) => "collided"
-      some(:expired(_)) => "expired"
+      some(:expired(_, _)) => "expired"
       none => "was undecided"
     }
 

@@ -95,7 +95,7 @@ test "on a calm network, trading goes on until no circle is left, and nothing ex
   shop = calm_shop(seed)
   nodes = checked_run(shop)
   expect is_settled(nodes)
-  expect not nodes.store.decisions.any((_, decision) => decision.outcome is :expired(_))
+  expect not nodes.store.decisions.any((_, decision) => decision.outcome is :expired(_, _))
   expect_no_circle_left(shop, nodes)
 }
 
@@ -134,7 +134,7 @@ test "the generated shops reach every way for a trade to end" {
     for trade, decision in checked_run(stormy_shop(seed)).store.decisions {
       kinds.add(match decision.outcome {
         :completed => "circle of {trade.legs.size}"
-        :expired(_) => "expired"
+        :expired(_, _) => "expired"
         :collided(_, :reserved_for(_)) => "reserved"
         :collided(_, :not_held) => "gone"
         :collided(_, :too_little_rest(_, some(_))) => "pending rest"
@@ -166,7 +166,7 @@ test "the harsh shops reach trades that outlive a node, and words that come too 
 
     if shop.links.min_delay_ms < shop.hold_time.ms() { continue }
     for _, decision in nodes.store.decisions {
-      if decision.outcome is :expired(_) { kinds.add("expired by delay") }
+      if decision.outcome is :expired(_, _) { kinds.add("expired by delay") }
     }
   }
 

@@ -110,7 +110,8 @@ spec fn expires(before: Store, after: Store, trade: Trade, now: Duration) -> Boo
     and poll.deadline <= now
     and after.decisions.get(trade) is some(decision)
     and decision.at == now
-    and decision.outcome is :expired(silent)
+    and decision.outcome is :expired(silent, deadline)
+    and deadline == poll.deadline
     and trade.has_member(silent)
     and not poll.reserved.has(silent)
 }
@@ -160,7 +161,7 @@ pub fn Store.receive(edit self, from: PersonId, message: ToStore, now: Duration)
       or (decision.at == now and match decision.outcome {
         :completed => message == :reserved(trade)
         :collided(person, reason) => person == from and message == :refused(trade, reason)
-        :expired(_) => false
+        :expired(_, _) => false
       })
   }
 
@@ -280,7 +281,7 @@ fn Store.expire(edit self, now: Duration) -> List<Trade> {
       else panic("a trade is completed as soon as its last member has reserved")
     prove entry.key.has_member(silent)
     _ = @polls.swap_remove(entry.key)
-    @decisions[entry.key] = Decision { outcome: :expired(silent), at: now }
+    @decisions[entry.key] = Decision { outcome: :expired(silent, entry.value.deadline), at: now }
   }
 
   overdue.map(entry => entry.key)

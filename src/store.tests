@@ -38,7 +38,7 @@ test "a trade expires at its deadline, and names the first silent member" {
 
   store.hear_reserved(circle(), bo, 61s)
   expect store.expire(61s) == [circle()]
-  expect store.outcome(circle()) == :expired(bo) and store.holders == [ann, bo, cy, ann]
+  expect store.outcome(circle()) == :expired(bo, 61s) and store.holders == [ann, bo, cy, ann]
 }
 
 test "after a crash, the members have to repeat themselves" {
@@ -74,5 +74,5 @@ test "all members are told of a collision or an expiry" {
 
   store = new_store()
   _ = store.receive(ann, :reserved(circle()), 0s)
-  expect store.tick(60s) == told([ann, bo, cy], :expired(bo)) and store.tick(65s).is_empty()
+  expect store.tick(60s) == told([ann, bo, cy], :expired(bo, 60s)) and store.tick(65s).is_empty()
 }

@@ -49,7 +49,9 @@ pub type Refusal =
   | too_little_rest(beside: ShiftId, pending: TradeId?)
   | too_many_minutes(week: Week, pending: List<TradeId>)
 
+// All that's known of `silent` is that no word of theirs came in the hold time before `deadline`.
+// The store may have lost an earlier one in a crash.
 pub type Outcome =
   | completed
   | collided(person: PersonId, reason: Refusal)
-  | expired(silent: PersonId)
+  | expired(silent: PersonId, deadline: Duration)
