@@ -61,3 +61,9 @@ test "a misspelled or missing limit is refused" {
   expect complaint(`"skills": ["keys"]}`, `"skill": ["keys"]}`).contains("skill")
   expect complaint(`"rest_minutes": 0,`, "").contains("rest_minutes")
 }
+
+test "a name that's only spaces and invisible characters is blank" {
+  name = each("", " ", `\u00a0`, `\u200b`, `\u00ad`, `\u3164`, ` \u00ad\u3000`)
+  expect complaint(`"bo"`, "\"{name}\"") == `"shifts[1].holder": can't be blank`
+  expect complaint(`"bo"`, "\"b{name}o\"") == "accepted"
+}
