@@ -1,6 +1,7 @@
 // Reads the JSON file that describes a shop, its staff's offers and the faults to simulate.
 import json { Json }
 import time
+import unicode
 import ./diary { Diary, Limits, Slot }
 import ./network { Links, Node, Outage, OutageKind }
 import ./rota { PersonId, Rota, Shift, ShiftId, midnight_of, minutes_per_day }
@@ -48,7 +49,7 @@ pub spec fn lists_shifts_of(
 pub data Invalid { message: Text }
 
 type Name = Text
-  where not it.is_blank(), "can't be blank",
+  where not it.chars.all(c => c.is_space() or unicode.is_default_ignorable(c)), "can't be blank",
     it.chars.all(c => not c.is_unsafe_to_print()), "can't have control characters"
 
 type WholeMinute = time.TimeOfDay where it.second == 0 and it.ms == 0, "must be written as HH:MM"
