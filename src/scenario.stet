@@ -94,6 +94,27 @@ pub fn parse(source: [u8]) -> Scenario {
   claim if succeeds { result.is_consistent() }
 
   file = json.decode_strict<ScenarioFile>(source) catch e { fail Invalid { message: "{e}" } }
+  from_file(file)
+}
+
+fn from_file(file: ScenarioFile) -> Scenario {
+  claim if succeeds { result.is_consistent() }
+
+  // The rules are kept for the very shifts, limits and offers that were written.
+  claim if succeeds {
+    result.rota.shifts.size == file.shifts.size and every id, entry in file.shifts {
+      entry.describes(result.rota.shifts[id])
+        and file.people.get(Int(result.rota.holders[id]))?.name == entry.holder
+    }
+  }
+
+  claim if succeeds {
+    result.diaries.size == file.people.size and every id, person in file.people {
+      person.has_limits(result.diaries[id].limits)
+        and every slot in result.diaries[id].slots { person.consents_to(slot, file.shifts) }
+    }
+  }
+
   people = Names.new("person", file.people.map(person => Text(person.name)))
   shifts = Names.new("shift", file.shifts.map(shift => Text(shift.id)))
   rota = Rota {
@@ -105,6 +126,10 @@ pub fn parse(source: [u8]) -> Scenario {
   prove every holder in rota.holders { Int(holder) < file.people.size }
   for id, person in file.people {
     invariant diaries.size == id
+    invariant every i, diary in diaries {
+      file.people[i].has_limits(diary.limits)
+        and every slot in diary.slots { file.people[i].lists(slot, shifts) }
+    }
 
     diaries.push(person.to_diary(PersonId(id), rota, shifts))
     outages.append(person.outages.map(entry => entry.to_outage(:phone(PersonId(id)))))
@@ -124,11 +149,48 @@ pub fn parse(source: [u8]) -> Scenario {
   }
 }
 
+// Whether the shift has the entry's times and skills. No Shift is over a day long, so the time on
+// the clock settles when it ends.
+spec fn ShiftEntry.describes(self, shift: Shift) -> Bool {
+  shift.start - midnight_of(@date) == @from.hour * 60 + @from.minute
+    and (shift.end - midnight_of(@date)) % minutes_per_day == @to.hour * 60 + @to.minute
+    and are_same_names(@skills, shift.skills)
+}
+
+spec fn PersonEntry.has_limits(self, limits: Limits) -> Bool {
+  limits.rest_minutes == @rest_minutes
+    and limits.weekly_minutes == @weekly_minutes
+    and are_same_names(@skills, limits.skills)
+}
+
+spec fn are_same_names(written: [Name], kept: [Text]) -> Bool {
+  kept.size == written.size and every i, name in written { kept[i] == name }
+}
+
+// Whether each of the slot's replacements is one that the person listed for that shift.
+spec fn PersonEntry.consents_to(self, slot: Slot, shifts: [ShiftEntry]) -> Bool {
+  every id in slot.accepts {
+    shifts.get(Int(slot.shift.id)) is some(gives)
+      and shifts.get(Int(id)) is some(takes)
+      and any offer in @offers { offer.gives == gives.id and offer.accepts.has(takes.id) }
+  }
+}
+
+// The same, by the names' positions.
+spec fn PersonEntry.lists(self, slot: Slot, shifts: Names) -> Bool {
+  every id in slot.accepts {
+    any offer in @offers {
+      shifts.positions.get(offer.gives) == Int(slot.shift.id)
+        and any name in offer.accepts { shifts.positions.get(name) == Int(id) }
+    }
+  }
+}
+
 type Names { noun: Text, positions: Map<Text, Size> }
 
 fn Names.new(noun: Str, names: [Text]) -> Names {
   claim if succeeds {
-    every _, position in result.positions { position < names.size }
+    every name, position in result.positions { names.get(position) == name }
   }
 
   var positions = Map<Text, Size>()
@@ -161,16 +223,22 @@ fn ShiftEntry.to_shift(self, id: ShiftId) -> Shift {
 
 fn PersonEntry.to_diary(self, me: PersonId, rota: Rota, shifts: Names) -> Diary {
   claim if succeeds { lists_shifts_of(rota, rota.holders, me, result.slots) }
+  claim if succeeds { @has_limits(result.limits) }
+  claim if succeeds {
+    every slot in result.slots { @lists(slot, shifts) }
+  }
 
   var slots = Map<ShiftId, Slot>()
   for done, shift in rota.shifts {
     invariant indexes_shifts_of(rota, me, slots, done)
+    invariant every _, slot in slots { slot.accepts.is_empty() }
 
     if rota.holder(shift.id) == me { slots[shift.id] = Slot { shift } }
   }
 
   for offer in @offers {
     invariant indexes_shifts_of(rota, me, slots, rota.shifts.size)
+    invariant every _, slot in slots { @lists(slot, shifts) }
 
     edit slot = slots.get(ShiftId(shifts.position(offer.gives)))
       else fail Invalid { message: "{@name} offers {offer.gives}, which is someone else's" }
@@ -179,6 +247,8 @@ fn PersonEntry.to_diary(self, me: PersonId, rota: Rota, shifts: Names) -> Diary 
     }
 
     for name in offer.accepts {
+      invariant @lists(slot, shifts)
+
       id = ShiftId(shifts.position(name))
       if rota.holder(id) == me {
         fail Invalid { message: "{@name} accepts {name}, which is their own" }

@@ -35,6 +35,29 @@ test "every part of a scenario is read" {
     == (7, 100s, 200s, 30s)
 }
 
+test "all of a person's offers and outages are read, in order" {
+  more_shifts = ["eve", "dawn"].map(
+    id => `{"date": "2027-01-12", "from": "09:00", "to": "17:00", "holder": "bo", "id": "ID"},`.replace(
+      "ID",
+      id,
+    )
+  )
+  more_of_bo = `"offers": [{"gives": "night", "accepts": ["day"]},`
+    + `{"gives": "eve", "accepts": ["day"]}],`
+    + `"outages": [{"kind": "crash", "from_seconds": 8, "until_seconds": 9},`
+  scenario = parse(
+    sample
+      .replace(`"shifts": [`, `"shifts": [` + more_shifts.join(""))
+      .replace(`["night"]`, `["dawn", "night", "dawn", "eve"]`)
+      .replace(`"outages": [`, more_of_bo)
+  )
+
+  slots = scenario.diaries.flat_map(diary => diary.slots)
+  expect slots.map(slot => slot.accepts.map(id => scenario.shift_names[Int(id)]).join(" "))
+    == ["dawn night eve", "day", "", "day"]
+  expect scenario.outages.map(outage => outage.from) == [1s, 8s, 5s]
+}
+
 // The message for the sample with one mistake in it.
 fn complaint(right: Str, wrong: Str) -> Text {
   _ = parse(sample.replace(right, wrong)) catch e { return e.message }
