@@ -1,3 +1,4 @@
+import time
 import ./shops { stormy_shop }
 import ./simulation
 
@@ -79,4 +80,24 @@ test "a replacement that its holder doesn't offer is pointed out" {
   shop = scenario.parse(stormy.replace(`{"gives": "tue-early", "accepts": ["wed-late"]},`, ""))
   expect render(shop, simulation.run(shop))
     .contains("  ann keeps mon-early\n    bo doesn't offer tue-early\n")
+}
+
+type Hours = Int where 0 <= it < 24
+type Minutes = Int where 0 <= it < 60
+
+fn written(at: (Hours, Minutes)) -> Text { "{at.0.zero_pad(2)}:{at.1.zero_pad(2)}" }
+
+test "a shift's date and times are printed as they were written" (
+  date: time.Date,
+  from: (Hours, Minutes),
+  to: (Hours, Minutes),
+) {
+  source = """
+    \{"people": [\{"name": "ann", "rest_minutes": 0, "weekly_minutes": 0}],
+     "shifts": [\{"id": "only", "holder": "ann",
+       "date": "{date}", "from": "{written(from)}", "to": "{written(to)}"}]}
+    """
+  shop = scenario.parse(source)
+  expect render(shop, simulation.run(shop)).lines()[1]
+    == "  {date}  {written(from)}-{written(to)}  only  ann"
 }

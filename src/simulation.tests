@@ -1,6 +1,7 @@
 // The rules of NOTES.md for the nodes together. The checks here work from the rosters alone, and
 // use none of the diary's arithmetic.
 import ./audit { Audit }
+import ./network { OutageKind }
 import ./phone { Phone }
 import ./report
 import ./rota { Shift }
@@ -121,6 +122,43 @@ test "the rules hold with late messages and lost nodes, and phones in reach catc
 test "phones that are down for good don't stop the others from trading" (seed: u32) {
   shop = Scenario { ..shop_with_lost_phones(seed), trading_time: 1000s, hold_time: 60s }
   expect_no_circle_left(shop, run(shop))
+}
+
+fn outage_kinds(shop: Scenario, node: Node, now: Duration) -> List<OutageKind> {
+  shop.outages
+    .filter(outage => outage.node == node and outage.from <= now < (outage.until else now + 1s))
+    .map(outage => outage.kind)
+}
+
+test "a phone that's down is cut off, and works on what it knows unless it has crashed" (
+  seed: u32,
+) {
+  shop = stormy_shop(seed)
+  var simulation = Simulation.new(shop)
+  while simulation.agenda.peek() is some(next) {
+    node = match next.event {
+      :tick(actor) | :crash(actor) => actor
+      :arrival(letter) => recipient(letter)
+    }
+
+    kinds = outage_kinds(shop, node, next.at)
+    if node is :phone(person) and not kinds.is_empty() {
+      var expected = copy simulation.nodes.phones[Int(person)]
+      if next.event is :tick(_) and not kinds.has(:crash) { _ = expected.propose(shop.rota) }
+      scheduled = simulation.scheduled
+      _ = simulation.step()
+
+      var device = copy simulation.nodes.phones[Int(person)]
+      expect device.diary == expected.diary
+      expect simulation.agenda.unordered()
+        .all(item => item.order <= scheduled or item.event is :tick(_))
+
+      // A crash loses the offers that it had heard of.
+      if kinds.has(:crash) { expect device.propose(shop.rota).is_empty() }
+    } else {
+      _ = simulation.step()
+    }
+  }
 }
 
 test "a seed repeats its run" (seed: u32) {
