@@ -3,14 +3,26 @@
 ## Open questions
 - **What if the starting roster already breaks someone's limits?** It's taken as given, since that
   may be why they want to trade. A trade still never gives them a shift without its rest, and never
-  adds minutes to a week that would end up over their limit.
+  adds minutes to a week that would end up over their limit. The report could warn of it instead.
 - **Which week do minutes count in?** Weeks run from Monday 00:00, and a shift that crosses that
   midnight counts partly in each.
 - **What about clock changes?** Times are the shop's wall clock, with no time zone, so a night when
-  the clocks change is counted as it's written.
+  the clocks change is counted as it's written. So when they go forward, a trade can leave someone
+  an hour short of their rest. Preventing that needs a time zone in the scenario.
 - **How short is a short circle?** Two to four people, each with one shift in it.
 - **Is a received shift on offer again?** No. Offers are for shifts of the starting roster, so a
   shift changes hands at most once in a run.
+- **Should a short circle beat a longer one for another of my shifts?** It doesn't. My shift that's
+  listed first chooses first, so its circle of four can use up a direct swap for a later one.
+- **Should an expiry say that the store was down?** It only says whom the store didn't hear from, and
+  when. That member may have been online throughout, with the store or an earlier member cut off.
+- **Should phones favor colleagues who answer?** They pass offers to anyone, so when nearly all are
+  down, trading can end before a circle is found. Two phones among 200 miss theirs about half the
+  time, and a longer `trading_seconds` makes that rarer.
+- **Are "bo" and "bo " the same person?** Listed twice, they're two people with their own limits,
+  though they print alike. Such a scenario could be refused instead.
+- **How large can a shop be?** No size is refused, and README.md says which are slow. Phones could
+  search only when they have news, at the cost of keeping track of it.
 
 ## Rules that must always hold
 1. Every shift has exactly one responsible person.
@@ -25,18 +37,20 @@
 ## Other rules
 - A shift whose `to` is at or before its `from` ends on the next day, so it lasts at most 24 hours.
 - Rest and weekly minutes may be met exactly. With no rest, shifts may touch but not overlap.
-- Names and skills are compared exactly as they're written. They can't be blank or have control
-  characters.
+- Names and skills are compared exactly as they're written. They can't have control characters, or
+  be only spaces and invisible characters.
 - A scenario is refused if it has an unknown field or name, lists a person or a shift twice, or if
   someone offers a shift twice, offers another's, accepts their own or accepts nothing.
-- A shorter circle is preferred to a better replacement. Of the equally short circles that a phone
-  has heard of and may propose, it takes its owner's best replacement, and then the next member's.
-  It doesn't wait for a better offer to arrive.
+- For each shift, a shorter circle is preferred to a better replacement. Of the equally short circles
+  that a phone has heard of and may propose, it takes its owner's best replacement, and then the next
+  member's. It doesn't wait for a better offer to arrive.
 - Between rival circles, the first to reserve wins. So neither the most trades possible nor anyone's
   first choice is promised.
 - A circle that collided or expired is proposed again, as a new trade, if it's still possible once
   there's fresh news from the member who held it up.
 - An offline node keeps working, and a crashed one doesn't. Messages to or from either are lost.
+- A phone's crash loses the offers that it had heard of. It keeps its shifts, its reservations and
+  the outcomes that it has heard.
 - The hold time starts when the store first hears of a reservation for the trade, and starts again
   if the store crashes.
 - An expired trade names the first member, in the scenario's order, whose word didn't reach the store

@@ -41,8 +41,9 @@ It's a JSON file, or `-` for standard input. A field with a default may be left 
 ## The rules that the nodes follow
 1. Every 5 seconds, a phone passes all the offers that it has heard of to a random colleague. It
    advertises only the replacements that its owner could take just then.
-2. The member of a circle who's listed first in the scenario proposes it. Their phone picks the
-   shortest circle that it has heard of, and then the best replacements, its owner's first. The
+2. The member of a circle who's listed first in the scenario proposes it. Their phone takes its
+   offered shifts in the order of `shifts`. For each, it picks the shortest circle that it has heard
+   of and that still fits, and then the best replacements, its owner's first. The
    members reserve their shifts one after another, in the order that they're listed. Each checks
    skills, rest and minutes against the worst way that their other pending trades could end, saves
    the reservation, and tells the store.
@@ -55,6 +56,10 @@ puts them together, and agreement says what it means for them to agree. The netw
 modules drive them.
 
 ## What's proved
+**Of reading a scenario,** once its JSON is decoded: each shift has the times, skills and holder that
+were written, and each person the skills and limits. Nobody is taken to accept a replacement that
+they didn't list for that shift.
+
 **Of the nodes together,** for every scenario that's accepted. Messages may be lost, repeated or
 delayed for any time, and any node may crash or stay down for good.
 - Every shift has exactly one holder. The store's roster is the starting one with the whole of each
@@ -72,7 +77,8 @@ delayed for any time, and any node may crash or stay down for good.
   shifts then move together. It never announces an outcome that it hasn't recorded.
 - It records a collision only on a member's refusal, with that member's name and reason.
 - A member's word gives an undecided trade a deadline, which only a crash puts off. Each tick expires
-  just the trades whose deadline has come, and names a member who hadn't been counted.
+  just the trades whose deadline has come, and records that deadline and a member who hadn't been
+  counted.
 - A member who asks about a trade that has ended is told how.
 
 **Of a phone's steps:**
@@ -88,7 +94,7 @@ delayed for any time, and any node may crash or stay down for good.
 - Hearing a trade's outcome always ends that reservation, as the outcome says, and nothing else does.
   The phone never reserves for that trade again, even after a crash.
 
-**Where the proofs stop.** They start from the scenario as it was read, and end at the nodes' final
+**Where the proofs stop.** They start from the decoded JSON, and end at the nodes' final
 state. They don't say that anything is ever traded, or that a run ends without a panic. No message
 is forged or corrupted. Saving is simulated: a crash comes between two steps, and keeps all that was
 saved.
@@ -98,13 +104,19 @@ saved.
   that the steps are taken.
 - That the printed report is true. Each line of it is compared with what the run's messages show,
   including who refused and why, who was silent, and why an offer stayed. Shifts' dates and times
-  are checked only in fixed examples.
+  are compared with the ones that were written.
 
-Also only tested are that circles are found until none is left among the phones that are up, that
-the shortest and then the best one is proposed, the simulated network, and that the scenario's times,
-limits and offers are read as they're written.
+Also only tested are that, given time, circles are found until none is left among the phones that
+are up, and that the shortest and then the best one for a shift is proposed. So are the simulated
+network and outages, turning a date into a day of a week, and that a scenario's names, faults and
+settings, and all of its replacements in their order, are read as they're written.
 
 ## Size
 With the default times, 200 people with 3,200 shifts take about a second, and 2,000 with 32,000
-about a minute. Long lists of replacements that never close a circle cost the most: 500 offers that
-each accept all the earlier ones also take about a minute.
+about a minute. Long lists of replacements that never close a circle cost the most, since every
+phone searches them again at each tick. If each person accepts the shifts of all who are listed
+after them, 250 people take 15 seconds and 500 take two minutes. 30 people who each offer 13
+Saturdays for any of a quarter's weekday shifts take 20 seconds.
+
+Every 5-second tick is simulated, even when there's nothing left to do, so a run's time also grows
+with `trading_seconds` and `settling_seconds`.
