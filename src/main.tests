@@ -117,6 +117,56 @@ test "a phone that has heard of two swaps takes the one that's listed first" wit
   })
 }
 
+// Each shift is written as "ID DATE FROM TO HOLDER". ann offers the first for the last, and bo the
+// last for the first. Both need 660 minutes of rest.
+fn swap_in(zone: Str, shifts: [Text], ann_weekly_minutes: Int = 2400) -> CommandResult {
+  rows = shifts.map(shift => shift.words().list())
+  entries = rows.map(row => """
+    \{"id": "{row[0]}", "date": "{row[1]}", "from": "{row[2]}", "to": "{row[3]}",
+     "holder": "{row[4]}"}
+    """)
+  (first, last) = (rows[0][0], rows[rows.size - 1][0])
+  source = """
+    \{"time_zone": "{zone}", "shifts": [{entries.join(", ")}],
+     "people": [
+      \{"name": "ann", "rest_minutes": 660, "weekly_minutes": {ann_weekly_minutes},
+       "offers": [\{"gives": "{first}", "accepts": ["{last}"]}]},
+      \{"name": "bo", "rest_minutes": 660, "weekly_minutes": 2400,
+       "offers": [\{"gives": "{last}", "accepts": ["{first}"]}]}]}
+    """
+  run_command("-", input: source)
+}
+
+fn refused(message: Str) -> CommandResult {
+  CommandResult { exit_code: 2, stderr: "shift-swaps: {message}\n" }
+}
+
+test "a shift can't start or end at a time that the clock skips" with scenarios {
+  (times, verb) = each(("2027-03-27 14:00 01:30", "ends"), ("2027-03-28 01:00 06:00", "starts"))
+  shifts = [
+    "tue 2027-03-23 09:00 17:00 ann",
+    "stocktake {times} ann",
+    "sun 2027-03-28 09:00 17:00 bo",
+  ]
+  with_tool(() => {
+    expect swap_in("Europe/London", shifts)
+      == refused("the shift stocktake {verb} at a time that the clock skips")
+  })
+}
+
+const spring_weekend: List<Text> = [
+  "tue 2027-03-23 09:00 17:00 ann",
+  "sat 2027-03-27 14:00 22:00 ann",
+  "sun 2027-03-28 09:00 17:00 bo",
+]
+
+test "an unknown time zone is refused, and so is a name for the machine's own" with scenarios {
+  zone = each("Europe/Londres", "europe/london", "", "localtime", "/etc/localtime")
+  with_tool(() => {
+    expect swap_in(zone, spring_weekend) == refused("there's no time zone called {zone}")
+  })
+}
+
 test "an empty shop has an empty roster" with scenarios {
   with_tool(() => {
     expect run_command("-", input: `{"shifts": [], "people": []}`).stdout

@@ -1,10 +1,12 @@
 // Reads the JSON file that describes a shop, its staff's offers and the faults to simulate.
 import json { Json }
 import time
+import tzdata
 import unicode
 import ./diary { Diary, Limits, Slot }
 import ./network { Links, Node, Outage, OutageKind }
 import ./rota { PersonId, Rota, Shift, ShiftId, midnight_of, minutes_per_day }
+import ./shop_clock { ShopClock }
 
 // The names and the diaries are in the order of their ids.
 pub data Scenario {
@@ -59,6 +61,7 @@ type HoldSeconds = u32 where it >= 1
 data ScenarioFile is Json {
   shifts: List<ShiftEntry>,
   people: List<PersonEntry>,
+  time_zone: Text?,
   network: Links = Links {},
   store_outages: List<OutageEntry> = [],
   seed: Int = 1,
@@ -115,10 +118,11 @@ fn from_file(file: ScenarioFile) -> Scenario {
     }
   }
 
+  clock = clock_in(file.time_zone)
   people = Names.new("person", file.people.map(person => Text(person.name)))
   shifts = Names.new("shift", file.shifts.map(shift => Text(shift.id)))
   rota = Rota {
-    shifts: List.filled_by(file.shifts.size, id => file.shifts[id].to_shift(ShiftId(id))),
+    shifts: List.filled_by(file.shifts.size, id => file.shifts[id].to_shift(ShiftId(id), clock)),
     holders: file.shifts.map(shift => PersonId(people.position(shift.holder))),
   }
 
@@ -209,16 +213,27 @@ fn Names.position(self, name: Str) -> Size {
   @positions.get(name) else fail Invalid { message: "there's no {@noun} called {name}" }
 }
 
+// The zones are built in, so that a scenario gives the same report on any machine.
+fn clock_in(time_zone: Text?) -> ShopClock {
+  name = time_zone else return ShopClock { zone: none }
+  zone = tzdata.load(name) else fail Invalid { message: "there's no time zone called {name}" }
+  ShopClock { zone }
+}
+
 // A shift that ends at or before its starting time ends on the next day.
-fn ShiftEntry.to_shift(self, id: ShiftId) -> Shift {
+fn ShiftEntry.to_shift(self, id: ShiftId, clock: ShopClock) -> Shift {
   start = midnight_of(@date) + @from.hour * 60 + @from.minute
-  end = midnight_of(@date) + @to.hour * 60 + @to.minute
-  Shift {
-    id,
-    start,
-    end: if end <= start { end + minutes_per_day } else { end },
-    skills: @skills.map(skill => Text(skill)),
+  var end = midnight_of(@date) + @to.hour * 60 + @to.minute
+  if end <= start { end += minutes_per_day }
+  if clock.first_showing(start) is none {
+    fail Invalid { message: "the shift {@id} starts at a time that the clock skips" }
   }
+
+  if clock.first_showing(end) is none {
+    fail Invalid { message: "the shift {@id} ends at a time that the clock skips" }
+  }
+
+  Shift { id, start, end, skills: @skills.map(skill => Text(skill)) }
 }
 
 fn PersonEntry.to_diary(self, me: PersonId, rota: Rota, shifts: Names) -> Diary {
