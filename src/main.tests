@@ -167,6 +167,98 @@ test "an unknown time zone is refused, and so is a name for the machine's own" w
   })
 }
 
+test "the hour that the clocks skip isn't rest" with scenarios {
+  expected = """
+    Roster
+      2027-03-23  09:00-17:00  tue  ann
+      2027-03-27  14:00-22:00  sat  ann
+      2027-03-28  09:00-17:00  sun  bo
+
+    Trades: 0 completed, 0 collided, 0 expired
+
+    Offers that weren't traded
+      ann keeps tue
+        ann would have too little rest between sun and sat
+      bo keeps sun
+        tue would fit, but no circle with it was completed
+
+    """
+  with_tool(() => {
+    expect swap_in("Europe/London", spring_weekend) == CommandResult { stdout: expected }
+  })
+}
+
+test "a shift that ends in the repeated hour ends the first time round" with scenarios {
+  shifts: List<Text> = [
+    "tue 2027-10-26 09:00 17:00 ann",
+    "sat 2027-10-30 17:30 01:30 ann",
+    "sun 2027-10-31 11:30 19:30 bo",
+  ]
+  expected = """
+    Roster
+      2027-10-26  09:00-17:00  tue  bo   from ann, in ann#1
+      2027-10-30  17:30-01:30  sat  ann
+      2027-10-31  11:30-19:30  sun  ann  from bo, in ann#1
+
+    Trades: 1 completed, 0 collided, 0 expired
+      ann#1 completed at 7.1s
+        ann: tue for sun
+        bo: sun for tue
+
+    """
+  with_tool(() => {
+    expect swap_in("Europe/London", shifts) == CommandResult { stdout: expected }
+  })
+}
+
+test "the hour that the clocks repeat counts toward weekly minutes" with scenarios {
+  shifts: List<Text> = ["tue 2027-10-26 09:00 17:00 ann", "night 2027-10-30 22:00 06:00 bo"]
+  expected = """
+    Roster
+      2027-10-26  09:00-17:00  tue    ann
+      2027-10-30  22:00-06:00  night  bo
+
+    Trades: 0 completed, 0 collided, 0 expired
+
+    Offers that weren't traded
+      ann keeps tue
+        night would put ann over 480 minutes in the week that includes 2027-10-30
+      bo keeps night
+        tue would fit, but no circle with it was completed
+
+    """
+  with_tool(() => {
+    expect swap_in("Europe/London", shifts, 480) == CommandResult { stdout: expected }
+  })
+}
+
+// Liberia's clocks went forward by 44 minutes and 30 seconds.
+test "a shift fits a week that has just the minutes that it really lasts" with scenarios {
+  (zone, times, minutes) = each(
+    ("Europe/London", "2027-03-27 22:00 06:00", 420),
+    ("Europe/London", "2027-10-30 22:00 06:00", 540),
+    ("Europe/London", "2027-10-30 09:00 09:00", 1500),
+    ("Africa/Monrovia", "1972-01-06 22:00 06:00", 436),
+  )
+  shifts: List<Text> = ["day 2027-01-11 09:00 17:00 ann", "night {times} bo"]
+  with_tool(() => {
+    expect swap_in(zone, shifts, minutes).stdout.contains("1 completed")
+    expect swap_in(zone, shifts, minutes - 1).stdout.contains("night would put ann over")
+  })
+}
+
+test "half a minute short of rest is too little" with scenarios {
+  (start, outcome) = each(("09:44", "too little rest"), ("09:45", "1 completed"))
+  shifts: List<Text> = [
+    "mon 1972-01-03 09:00 17:00 ann",
+    "thu 1972-01-06 14:00 22:00 ann",
+    "fri 1972-01-07 {start} 17:00 bo",
+  ]
+  with_tool(() => {
+    expect swap_in("Africa/Monrovia", shifts).stdout.contains(outcome)
+  })
+}
+
 test "an empty shop has an empty roster" with scenarios {
   with_tool(() => {
     expect run_command("-", input: `{"shifts": [], "people": []}`).stdout
