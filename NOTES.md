@@ -6,9 +6,6 @@
   adds minutes to a week that would end up over their limit. The report could warn of it instead.
 - **Which week do minutes count in?** Weeks run from Monday 00:00, and a shift that crosses that
   midnight counts partly in each.
-- **What about clock changes?** Times are the shop's wall clock, with no time zone, so a night when
-  the clocks change is counted as it's written. So when they go forward, a trade can leave someone
-  an hour short of their rest. Preventing that needs a time zone in the scenario.
 - **How short is a short circle?** Two to four people, each with one shift in it.
 - **Is a received shift on offer again?** No. Offers are for shifts of the starting roster, so a
   shift changes hands at most once in a run.
@@ -29,13 +26,17 @@
 2. A circle takes effect wholly or not at all, and its recorded outcome never changes.
 3. I never lose a shift that I didn't offer, or get one that I didn't accept for it.
 4. I never get a shift that I lack the skills for, that cuts into my rest or that takes me over my
-   weekly minutes, however my other pending trades turn out.
+   weekly minutes, however my other pending trades turn out. Both count the time that really passes.
 5. Once my phone can reach the store again, it shows the shifts that the store says are mine, and
    none of them stays reserved.
 6. The report tells the truth about what was traded, what collided and what expired.
 
 ## Other rules
-- A shift whose `to` is at or before its `from` ends on the next day, so it lasts at most 24 hours.
+- A shift whose `to` is at or before its `from` ends on the next day, so it lasts at most 24 hours
+  by the clock. It can really last longer when the clocks go back.
+- A week starts when the clock first reaches Monday, even if it skips that midnight or goes back
+  over it.
+- A zone's name is case-sensitive. Where a clock once changed by part of a minute, the seconds count.
 - Rest and weekly minutes may be met exactly. With no rest, shifts may touch but not overlap.
 - Names and skills are compared exactly as they're written. They can't have control characters, or
   be only spaces and invisible characters.

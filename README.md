@@ -31,12 +31,22 @@ It's a JSON file, or `-` for standard input. A field with a default may be left 
 | `people` | Each has a `name`, `rest_minutes` between shifts, at most `weekly_minutes`, `skills` (none), `offers` (none) and their phone's `outages` (none) |
 | an offer | The shift that it `gives`, and those that it `accepts` for it, best first |
 | an outage | Its `kind`, which is `offline` or `crash`, `from_seconds`, and `until_seconds` (never) |
+| `time_zone` | The shop's zone, as an IANA name such as `Europe/London` (none) |
 | `store_outages` | The store's outages (none) |
 | `network` | `min_delay_ms` (20), `max_delay_ms` (500), `loss_percent` (0) and `duplicate_percent` (0) |
 | `trading_seconds` | How long the phones look for circles (900) |
 | `settling_seconds` | How long the run then goes on, for pending trades to end (900) |
 | `hold_seconds` | How long the store waits for all of a circle to reserve (60) |
 | `seed` | Decides the delays, the losses and who talks to whom (1) |
+
+Dates and times are written and printed as the shop's clock shows them, and weeks start on Monday at
+00:00 by that clock. Rest and weekly minutes count the time that really passes, so in London 22:00
+to 06:00 lasts 420 minutes from 2027-03-27, and 540 from 2027-10-30.
+- A time that the clock shows twice means the first of the two.
+- A scenario is refused if its zone is unknown, or a shift starts or ends at a time that's skipped.
+- Without `time_zone`, the clocks never change, so a shop whose clocks do change needs to give it.
+- The machine's own zone never matters. The zones are built into the program, so if a country
+  changes its rules, it has to be rebuilt with a newer Stet.
 
 ## The rules that the nodes follow
 1. Every 5 seconds, a phone passes all the offers that it has heard of to a random colleague. It
@@ -58,7 +68,10 @@ modules drive them.
 ## What's proved
 **Of reading a scenario,** once its JSON is decoded: each shift has the times, skills and holder that
 were written, and each person the skills and limits. Nobody is taken to accept a replacement that
-they didn't list for that shift.
+they didn't list for that shift. A shift really starts and ends when the shop's clock first shows
+those times, and if it runs into Monday, it's divided where the clock first gets there. Rest and
+minutes below are measured between those moments. With a `time_zone`, finding them is proved for the
+years 1 to 9998, given the zone's rules, and only tested for the years 0 and 9999.
 
 **Of the nodes together,** for every scenario that's accepted. Messages may be lost, repeated or
 delayed for any time, and any node may crash or stay down for good.
@@ -106,7 +119,7 @@ saved.
   including who refused and why, who was silent, and why an offer stayed. Shifts' dates and times
   are compared with the ones that were written.
 
-Also only tested are that, given time, circles are found until none is left among the phones that
+Also only tested are that the named zone's rules are the ones that are loaded, that, given time, circles are found until none is left among the phones that
 are up, and that the shortest and then the best one for a shift is proposed. So are the simulated
 network and outages, turning a date into a day of a week, and that a scenario's names, faults and
 settings, and all of its replacements in their order, are read as they're written.

@@ -141,7 +141,7 @@ fn Audit.reasons(self, leg: Leg, held: [ShiftId], pending: [Trade]) -> Wordings 
 fn Audit.cuts_rest(self, leg: Leg, beside: ShiftId) -> Bool {
   rest = @shop.diaries[Int(leg.person)].limits.rest_minutes
   (new, other) = (@shop.rota.shift(leg.takes), @shop.rota.shift(beside))
-  new.start < other.end + rest and other.start < new.end + rest
+  new.from < other.to + rest and other.from < new.to + rest
 }
 
 fn Audit.minutes(self, shifts: [ShiftId], week: Int) -> Int {
@@ -157,7 +157,7 @@ fn Audit.minutes_reasons(self, leg: Leg, held: [ShiftId], pending: [Trade]) -> W
   var reasons = List<Text>()
   for week in [0, 1] {
     if @gain(leg, week) <= 0 { continue }
-    day = date_of(max(@shop.rota.shift(leg.takes).start, week * 168 * 60))
+    day = date_of(max(@shop.rota.shift(leg.takes).from, week * 168 * 60))
     over =
       "s{leg.takes} would put p{leg.person} over {limit} minutes in the week that includes {day}"
     total = @minutes(held, week) + @gain(leg, week)
@@ -179,7 +179,7 @@ fn Audit.holder(self, shift: ShiftId) -> PersonId {
 
 // Each row's words after the date and the times, with the earliest shift first.
 fn Audit.roster_rows(self) -> List<Text> {
-  @shop.rota.shifts.sorted_by(shift => shift.start).map(shift => {
+  @shop.rota.shifts.sorted_by(shift => shift.from).map(shift => {
     row = "s{shift.id} p{@holder(shift.id)}"
     trade = @traded_in.get(shift.id) else return row
     "{row} from p{@shop.rota.holder(shift.id)}, in {name(trade)}"

@@ -1,8 +1,10 @@
 // One person's shifts and reservations, and the check that lets them into a trade.
-import ./rota { Shift, ShiftId, Week, are_apart, week_of }
+import ./rota { Shift, ShiftId, Week, are_apart }
 import ./trade { Refusal, Trade, TradeId }
 
 pub data Limits { skills: List<Text>, rest_minutes: u32, weekly_minutes: u32 }
+
+fn Limits.weekly_seconds(self) -> Int { Int(@weekly_minutes) * 60 }
 
 pub data Reservation { trade: Trade, takes: Shift }
 
@@ -27,7 +29,7 @@ pub type Diary { pub readonly limits: Limits, pub readonly slots: List<Slot> }
   }
 
   claim every week: Week {
-    most_minutes(@slots, week) <= max(Int(@limits.weekly_minutes), minutes(@slots, week))
+    most_seconds(@slots, week) <= max(@limits.weekly_seconds(), seconds(@slots, week))
   }
 
   // Whatever is done to a diary, and in whatever order, it does its owner no harm.
@@ -45,10 +47,10 @@ spec fn leaves_rest(limits: Limits, shift: Shift, slot: Slot) -> Bool {
     and if slot.reservation is some(held) { are_apart(shift, held.takes, limits.rest_minutes) }
 }
 
-spec fn minutes(slots: [Slot], week: Week) -> Int { slots.sum(slot => slot.shift.minutes_in(week)) }
+spec fn seconds(slots: [Slot], week: Week) -> Int { slots.sum(slot => slot.shift.seconds_in(week)) }
 
-spec fn most_minutes(slots: [Slot], week: Week) -> Int {
-  slots.sum(slot => slot.most_minutes_in(week))
+spec fn most_seconds(slots: [Slot], week: Week) -> Int {
+  slots.sum(slot => slot.most_seconds_in(week))
 }
 
 // Each new shift replaces one that it was accepted for, needs no skill that the person lacks, and
@@ -64,13 +66,13 @@ pub spec fn is_harmless(limits: Limits, before: [Slot], after: [Slot]) -> Bool {
           and is_qualified(limits, slot.shift)
           and every j, other in after {
             j == i
-              or slot.shift.end + limits.rest_minutes <= other.shift.start
-              or other.shift.end + limits.rest_minutes <= slot.shift.start
+              or other.shift.start - slot.shift.end >= Int(limits.rest_minutes) * 1m
+              or slot.shift.start - other.shift.end >= Int(limits.rest_minutes) * 1m
           }
       }
     }
     and every week: Week {
-      minutes(after, week) <= max(Int(limits.weekly_minutes), minutes(before, week))
+      seconds(after, week) <= max(limits.weekly_minutes * 60, seconds(before, week))
     }
 }
 
@@ -95,8 +97,8 @@ spec fn Diary.fits(self, at: Int, takes: Shift) -> Bool {
     and is_qualified(@limits, takes)
     and every j, other in @slots { j == at or leaves_rest(@limits, takes, other) }
     and every week: Week {
-      gain = takes.minutes_in(week) - slot.shift.minutes_in(week)
-      gain <= 0 or most_minutes(@slots, week) + gain <= @limits.weekly_minutes
+      gain = takes.seconds_in(week) - slot.shift.seconds_in(week)
+      gain <= 0 or most_seconds(@slots, week) + gain <= @limits.weekly_seconds()
     }
 }
 
@@ -144,10 +146,10 @@ spec fn Diary.is_too_long(
   week: Week,
   pending: [TradeId],
 ) -> Bool {
-  gain = takes.minutes_in(week) - gives.minutes_in(week)
+  gain = takes.seconds_in(week) - gives.seconds_in(week)
   gain > 0
-    and most_minutes(@slots, week) + gain > @limits.weekly_minutes
-    and if minutes(@slots, week) + gain > @limits.weekly_minutes {
+    and most_seconds(@slots, week) + gain > @limits.weekly_seconds()
+    and if seconds(@slots, week) + gain > @limits.weekly_seconds() {
       pending.is_empty()
     } else {
       every id: TradeId {
@@ -159,12 +161,12 @@ spec fn Diary.is_too_long(
 spec fn Slot.gains_by(self, id: TradeId, week: Week) -> Bool {
   @reservation is some(held)
     and held.trade.id == id
-    and held.takes.minutes_in(week) > @shift.minutes_in(week)
+    and held.takes.seconds_in(week) > @shift.seconds_in(week)
 }
 
-fn Slot.most_minutes_in(self, week: Week) -> Int {
-  held = @reservation else return @shift.minutes_in(week)
-  max(@shift.minutes_in(week), held.takes.minutes_in(week))
+fn Slot.most_seconds_in(self, week: Week) -> Int {
+  held = @reservation else return @shift.seconds_in(week)
+  max(@shift.seconds_in(week), held.takes.seconds_in(week))
 }
 
 pub fn Slot.is_reserved_for(self, trade: Trade) -> Bool {
@@ -202,8 +204,8 @@ pub fn Diary.refusal(self, gives: ShiftId, takes: Shift) -> Refusal? {
   }
 
   @rest_refusal(at, takes)
-    else @minutes_refusal(slot.shift, takes, week_of(takes.start))
-    else @minutes_refusal(slot.shift, takes, week_of(takes.end - 1))
+    else @minutes_refusal(slot.shift, takes, takes.week)
+    else @minutes_refusal(slot.shift, takes, takes.week + 1)
 }
 
 fn Diary.rest_refusal(self, at: Size, takes: Shift) -> Refusal? {
@@ -228,13 +230,13 @@ fn Diary.rest_refusal(self, at: Size, takes: Shift) -> Refusal? {
 }
 
 fn Diary.minutes_refusal(self, gives: Shift, takes: Shift, week: Week) -> Refusal? {
-  gain = takes.minutes_in(week) - gives.minutes_in(week)
+  gain = takes.seconds_in(week) - gives.seconds_in(week)
   if gain <= 0 { return none }
-  room = Int(@limits.weekly_minutes) - gain
-  if @slots.sum(slot => slot.most_minutes_in(week)) <= room { return none }
-  if @slots.sum(slot => slot.shift.minutes_in(week)) > room { return :too_many_minutes(week, []) }
+  room = @limits.weekly_seconds() - gain
+  if @slots.sum(slot => slot.most_seconds_in(week)) <= room { return none }
+  if @slots.sum(slot => slot.shift.seconds_in(week)) > room { return :too_many_minutes(week, []) }
 
-  longer = @slots.filter(slot => slot.most_minutes_in(week) > slot.shift.minutes_in(week))
+  longer = @slots.filter(slot => slot.most_seconds_in(week) > slot.shift.seconds_in(week))
   :too_many_minutes(week, longer.filter_map(slot => slot.reservation?.trade.id))
 }
 

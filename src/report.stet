@@ -34,8 +34,8 @@ fn Report.roster(self) -> Text {
   var rows = List<List<Text>>()
   for shift in @scenario.rota.shifts.sorted_by(shift => shift.start) {
     var row: List<Text> = [
-      "  {date_of(shift.start)}",
-      "{clock(shift.start)}-{clock(shift.end)}",
+      "  {date_of(shift.from)}",
+      "{clock(shift.from)}-{clock(shift.to)}",
       @shift(shift.id),
       @person(@run.store.holders[Int(shift.id)]),
     ]
@@ -115,7 +115,7 @@ fn Report.explain(self, leg: Leg, reason: Refusal) -> Text {
     }
     :too_many_minutes(week, pending) => {
       limit = @scenario.diaries[Int(leg.person)].limits.weekly_minutes
-      day = date_of(max(@scenario.rota.shift(leg.takes).start, week * minutes_per_week))
+      day = date_of(max(@scenario.rota.shift(leg.takes).from, week * minutes_per_week))
       "{takes} would put {person} over {limit} minutes in the week that includes {day}{@counting(pending)}"
     }
   }

@@ -9,16 +9,25 @@ pub const minutes_per_day = 24 * 60
 pub const minutes_per_week = 7 * minutes_per_day
 
 // Minutes on the shop's wall clock since a Monday's midnight, so that week 0 starts at minute 0.
-// The range covers every date that can be written.
+// The range covers every date that can be written. Clocks change, so only Moments measure time.
 pub type Minute = Int where -5_000_000_000 <= it <= 5_000_000_000
 pub type Week = Int where -500_000 <= it <= 500_000
 
 // Day numbers count from a Thursday.
 const days_since_monday = 3
 
-// It includes its first minute, and not the one at `end`.
-pub data Shift { id: ShiftId, start: Minute, end: Minute, skills: List<Text> }
-  where start < end <= start + minutes_per_day
+// The clock shows `from` at `start`, and `to` at `end`, which the shift doesn't include. Any part
+// after `week_break` is in the week after `week`.
+pub data Shift {
+  id: ShiftId,
+  from: Minute,
+  to: Minute,
+  week: Week,
+  start: Moment,
+  week_break: Moment,
+  end: Moment,
+  skills: List<Text>,
+} where from < to <= from + minutes_per_day, week == week_of(from), start < week_break <= end
 
 // The starting roster, which every phone has a copy of.
 pub data Rota { shifts: List<Shift>, holders: List<PersonId> }
@@ -44,24 +53,24 @@ pub fn week_of(minute: Minute) -> Week {
   minute.floor_div(minutes_per_week)
 }
 
-pub fn Shift.minutes_in(self, week: Week) -> Int {
-  // All of a shift's minutes count in the weeks that it touches, and none count elsewhere.
-  claim 0 <= result <= minutes_per_day
-  claim (result > 0) == (week_of(@start) <= week <= week_of(@end - 1))
-  claim if week_of(@start) == week == week_of(@end - 1) { result == @end - @start }
-  claim if week_of(@start) == week < week_of(@end - 1) {
-    @start + result == (week + 1) * minutes_per_week
+// It counts seconds, since a few clocks have changed by part of a minute.
+pub fn Shift.seconds_in(self, week: Week) -> Int {
+  // All of a shift's time counts in the weeks that it touches, and none counts elsewhere.
+  claim result >= 0
+  claim if week == @week { @start.seconds() + result == @week_break.seconds() }
+  claim if week == @week + 1 { @end.seconds() - result == @week_break.seconds() }
+  claim if result > 0 { @week <= week <= @week + 1 }
+
+  match week - @week {
+    0 => @week_break.seconds() - @start.seconds()
+    1 => @end.seconds() - @week_break.seconds()
+    else => 0
   }
-
-  claim if week_of(@start) < week == week_of(@end - 1) { @end - result == week * minutes_per_week }
-
-  monday = week * minutes_per_week
-  max(min(@end, monday + minutes_per_week) - max(@start, monday), 0)
 }
 
 // Whether one of the shifts ends at least `rest` minutes before the other starts.
 pub fn are_apart(a: Shift, b: Shift, rest: u32) -> Bool {
-  claim result == (a.end + rest <= b.start or b.end + rest <= a.start)
+  claim result == (b.start - a.end >= Int(rest) * 1m or a.start - b.end >= Int(rest) * 1m)
 
-  max(a.start, b.start) - min(a.end, b.end) >= rest
+  max(a.start, b.start) - min(a.end, b.end) >= Int(rest) * 1m
 }

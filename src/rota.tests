@@ -8,7 +8,7 @@ test "a week starts on Monday, in any year" (date: time.Date) {
 
 test "a Sunday night counts partly in each week" {
   night = shift(0, 166, 174)
-  expect [-1, 0, 1, 2].map(week => night.minutes_in(week)) == [0, 120, 360, 0]
+  expect [-1, 0, 1, 2].map(week => night.seconds_in(week)) == [0, 2 * 3600, 6 * 3600, 0]
 }
 
 test "rest may be exactly enough" {

@@ -1,10 +1,21 @@
 // Short ways for tests to write shifts and trades.
-import ./rota { PersonId, Shift, ShiftId }
+import ./rota { PersonId, Shift, ShiftId, minutes_per_week, week_of }
 import ./trade { Leg, Trade, TradeId }
 
-// Hours count from the Monday of week 0.
+// Hours count from the Monday of week 0, on a clock that never changes.
 pub fn shift(id: Int, from_hour: Int, to_hour: Int, skills: List<Text> = []) -> Shift {
-  Shift { id: ShiftId(id), start: from_hour * 60, end: to_hour * 60, skills }
+  (from, to) = (from_hour * 60, to_hour * 60)
+  next_monday = (week_of(from) + 1) * minutes_per_week
+  Shift {
+    id: ShiftId(id),
+    from,
+    to,
+    week: week_of(from),
+    start: Moment.epoch() + from * 1m,
+    week_break: Moment.epoch() + min(to, next_monday) * 1m,
+    end: Moment.epoch() + to * 1m,
+    skills,
+  }
 }
 
 // Each pair is a person and the shift that they give. The first person is the proposer.

@@ -5,7 +5,9 @@ import tzdata
 import unicode
 import ./diary { Diary, Limits, Slot }
 import ./network { Links, Node, Outage, OutageKind }
-import ./rota { PersonId, Rota, Shift, ShiftId, midnight_of, minutes_per_day }
+import ./rota {
+  PersonId, Rota, Shift, ShiftId, midnight_of, minutes_per_day, minutes_per_week, week_of,
+}
 import ./shop_clock { ShopClock }
 
 // The names and the diaries are in the order of their ids.
@@ -111,6 +113,11 @@ fn from_file(file: ScenarioFile) -> Scenario {
     }
   }
 
+  // Each shift really starts and ends when the shop's clock shows its times.
+  claim if succeeds {
+    every shift in result.rota.shifts { is_timed_by(clock_in(file.time_zone), shift) }
+  }
+
   claim if succeeds {
     result.diaries.size == file.people.size and every id, person in file.people {
       person.has_limits(result.diaries[id].limits)
@@ -153,12 +160,23 @@ fn from_file(file: ScenarioFile) -> Scenario {
   }
 }
 
-// Whether the shift has the entry's times and skills. No Shift is over a day long, so the time on
-// the clock settles when it ends.
+// Whether the shift has the entry's times and skills. No Shift is over a day long on the clock, so
+// the time of day settles when it ends.
 spec fn ShiftEntry.describes(self, shift: Shift) -> Bool {
-  shift.start - midnight_of(@date) == @from.hour * 60 + @from.minute
-    and (shift.end - midnight_of(@date)) % minutes_per_day == @to.hour * 60 + @to.minute
+  shift.from - midnight_of(@date) == @from.hour * 60 + @from.minute
+    and (shift.to - midnight_of(@date)) % minutes_per_day == @to.hour * 60 + @to.minute
     and are_same_names(@skills, shift.skills)
+}
+
+spec fn is_timed_by(clock: ShopClock, shift: Shift) -> Bool {
+  next_monday = (shift.week + 1) * minutes_per_week
+  clock.first_shows(shift.from, shift.start)
+    and clock.first_shows(shift.to, shift.end)
+    and if shift.to <= next_monday {
+      shift.week_break == shift.end
+    } else {
+      clock.first_reaches(next_monday, shift.week_break)
+    }
 }
 
 spec fn PersonEntry.has_limits(self, limits: Limits) -> Bool {
@@ -215,6 +233,8 @@ fn Names.position(self, name: Str) -> Size {
 
 // The zones are built in, so that a scenario gives the same report on any machine.
 fn clock_in(time_zone: Text?) -> ShopClock {
+  claim if succeeds { (result.zone is none) == (time_zone is none) }
+
   name = time_zone else return ShopClock { zone: none }
   zone = tzdata.load(name) else fail Invalid { message: "there's no time zone called {name}" }
   ShopClock { zone }
@@ -222,18 +242,21 @@ fn clock_in(time_zone: Text?) -> ShopClock {
 
 // A shift that ends at or before its starting time ends on the next day.
 fn ShiftEntry.to_shift(self, id: ShiftId, clock: ShopClock) -> Shift {
-  start = midnight_of(@date) + @from.hour * 60 + @from.minute
-  var end = midnight_of(@date) + @to.hour * 60 + @to.minute
-  if end <= start { end += minutes_per_day }
-  if clock.first_showing(start) is none {
-    fail Invalid { message: "the shift {@id} starts at a time that the clock skips" }
+  claim if succeeds {
+    result.id == id and @describes(result) and is_timed_by(clock, result)
   }
 
-  if clock.first_showing(end) is none {
-    fail Invalid { message: "the shift {@id} ends at a time that the clock skips" }
-  }
+  from = midnight_of(@date) + @from.hour * 60 + @from.minute
+  var to = midnight_of(@date) + @to.hour * 60 + @to.minute
+  if to <= from { to += minutes_per_day }
+  start = clock.first_showing(from)
+    else fail Invalid { message: "the shift {@id} starts at a time that the clock skips" }
+  end = clock.first_showing(to)
+    else fail Invalid { message: "the shift {@id} ends at a time that the clock skips" }
 
-  Shift { id, start, end, skills: @skills.map(skill => Text(skill)) }
+  week = week_of(from)
+  week_break = if to > (week + 1) * minutes_per_week { clock.start_of(week + 1) } else { end }
+  Shift { id, from, to, week, start, week_break, end, skills: @skills.map(skill => Text(skill)) }
 }
 
 fn PersonEntry.to_diary(self, me: PersonId, rota: Rota, shifts: Names) -> Diary {

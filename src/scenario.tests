@@ -17,8 +17,8 @@ test "every part of a scenario is read" {
   scenario = parse(sample)
   expect scenario.people == ["ann", "bo"] and scenario.shift_names == ["day", "night"]
   expect scenario.rota.holders == [PersonId(0), PersonId(1)]
-  expect scenario.rota.shifts.map(shift => shift.end - shift.start) == [510, 480]
-  expect scenario.rota.shifts[1].start - scenario.rota.shifts[0].start == (6 * 24 + 13) * 60
+  expect scenario.rota.shifts.map(shift => shift.end - shift.start) == [510m, 480m]
+  expect scenario.rota.shifts[1].start - scenario.rota.shifts[0].start == 6 * 24h + 13h
   expect scenario.rota.shifts[1].skills == ["keys"]
   expect scenario.diaries[0].limits
     == Limits { skills: ["keys"], rest_minutes: 660, weekly_minutes: 2400 }

@@ -25,3 +25,20 @@ test "with no zone, the clock keeps to UTC" (date: time.Date, minutes: u8) {
   expect ShopClock { zone: none }.first_showing(midnight_of(date) + minutes)
     == date.start_of_day() + Int(minutes) * 1m
 }
+
+// So a time that's later on the clock is first shown later, and every shift ends after it starts.
+test "no zone changes its clock twice in three days" {
+  set_time_limit(120s)
+  for name in tzdata.names() {
+    rules = tzdata.load(name) else panic("the zone is listed")
+    var at = time.Date { year: 1, month: 1, day: 1 }.start_of_day(), last_jump = at
+    while rules.next_change(at) is some(change) and time.date(change).year < 2100 {
+      if rules.offset_at(change).seconds != rules.offset_at(at).seconds {
+        expect change - last_jump > 72h
+        last_jump = change
+      }
+
+      at = change
+    }
+  }
+}

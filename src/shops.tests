@@ -120,11 +120,11 @@ pub fn accepts_of(shop: Scenario, gives: Int) -> List<Int> {
     .flat_map(slot => slot.accepts.map(id => Int(id)))
 }
 
-// Generated shifts are in whole hours.
+// Generated shifts are in whole hours, on a clock that never changes.
 pub fn weekly_minutes(shifts: [Shift], week: Int) -> Int {
   var minutes = 0
   for shift in shifts {
-    for hour in shift.start / 60..shift.end / 60 {
+    for hour in shift.from / 60..shift.to / 60 {
       if hour / 168 == week { minutes += 60 }
     }
   }

@@ -25,8 +25,8 @@ fn may_swap(shop: Scenario, holders: [PersonId], gives: Int, takes: Int) -> Bool
     and accepts_of(shop, gives).has(takes)
     and new.skills.all(skill => limits.skills.has(skill))
     and kept.all(
-      other => new.start - other.end >= limits.rest_minutes
-        or other.start - new.end >= limits.rest_minutes
+      other => new.from - other.to >= limits.rest_minutes
+        or other.from - new.to >= limits.rest_minutes
     )
     and [0, 1].all(week => {
       after = weekly_minutes(kept + [new], week)

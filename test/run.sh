@@ -18,6 +18,14 @@ grep -qF 'mon  bo   from ann, in ann#1' from_file
 cat shop.json | "$PROGRAM" - > from_pipe
 diff from_file from_pipe
 
+# This night lasts 540 minutes in London. Only the scenario's zone says so, and never the machine's.
+sed 's/"2027-01-12", "from": "09:00", "to": "17:00"/"2027-10-30", "from": "22:00", "to": "06:00"/' \
+  shop.json > night.json
+TZ=Europe/London "$PROGRAM" night.json > no_zone
+grep -qF '1 completed' no_zone
+sed 's|^{|{"time_zone": "Europe/London", |' night.json | TZ=UTC "$PROGRAM" - > london
+grep -qF 'tue would put ann over 480 minutes' london
+
 code=0
 "$PROGRAM" shop.json > /dev/full 2> errors || code=$?
 test "$code" = 3
