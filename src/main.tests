@@ -92,6 +92,77 @@ test "a member whose word the store lost is only said to be silent after that" w
   })
 }
 
+test "an expiry says that the store was down" with scenarios {
+  expected = """
+    Roster
+      2027-01-11  09:00-17:00  mon  cy   from ann, in ann#2
+      2027-01-12  09:00-17:00  tue  ann  from bo, in ann#2
+      2027-01-13  22:00-06:00  wed  bo   from cy, in ann#2
+
+    Trades: 1 completed, 0 collided, 1 expired
+      ann#1 expired at 75.0s: the store didn't hear from bo between 11.6s and 71.6s; down in that time: the store
+        ann: mon for tue
+        bo: tue for wed
+        cy: wed for mon
+      ann#2 completed at 217.5s
+        ann: mon for tue
+        bo: tue for wed
+        cy: wed for mon
+
+    """
+  with_tool(() => {
+    expect circle_with("\"store_outages\": [{outage("offline", 12, 200)}],") == expected
+  })
+}
+
+fn outage(kind: Str, from: Int, until: Int) -> Text {
+  "\{\"kind\": \"{kind}\", \"from_seconds\": {from}, \"until_seconds\": {until}}"
+}
+
+// ann is down twice, bo only after the hold time, and dev isn't in the trade.
+test "an expiry lists the members who were down in its hold time, each once" with scenarios {
+  var source = circle.replace(
+    `"people": [`,
+    """
+      "network": \{"min_delay_ms": 4000, "max_delay_ms": 4000},
+      "store_outages": [{outage("offline", 22, 200)}], "people": [
+      """,
+  )
+  (others, _) = source.cut_last(']')
+  source = others + `, {"name": "dev", "rest_minutes": 660, "weekly_minutes": 2400}]}`
+  outages = [
+    ("ann", outage("crash", 60, 65) + "," + outage("offline", 70, 75)),
+    ("bo", outage("offline", 81, 100)),
+    ("cy", outage("offline", 40, 90)),
+    ("dev", outage("crash", 30, 50)),
+  ]
+  for (person, entries) in outages {
+    name = "\"name\": \"{person}\","
+    source = source.replace(name, "{name} \"outages\": [{entries}],")
+  }
+
+  expected = """
+    Roster
+      2027-01-11  09:00-17:00  mon  cy   from ann, in ann#2
+      2027-01-12  09:00-17:00  tue  ann  from bo, in ann#2
+      2027-01-13  22:00-06:00  wed  bo   from cy, in ann#2
+
+    Trades: 1 completed, 0 collided, 1 expired
+      ann#1 expired at 85.0s: the store didn't hear from bo between 20.4s and 80.4s; down in that time: the store, ann, cy
+        ann: mon for tue
+        bo: tue for wed
+        cy: wed for mon
+      ann#2 completed at 243.4s
+        ann: mon for tue
+        bo: tue for wed
+        cy: wed for mon
+
+    """
+  with_tool(() => {
+    expect run_command("-", input: source) == CommandResult { stdout: expected }
+  })
+}
+
 // ann can swap with bo or with cy. Her phone only starts once theirs have heard from each other.
 const two_choices = """
   \{"shifts": [
