@@ -86,8 +86,21 @@ pub fn Audit.see_store_tick(edit self, now: Duration) {
     expect not @words[trade].any(word => word.from == silent and first.at <= word.at < deadline)
     hold = "between {seconds(first.at)} and {seconds(deadline)}"
     way = "expired at {seconds(now)}: the store didn't hear from p{silent} {hold}"
-    @endings[trade] = Ending { at: now, ways: [way] }
+    @endings[trade] = Ending { at: now, ways: [way + @down_note(trade, first.at, deadline)] }
   }
+}
+
+// Looks at who's down as the hold time begins, and again whenever anyone goes down in it.
+pub fn Audit.down_note(self, trade: Trade, start: Duration, deadline: Duration) -> Text {
+  looks = ([start] + @shop.outages.map(outage => outage.from)).filter(at => start <= at < deadline)
+  var down = List<Text>()
+  if looks.any(at => @is_down(:store, at)) { down.push("the store") }
+  for id, person in @shop.people {
+    is_member = trade.legs.any(leg => Int(leg.person) == id)
+    if is_member and looks.any(at => @is_down(:phone(PersonId(id)), at)) { down.push(person) }
+  }
+
+  if down.is_empty() { "" } else { "; down in that time: {down.join(", ")}" }
 }
 
 fn Audit.words_since_crash(self, trade: Trade, now: Duration) -> List<Word> {

@@ -8,7 +8,7 @@ import ./trade { Leg, Outcome, Refusal, Trade, TradeId }
 
 type Report { scenario: read Scenario, run: read Nodes, traded_in: Map<ShiftId, TradeId> }
 
-pub fn render(scenario: Scenario, run: Nodes) -> Text {
+fn Report.new(scenario: Scenario, run: Nodes) -> Report {
   var traded_in = Map<ShiftId, TradeId>()
   for trade, decision in run.store.decisions {
     if decision.outcome is :completed {
@@ -16,7 +16,11 @@ pub fn render(scenario: Scenario, run: Nodes) -> Text {
     }
   }
 
-  report = Report { scenario, run, traded_in }
+  Report { scenario, run, traded_in }
+}
+
+pub fn render(scenario: Scenario, run: Nodes) -> Text {
+  report = Report.new(scenario, run)
   sections = [report.roster(), report.trades(), report.offers_left(), report.phones_behind()]
   sections.filter(section => not section.is_empty()).join("\n")
 }

@@ -1,4 +1,7 @@
 import time
+import ./audit { Audit }
+import ./network { Outage, OutageKind }
+import ./samples { trade_of }
 import ./shops { stormy_shop }
 import ./simulation
 
@@ -8,7 +11,8 @@ const stormy: [u8] = embed "../examples/stormy.json"
 fn explained(reason: Refusal) -> Text {
   shop = scenario.parse(stormy)
   run = simulation.run(Scenario { ..shop, trading_time: 0s, settling_time: 0s })
-  report = Report { scenario: shop, run, traded_in: Map.of_pairs([(ShiftId(0), by_bo(1))]) }
+  var report = Report.new(shop, run)
+  report.traded_in[ShiftId(0)] = by_bo(1)
   report.explain(Leg { person: PersonId(0), gives: ShiftId(0), takes: ShiftId(2) }, reason)
 }
 
@@ -74,6 +78,31 @@ test "every trade that was started is listed once, with the store's outcome" (se
       line => line.starts_with("  p{trade.id.proposer}#{trade.id.serial} {ending}")
     ) == 1
   }
+}
+
+// Times at and around the ends of a hold time from 20s to 80s, many of which print alike.
+const edges: List<Duration> = [0s, 19_999ms, 20s, 20_001ms, 79_999ms, 80s, 80_001ms]
+
+type Edge = Int where 0 <= it < 7
+type Party = Int where -1 <= it < 5  // It's the store or one of the first five people.
+
+test "an expiry lists just those who were down, by the exact times" (
+  drawn: List<(Party, OutageKind, Edge, Edge)>,
+) {
+  var shop = Scenario { ..scenario.parse(stormy), trading_time: 0s, settling_time: 0s }
+  shop.outages = drawn.map(((party, kind, from, until)) => Outage {
+    node: if party < 0 { :store } else { :phone(PersonId(party)) },
+    kind,
+    from: edges[from],
+    until: if until > from { edges[until] } else { none },
+  })
+
+  // The circle runs from ann to dev to bo, which isn't the scenario's order.
+  trade = trade_of(1, [(0, 0), (3, 1), (1, 2)])
+  run = simulation.run(shop)
+  expect Report.new(shop, run).ending(trade, :expired(PersonId(1), 80s), 85s)
+    == "expired at 85.0s: the store didn't hear from bo between 20.0s and 80.0s"
+      + Audit.new(shop).down_note(trade, 20s, 80s)
 }
 
 test "a replacement that its holder doesn't offer is pointed out" {

@@ -259,8 +259,15 @@ test "the audited reports reach every kind of reason" {
   }
 
   others = [
-    "didn't hear from", "was undecided", "went to", "lacks the skill", "doesn't offer", "would fit",
+    "didn't hear from",
+    "was undecided",
+    "went to",
+    "lacks the skill",
+    "doesn't offer",
+    "would fit",
     "hasn't heard",
+    "down in that time: the store, p",
+    "down in that time: p",
   ]
   for phrase in others { expect text.contains(phrase) }
 }
