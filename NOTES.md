@@ -11,8 +11,6 @@
   shift changes hands at most once in a run.
 - **Should a short circle beat a longer one for another of my shifts?** It doesn't. My shift that's
   listed first chooses first, so its circle of four can use up a direct swap for a later one.
-- **Should an expiry say that the store was down?** It only says whom the store didn't hear from, and
-  when. That member may have been online throughout, with the store or an earlier member cut off.
 - **Should phones favor colleagues who answer?** They pass offers to anyone, so when nearly all are
   down, trading can end before a circle is found. Two phones among 200 miss theirs about half the
   time, and a longer `trading_seconds` makes that rarer.
@@ -30,6 +28,7 @@
 5. Once my phone can reach the store again, it shows the shifts that the store says are mine, and
    none of them stays reserved.
 6. The report tells the truth about what was traded, what collided and what expired.
+7. An expiry lists as down the store and every member that was, and nobody else.
 
 ## Other rules
 - A shift whose `to` is at or before its `from` ends on the next day, so it lasts at most 24 hours
@@ -57,6 +56,10 @@
 - An expired trade names the first member, in the scenario's order, whose word didn't reach the store
   in that hold time, and says when the hold time began and ended. A word from before the store's
   crash doesn't count.
+- An expiry then lists who was offline or crashed for any part of that hold time, if anyone was: the
+  store first, and then the members in the scenario's order. It goes by the exact times and not the
+  printed ones, and an outage that only touches an end of the hold time doesn't count. Only the
+  report knows this, and not the store or the phones.
 - If a swap breaks several rules, the report gives one of them. A collision's reason is as things
   stood when the member refused, and a leftover offer's is as they stand at the end.
 - The store's roster is the one that counts. A trade that's undecided when the run ends has no

@@ -19,8 +19,13 @@ The second run's report includes:
         cy: wed-late for mon-early
 
 Here `ann#1` is the first trade that ann's phone proposed, and ann would have given mon-early for
-tue-early. A scenario and a seed always give the same report. The command exits with 2 for bad
-input, with 3 if its output was lost, and otherwise with 0.
+tue-early. A trade that expired says whom the store was waiting for, and which of the store and the
+members were offline or crashed meanwhile:
+
+    ann#1 expired at 75.0s: the store didn't hear from bo between 11.6s and 71.6s; down in that time: the store
+
+A scenario and a seed always give the same report. The command exits with 2 for bad input, with 3 if
+its output was lost, and otherwise with 0.
 
 ## A scenario
 It's a JSON file, or `-` for standard input. A field with a default may be left out.
@@ -107,17 +112,20 @@ delayed for any time, and any node may crash or stay down for good.
 - Hearing a trade's outcome always ends that reservation, as the outcome says, and nothing else does.
   The phone never reserves for that trade again, even after a crash.
 
-**Where the proofs stop.** They start from the decoded JSON, and end at the nodes' final
-state. They don't say that anything is ever traded, or that a run ends without a panic. No message
-is forged or corrupted. Saving is simulated: a crash comes between two steps, and keeps all that was
-saved.
+**Of the report:** given a hold time, it finds the store and every member that was down for any of
+it, and nobody else. That it's given the right times, and prints the names in order, is only tested.
+
+**Where the proofs stop.** They start from the decoded JSON, and apart from that list they end at
+the nodes' final state. They don't say that anything is ever traded, or that a run ends without a
+panic. No message is forged or corrupted. Saving is simulated: a crash comes between two steps, and
+keeps all that was saved.
 
 **Only tested,** in generated shops with crashes, lost nodes and messages that outlast the hold time:
 - That a phone which can reach the store does catch up. Each step of that is proved above, but not
   that the steps are taken.
 - That the printed report is true. Each line of it is compared with what the run's messages show,
-  including who refused and why, who was silent, and why an offer stayed. Shifts' dates and times
-  are compared with the ones that were written.
+  including who refused and why, who was silent or down, and why an offer stayed. Shifts' dates and
+  times are compared with the ones that were written.
 
 Also only tested are that the named zone's rules are the ones that are loaded, that, given time, circles are found until none is left among the phones that
 are up, and that the shortest and then the best one for a shift is proposed. So are the simulated

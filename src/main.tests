@@ -87,8 +87,10 @@ test "a member whose word the store lost is only said to be silent after that" w
       `{"kind": "offline", "from_seconds": 20}`,
       person: "ann",
     )
-    expect text.lines().filter(line => line.contains("expired at"))
-      == ["  ann#1 expired at 90.0s: the store didn't hear from ann between 28.1s and 88.1s"]
+    expect text.lines().filter(line => line.contains("expired at")) == [
+      "  ann#1 expired at 90.0s: the store didn't hear from ann between 28.1s and 88.1s"
+        + "; down in that time: ann",
+    ]
   })
 }
 

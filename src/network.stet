@@ -23,6 +23,14 @@ fn Outage.covers(self, now: Duration) -> Bool {
   @from <= now and not (@until is some(end) and end <= now)
 }
 
+// Whether it covers any time from `start` up to, but not including, `end`.
+pub fn Outage.overlaps(self, start: Duration, end: Duration) -> Bool {
+  claim result == any now: Duration { start <= now < end and @covers(now) }
+
+  first = max(@from, start)
+  first < end and @covers(first)
+}
+
 pub type Network { links: Links, outages: Map<Node, List<Outage>>, rng: random.Rng }
 
 pub fn Network.new(links: Links, outages: [Outage], rng: random.Rng) -> Network {

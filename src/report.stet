@@ -1,12 +1,25 @@
 // Puts the end of a run into words: the new roster, and what became of each trade and offer.
 import unicode
 import ./diary { Diary }
+import ./network { Node, Outage }
 import ./nodes { Nodes }
 import ./rota { Minute, PersonId, ShiftId, date_of, minutes_per_day, minutes_per_week }
 import ./scenario { Scenario }
 import ./trade { Leg, Outcome, Refusal, Trade, TradeId }
 
-type Report { scenario: read Scenario, run: read Nodes, traded_in: Map<ShiftId, TradeId> }
+type Report {
+  scenario: read Scenario,
+  run: read Nodes,
+  traded_in: Map<ShiftId, TradeId>,
+  outages: Map<Node, List<Outage>>,
+}
+  claim every outage in @scenario.outages {
+    @outages.get(outage.node) is some(group) and group.has(outage)
+  }
+
+  claim every node, group in @outages {
+    every outage in group { outage.node == node and @scenario.outages.has(outage) }
+  }
 
 fn Report.new(scenario: Scenario, run: Nodes) -> Report {
   var traded_in = Map<ShiftId, TradeId>()
@@ -16,7 +29,7 @@ fn Report.new(scenario: Scenario, run: Nodes) -> Report {
     }
   }
 
-  Report { scenario, run, traded_in }
+  Report { scenario, run, traded_in, outages: scenario.outages.group_by(outage => outage.node) }
 }
 
 pub fn render(scenario: Scenario, run: Nodes) -> Text {
@@ -28,6 +41,13 @@ pub fn render(scenario: Scenario, run: Nodes) -> Text {
 fn Report.person(self, id: PersonId) -> Str { @scenario.people[Int(id)] }
 fn Report.shift(self, id: ShiftId) -> Str { @scenario.shift_names[Int(id)] }
 fn Report.trade(self, id: TradeId) -> Text { "{@person(id.proposer)}#{id.serial}" }
+
+fn Report.node(self, node: Node) -> Text {
+  match node {
+    :store => "the store"
+    :phone(id) => @person(id)
+  }
+}
 
 fn clock(minute: Minute) -> Text {
   of_day = minute.floor_mod(minutes_per_day)
@@ -94,10 +114,33 @@ fn Report.ending(self, trade: Trade, outcome: Outcome, at: Duration) -> Text {
       "collided at {when}: {@explain(leg, reason)}"
     }
     :expired(silent, deadline) => {
-      hold = "between {seconds(deadline - @run.store.hold_time)} and {seconds(deadline)}"
-      "expired at {when}: the store didn't hear from {@person(silent)} {hold}"
+      start = deadline - @run.store.hold_time
+      hold = "between {seconds(start)} and {seconds(deadline)}"
+      down = @down_between(trade, start, deadline).map(node => @node(node))
+      note = if down.is_empty() { "" } else { "; down in that time: {down.join(", ")}" }
+      "expired at {when}: the store didn't hear from {@person(silent)} {hold}{note}"
     }
   }
+}
+
+// The store comes first, and then the members in the scenario's order.
+fn Report.down_between(self, trade: Trade, start: Duration, end: Duration) -> List<Node> {
+  // It lists the store and every member that was down for any of that time, and nobody else.
+  claim every node: Node {
+    result.has(node)
+      == (takes_part(node, trade)
+        and any outage in @scenario.outages { outage.node == node and outage.overlaps(start, end) })
+  }
+
+  parties = [Node.store] + trade.reserving_order().map(person => Node.phone(person))
+  parties.filter(
+    node => @outages.get(node) is some(outages)
+      and outages.any(outage => outage.overlaps(start, end))
+  )
+}
+
+spec fn takes_part(node: Node, trade: Trade) -> Bool {
+  if node is :phone(person) { trade.has_member(person) }
 }
 
 fn Report.explain(self, leg: Leg, reason: Refusal) -> Text {

@@ -17,7 +17,7 @@ Trades: 2 completed, 1 collided, 1 expired
     cy: wed-late for mon-late
     dev: mon-late for thu-early
     eve: thu-early for wed-late
-  bo#1 expired at 100.0s: the store didn't hear from fay between 36.5s and 96.5s
+  bo#1 expired at 100.0s: the store didn't hear from fay between 36.5s and 96.5s; down in that time: fay
     bo: sun-short for sat-long
     fay: sat-long for sun-short
   bo#2 completed at 280.6s
