@@ -332,6 +332,25 @@ test "half a minute short of rest is too little" with scenarios {
   })
 }
 
+test "a person can't be listed twice by way of a stray space" with scenarios {
+  source = """
+    \{"shifts": [
+      \{"id": "mon", "date": "2027-01-11", "from": "09:00", "to": "17:00", "holder": "ann"},
+      \{"id": "mon2", "date": "2027-01-11", "from": "10:00", "to": "18:00", "holder": "bo "},
+      \{"id": "tue", "date": "2027-01-12", "from": "09:00", "to": "17:00", "holder": "bo"}],
+     "people": [
+      \{"name": "ann", "rest_minutes": 660, "weekly_minutes": 2400,
+       "offers": [\{"gives": "mon", "accepts": ["tue"]}]},
+      \{"name": "bo", "rest_minutes": 660, "weekly_minutes": 2400,
+       "offers": [\{"gives": "tue", "accepts": ["mon"]}]},
+      \{"name": "bo ", "rest_minutes": 660, "weekly_minutes": 2400, "offers": []}]}
+    """
+  with_tool(() => {
+    expect run_command("-", input: source)
+      == refused(`"shifts[1].holder": can't start or end with a space`)
+  })
+}
+
 test "an empty shop has an empty roster" with scenarios {
   with_tool(() => {
     expect run_command("-", input: `{"shifts": [], "people": []}`).stdout
