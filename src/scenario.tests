@@ -90,3 +90,35 @@ test "a name that's only spaces and invisible characters is blank" {
   expect complaint(`"bo"`, "\"{name}\"") == `"shifts[1].holder": can't be blank`
   expect complaint(`"bo"`, "\"b{name}o\"") == "accepted"
 }
+
+// Unicode's White_Space characters.
+const spaces = "\t\n\u{b}\u{c}\r \u{85}\u{a0}\u{1680}\u{2000}\u{2001}\u{2002}\u{2003}\u{2004}"
+  + "\u{2005}\u{2006}\u{2007}\u{2008}\u{2009}\u{200a}\u{2028}\u{2029}\u{202f}\u{205f}\u{3000}"
+
+test "no name, id or skill starts or ends with white space, wherever it's written" {
+  (field, before, name, after) = each(
+    ("shifts[0].id", `"id": "`, "day", `"`),
+    ("shifts[0].holder", `"holder": "`, "ann", `"`),
+    ("shifts[1].skills[0]", `["`, "keys", `"]}`),
+    ("people[0].name", `"name": "`, "ann", `"`),
+    ("people[0].skills[0]", `["`, "keys", `"],`),
+    ("people[0].offers[0].gives", `"gives": "`, "day", `"`),
+    ("people[0].offers[0].accepts[0]", `["`, "night", `"]`),
+  )
+
+  for character in spaces.chars {
+    space = "\\u{Int(character).hex(4)}"
+    for (written, problem) in [
+      (space + name, "can't start or end with a space"),
+      (name + space, "can't start or end with a space"),
+      (space, "can't be blank"),
+    ] {
+      expect complaint(before + name + after, before + written + after) == "\"{field}\": {problem}"
+    }
+  }
+}
+
+test "spaces inside a name are kept, and tell names apart" {
+  scenario = parse(sample.replace(`"ann"`, `"b o"`).replace(`"bo"`, `"b  o"`))
+  expect scenario.people == ["b o", "b  o"]
+}
