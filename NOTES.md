@@ -14,8 +14,9 @@
 - **Should phones favor colleagues who answer?** They pass offers to anyone, so when nearly all are
   down, trading can end before a circle is found. Two phones among 200 miss theirs about half the
   time, and a longer `trading_seconds` makes that rarer.
-- **Are "bo" and "bo " the same person?** Listed twice, they're two people with their own limits,
-  though they print alike. Such a scenario could be refused instead.
+- **Should other names that print alike be refused?** Names are compared exactly, so "bo" with a
+  zero-width space in it or after it is still another person, and so is a name whose accent is
+  encoded another way. Listing one by mistake could double-book someone, as a stray space could.
 - **How large can a shop be?** No size is refused, and README.md says which are slow. Phones could
   search only when they have news, at the cost of keeping track of it.
 
@@ -37,8 +38,8 @@
   over it.
 - A zone's name is case-sensitive. Where a clock once changed by part of a minute, the seconds count.
 - Rest and weekly minutes may be met exactly. With no rest, shifts may touch but not overlap.
-- Names and skills are compared exactly as they're written. They can't have control characters, or
-  be only spaces and invisible characters.
+- Names, ids and skills can't have control characters, or be only spaces and invisible characters.
+  White space is what Unicode calls so, and a tab at either end is reported as a space.
 - A scenario is refused if it has an unknown field or name, lists a person or a shift twice, or if
   someone offers a shift twice, offers another's, accepts their own or accepts nothing.
 - For each shift, a shorter circle is preferred to a better replacement. Of the equally short circles

@@ -44,6 +44,9 @@ It's a JSON file, or `-` for standard input. A field with a default may be left 
 | `hold_seconds` | How long the store waits for all of a circle to reserve (60) |
 | `seed` | Decides the delays, the losses and who talks to whom (1) |
 
+A person's name, a shift's id or a skill can't start or end with white space of any kind. Spaces
+inside one are fine, and otherwise they're compared exactly as they're written.
+
 Dates and times are written and printed as the shop's clock shows them, and weeks start on Monday at
 00:00 by that clock. Rest and weekly minutes count the time that really passes, so in London 22:00
 to 06:00 lasts 420 minutes from 2027-03-27, and 540 from 2027-10-30.

@@ -54,6 +54,7 @@ pub data Invalid { message: Text }
 
 type Name = Text
   where not it.chars.all(c => c.is_space() or unicode.is_default_ignorable(c)), "can't be blank",
+    unicode.trim(it) == it, "can't start or end with a space",
     it.chars.all(c => not c.is_unsafe_to_print()), "can't have control characters"
 
 type WholeMinute = time.TimeOfDay where it.second == 0 and it.ms == 0, "must be written as HH:MM"
