@@ -1,24 +1,9 @@
 # Notes
 
 ## Open questions
-- **What if the starting roster already breaks someone's limits?** It's taken as given, since that
-  may be why they want to trade. A trade still never gives them a shift without its rest, and never
-  adds minutes to a week that would end up over their limit. The report could warn of it instead.
-- **Which week do minutes count in?** Weeks run from Monday 00:00, and a shift that crosses that
-  midnight counts partly in each.
-- **How short is a short circle?** Two to four people, each with one shift in it.
-- **Is a received shift on offer again?** No. Offers are for shifts of the starting roster, so a
-  shift changes hands at most once in a run.
-- **Should a short circle beat a longer one for another of my shifts?** It doesn't. My shift that's
-  listed first chooses first, so its circle of four can use up a direct swap for a later one.
-- **Should phones favor colleagues who answer?** They pass offers to anyone, so when nearly all are
-  down, trading can end before a circle is found. Two phones among 200 miss theirs about half the
-  time, and a longer `trading_seconds` makes that rarer.
 - **Should other names that print alike be refused?** Names are compared exactly, so "bo" with a
   zero-width space in it or after it is still another person, and so is a name whose accent is
   encoded another way. Listing one by mistake could double-book someone, as a stray space could.
-- **How large can a shop be?** No size is refused, and README.md says which are slow. Phones could
-  search only when they have news, at the cost of keeping track of it.
 
 ## Rules that must always hold
 1. Every shift has exactly one responsible person.
@@ -32,11 +17,22 @@
 7. An expiry lists as down the store and every member that was, and nobody else.
 
 ## Other rules
+- A starting roster is taken as given, even if it breaks someone's limits. A trade still never gives
+  them a shift without its rest, or adds minutes to a week that would end up over their limit.
+- A shift that crosses Monday's midnight counts partly in each week.
+- A circle has two to four people, each with one shift in it.
+- Offers are for shifts of the starting roster, so a shift changes hands at most once in a run.
+- My shift that's listed first chooses first, so its circle of four can use up a direct swap for a
+  later one.
+- Phones pass offers to anyone, so when nearly all are down, trading can end before a circle is
+  found.
+- No size of shop is refused.
 - A shift whose `to` is at or before its `from` ends on the next day, so it lasts at most 24 hours
   by the clock. It can really last longer when the clocks go back.
 - A week starts when the clock first reaches Monday, even if it skips that midnight or goes back
   over it.
-- A zone's name is case-sensitive. Where a clock once changed by part of a minute, the seconds count.
+- A zone's name is case-sensitive.
+- Where a clock once changed by part of a minute, the seconds count toward rest and weekly minutes.
 - Rest and weekly minutes may be met exactly. With no rest, shifts may touch but not overlap.
 - Names, ids and skills can't have control characters, or be only spaces and invisible characters.
   White space is what Unicode calls so, and a tab at either end is reported as a space.

@@ -71,7 +71,7 @@ to 06:00 lasts 420 minutes from 2027-03-27, and 540 from 2027-10-30.
 
 In src/, phone, diary and board are the phone's rules, and store is the store's. The nodes module
 puts them together, and agreement says what it means for them to agree. The network and simulation
-modules drive them.
+modules drive them. The shop_clock module turns written times into real ones.
 
 ## What's proved
 **Of reading a scenario,** once its JSON is decoded: each shift has the times, skills and holder that
@@ -130,10 +130,11 @@ keeps all that was saved.
   including who refused and why, who was silent or down, and why an offer stayed. Shifts' dates and
   times are compared with the ones that were written.
 
-Also only tested are that the named zone's rules are the ones that are loaded, that, given time, circles are found until none is left among the phones that
+Also only tested are that, given time, circles are found until none is left among the phones that
 are up, and that the shortest and then the best one for a shift is proposed. So are the simulated
-network and outages, turning a date into a day of a week, and that a scenario's names, faults and
-settings, and all of its replacements in their order, are read as they're written.
+network and outages, turning a date into a day of a week, looking a zone up by its name, and that a
+scenario's names, faults and settings, and all of its replacements in their order, are read as
+they're written.
 
 ## Size
 With the default times, 200 people with 3,200 shifts take about a second, and 2,000 with 32,000
