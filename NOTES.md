@@ -1,26 +1,29 @@
 # Notes
 
 ## Open questions
-- **Should other names that print alike be refused?** Names are compared exactly, so "bo" with a
-  zero-width space in it or after it is still another person, and so is a name whose accent is
-  encoded another way. Listing one by mistake could double-book someone, as a stray space could.
+None.
 
 ## Rules that must always hold
 1. Every shift has exactly one responsible person.
-2. A circle takes effect wholly or not at all, and its recorded outcome never changes.
-3. I never lose a shift that I didn't offer, or get one that I didn't accept for it.
+2. A circle or a chain takes effect wholly or not at all, and its recorded outcome never changes.
+3. I never lose a shift that I didn't offer, or get one for it that I didn't accept. I'm never left
+   a shift short unless I gave it away.
 4. I never get a shift that I lack the skills for, that cuts into my rest or that takes me over my
    weekly minutes, however my other pending trades turn out. Both count the time that really passes.
 5. Once my phone can reach the store again, it shows the shifts that the store says are mine, and
    none of them stays reserved.
 6. The report tells the truth about what was traded, what collided and what expired.
 7. An expiry lists as down the store and every member that was, and nobody else.
+8. I never pick up more than `at_most` extra shifts, or one that my `extra` doesn't cover, however my
+   pending trades end and whatever crashes.
+9. A scenario with no `days`, `give_away` or `extra` gets the report that it got before they existed.
 
 ## Other rules
 - A starting roster is taken as given, even if it breaks someone's limits. A trade still never gives
   them a shift without its rest, or adds minutes to a week that would end up over their limit.
 - A shift that crosses Monday's midnight counts partly in each week.
-- A circle has two to four people, each with one shift in it.
+- A circle has two to four people, each with one shift in it. So has a chain, except that its last
+  member gives none.
 - Offers are for shifts of the starting roster, so a shift changes hands at most once in a run.
 - My shift that's listed first chooses first, so its circle of four can use up a direct swap for a
   later one.
@@ -37,13 +40,21 @@
 - Names, ids and skills can't have control characters, or be only spaces and invisible characters.
   White space is what Unicode calls so, and a tab at either end is reported as a space.
 - A scenario is refused if it has an unknown field or name, lists a person or a shift twice, or if
-  someone offers a shift twice, offers another's, accepts their own or accepts nothing.
+  someone offers a shift twice, offers another's or accepts their own by its id. So is an offer or an
+  `extra` that lists no shift and no day, unless it's a give-away.
+- A day covers the shifts that start on it and that a colleague holds in the starting roster.
+- No chain is proposed until half of `trading_seconds` has passed.
+- Giving a shift away ranks after all of its replacements, but a shorter chain comes first. Among
+  equally short chains, the order goes on to whoever gives me my shift, and so on back to the giver,
+  and then to whoever picks up, in the scenario's order.
+- Giving a shift away makes no room under `at_most`, and frees rest and minutes only once it's
+  completed. A pick-up that collides or expires uses up no room.
 - For each shift, a shorter circle is preferred to a better replacement. Of the equally short circles
   that a phone has heard of and may propose, it takes its owner's best replacement, and then the next
   member's. It doesn't wait for a better offer to arrive.
-- Between rival circles, the first to reserve wins. So neither the most trades possible nor anyone's
+- Between rival trades, the first to reserve wins. So neither the most trades possible nor anyone's
   first choice is promised.
-- A circle that collided or expired is proposed again, as a new trade, if it's still possible once
+- A circle or chain that collided or expired is proposed again, as a new trade, if it's still possible once
   there's fresh news from the member who held it up.
 - An offline node keeps working, and a crashed one doesn't. Messages to or from either are lost.
 - A phone's crash loses the offers that it had heard of. It keeps its shifts, its reservations and
@@ -57,7 +68,7 @@
   store first, and then the members in the scenario's order. It goes by the exact times and not the
   printed ones, and an outage that only touches an end of the hold time doesn't count. Only the
   report knows this, and not the store or the phones.
-- If a swap breaks several rules, the report gives one of them. A collision's reason is as things
+- If a swap or a pick-up breaks several rules, the report gives one of them. A collision's reason is as things
   stood when the member refused, and a leftover offer's is as they stand at the end.
 - The store's roster is the one that counts. A trade that's undecided when the run ends has no
   effect, and a completed one stands even if a member's phone never hears of it. The report lists

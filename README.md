@@ -47,6 +47,10 @@ It's a JSON file, or `-` for standard input. A field with a default may be left 
 A person's name, a shift's id or a skill can't start or end with white space of any kind. Spaces
 inside one are fine, and otherwise they're compared exactly as they're written.
 
+**Names that look alike are still different names.** "bo" with a zero-width space in it or after it
+is another person, and so is a name whose accent is encoded another way. Listing someone under both
+could double-book them, so copy each name from one place.
+
 Dates and times are written and printed as the shop's clock shows them, and weeks start on Monday at
 00:00 by that clock. Rest and weekly minutes count the time that really passes, so in London 22:00
 to 06:00 lasts 420 minutes from 2027-03-27, and 540 from 2027-10-30.
