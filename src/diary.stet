@@ -189,6 +189,8 @@ fn Diary.position(self, id: ShiftId) -> Size? { @slots.find_where(slot => slot.s
 
 // Says why the person can't swap `gives` for `takes` just now, or returns none if they can.
 pub fn Diary.refusal(self, gives: ShiftId, takes: Shift) -> Refusal? {
+  claim never panics
+
   // A swap is refused only if it could break a rule.
   claim (result is none) == (@position(gives) is some(at) and @fits(at, takes))
 
@@ -233,8 +235,12 @@ fn Diary.minutes_refusal(self, gives: Shift, takes: Shift, week: Week) -> Refusa
   gain = takes.seconds_in(week) - gives.seconds_in(week)
   if gain <= 0 { return none }
   room = @limits.weekly_seconds() - gain
-  if @slots.sum(slot => slot.most_seconds_in(week)) <= room { return none }
-  if @slots.sum(slot => slot.shift.seconds_in(week)) > room { return :too_many_minutes(week, []) }
+
+  // The sums are wide enough for any number of shifts, so the check always has an answer.
+  if @slots.sum(slot => i128(slot.most_seconds_in(week))) <= room { return none }
+  if @slots.sum(slot => i128(slot.shift.seconds_in(week))) > room {
+    return :too_many_minutes(week, [])
+  }
 
   longer = @slots.filter(slot => slot.most_seconds_in(week) > slot.shift.seconds_in(week))
   :too_many_minutes(week, longer.filter_map(slot => slot.reservation?.trade.id))
