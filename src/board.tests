@@ -7,10 +7,10 @@ data Market { holders: List<Int>, accepts: List<List<Int>> }
 const people = 6
 
 fn Market.rota(self) -> Rota {
-  Rota {
-    shifts: List.filled_by(@holders.size, id => shift(id, 9, 17)),
-    holders: @holders.map(person => PersonId(person)),
-  }
+  Rota.new(
+    List.filled_by(@holders.size, id => shift(id, 9, 17)),
+    @holders.map(person => PersonId(person)),
+  )
 }
 
 fn Market.wanted(self, gives: Int) -> Set<ShiftId> {

@@ -1,6 +1,7 @@
 // One person's shifts and reservations, and the check that lets them into a trade.
 import ./rota { Shift, ShiftId, Week, are_apart }
 import ./trade { Refusal, Trade, TradeId }
+import ./wishes { Wishes }
 
 pub data Limits { skills: List<Text>, rest_minutes: u32, weekly_minutes: u32 }
 
@@ -9,14 +10,14 @@ fn Limits.weekly_seconds(self) -> Int { Int(@weekly_minutes) * 60 }
 pub data Reservation { trade: Trade, takes: Shift }
 
 // A shift that the person holds. It's on offer if they accept anything for it.
-pub data Slot { shift: Shift, accepts: List<ShiftId> = [], reservation: Reservation? = none }
+pub data Slot { shift: Shift, accepts: Wishes = Wishes {}, reservation: Reservation? = none }
 
 // Any of the reservations may be completed or called off, whatever happens to the others, so the
 // claims hold for the worst mix of the two.
 pub type Diary { pub readonly limits: Limits, pub readonly slots: List<Slot> }
   claim every slot in @slots {
     if slot.reservation is some(held) {
-      slot.accepts.has(held.takes.id) and is_qualified(@limits, held.takes)
+      slot.accepts.covers(held.takes) and is_qualified(@limits, held.takes)
     }
   }
 
@@ -61,7 +62,7 @@ pub spec fn is_harmless(limits: Limits, before: [Slot], after: [Slot]) -> Bool {
       if slot.shift == before[i].shift {
         slot.accepts.is_empty() or slot.accepts == before[i].accepts
       } else {
-        before[i].accepts.has(slot.shift.id)
+        before[i].accepts.covers(slot.shift)
           and slot.accepts.is_empty()
           and is_qualified(limits, slot.shift)
           and every j, other in after {
@@ -93,7 +94,7 @@ pub proof fn any_mix_is_harmless(diary: Diary, after: [Slot]) {
 spec fn Diary.fits(self, at: Int, takes: Shift) -> Bool {
   slot = @slots[at]
   slot.reservation is none
-    and slot.accepts.has(takes.id)
+    and slot.accepts.covers(takes)
     and is_qualified(@limits, takes)
     and every j, other in @slots { j == at or leaves_rest(@limits, takes, other) }
     and every week: Week {
@@ -108,7 +109,7 @@ pub spec fn Diary.bears_out(self, gives: ShiftId, takes: Shift, reason: Refusal)
   slot = @slots[at]
   match reason {
     :not_held => false
-    :not_accepted => not slot.accepts.has(takes.id)
+    :not_accepted => not slot.accepts.covers(takes)
     :reserved_for(rival) => slot.reservation is some(held) and held.trade.id == rival
     :lacks_skill(skill) => takes.skills.has(skill) and not @limits.skills.has(skill)
     :too_little_rest(beside, pending) => @is_too_close(at, takes, beside, pending)
@@ -199,7 +200,7 @@ pub fn Diary.refusal(self, gives: ShiftId, takes: Shift) -> Refusal? {
 
   at = @position(gives) else return :not_held
   slot = @slots[at]
-  if not slot.accepts.has(takes.id) { return :not_accepted }
+  if not slot.accepts.covers(takes) { return :not_accepted }
   if slot.reservation is some(held) { return :reserved_for(held.trade.id) }
   if takes.skills.first_where(skill => not @limits.skills.has(skill)) is some(skill) {
     return :lacks_skill(skill)

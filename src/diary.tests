@@ -3,7 +3,7 @@ import ./samples { shift, trade_of }
 // Its owner accepts any of the shifts 10 to 13 for each of theirs, and needs 11 hours of rest.
 fn diary_of(weekly_hours: u32, shifts: [Shift]) -> Diary {
   limits = Limits { skills: ["till"], rest_minutes: 660, weekly_minutes: weekly_hours * 60 }
-  accepts = [10, 11, 12, 13].map(id => ShiftId(id))
+  accepts = Wishes { shifts: [10, 11, 12, 13].map(id => ShiftId(id)) }
   Diary.new(limits, shifts.map(held => Slot { shift: held, accepts }))
 }
 

@@ -181,6 +181,18 @@ const two_choices = """
      "offers": [\{"gives": "wed", "accepts": ["mon"]}]}]}
   """
 
+test "a day's shifts rank after the listed ones, and in the order of the days" with scenarios {
+  (choices, best) = each(
+    (`["wed"], "days": ["2027-01-12"]`, "wed"),
+    (`[], "days": ["2027-01-12", "2027-01-13"]`, "tue"),
+    (`[], "days": ["2027-01-14", "2027-01-13", "2027-01-12"]`, "wed"),
+  )
+  with_tool(() => {
+    text = run_command("-", input: two_choices.replace("CHOICES", choices)).stdout
+    expect text.contains("1 completed, 0 collided") and text.contains("ann: mon for {best}\n")
+  })
+}
+
 test "a phone that has heard of two swaps takes the one that's listed first" with scenarios {
   (best, other) = each(("tue", "wed"), ("wed", "tue"))
   with_tool(() => {

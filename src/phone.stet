@@ -259,5 +259,6 @@ fn Phone.could_take(self, rota: Rota, slot: Slot) -> Set<ShiftId> {
     if rota.shifts.get(Int(id)) is some(takes) { @diary.refusal(slot.shift.id, takes) is none }
   }
 
-  Set.of(slot.accepts.filter(id => @diary.refusal(slot.shift.id, rota.shift(id)) is none))
+  wanted = slot.accepts.ranked(rota, @owner)
+  Set.of(wanted.filter(id => @diary.refusal(slot.shift.id, rota.shift(id)) is none))
 }

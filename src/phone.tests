@@ -1,5 +1,6 @@
 import ./diary { Limits }
 import ./samples { shift, trade_of }
+import ./wishes { Wishes }
 
 const ann = PersonId(0)
 const bo = PersonId(1)
@@ -7,14 +8,12 @@ const cy = PersonId(2)
 
 // Person i holds shift i. Only the last shift needs a skill, which nobody has.
 fn three_days() -> Rota {
-  Rota {
-    shifts: [shift(0, 9, 17), shift(1, 33, 41), shift(2, 57, 65, ["keys"])],
-    holders: [ann, bo, cy],
-  }
+  Rota.new([shift(0, 9, 17), shift(1, 33, 41), shift(2, 57, 65, ["keys"])], [ann, bo, cy])
 }
 
 fn phone_of(person: PersonId, accepts: [Int], rota: Rota = three_days()) -> Phone {
-  slot = Slot { shift: rota.shifts[Int(person)], accepts: accepts.map(id => ShiftId(id)) }
+  wishes = Wishes { shifts: accepts.map(id => ShiftId(id)) }
+  slot = Slot { shift: rota.shifts[Int(person)], accepts: wishes }
   limits = Limits { skills: [], rest_minutes: 660, weekly_minutes: 2400 }
   Phone.new(person, Diary.new(limits, [slot]), rota.holders.size)
 }
@@ -41,10 +40,10 @@ test "an offer is passed along by a third phone, and leads to one proposal" {
 }
 
 test "a phone advertises its owner's replacements best first, and the proposer follows that" {
-  rota = Rota {
-    shifts: List.filled_by(4, day => shift(day, day * 24 + 9, day * 24 + 17)),
-    holders: List.filled_by(4, person => PersonId(person)),
-  }
+  rota = Rota.new(
+    List.filled_by(4, day => shift(day, day * 24 + 9, day * 24 + 17)),
+    List.filled_by(4, person => PersonId(person)),
+  )
 
   (best, other) = each((2, 3), (3, 2))
   accepts: List<List<Int>> = [[1], [best, other], [0], [0]]

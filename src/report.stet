@@ -1,6 +1,6 @@
 // Puts the end of a run into words: the new roster, and what became of each trade and offer.
 import unicode
-import ./diary { Diary }
+import ./diary { Diary, Slot }
 import ./network { Node, Outage }
 import ./nodes { Nodes }
 import ./rota { Minute, PersonId, ShiftId, date_of, minutes_per_day, minutes_per_week }
@@ -186,14 +186,41 @@ fn Report.offers_left(self) -> Text {
     for slot in diary.slots {
       if slot.accepts.is_empty() { continue }
       lines.add("  {@person(phone.owner)} keeps {@shift(slot.shift.id)}\n")
-      for takes in slot.accepts {
-        leg = Leg { person: phone.owner, gives: slot.shift.id, takes }
-        lines.add("    {@obstacle(diary, leg, offered.has(takes))}\n")
+      for line in @replacements_left(phone.owner, diary, slot, offered) {
+        lines.add("    {line}\n")
       }
     }
   }
 
   if lines.is_empty() { "" } else { "Offers that weren't traded\n" + lines }
+}
+
+// A line for each shift that the offer lists, and then for each other offered shift on its days.
+fn Report.replacements_left(
+  self,
+  person: PersonId,
+  diary: Diary,
+  slot: Slot,
+  offered: Set<ShiftId>,
+) -> List<Text> {
+  var lines = List<Text>()
+  for takes in slot.accepts.shifts {
+    lines.push(@obstacle(diary, Leg { person, gives: slot.shift.id, takes }, offered.has(takes)))
+  }
+
+  for day in slot.accepts.days {
+    shifts = @scenario.rota.colleagues_shifts(person, day).filter(id => offered.has(id))
+    if shifts.is_empty() {
+      lines.push("no colleague offers a shift on {date_of(day * minutes_per_day)}")
+    }
+
+    for takes in shifts {
+      if slot.accepts.shifts.has(takes) { continue }
+      lines.push(@obstacle(diary, Leg { person, gives: slot.shift.id, takes }, is_offered: true))
+    }
+  }
+
+  lines
 }
 
 // The diary as it will be once its phone has heard all that the store has decided.

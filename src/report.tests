@@ -111,6 +111,41 @@ test "a replacement that its holder doesn't offer is pointed out" {
     .contains("  ann keeps mon-early\n    bo doesn't offer tue-early\n")
 }
 
+test "each day gets a line for each other shift that a colleague offered, or says there's none" {
+  source = """
+    \{"shifts": [
+      \{"id": "mon", "date": "2027-01-11", "from": "09:00", "to": "17:00", "holder": "ann"},
+      \{"id": "late", "date": "2027-01-12", "from": "14:00", "to": "22:00", "holder": "bo"},
+      \{"id": "early", "date": "2027-01-12", "from": "03:00", "to": "11:00", "holder": "bo"},
+      \{"id": "kept", "date": "2027-01-12", "from": "09:00", "to": "17:00", "holder": "cy"},
+      \{"id": "wed", "date": "2027-01-13", "from": "09:00", "to": "17:00", "holder": "cy"}],
+     "people": [
+      \{"name": "ann", "rest_minutes": 0, "weekly_minutes": 480, "offers": [
+        \{"gives": "mon", "accepts": ["wed"],
+         "days": ["2027-01-13", "2027-01-11", "2027-01-12", "2027-01-11"]}]},
+      \{"name": "bo", "rest_minutes": 0, "weekly_minutes": 960, "offers": [
+        \{"gives": "late", "days": ["2027-01-12"]}, \{"gives": "early", "days": ["2027-01-14"]}]},
+      \{"name": "cy", "rest_minutes": 0, "weekly_minutes": 960, "offers": [
+        \{"gives": "wed", "days": ["2027-01-14"]}]}]}
+    """
+  shop = scenario.parse(source)
+  expect render(shop, simulation.run(shop)).ends_with("""
+    Offers that weren't traded
+      ann keeps mon
+        wed would fit, but no circle with it was completed
+        no colleague offers a shift on 2027-01-11
+        late would fit, but no circle with it was completed
+        early would fit, but no circle with it was completed
+      bo keeps late
+        no colleague offers a shift on 2027-01-12
+      bo keeps early
+        no colleague offers a shift on 2027-01-14
+      cy keeps wed
+        no colleague offers a shift on 2027-01-14
+
+    """)
+}
+
 type Hours = Int where 0 <= it < 24
 type Minutes = Int where 0 <= it < 60
 

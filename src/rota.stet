@@ -11,6 +11,7 @@ pub const minutes_per_week = 7 * minutes_per_day
 // Minutes on the shop's wall clock since a Monday's midnight, so that week 0 starts at minute 0.
 // The range covers every date that can be written. Clocks change, so only Moments measure time.
 pub type Minute = Int where -5_000_000_000 <= it <= 5_000_000_000
+pub type Day = Int where -3_500_000 <= it <= 3_500_000
 pub type Week = Int where -500_000 <= it <= 500_000
 
 // Day numbers count from a Thursday.
@@ -29,12 +30,28 @@ pub data Shift {
   skills: List<Text>,
 } where from < to <= from + minutes_per_day, week == week_of(from), start < week_break <= end
 
-// The starting roster, which every phone has a copy of.
-pub data Rota { shifts: List<Shift>, holders: List<PersonId> }
-  where shifts.size == holders.size, every i, shift in shifts { Int(shift.id) == i }
+// The starting roster, which every phone has a copy of. `by_day` has its shifts sorted by the day
+// that they start on, and then by id.
+pub type Rota {
+  pub readonly shifts: List<Shift>,
+  pub readonly holders: List<PersonId>,
+  by_day: List<ShiftId>,
+} where shifts.size == holders.size, every i, shift in shifts { Int(shift.id) == i }
+
+pub fn Rota.new(take shifts: List<Shift>, take holders: List<PersonId>) -> Rota {
+  by_day = shifts.sorted_by(shift => day_of(shift.from)).map(shift => shift.id)
+  Rota { shifts, holders, by_day }
+}
 
 pub fn Rota.shift(self, id: ShiftId) -> read Shift { @shifts[Int(id)] }
 pub fn Rota.holder(self, id: ShiftId) -> PersonId { @holders[Int(id)] }
+
+// The shifts that start on the day and aren't mine, in the order of their ids.
+pub fn Rota.colleagues_shifts(self, me: PersonId, day: Day) -> List<ShiftId> {
+  first = @by_day.partition_point(id => day_of(@shift(id).from) < day)
+  end = @by_day.partition_point(id => day_of(@shift(id).from) <= day)
+  @by_day[first..end].filter(id => @holder(id) != me)
+}
 
 // Whether the shift has just the times and skills that were published under its id.
 pub spec fn Rota.has(self, shift: Shift) -> Bool { @shifts.get(Int(shift.id)) == shift }
@@ -45,6 +62,12 @@ pub fn midnight_of(date: time.Date) -> Minute {
 
 pub fn date_of(minute: Minute) -> time.Date {
   time.Date.from_day_number(minute.floor_div(minutes_per_day) - days_since_monday)
+}
+
+pub fn day_of(minute: Minute) -> Day {
+  claim result * minutes_per_day <= minute < (result + 1) * minutes_per_day
+
+  minute.floor_div(minutes_per_day)
 }
 
 pub fn week_of(minute: Minute) -> Week {

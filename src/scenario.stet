@@ -6,9 +6,11 @@ import unicode
 import ./diary { Diary, Limits, Slot }
 import ./network { Links, Node, Outage, OutageKind }
 import ./rota {
-  PersonId, Rota, Shift, ShiftId, midnight_of, minutes_per_day, minutes_per_week, week_of,
+  Day, PersonId, Rota, Shift, ShiftId, day_of, midnight_of, minutes_per_day, minutes_per_week,
+  week_of,
 }
 import ./shop_clock { ShopClock }
+import ./wishes { Wishes }
 
 // The names and the diaries are in the order of their ids.
 pub data Scenario {
@@ -58,7 +60,6 @@ type Name = Text
     it.chars.all(c => not c.is_unsafe_to_print()), "can't have control characters"
 
 type WholeMinute = time.TimeOfDay where it.second == 0 and it.ms == 0, "must be written as HH:MM"
-type Replacements = List<Name> where not it.is_empty(), "can't be empty"
 type HoldSeconds = u32 where it >= 1
 
 data ScenarioFile is Json {
@@ -91,7 +92,8 @@ data PersonEntry {
   outages: List<OutageEntry> = [],
 }
 
-data OfferEntry { gives: Name, accepts: Replacements }
+data OfferEntry { gives: Name, accepts: List<Name> = [], days: List<time.Date> = [] }
+  where not (accepts.is_empty() and days.is_empty()), "accepts can't be empty without days"
 
 data OutageEntry { kind: OutageKind, from_seconds: u32, until_seconds: u32? }
   where not (until_seconds is some(end) and end <= from_seconds), "must end after it starts"
@@ -129,10 +131,10 @@ fn from_file(file: ScenarioFile) -> Scenario {
   clock = clock_in(file.time_zone)
   people = Names.new("person", file.people.map(person => Text(person.name)))
   shifts = Names.new("shift", file.shifts.map(shift => Text(shift.id)))
-  rota = Rota {
-    shifts: List.filled_by(file.shifts.size, id => file.shifts[id].to_shift(ShiftId(id), clock)),
-    holders: file.shifts.map(shift => PersonId(people.position(shift.holder))),
-  }
+  rota = Rota.new(
+    List.filled_by(file.shifts.size, id => file.shifts[id].to_shift(ShiftId(id), clock)),
+    file.shifts.map(shift => PersonId(people.position(shift.holder))),
+  )
 
   var diaries = List<Diary>(), outages = file.store_outages.map(entry => entry.to_outage(:store))
   prove every holder in rota.holders { Int(holder) < file.people.size }
@@ -190,22 +192,41 @@ spec fn are_same_names(written: [Name], kept: [Text]) -> Bool {
   kept.size == written.size and every i, name in written { kept[i] == name }
 }
 
-// Whether each of the slot's replacements is one that the person listed for that shift.
+// Whether the slot accepts only shifts and days that the person listed for that shift.
 spec fn PersonEntry.consents_to(self, slot: Slot, shifts: [ShiftEntry]) -> Bool {
-  every id in slot.accepts {
-    shifts.get(Int(slot.shift.id)) is some(gives)
-      and shifts.get(Int(id)) is some(takes)
-      and any offer in @offers { offer.gives == gives.id and offer.accepts.has(takes.id) }
+  slot.accepts.is_empty()
+    or (shifts.get(Int(slot.shift.id)) is some(gives) and any offer in @offers {
+      offer.gives == gives.id and are_written(slot.accepts, offer.accepts, offer.days, shifts)
+    })
+}
+
+spec fn are_written(
+  wishes: Wishes,
+  accepts: [Name],
+  days: [time.Date],
+  shifts: [ShiftEntry],
+) -> Bool {
+  every id in wishes.shifts { shifts.get(Int(id)) is some(takes) and accepts.has(takes.id) }
+    and are_among(wishes.days, days)
+}
+
+// The same two, by the names' positions.
+spec fn PersonEntry.lists(self, slot: Slot, shifts: Names) -> Bool {
+  slot.accepts.is_empty() or any offer in @offers {
+    shifts.positions.get(offer.gives) == Int(slot.shift.id)
+      and are_listed(slot.accepts, offer.accepts, offer.days, shifts)
   }
 }
 
-// The same, by the names' positions.
-spec fn PersonEntry.lists(self, slot: Slot, shifts: Names) -> Bool {
-  every id in slot.accepts {
-    any offer in @offers {
-      shifts.positions.get(offer.gives) == Int(slot.shift.id)
-        and any name in offer.accepts { shifts.positions.get(name) == Int(id) }
-    }
+spec fn are_listed(wishes: Wishes, accepts: [Name], days: [time.Date], shifts: Names) -> Bool {
+  every id in wishes.shifts {
+    any name in accepts { shifts.positions.get(name) == Int(id) }
+  } and are_among(wishes.days, days)
+}
+
+spec fn are_among(days: [Day], dates: [time.Date]) -> Bool {
+  every day in days {
+    any date in dates { midnight_of(date) == day * minutes_per_day }
   }
 }
 
@@ -285,16 +306,7 @@ fn PersonEntry.to_diary(self, me: PersonId, rota: Rota, shifts: Names) -> Diary 
       fail Invalid { message: "{@name} offers {offer.gives} twice" }
     }
 
-    for name in offer.accepts {
-      invariant @lists(slot, shifts)
-
-      id = ShiftId(shifts.position(name))
-      if rota.holder(id) == me {
-        fail Invalid { message: "{@name} accepts {name}, which is their own" }
-      }
-
-      slot.accepts.push_unique(id)
-    }
+    slot.accepts = @to_wishes(me, offer.accepts, offer.days, rota, shifts)
   }
 
   limits = Limits {
@@ -304,6 +316,30 @@ fn PersonEntry.to_diary(self, me: PersonId, rota: Rota, shifts: Names) -> Diary 
   }
 
   Diary.new(limits, slots.values())
+}
+
+fn PersonEntry.to_wishes(
+  self,
+  me: PersonId,
+  accepts: [Name],
+  days: [time.Date],
+  rota: Rota,
+  shifts: Names,
+) -> Wishes {
+  claim if succeeds { are_listed(result, accepts, days, shifts) }
+
+  var wishes = Wishes {}
+  for name in accepts {
+    id = ShiftId(shifts.position(name))
+    if rota.holder(id) == me {
+      fail Invalid { message: "{@name} accepts {name}, which is their own" }
+    }
+
+    wishes.shifts.push_unique(id)
+  }
+
+  for date in days { wishes.days.push_unique(day_of(midnight_of(date))) }
+  wishes
 }
 
 // Whether the slots are for the person's shifts among the first `count`, each under its own id.

@@ -23,7 +23,7 @@ test "every part of a scenario is read" {
   expect scenario.diaries[0].limits
     == Limits { skills: ["keys"], rest_minutes: 660, weekly_minutes: 2400 }
   expect scenario.diaries[0].slots
-    == [Slot { shift: scenario.rota.shifts[0], accepts: [ShiftId(1)] }]
+    == [Slot { shift: scenario.rota.shifts[0], accepts: Wishes { shifts: [ShiftId(1)] } }]
   expect scenario.diaries[1].slots == [Slot { shift: scenario.rota.shifts[1] }]
   expect scenario.links
     == Links { min_delay_ms: 1, max_delay_ms: 9, loss_percent: 10, duplicate_percent: 20 }
@@ -53,9 +53,20 @@ test "all of a person's offers and outages are read, in order" {
   )
 
   slots = scenario.diaries.flat_map(diary => diary.slots)
-  expect slots.map(slot => slot.accepts.map(id => scenario.shift_names[Int(id)]).join(" "))
+  expect slots.map(slot => slot.accepts.shifts.map(id => scenario.shift_names[Int(id)]).join(" "))
     == ["dawn night eve", "day", "", "day"]
   expect scenario.outages.map(outage => outage.from) == [1s, 8s, 5s]
+}
+
+test "an offer's days are read in order and once each, with or without its list" {
+  days = `"days": ["2027-01-17", "1970-01-01", "2027-01-17", "2027-01-11"]`
+  list = each(`"accepts": ["night"],`, `"accepts": [],`, "")
+  scenario = parse(sample.replace(`"accepts": ["night"]`, list + days))
+  wishes = scenario.diaries[0].slots[0].accepts
+  expect wishes.days.map(day => "{rota.date_of(day * minutes_per_day)}")
+    == ["2027-01-17", "1970-01-01", "2027-01-11"]
+  expect wishes.ranked(scenario.rota, PersonId(0)).all(id => id == ShiftId(1))
+  expect wishes.covers(scenario.rota.shifts[1])
 }
 
 // The message for the sample with one mistake in it.
@@ -72,12 +83,19 @@ test complaint {
   `["night"]`, `["day"]`                      => "ann accepts day, which is their own"
   `"gives": "day"`, `"gives": "night"`        => "ann offers night, which is someone else's"
   `["night"]}`, `["night"]}, {"gives": "day", "accepts": ["night"]}` => "ann offers day twice"
-  `["night"]`, `[]`                           => `"people[0].offers[0].accepts": can't be empty`
+  `["night"]`, `[]`                           => `"people[0].offers[0]": accepts can't be empty without days`
   `"name": "bo"`, `"name": "b\no"`            => `"people[1].name": can't have control characters`
   `17:30`, `17:30:15`                         => `"shifts[0].to": must be written as HH:MM`
   `"until_seconds": 2`, `"until_seconds": 1`  => `"store_outages[0]": must end after it starts`
   `"max_delay_ms": 9`, `"max_delay_ms": 0`    => `"network": min_delay_ms is above max_delay_ms`
   `"loss_percent": 10`, `"loss_percent": 101` => `"network.loss_percent": must be 0 to 100`
+}
+
+test "an offer's days are dates, and count as offering the shift even if they have no shifts" {
+  expect complaint(`"accepts": ["night"]`, `"days": []`) == complaint(`["night"]`, `[]`)
+  expect complaint(`"accepts": ["night"]`, `"days": ["2027-02-30"]`).contains("offers[0].days[0]")
+  twice = `"days": ["2030-01-01"]}, {"gives": "day", "accepts": ["night"]`
+  expect complaint(`"accepts": ["night"]`, twice) == "ann offers day twice"
 }
 
 test "a misspelled or missing limit is refused" {

@@ -5,6 +5,7 @@ import ./network { Links, Node, Outage, OutageKind }
 import ./rota { PersonId, Rota, Shift, ShiftId }
 import ./samples { shift }
 import ./scenario { Scenario }
+import ./wishes { Wishes }
 
 // The shifts run from a Friday to a Tuesday, so they're in two weeks. There are no faults.
 pub fn calm_shop(seed: Int) -> Scenario {
@@ -15,7 +16,7 @@ pub fn calm_shop(seed: Int) -> Scenario {
     shift(id, start, start + rng.between(3, 10), if rng.chance(0.2) { ["keys"] } else { [] })
   })
 
-  rota = Rota { shifts, holders: List.filled_by(shifts.size, id => PersonId(id % people)) }
+  rota = Rota.new(shifts, List.filled_by(shifts.size, id => PersonId(id % people)))
   mixing = rng.float()
   Scenario {
     people: List.filled_by(people, id => "p{id}"),
@@ -47,7 +48,8 @@ fn random_diary(edit rng: random.Rng, rota: Rota, me: PersonId, mixing: F64) -> 
   var slots = List<Slot>()
   for held in rota.shifts {
     if rota.holder(held.id) != me { continue }
-    slots.push(Slot { shift: held, accepts: rng.sample(others, min(rng.below(7), others.size)) })
+    shifts = rng.sample(others, min(rng.below(7), others.size))
+    slots.push(Slot { shift: held, accepts: Wishes { shifts } })
   }
 
   Diary.new(limits, slots)
@@ -117,7 +119,7 @@ pub fn accepts_of(shop: Scenario, gives: Int) -> List<Int> {
   slots = shop.diaries[Int(shop.rota.holders[gives])].slots
   slots
     .filter(slot => Int(slot.shift.id) == gives)
-    .flat_map(slot => slot.accepts.map(id => Int(id)))
+    .flat_map(slot => slot.accepts.shifts.map(id => Int(id)))
 }
 
 // Generated shifts are in whole hours, on a clock that never changes.

@@ -1,0 +1,16 @@
+// What a person has agreed to take.
+import ./rota { Day, PersonId, Rota, Shift, ShiftId, day_of }
+
+// They'd take any of `shifts`, or a colleague's shift on any of `days`. Both are best first.
+pub data Wishes { shifts: List<ShiftId> = [], days: List<Day> = [] }
+
+pub fn Wishes.is_empty(self) -> Bool { @shifts.is_empty() and @days.is_empty() }
+
+pub fn Wishes.covers(self, shift: Shift) -> Bool {
+  @days.has(day_of(shift.from)) or @shifts.has(shift.id)
+}
+
+// The shifts that `me` would take, best first. One that's listed comes up again with its day.
+pub fn Wishes.ranked(self, rota: Rota, me: PersonId) -> List<ShiftId> {
+  @shifts + @days.flat_map(day => rota.colleagues_shifts(me, day))
+}
