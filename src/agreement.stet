@@ -8,7 +8,7 @@ import ./store { Store, are_held, is_traded }
 import ./trade { Outcome, Trade }
 
 // The shift that the slot will have once its phone has heard all that the store has decided.
-spec fn due_shift(store: Store, slot: Slot) -> Shift {
+spec fn due_shift(store: Store, slot: Slot) -> Shift? {
   if slot.reservation is some(held) and store.is_completed(held.trade) {
     held.takes
   } else {
@@ -27,15 +27,19 @@ pub spec fn agrees(rota: Rota, store: Store, phone: Phone) -> Bool {
 spec fn shows_roster(store: Store, phone: Phone) -> Bool {
   slots = phone.diary.slots
   every slot in slots {
-    store.holders.get(Int(due_shift(store, slot).id)) == phone.owner
+    if due_shift(store, slot) is some(shift) { store.holders.get(Int(shift.id)) == phone.owner }
   }
     and every i, slot in slots {
       every j, other in slots {
-        i == j or due_shift(store, slot).id != due_shift(store, other).id
+        i == j
+          or due_shift(store, slot) is none
+          or due_shift(store, slot)?.id != due_shift(store, other)?.id
       }
     }
     and every id, holder in store.holders {
-      holder != phone.owner or any slot in slots { Int(due_shift(store, slot).id) == id }
+      holder != phone.owner or any slot in slots {
+        due_shift(store, slot) is some(shift) and Int(shift.id) == id
+      }
     }
 }
 
@@ -44,7 +48,8 @@ spec fn shows_roster(store: Store, phone: Phone) -> Bool {
 spec fn follows_rota(rota: Rota, phone: Phone) -> Bool {
   every slot in phone.diary.slots {
     rota.has(slot.shift)
-      and (slot.accepts.is_empty() or rota.holders.get(Int(slot.shift.id)) == phone.owner)
+      and (slot.accepts.is_empty()
+        or if slot.shift is some(shift) { rota.holders.get(Int(shift.id)) == phone.owner })
       and if slot.reservation is some(held) { rota.has(held.takes) }
   }
 }
@@ -62,7 +67,7 @@ spec fn withdraws_traded(store: Store, phone: Phone) -> Bool {
   every trade: Trade {
     if store.is_completed(trade) and trade.leg_of(phone.owner) is some(leg) {
       every slot in phone.diary.slots {
-        slot.shift.id != leg.gives or slot.accepts.is_empty() or slot.is_reserved_for(trade)
+        slot.shift?.id != leg.gives or slot.accepts.is_empty() or slot.is_reserved_for(trade)
       }
     }
   }

@@ -48,7 +48,7 @@ pub fn Audit.see_arrival(edit self, letter: Letter, now: Duration, phones: [Phon
     :to_phone(to, :reserve(trade)) if not @is_down(:phone(to), now) => {
       diary = phones[Int(to)].diary
       if diary.pending().has(trade) { return }
-      held = diary.slots.map(slot => slot.shift.id)
+      held = diary.slots.filter_map(slot => slot.shift?.id)
       reasons = @reasons(part_of(trade, to), held, diary.pending())
       @grounds.get_or_insert((trade, to), []).append(reasons)
     }

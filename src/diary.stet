@@ -7,17 +7,19 @@ pub data Limits { skills: List<Text>, rest_minutes: u32, weekly_minutes: u32 }
 
 fn Limits.weekly_seconds(self) -> Int { Int(@weekly_minutes) * 60 }
 
-pub data Reservation { trade: Trade, takes: Shift }
+// A give-away takes nothing.
+pub data Reservation { trade: Trade, takes: Shift? }
 
-// A shift that the person holds. It's on offer if they accept anything for it.
-pub data Slot { shift: Shift, accepts: Wishes = Wishes {}, reservation: Reservation? = none }
+// A place for a shift that the person holds, which is empty once they've given it away. It's on
+// offer if they accept anything for it.
+pub data Slot { shift: Shift?, accepts: Wishes = Wishes {}, reservation: Reservation? = none }
 
 // Any of the reservations may be completed or called off, whatever happens to the others, so the
 // claims hold for the worst mix of the two.
 pub type Diary { pub readonly limits: Limits, pub readonly slots: List<Slot> }
   claim every slot in @slots {
     if slot.reservation is some(held) {
-      slot.accepts.covers(held.takes) and is_qualified(@limits, held.takes)
+      slot.accepts.allows(held.takes) and is_qualified(@limits, held.takes)
     }
   }
 
@@ -38,37 +40,51 @@ pub type Diary { pub readonly limits: Limits, pub readonly slots: List<Slot> }
     @limits == old @limits and is_harmless(@limits, old @slots, @slots)
   }
 
-spec fn is_qualified(limits: Limits, shift: Shift) -> Bool {
-  every skill in shift.skills { limits.skills.has(skill) }
+spec fn is_qualified(limits: Limits, takes: Shift?) -> Bool {
+  if takes is some(shift) {
+    every skill in shift.skills { limits.skills.has(skill) }
+  }
+}
+
+spec fn clash(limits: Limits, a: Shift?, b: Shift?) -> Bool {
+  a is some(one) and b is some(other) and not are_apart(one, other, limits.rest_minutes)
 }
 
 // Whether there's rest between the shift and whichever one ends up in the slot.
-spec fn leaves_rest(limits: Limits, shift: Shift, slot: Slot) -> Bool {
-  are_apart(shift, slot.shift, limits.rest_minutes)
-    and if slot.reservation is some(held) { are_apart(shift, held.takes, limits.rest_minutes) }
+spec fn leaves_rest(limits: Limits, shift: Shift?, slot: Slot) -> Bool {
+  not clash(limits, shift, slot.shift)
+    and if slot.reservation is some(held) { not clash(limits, shift, held.takes) }
 }
 
-spec fn seconds(slots: [Slot], week: Week) -> Int { slots.sum(slot => slot.shift.seconds_in(week)) }
+fn seconds_in(shift: read Shift?, week: Week) -> Int {
+  if shift is some(worked) { worked.seconds_in(week) } else { 0 }
+}
+
+spec fn seconds(slots: [Slot], week: Week) -> Int {
+  slots.sum(slot => seconds_in(slot.shift, week))
+}
 
 spec fn most_seconds(slots: [Slot], week: Week) -> Int {
   slots.sum(slot => slot.most_seconds_in(week))
 }
 
 // Each new shift replaces one that it was accepted for, needs no skill that the person lacks, and
-// leaves rest before and after all their others. No week gains minutes and ends up over the limit.
+// leaves rest before and after all their others. Only a give-away leaves its slot empty. No week
+// gains minutes and ends up over the limit.
 pub spec fn is_harmless(limits: Limits, before: [Slot], after: [Slot]) -> Bool {
   after.size == before.size
     and every i, slot in after {
       if slot.shift == before[i].shift {
         slot.accepts.is_empty() or slot.accepts == before[i].accepts
       } else {
-        before[i].accepts.covers(slot.shift)
+        before[i].accepts.allows(slot.shift)
           and slot.accepts.is_empty()
           and is_qualified(limits, slot.shift)
           and every j, other in after {
-            j == i
-              or other.shift.start - slot.shift.end >= Int(limits.rest_minutes) * 1m
-              or slot.shift.start - other.shift.end >= Int(limits.rest_minutes) * 1m
+            if j != i and slot.shift is some(new) and other.shift is some(beside) {
+              beside.start - new.end >= Int(limits.rest_minutes) * 1m
+                or new.start - beside.end >= Int(limits.rest_minutes) * 1m
+            }
           }
       }
     }
@@ -91,27 +107,28 @@ pub proof fn any_mix_is_harmless(diary: Diary, after: [Slot]) {
 }
 
 // Whether the shift in slot `at` can be swapped for `takes`, whatever the other trades do.
-spec fn Diary.fits(self, at: Int, takes: Shift) -> Bool {
+spec fn Diary.fits(self, at: Int, takes: Shift?) -> Bool {
   slot = @slots[at]
   slot.reservation is none
-    and slot.accepts.covers(takes)
+    and slot.accepts.allows(takes)
     and is_qualified(@limits, takes)
     and every j, other in @slots { j == at or leaves_rest(@limits, takes, other) }
     and every week: Week {
-      gain = takes.seconds_in(week) - slot.shift.seconds_in(week)
+      gain = seconds_in(takes, week) - seconds_in(slot.shift, week)
       gain <= 0 or most_seconds(@slots, week) + gain <= @limits.weekly_seconds()
     }
 }
 
 // Whether all that `reason` says about swapping `gives` for `takes` is so.
-pub spec fn Diary.bears_out(self, gives: ShiftId, takes: Shift, reason: Refusal) -> Bool {
+pub spec fn Diary.bears_out(self, gives: ShiftId, takes: Shift?, reason: Refusal) -> Bool {
   at = @position(gives) else return reason is :not_held
   slot = @slots[at]
   match reason {
     :not_held => false
-    :not_accepted => not slot.accepts.covers(takes)
+    :not_accepted => not slot.accepts.allows(takes)
     :reserved_for(rival) => slot.reservation is some(held) and held.trade.id == rival
-    :lacks_skill(skill) => takes.skills.has(skill) and not @limits.skills.has(skill)
+    :lacks_skill(skill) =>
+      takes is some(shift) and shift.skills.has(skill) and not @limits.skills.has(skill)
     :too_little_rest(beside, pending) => @is_too_close(at, takes, beside, pending)
     :too_many_minutes(week, pending) => @is_too_long(slot.shift, takes, week, pending)
   }
@@ -122,18 +139,17 @@ pub spec fn Diary.bears_out(self, gives: ShiftId, takes: Shift, reason: Refusal)
 spec fn Diary.is_too_close(
   self,
   at: Int,
-  takes: Shift,
+  takes: Shift?,
   beside: ShiftId,
   pending: TradeId?,
 ) -> Bool {
-  rest = @limits.rest_minutes
   any j, other in @slots {
     j != at and match pending {
-      none => other.shift.id == beside and not are_apart(takes, other.shift, rest)
+      none => other.shift?.id == beside and clash(@limits, takes, other.shift)
       some(rival) => other.reservation is some(held)
         and held.trade.id == rival
-        and held.takes.id == beside
-        and not are_apart(takes, held.takes, rest)
+        and held.takes?.id == beside
+        and clash(@limits, takes, held.takes)
     }
   }
 }
@@ -142,12 +158,12 @@ spec fn Diary.is_too_close(
 // if it would fit without them, and then they're just the ones that add minutes to that week.
 spec fn Diary.is_too_long(
   self,
-  gives: Shift,
-  takes: Shift,
+  gives: Shift?,
+  takes: Shift?,
   week: Week,
   pending: [TradeId],
 ) -> Bool {
-  gain = takes.seconds_in(week) - gives.seconds_in(week)
+  gain = seconds_in(takes, week) - seconds_in(gives, week)
   gain > 0
     and most_seconds(@slots, week) + gain > @limits.weekly_seconds()
     and if seconds(@slots, week) + gain > @limits.weekly_seconds() {
@@ -162,12 +178,16 @@ spec fn Diary.is_too_long(
 spec fn Slot.gains_by(self, id: TradeId, week: Week) -> Bool {
   @reservation is some(held)
     and held.trade.id == id
-    and held.takes.seconds_in(week) > @shift.seconds_in(week)
+    and seconds_in(held.takes, week) > seconds_in(@shift, week)
 }
 
 fn Slot.most_seconds_in(self, week: Week) -> Int {
-  held = @reservation else return @shift.seconds_in(week)
-  max(@shift.seconds_in(week), held.takes.seconds_in(week))
+  held = @reservation else return seconds_in(@shift, week)
+  max(seconds_in(@shift, week), seconds_in(held.takes, week))
+}
+
+pub fn Slot.offered(self) -> ShiftId? {
+  if @accepts.is_empty() { none } else { @shift?.id }
 }
 
 pub fn Slot.is_reserved_for(self, trade: Trade) -> Bool {
@@ -186,10 +206,10 @@ pub fn Diary.is_reserved_for(self, trade: Trade) -> Bool {
 
 pub fn Diary.pending(self) -> List<Trade> { @slots.filter_map(slot => slot.reservation?.trade) }
 
-fn Diary.position(self, id: ShiftId) -> Size? { @slots.find_where(slot => slot.shift.id == id) }
+fn Diary.position(self, id: ShiftId) -> Size? { @slots.find_where(slot => slot.shift?.id == id) }
 
 // Says why the person can't swap `gives` for `takes` just now, or returns none if they can.
-pub fn Diary.refusal(self, gives: ShiftId, takes: Shift) -> Refusal? {
+pub fn Diary.refusal(self, gives: ShiftId, takes: read Shift?) -> Refusal? {
   claim never panics
 
   // A swap is refused only if it could break a rule.
@@ -200,15 +220,16 @@ pub fn Diary.refusal(self, gives: ShiftId, takes: Shift) -> Refusal? {
 
   at = @position(gives) else return :not_held
   slot = @slots[at]
-  if not slot.accepts.covers(takes) { return :not_accepted }
+  if not slot.accepts.allows(takes) { return :not_accepted }
   if slot.reservation is some(held) { return :reserved_for(held.trade.id) }
-  if takes.skills.first_where(skill => not @limits.skills.has(skill)) is some(skill) {
+  shift = try takes
+  if shift.skills.first_where(skill => not @limits.skills.has(skill)) is some(skill) {
     return :lacks_skill(skill)
   }
 
-  @rest_refusal(at, takes)
-    else @minutes_refusal(slot.shift, takes, takes.week)
-    else @minutes_refusal(slot.shift, takes, takes.week + 1)
+  @rest_refusal(at, shift)
+    else @minutes_refusal(slot, shift, shift.week)
+    else @minutes_refusal(slot, shift, shift.week + 1)
 }
 
 fn Diary.rest_refusal(self, at: Size, takes: Shift) -> Refusal? {
@@ -218,37 +239,40 @@ fn Diary.rest_refusal(self, at: Size, takes: Shift) -> Refusal? {
     reason is :too_little_rest(beside, pending) and @is_too_close(at, takes, beside, pending)
   }
 
+  rest = @limits.rest_minutes
   for j, other in @slots {
     if j == at { continue }
-    if not are_apart(takes, other.shift, @limits.rest_minutes) {
-      return :too_little_rest(other.shift.id, none)
+    if other.shift is some(beside) and not are_apart(takes, beside, rest) {
+      return :too_little_rest(beside.id, none)
     }
 
-    if other.reservation is some(held) and not are_apart(takes, held.takes, @limits.rest_minutes) {
-      return :too_little_rest(held.takes.id, held.trade.id)
+    if other.reservation is some(held)
+        and held.takes is some(due)
+        and not are_apart(takes, due, rest) {
+      return :too_little_rest(due.id, held.trade.id)
     }
   }
 
   none
 }
 
-fn Diary.minutes_refusal(self, gives: Shift, takes: Shift, week: Week) -> Refusal? {
-  gain = takes.seconds_in(week) - gives.seconds_in(week)
+fn Diary.minutes_refusal(self, replaced: Slot, takes: Shift, week: Week) -> Refusal? {
+  gain = takes.seconds_in(week) - seconds_in(replaced.shift, week)
   if gain <= 0 { return none }
   room = @limits.weekly_seconds() - gain
 
   // The sums are wide enough for any number of shifts, so the check always has an answer.
   if @slots.sum(slot => i128(slot.most_seconds_in(week))) <= room { return none }
-  if @slots.sum(slot => i128(slot.shift.seconds_in(week))) > room {
+  if @slots.sum(slot => i128(seconds_in(slot.shift, week))) > room {
     return :too_many_minutes(week, [])
   }
 
-  longer = @slots.filter(slot => slot.most_seconds_in(week) > slot.shift.seconds_in(week))
+  longer = @slots.filter(slot => slot.most_seconds_in(week) > seconds_in(slot.shift, week))
   :too_many_minutes(week, longer.filter_map(slot => slot.reservation?.trade.id))
 }
 
 // Sets `gives` aside for the trade, or says why it can't be.
-pub fn Diary.reserve(edit self, trade: Trade, gives: ShiftId, takes: Shift) -> Refusal? {
+pub fn Diary.reserve(edit self, trade: Trade, gives: ShiftId, takes: read Shift?) -> Refusal? {
   claim result == (old self).refusal(gives, takes)
   claim if result is none {
     (old self).position(gives) is some(at)

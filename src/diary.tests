@@ -14,7 +14,7 @@ fn two_days(weekly_hours: u32) -> Diary {
 
 fn first() -> Trade { trade_of(1, [(0, 0), (1, 10)]) }
 
-fn Diary.held(self) -> List<Int> { @slots.map(slot => Int(slot.shift.id)) }
+fn Diary.held(self) -> List<Int> { @slots.filter_map(slot => slot.shift?.id).map(id => Int(id)) }
 
 test "a swap needs a held shift, an accepted one and its skills" {
   diary = two_days(40)
@@ -80,4 +80,35 @@ test "someone who starts over their limit may trade, but not for more" {
   diary = two_days(10)
   expect diary.refusal(ShiftId(0), shift(10, 33, 41)) is none
   expect diary.refusal(ShiftId(0), shift(10, 33, 42)) == :too_many_minutes(0, [])
+}
+
+// The same days, where Monday may also be given away.
+fn giving_monday(weekly_hours: u32) -> Diary {
+  var slots = two_days(weekly_hours).slots
+  slots[0].accepts.is_give_away = true
+  Diary.new(two_days(weekly_hours).limits, slots)
+}
+
+test "only a give-away goes for nothing, and only once" {
+  var diary = giving_monday(40)
+  expect diary.refusal(ShiftId(1), none) == :not_accepted
+  expect diary.reserve(first(), ShiftId(0), none) is none
+  expect diary.refusal(ShiftId(0), none) == :reserved_for(first().id)
+
+  diary.settle(first(), false)
+  expect diary.held() == [0, 1] and diary.reserve(first(), ShiftId(0), none) is none
+
+  diary.settle(first(), true)
+  expect diary.held() == [1] and diary.refusal(ShiftId(0), none) == :not_held
+}
+
+test "a give-away frees rest and minutes only once it's completed" {
+  var diary = giving_monday(16)
+  expect diary.reserve(first(), ShiftId(0), none) is none
+  expect diary.refusal(ShiftId(1), shift(10, 18, 22)) == :too_little_rest(ShiftId(0), none)
+  expect diary.refusal(ShiftId(1), shift(11, 81, 91)) == :too_many_minutes(0, [])
+
+  diary.settle(first(), true)
+  expect diary.refusal(ShiftId(1), shift(10, 18, 22)) is none
+  expect diary.refusal(ShiftId(1), shift(11, 81, 91)) is none
 }

@@ -1,10 +1,11 @@
 // The rules that each member of staff's phone follows. A step saves its changes before its letters
 // are sent.
 import ./board { Board, Offers }
-import ./diary { Diary, Slot, is_harmless }
+import ./diary { Diary, is_harmless }
 import ./messages { Letter, ToPhone }
 import ./rota { PersonId, Rota, ShiftId }
 import ./trade { Outcome, Trade, TradeId }
+import ./wishes { Wishes }
 
 // A crash loses `board`. The rest is saved.
 pub type Phone {
@@ -20,8 +21,8 @@ pub type Phone {
   claim every slot in @diary.slots {
     if slot.reservation is some(held) {
       held.trade.leg_of(@owner) is some(leg)
-        and leg.gives == slot.shift.id
-        and leg.takes == held.takes.id
+        and leg.gives == slot.shift?.id
+        and leg.takes == held.takes?.id
     }
   }
 
@@ -229,7 +230,9 @@ pub fn Phone.propose(edit self, rota: Rota) -> List<Letter> {
     invariant @stands_by(letters) and keeps_promises(rota, old @diary, @diary)
 
     slot = @diary.slots[at]
-    legs = @board.find_circle(rota, @owner, slot.shift.id, @could_take(rota, slot)) else continue
+    gives = slot.shift?.id else continue
+    legs =
+      @board.find_circle(rota, @owner, gives, @could_take(rota, gives, slot.accepts)) else continue
     @proposals += 1
     trade = Trade { id: TradeId { proposer: @owner, serial: @proposals }, legs }
     letters.append(@join(rota, trade))
@@ -244,8 +247,9 @@ pub fn Phone.share_offers(edit self, rota: Rota, colleague: PersonId) -> Letter 
 
   var offers: Offers = Map()
   for slot in @diary.slots {
-    replacements = @could_take(rota, slot)
-    if not replacements.is_empty() { offers[slot.shift.id] = replacements }
+    gives = slot.shift?.id else continue
+    replacements = @could_take(rota, gives, slot.accepts)
+    if not replacements.is_empty() { offers[gives] = replacements }
   }
 
   @notices += 1
@@ -254,11 +258,11 @@ pub fn Phone.share_offers(edit self, rota: Rota, colleague: PersonId) -> Letter 
 }
 
 // The accepted replacements that fit just now. Nobody else learns why the others don't.
-fn Phone.could_take(self, rota: Rota, slot: Slot) -> Set<ShiftId> {
+fn Phone.could_take(self, rota: Rota, gives: ShiftId, wishes: Wishes) -> Set<ShiftId> {
   claim every id in result {
-    if rota.shifts.get(Int(id)) is some(takes) { @diary.refusal(slot.shift.id, takes) is none }
+    if rota.shifts.get(Int(id)) is some(takes) { @diary.refusal(gives, takes) is none }
   }
 
-  wanted = slot.accepts.ranked(rota, @owner)
-  Set.of(wanted.filter(id => @diary.refusal(slot.shift.id, rota.shift(id)) is none))
+  wanted = wishes.ranked(rota, @owner)
+  Set.of(wanted.filter(id => @diary.refusal(gives, rota.shift(id)) is none))
 }

@@ -1,4 +1,4 @@
-import ./diary { Limits }
+import ./diary { Limits, Slot }
 import ./samples { shift, trade_of }
 import ./wishes { Wishes }
 
@@ -79,7 +79,7 @@ test "a reservation outlasts a crash, and is repeated until the store answers" {
   expect phone.remind() == announcement(swap_with_bo(1))
 
   _ = phone.receive(three_days(), :decided(swap_with_bo(1), :completed))
-  expect phone.remind().is_empty() and phone.diary.slots[0].shift.id == ShiftId(1)
+  expect phone.remind().is_empty() and phone.diary.slots[0].shift?.id == ShiftId(1)
 }
 
 test "a request that was overtaken by its outcome reserves nothing" {

@@ -1,11 +1,12 @@
 // Puts the end of a run into words: the new roster, and what became of each trade and offer.
 import unicode
-import ./diary { Diary, Slot }
+import ./diary { Diary }
 import ./network { Node, Outage }
 import ./nodes { Nodes }
 import ./rota { Minute, PersonId, ShiftId, date_of, minutes_per_day, minutes_per_week }
 import ./scenario { Scenario }
 import ./trade { Leg, Outcome, Refusal, Trade, TradeId }
+import ./wishes { Wishes }
 
 type Report {
   scenario: read Scenario,
@@ -177,16 +178,16 @@ fn Report.offers_left(self) -> Text {
   var lines = "", offered = Set<ShiftId>()
   for diary in @scenario.diaries {
     for slot in diary.slots {
-      if not slot.accepts.is_empty() { offered.add(slot.shift.id) }
+      if slot.offered() is some(id) { offered.add(id) }
     }
   }
 
   for phone in @run.phones {
     diary = @caught_up(phone.diary)
     for slot in diary.slots {
-      if slot.accepts.is_empty() { continue }
-      lines.add("  {@person(phone.owner)} keeps {@shift(slot.shift.id)}\n")
-      for line in @replacements_left(phone.owner, diary, slot, offered) {
+      gives = slot.offered() else continue
+      lines.add("  {@person(phone.owner)} keeps {@shift(gives)}\n")
+      for line in @replacements_left(phone.owner, diary, gives, slot.accepts, offered) {
         lines.add("    {line}\n")
       }
     }
@@ -200,23 +201,24 @@ fn Report.replacements_left(
   self,
   person: PersonId,
   diary: Diary,
-  slot: Slot,
+  gives: ShiftId,
+  wishes: Wishes,
   offered: Set<ShiftId>,
 ) -> List<Text> {
   var lines = List<Text>()
-  for takes in slot.accepts.shifts {
-    lines.push(@obstacle(diary, Leg { person, gives: slot.shift.id, takes }, offered.has(takes)))
+  for takes in wishes.shifts {
+    lines.push(@obstacle(diary, Leg { person, gives, takes }, offered.has(takes)))
   }
 
-  for day in slot.accepts.days {
+  for day in wishes.days {
     shifts = @scenario.rota.colleagues_shifts(person, day).filter(id => offered.has(id))
     if shifts.is_empty() {
       lines.push("no colleague offers a shift on {date_of(day * minutes_per_day)}")
     }
 
     for takes in shifts {
-      if slot.accepts.shifts.has(takes) { continue }
-      lines.push(@obstacle(diary, Leg { person, gives: slot.shift.id, takes }, is_offered: true))
+      if wishes.shifts.has(takes) { continue }
+      lines.push(@obstacle(diary, Leg { person, gives, takes }, is_offered: true))
     }
   }
 

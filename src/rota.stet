@@ -53,8 +53,10 @@ pub fn Rota.colleagues_shifts(self, me: PersonId, day: Day) -> List<ShiftId> {
   @by_day[first..end].filter(id => @holder(id) != me)
 }
 
-// Whether the shift has just the times and skills that were published under its id.
-pub spec fn Rota.has(self, shift: Shift) -> Bool { @shifts.get(Int(shift.id)) == shift }
+// Whether the shift, if there is one, has just the times and skills published under its id.
+pub spec fn Rota.has(self, shift: Shift?) -> Bool {
+  if shift is some(held) { @shifts.get(Int(held.id)) == held }
+}
 
 pub fn midnight_of(date: time.Date) -> Minute {
   (date.day_number() + days_since_monday) * minutes_per_day

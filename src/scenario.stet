@@ -42,13 +42,15 @@ pub spec fn lists_shifts_of(
   slots: [Slot],
 ) -> Bool {
   every slot in slots {
-    rota.has(slot.shift) and holders.get(Int(slot.shift.id)) == person
+    if slot.shift is some(shift) { rota.has(shift) and holders.get(Int(shift.id)) == person }
   }
     and every i, slot in slots {
-      every j, other in slots { i == j or slot.shift.id != other.shift.id }
+      every j, other in slots {
+        i == j or slot.shift is none or slot.shift?.id != other.shift?.id
+      }
     }
     and every id, holder in holders {
-      holder != person or any slot in slots { Int(slot.shift.id) == id }
+      holder != person or any slot in slots { slot.shift is some(shift) and Int(shift.id) == id }
     }
 }
 
@@ -195,9 +197,11 @@ spec fn are_same_names(written: [Name], kept: [Text]) -> Bool {
 // Whether the slot accepts only shifts and days that the person listed for that shift.
 spec fn PersonEntry.consents_to(self, slot: Slot, shifts: [ShiftEntry]) -> Bool {
   slot.accepts.is_empty()
-    or (shifts.get(Int(slot.shift.id)) is some(gives) and any offer in @offers {
-      offer.gives == gives.id and are_written(slot.accepts, offer.accepts, offer.days, shifts)
-    })
+    or (slot.shift is some(shift)
+      and shifts.get(Int(shift.id)) is some(gives)
+      and any offer in @offers {
+        offer.gives == gives.id and are_written(slot.accepts, offer.accepts, offer.days, shifts)
+      })
 }
 
 spec fn are_written(
@@ -213,7 +217,8 @@ spec fn are_written(
 // The same two, by the names' positions.
 spec fn PersonEntry.lists(self, slot: Slot, shifts: Names) -> Bool {
   slot.accepts.is_empty() or any offer in @offers {
-    shifts.positions.get(offer.gives) == Int(slot.shift.id)
+    slot.shift is some(shift)
+      and shifts.positions.get(offer.gives) == Int(shift.id)
       and are_listed(slot.accepts, offer.accepts, offer.days, shifts)
   }
 }
@@ -350,7 +355,7 @@ spec fn indexes_shifts_of(
   count: Int,
 ) -> Bool {
   every id, slot in slots {
-    slot.shift.id == id and rota.has(slot.shift) and rota.holders.get(Int(id)) == person
+    slot.shift?.id == id and rota.has(slot.shift) and rota.holders.get(Int(id)) == person
   }
     and every id, holder in rota.holders {
       id >= count or holder != person or slots.has(ShiftId(id))

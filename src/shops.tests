@@ -118,7 +118,7 @@ pub fn is_down_for_good(shop: Scenario, node: Node) -> Bool {
 pub fn accepts_of(shop: Scenario, gives: Int) -> List<Int> {
   slots = shop.diaries[Int(shop.rota.holders[gives])].slots
   slots
-    .filter(slot => Int(slot.shift.id) == gives)
+    .filter(slot => slot.shift?.id == ShiftId(gives))
     .flat_map(slot => slot.accepts.shifts.map(id => Int(id)))
 }
 

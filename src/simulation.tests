@@ -60,15 +60,13 @@ fn checked_run(shop: Scenario) -> Nodes {
 
 // A phone shows the store's roster, apart from completed trades that it hasn't heard of yet.
 fn expect_in_step(record: Store, device: Phone) {
-  expect record.holders.count(holder => holder == device.owner) == device.diary.slots.size
-  for slot in device.diary.slots {
-    var id = slot.shift.id
-    if slot.reservation is some(held) and record.outcome(held.trade) == :completed {
-      id = held.takes.id
-    }
+  due = device.diary.slots.filter_map(slot => match slot.reservation {
+    some(held) if record.outcome(held.trade) == :completed => held.takes?.id
+    else => slot.shift?.id
+  })
 
-    expect record.holders[Int(id)] == device.owner
-  }
+  expect record.holders.count(holder => holder == device.owner) == due.size
+  expect due.all(id => record.holders[Int(id)] == device.owner)
 }
 
 fn is_settled(nodes: Nodes) -> Bool {
