@@ -1,6 +1,6 @@
 // What it means for a phone to agree with the store, and why each kind of step keeps that true.
 // Nothing here runs.
-import ./diary { Diary, Slot, is_harmless }
+import ./diary { Diary, Slot, is_harmless, slot_at }
 import ./phone { Phone, carries_out, keeps_promises }
 import ./rota { Rota, Shift }
 import ./scenario { lists_shifts_of }
@@ -93,7 +93,7 @@ pub spec fn accounts_for_roster(rota: Rota, store: Store) -> Bool {
 spec fn due_slots(store: Store, phone: Phone) -> [Slot] {
   phone.diary.slots.map(
     slot => if slot.reservation is some(held) and store.is_completed(held.trade) {
-      Slot { shift: held.takes }
+      Slot { shift: held.takes, is_extra: slot.is_extra }
     } else {
       slot
     }
@@ -115,8 +115,8 @@ pub spec fn descends(start: Diary, diary: Diary) -> Bool {
 
 // Whether the same shifts are due to both phones, slot by slot.
 spec fn is_due_the_same(store: Store, before: Phone, after: Phone) -> Bool {
-  after.diary.slots.size == before.diary.slots.size and every i, slot in before.diary.slots {
-    due_shift(store, after.diary.slots[i]) == due_shift(store, slot)
+  after.diary.slots.size >= before.diary.slots.size and every i, slot in after.diary.slots {
+    due_shift(store, slot) == due_shift(store, slot_at(before.diary.limits, before.diary.slots, i))
   }
 }
 

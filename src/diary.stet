@@ -1,9 +1,14 @@
 // One person's shifts and reservations, and the check that lets them into a trade.
 import ./rota { Shift, ShiftId, Week, are_apart }
 import ./trade { Refusal, Trade, TradeId }
-import ./wishes { Wishes }
+import ./wishes { Extra, Wishes }
 
-pub data Limits { skills: List<Text>, rest_minutes: u32, weekly_minutes: u32 }
+pub data Limits {
+  skills: List<Text>,
+  rest_minutes: u32,
+  weekly_minutes: u32,
+  extra: Extra = Extra {},
+}
 
 fn Limits.weekly_seconds(self) -> Int { Int(@weekly_minutes) * 60 }
 
@@ -11,8 +16,13 @@ fn Limits.weekly_seconds(self) -> Int { Int(@weekly_minutes) * 60 }
 pub data Reservation { trade: Trade, takes: Shift? }
 
 // A place for a shift that the person holds, which is empty once they've given it away. It's on
-// offer if they accept anything for it.
-pub data Slot { shift: Shift?, accepts: Wishes = Wishes {}, reservation: Reservation? = none }
+// offer if they accept anything for it. An extra slot starts empty, for a shift to be picked up.
+pub data Slot {
+  shift: Shift?,
+  accepts: Wishes = Wishes {},
+  reservation: Reservation? = none,
+  is_extra: Bool = false,
+}
 
 // Any of the reservations may be completed or called off, whatever happens to the others, so the
 // claims hold for the worst mix of the two.
@@ -35,10 +45,30 @@ pub type Diary { pub readonly limits: Limits, pub readonly slots: List<Slot> }
     most_seconds(@slots, week) <= max(@limits.weekly_seconds(), seconds(@slots, week))
   }
 
+  // Extra slots are added as they're needed, since `at_most` may be huge.
+  claim extra_slots(@slots) <= @limits.extra.at_most
+  claim extra_slots(@slots) == @limits.extra.at_most or any slot in @slots { slot.is_vacant() }
+  claim every slot in @slots {
+    if slot.is_extra {
+      if slot.shift is none {
+        slot.accepts == @limits.extra.accepts
+      } else {
+        slot.accepts.is_empty()
+      }
+    }
+  }
+
   // Whatever is done to a diary, and in whatever order, it does its owner no harm.
   claim every method {
     @limits == old @limits and is_harmless(@limits, old @slots, @slots)
   }
+
+spec fn extra_slots(slots: [Slot]) -> Int { slots.count(slot => slot.is_extra) }
+
+// A slot that's yet to be added counts as a vacant one.
+pub spec fn slot_at(limits: Limits, slots: [Slot], i: Int) -> Slot {
+  slots.get(i) else Slot { shift: none, accepts: limits.extra.accepts, is_extra: true }
+}
 
 spec fn is_qualified(limits: Limits, takes: Shift?) -> Bool {
   if takes is some(shift) {
@@ -68,25 +98,28 @@ spec fn most_seconds(slots: [Slot], week: Week) -> Int {
   slots.sum(slot => slot.most_seconds_in(week))
 }
 
-// Each new shift replaces one that it was accepted for, needs no skill that the person lacks, and
-// leaves rest before and after all their others. Only a give-away leaves its slot empty. No week
-// gains minutes and ends up over the limit.
+// Each new shift replaces one that it was accepted for, or is one of the few that the person would
+// pick up. It needs no skill that they lack, and leaves rest before and after all their others.
+// Only a give-away leaves its slot empty. No week gains minutes and ends up over the limit.
 pub spec fn is_harmless(limits: Limits, before: [Slot], after: [Slot]) -> Bool {
-  after.size == before.size
+  after.size >= before.size
+    and extra_slots(after) <= limits.extra.at_most
     and every i, slot in after {
-      if slot.shift == before[i].shift {
-        slot.accepts.is_empty() or slot.accepts == before[i].accepts
-      } else {
-        before[i].accepts.allows(slot.shift)
-          and slot.accepts.is_empty()
-          and is_qualified(limits, slot.shift)
-          and every j, other in after {
-            if j != i and slot.shift is some(new) and other.shift is some(beside) {
-              beside.start - new.end >= Int(limits.rest_minutes) * 1m
-                or new.start - beside.end >= Int(limits.rest_minutes) * 1m
+      was = slot_at(limits, before, i)
+      slot.is_extra == was.is_extra
+        and if slot.shift == was.shift {
+          slot.accepts.is_empty() or slot.accepts == was.accepts
+        } else {
+          was.accepts.allows(slot.shift)
+            and slot.accepts.is_empty()
+            and is_qualified(limits, slot.shift)
+            and every j, other in after {
+              if j != i and slot.shift is some(new) and other.shift is some(beside) {
+                beside.start - new.end >= Int(limits.rest_minutes) * 1m
+                  or new.start - beside.end >= Int(limits.rest_minutes) * 1m
+              }
             }
-          }
-      }
+        }
     }
     and every week: Week {
       seconds(after, week) <= max(limits.weekly_minutes * 60, seconds(before, week))
@@ -100,7 +133,8 @@ pub proof fn any_mix_is_harmless(diary: Diary, after: [Slot]) {
     after[i] == slot
       or (slot.reservation is some(held)
         and after[i].shift == held.takes
-        and after[i].accepts.is_empty())
+        and after[i].accepts.is_empty()
+        and after[i].is_extra == slot.is_extra)
   }
 
   claim is_harmless(diary.limits, diary.slots, after)
@@ -120,11 +154,15 @@ spec fn Diary.fits(self, at: Int, takes: Shift?) -> Bool {
 }
 
 // Whether all that `reason` says about swapping `gives` for `takes` is so.
-pub spec fn Diary.bears_out(self, gives: ShiftId, takes: Shift?, reason: Refusal) -> Bool {
-  at = @position(gives) else return reason is :not_held
+pub spec fn Diary.bears_out(self, gives: ShiftId?, takes: Shift?, reason: Refusal) -> Bool {
+  at = @position(gives) else {
+    if gives is not none { return reason is :not_held }
+    return reason is :no_room(pending) and @is_full(pending)
+  }
+
   slot = @slots[at]
   match reason {
-    :not_held => false
+    :not_held | :no_room(_) => false
     :not_accepted => not slot.accepts.allows(takes)
     :reserved_for(rival) => slot.reservation is some(held) and held.trade.id == rival
     :lacks_skill(skill) =>
@@ -132,6 +170,18 @@ pub spec fn Diary.bears_out(self, gives: ShiftId, takes: Shift?, reason: Refusal
     :too_little_rest(beside, pending) => @is_too_close(at, takes, beside, pending)
     :too_many_minutes(week, pending) => @is_too_long(slot.shift, takes, week, pending)
   }
+}
+
+// Whether the shifts that the person has picked up, or may yet, come to `at_most`. Pending trades
+// are blamed only if there would be room without them, and then they're just the pick-ups.
+spec fn Diary.is_full(self, pending: [TradeId]) -> Bool {
+  picked_up = @slots.count(slot => slot.is_extra and slot.shift is not none)
+  @slots.count(slot => slot.is_extra and (slot.shift is not none or slot.reservation is not none))
+      == @limits.extra.at_most
+    and pending.is_empty() == (picked_up == @limits.extra.at_most)
+    and every id: TradeId {
+      pending.has(id) == any slot in @slots { slot.is_extra and slot.reservation?.trade.id == id }
+    }
 }
 
 // Whether `takes` leaves too little rest around `beside`, which the person holds in another slot,
@@ -186,6 +236,8 @@ fn Slot.most_seconds_in(self, week: Week) -> Int {
   max(seconds_in(@shift, week), seconds_in(held.takes, week))
 }
 
+fn Slot.is_vacant(self) -> Bool { @is_extra and @shift is none and @reservation is none }
+
 pub fn Slot.offered(self) -> ShiftId? {
   if @accepts.is_empty() { none } else { @shift?.id }
 }
@@ -194,10 +246,20 @@ pub fn Slot.is_reserved_for(self, trade: Trade) -> Bool {
   @reservation is some(held) and held.trade == trade
 }
 
-pub fn Diary.new(limits: Limits, slots: [Slot]) -> Diary {
-  require slots.all(slot => slot.reservation is none)
+pub fn Diary.new(limits: Limits, take slots: List<Slot>) -> Diary {
+  require slots.all(slot => slot.reservation is none and not slot.is_extra)
 
+  keep_vacancy(edit slots, limits.extra)
   Diary { limits, slots }
+}
+
+// Adds a slot for the next shift to be picked up, if there's none and there's room for one.
+fn keep_vacancy(edit slots: List<Slot>, extra: Extra) {
+  if slots.any(slot => slot.is_vacant()) or slots.count(slot => slot.is_extra) >= extra.at_most {
+    return
+  }
+
+  slots.push(Slot { shift: none, accepts: extra.accepts, is_extra: true })
 }
 
 pub fn Diary.is_reserved_for(self, trade: Trade) -> Bool {
@@ -206,10 +268,19 @@ pub fn Diary.is_reserved_for(self, trade: Trade) -> Bool {
 
 pub fn Diary.pending(self) -> List<Trade> { @slots.filter_map(slot => slot.reservation?.trade) }
 
-fn Diary.position(self, id: ShiftId) -> Size? { @slots.find_where(slot => slot.shift?.id == id) }
+fn Diary.pending_pick_ups(self) -> List<TradeId> {
+  @slots.filter_map(slot => if slot.is_extra { slot.reservation?.trade.id } else { none })
+}
 
-// Says why the person can't swap `gives` for `takes` just now, or returns none if they can.
-pub fn Diary.refusal(self, gives: ShiftId, takes: read Shift?) -> Refusal? {
+// The slot with the shift that's given, or a vacant one if none is.
+fn Diary.position(self, gives: ShiftId?) -> Size? {
+  if gives is none { return @slots.find_where(slot => slot.is_vacant()) }
+  @slots.find_where(slot => slot.shift?.id == gives)
+}
+
+// Says why the person can't swap `gives` for `takes` just now, or returns none if they can. A
+// give-away takes nothing, and a pick-up gives nothing.
+pub fn Diary.refusal(self, gives: ShiftId?, takes: read Shift?) -> Refusal? {
   claim never panics
 
   // A swap is refused only if it could break a rule.
@@ -218,7 +289,8 @@ pub fn Diary.refusal(self, gives: ShiftId, takes: read Shift?) -> Refusal? {
   // The reason that's given is true.
   claim if result is some(reason) { @bears_out(gives, takes, reason) }
 
-  at = @position(gives) else return :not_held
+  at = @position(gives)
+    else return if gives is none { :no_room(@pending_pick_ups()) } else { :not_held }
   slot = @slots[at]
   if not slot.accepts.allows(takes) { return :not_accepted }
   if slot.reservation is some(held) { return :reserved_for(held.trade.id) }
@@ -272,21 +344,24 @@ fn Diary.minutes_refusal(self, replaced: Slot, takes: Shift, week: Week) -> Refu
 }
 
 // Sets `gives` aside for the trade, or says why it can't be.
-pub fn Diary.reserve(edit self, trade: Trade, gives: ShiftId, takes: read Shift?) -> Refusal? {
+pub fn Diary.reserve(edit self, trade: Trade, gives: ShiftId?, takes: read Shift?) -> Refusal? {
   claim result == (old self).refusal(gives, takes)
   claim if result is none {
     (old self).position(gives) is some(at)
-      and @slots == (old @slots).with_item_at(at, Slot {
-        ..(old @slots)[at],
-        reservation: Reservation { trade, takes },
-      })
+      and @slots.size >= (old @slots).size
+      and every i, slot in @slots {
+        was = slot_at(@limits, old @slots, i)
+        slot
+          == if i == at { Slot { ..was, reservation: Reservation { trade, takes } } } else { was }
+      }
   } else {
     @slots == old @slots
   }
 
   if @refusal(gives, takes) is some(reason) { return reason }
-  at = @position(gives) else panic("a shift that isn't held is refused")
+  at = @position(gives) else panic("a trade that has no slot is refused")
   @slots[at].reservation = Reservation { trade, takes }
+  keep_vacancy(edit @slots, @limits.extra)
   none
 }
 
@@ -302,6 +377,9 @@ pub fn Diary.settle(edit self, trade: Trade, is_completed: Bool) {
 }
 
 pub fn Slot.settled(self, is_completed: Bool) -> Slot {
-  if is_completed and @reservation is some(held) { return Slot { shift: held.takes } }
+  if is_completed and @reservation is some(held) {
+    return Slot { shift: held.takes, is_extra: @is_extra }
+  }
+
   Slot { ..self, reservation: none }
 }

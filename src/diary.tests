@@ -112,3 +112,58 @@ test "a give-away frees rest and minutes only once it's completed" {
   expect diary.refusal(ShiftId(1), shift(10, 18, 22)) is none
   expect diary.refusal(ShiftId(1), shift(11, 81, 91)) is none
 }
+
+// The same days, for someone who'd pick up any of the shifts 10 to 13.
+fn picking_up(at_most: Int, weekly_hours: u32 = 40) -> Diary {
+  days = giving_monday(weekly_hours)
+  extra = Extra { at_most, accepts: days.slots[1].accepts }
+  Diary.new(Limits { ..days.limits, extra }, days.slots)
+}
+
+fn second() -> Trade { trade_of(2, [(0, 1), (1, 11)]) }
+
+test "a pick-up has to be covered, and needs the skills, rest and minutes" {
+  diary = picking_up(1, 24)
+  expect diary.refusal(none, shift(10, 57, 65, ["till"])) is none
+  expect diary.refusal(none, shift(14, 57, 65)) == :not_accepted
+  expect diary.refusal(none, shift(10, 57, 65, ["keys"])) == :lacks_skill("keys")
+  expect diary.refusal(none, shift(10, 27, 35)) == :too_little_rest(ShiftId(0), none)
+  expect diary.refusal(none, shift(10, 57, 66)) == :too_many_minutes(0, [])
+  expect two_days(40).refusal(none, shift(10, 57, 65)) == :no_room([])
+}
+
+test "a pending pick-up counts toward rest and minutes, for swaps too" {
+  var diary = picking_up(Int.max_value(), 24)
+  expect diary.reserve(first(), none, shift(10, 57, 65)) is none
+  expect diary.refusal(none, shift(10, 57, 65)) == :too_little_rest(ShiftId(10), first().id)
+  expect diary.refusal(none, shift(11, 81, 82)) == :too_many_minutes(0, [first().id])
+  expect diary.refusal(ShiftId(0), shift(11, 70, 78)) == :too_little_rest(ShiftId(10), first().id)
+  expect diary.refusal(ShiftId(0), shift(11, 33, 42)) == :too_many_minutes(0, [first().id])
+}
+
+test "pending pick-ups count toward at_most, until they're called off" {
+  var diary = picking_up(2)
+  expect diary.reserve(first(), none, shift(10, 33, 41)) is none
+  expect diary.reserve(second(), none, shift(11, 57, 65)) is none
+  expect diary.refusal(none, shift(12, 81, 89)) == :no_room([first().id, second().id])
+
+  diary.settle(first(), true)
+  expect diary.refusal(none, shift(12, 81, 89)) == :no_room([second().id])
+
+  diary.settle(second(), false)
+  expect diary.reserve(second(), none, shift(12, 81, 89)) is none
+
+  diary.settle(second(), true)
+  expect diary.held() == [0, 1, 10, 12] and diary.refusal(none, shift(11, 57, 65)) == :no_room([])
+}
+
+test "a swap doesn't count toward at_most, and a give-away makes no room under it" {
+  var diary = picking_up(1)
+  expect diary.reserve(second(), ShiftId(1), shift(11, 57, 65)) is none
+  expect diary.reserve(first(), none, shift(10, 33, 41)) is none
+  diary.settle(first(), true)
+
+  expect diary.reserve(first(), ShiftId(0), none) is none
+  diary.settle(first(), true)
+  expect diary.held() == [1, 10] and diary.refusal(none, shift(12, 81, 89)) == :no_room([])
+}

@@ -1,7 +1,7 @@
 // The rules that each member of staff's phone follows. A step saves its changes before its letters
 // are sent.
 import ./board { Board, Offers }
-import ./diary { Diary, is_harmless }
+import ./diary { Diary, is_harmless, slot_at }
 import ./messages { Letter, ToPhone }
 import ./rota { PersonId, Rota, ShiftId }
 import ./trade { Outcome, Trade, TradeId }
@@ -106,14 +106,13 @@ spec fn announces(letters: [Letter], person: PersonId, trade: Trade) -> Bool {
 // against the very times and skills that the rota gives its shift.
 pub spec fn keeps_promises(rota: Rota, before: Diary, after: Diary) -> Bool {
   after.limits == before.limits
-    and after.slots.size == before.slots.size
-    and every i, slot in before.slots {
-      after.slots[i].shift == slot.shift
-        and after.slots[i].accepts == slot.accepts
-        and (after.slots[i].reservation == slot.reservation
-          or (slot.reservation is none
-            and after.slots[i].reservation is some(held)
-            and rota.has(held.takes)))
+    and after.slots.size >= before.slots.size
+    and every i, now in after.slots {
+      slot = slot_at(before.limits, before.slots, i)
+      now.shift == slot.shift
+        and now.accepts == slot.accepts
+        and (now.reservation == slot.reservation
+          or (slot.reservation is none and now.reservation is some(held) and rota.has(held.takes)))
     }
 }
 

@@ -45,6 +45,7 @@ pub type Refusal =
   | not_held
   | not_accepted
   | reserved_for(TradeId)
+  | no_room(pending: List<TradeId>)
   | lacks_skill(Text)
   | too_little_rest(beside: ShiftId, pending: TradeId?)
   | too_many_minutes(week: Week, pending: List<TradeId>)

@@ -21,3 +21,7 @@ pub fn Wishes.covers(self, shift: Shift) -> Bool {
 pub fn Wishes.ranked(self, rota: Rota, me: PersonId) -> List<ShiftId> {
   @shifts + @days.flat_map(day => rota.colleagues_shifts(me, day))
 }
+
+// The shifts that someone would pick up without giving one. `at_most` covers the whole run.
+pub data Extra { at_most: Int = 0, accepts: Wishes = Wishes {} }
+  where at_most >= 0, not accepts.is_give_away
