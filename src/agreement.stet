@@ -2,9 +2,9 @@
 // Nothing here runs.
 import ./diary { Diary, Slot, is_harmless, slot_at }
 import ./phone { Phone, carries_out, keeps_promises }
-import ./rota { Rota, Shift }
+import ./rota { Rota, Shift, ShiftId }
 import ./scenario { lists_shifts_of }
-import ./store { Store, are_held, is_traded }
+import ./store { Store, are_held, holds, is_traded }
 import ./trade { Outcome, Trade }
 
 // The shift that the slot will have once its phone has heard all that the store has decided.
@@ -61,14 +61,18 @@ pub spec fn backs_polls(store: Store, phone: Phone) -> Bool {
   }
 }
 
-// A shift that has been traded is never free to reserve again, even if a late request for that
-// trade reaches a phone that has crashed and forgotten it.
+// A shift that has been traded is never free to reserve again, and nothing is reserved again for a
+// completed trade, even if a late request for it reaches a phone that has crashed.
 spec fn withdraws_traded(store: Store, phone: Phone) -> Bool {
   every trade: Trade {
     if store.is_completed(trade) and trade.leg_of(phone.owner) is some(leg) {
-      every slot in phone.diary.slots {
-        slot.shift?.id != leg.gives or slot.accepts.is_empty() or slot.is_reserved_for(trade)
-      }
+      (phone.diary.is_reserved_for(trade) or phone.ended.has(trade))
+        and every slot in phone.diary.slots {
+          leg.gives is none
+            or slot.shift?.id != leg.gives
+            or slot.accepts.is_empty()
+            or slot.is_reserved_for(trade)
+        }
     }
   }
 }
@@ -79,12 +83,12 @@ pub spec fn accounts_for_roster(rota: Rota, store: Store) -> Bool {
   every trade: Trade {
     if store.is_completed(trade) {
       are_held(rota.holders, trade)
-        and every leg in trade.legs { store.holders.get(Int(leg.takes)) == leg.person }
+        and every leg in trade.legs { holds(store.holders, leg.person, leg.takes) }
     }
   }
     and every id, holder in store.holders {
       rota.holders.get(id) == holder or any trade: Trade {
-        store.is_completed(trade) and any leg in trade.legs { Int(leg.takes) == id }
+        store.is_completed(trade) and any leg in trade.legs { leg.takes == ShiftId(id) }
       }
     }
 }
@@ -201,6 +205,6 @@ pub proof fn trade_is_accounted_for(rota: Rota, before: Store, after: Store, tra
 
   // This trade's shifts haven't moved before, so they're in no earlier one.
   prove every leg in trade.legs {
-    before.holders.get(Int(leg.takes)) == rota.holders.get(Int(leg.takes))
+    if leg.takes is some(id) { before.holders.get(Int(id)) == rota.holders.get(Int(id)) }
   }
 }

@@ -70,7 +70,7 @@ fn Audit.hear_word(edit self, trade: Trade, word: Word) {
   @words.get_or_insert(trade, []).push(word)
   if not @silent_members(trade, word.at).is_empty() { return }
   @endings[trade] = Ending { at: word.at, ways: ["completed at {seconds(word.at)}"] }
-  for leg in trade.legs { @traded_in[leg.takes] = trade }
+  for id in trade.legs.filter_map(leg => leg.takes) { @traded_in[id] = trade }
 }
 
 pub fn Audit.see_store_tick(edit self, now: Duration) {
@@ -114,15 +114,24 @@ fn Audit.silent_members(self, trade: Trade, now: Duration) -> List<PersonId> {
   trade.legs.map(leg => leg.person).filter(person => not heard.has(person)).sorted()
 }
 
-// Every true reason why someone with these shifts and pending trades can't make the swap.
+// Every true reason why someone with these shifts and pending trades can't take their part.
 fn Audit.reasons(self, leg: Leg, held: [ShiftId], pending: [Trade]) -> Wordings {
-  (person, gives, takes) = ("p{leg.person}", "s{leg.gives}", "s{leg.takes}")
-  if not held.has(leg.gives) {
-    return ["{person} had already traded {gives} in {name(@traded_in[leg.gives])}"]
+  person = "p{leg.person}"
+  var reasons = List<Text>()
+  if leg.gives is some(gives) {
+    if not held.has(gives) {
+      return ["{person} had already traded s{gives} in {name(@traded_in[gives])}"]
+    }
+
+    for rival in pending.filter(trade => part_of(trade, leg.person).gives == gives) {
+      reasons.push("{person} had reserved s{gives} for {name(rival)}")
+    }
   }
 
-  var reasons = @minutes_reasons(leg, held, pending)
-  for skill in @shop.rota.shift(leg.takes).skills {
+  wanted = leg.takes else return reasons
+  takes = "s{wanted}"
+  reasons.append(@minutes_reasons(leg, wanted, held, pending))
+  for skill in @shop.rota.shift(wanted).skills {
     if not @shop.diaries[Int(leg.person)].limits.skills.has(skill) {
       reasons.push("{person} lacks the skill {skill} for {takes}")
     }
@@ -132,28 +141,28 @@ fn Audit.reasons(self, leg: Leg, held: [ShiftId], pending: [Trade]) -> Wordings 
   for other in held {
     if other == leg.takes {
       reasons.push("{person} had already taken {takes}")
-    } else if other != leg.gives and @cuts_rest(leg, other) {
+    } else if other != leg.gives and @cuts_rest(leg.person, wanted, other) {
       reasons.push("{too_close} s{other}")
     }
   }
 
   for rival in pending {
     other = part_of(rival, leg.person)
-    if other.gives == leg.gives {
-      reasons.push("{person} had reserved {gives} for {name(rival)}")
-    } else if other.takes == leg.takes {
+    due = other.takes else continue
+    if leg.gives is not none and other.gives == leg.gives { continue }
+    if due == wanted {
       reasons.push("{person} was already due to take {takes} in {name(rival)}")
-    } else if @cuts_rest(leg, other.takes) {
-      reasons.push("{too_close} s{other.takes}, counting the pending {name(rival)}")
+    } else if @cuts_rest(leg.person, wanted, due) {
+      reasons.push("{too_close} s{due}, counting the pending {name(rival)}")
     }
   }
 
   reasons
 }
 
-fn Audit.cuts_rest(self, leg: Leg, beside: ShiftId) -> Bool {
-  rest = @shop.diaries[Int(leg.person)].limits.rest_minutes
-  (new, other) = (@shop.rota.shift(leg.takes), @shop.rota.shift(beside))
+fn Audit.cuts_rest(self, person: PersonId, takes: ShiftId, beside: ShiftId) -> Bool {
+  rest = @shop.diaries[Int(person)].limits.rest_minutes
+  (new, other) = (@shop.rota.shift(takes), @shop.rota.shift(beside))
   new.from < other.to + rest and other.from < new.to + rest
 }
 
@@ -162,17 +171,23 @@ fn Audit.minutes(self, shifts: [ShiftId], week: Int) -> Int {
 }
 
 fn Audit.gain(self, leg: Leg, week: Int) -> Int {
-  @minutes([leg.takes], week) - @minutes([leg.gives], week)
+  (leg.takes.map(id => @minutes([id], week)) else 0)
+    - (leg.gives.map(id => @minutes([id], week)) else 0)
 }
 
-fn Audit.minutes_reasons(self, leg: Leg, held: [ShiftId], pending: [Trade]) -> Wordings {
+fn Audit.minutes_reasons(
+  self,
+  leg: Leg,
+  takes: ShiftId,
+  held: [ShiftId],
+  pending: [Trade],
+) -> Wordings {
   limit = @shop.diaries[Int(leg.person)].limits.weekly_minutes
   var reasons = List<Text>()
   for week in [0, 1] {
     if @gain(leg, week) <= 0 { continue }
-    day = date_of(max(@shop.rota.shift(leg.takes).from, week * 168 * 60))
-    over =
-      "s{leg.takes} would put p{leg.person} over {limit} minutes in the week that includes {day}"
+    day = date_of(max(@shop.rota.shift(takes).from, week * 168 * 60))
+    over = "s{takes} would put p{leg.person} over {limit} minutes in the week that includes {day}"
     total = @minutes(held, week) + @gain(leg, week)
     longer = pending.filter(rival => @gain(part_of(rival, leg.person), week) > 0)
     if total > limit {
@@ -224,12 +239,26 @@ fn Audit.trade_lines(self, report: Str, phones: [Phone]) -> List<Wordings> {
     .sorted_by(trade => (endings[trade].at, report.find_bytes("\n  {name(trade)} ") else 0))
   for trade in trades {
     lines.push(endings[trade].ways.map(way => "  {name(trade)} {way}"))
-    for leg in trade.legs {
-      lines.push(["    p{leg.person}: s{leg.gives} for s{leg.takes}"])
-    }
+    lines.append(leg_lines(trade).map(line => ["    {line}"]))
   }
 
   lines
+}
+
+// A chain is followed from the shift that's given away, through whoever takes each one.
+fn leg_lines(trade: Trade) -> List<Text> {
+  var parts = trade.legs.filter(leg => leg.takes is none)
+  while parts.last()?.gives is some(passed) {
+    parts.append(trade.legs.filter(leg => leg.takes == passed))
+  }
+
+  if parts.is_empty() { parts = trade.legs }
+  parts.map(leg => match (leg.gives, leg.takes) {
+    (some(gives), some(takes)) => "p{leg.person}: s{gives} for s{takes}"
+    (some(gives), none) => "p{leg.person}: gives away s{gives}"
+    (none, some(takes)) => "p{leg.person}: picks up s{takes}"
+    (none, none) => panic("every member gives or takes a shift")
+  })
 }
 
 fn Audit.offer_lines(self, phone: Phone) -> List<Wordings> {
@@ -241,22 +270,22 @@ fn Audit.offer_lines(self, phone: Phone) -> List<Wordings> {
     lines.push(["  p{phone.owner} keeps s{gives}"])
     for takes in accepts {
       leg = Leg { person: phone.owner, gives, takes: ShiftId(takes) }
-      lines.push(@obstacles(leg, held, @undecided(phone)).map(obstacle => "    {obstacle}"))
+      lines.push(
+        @obstacles(leg, ShiftId(takes), held, @undecided(phone)).map(obstacle => "    {obstacle}")
+      )
     }
   }
 
   lines
 }
 
-fn Audit.obstacles(self, leg: Leg, held: [ShiftId], pending: [Trade]) -> Wordings {
-  (takes, holder) = ("s{leg.takes}", "p{@holder(leg.takes)}")
-  if @traded_in.get(leg.takes) is some(trade) {
-    return ["{takes} went to {holder} in {name(trade)}"]
-  }
+fn Audit.obstacles(self, leg: Leg, wanted: ShiftId, held: [ShiftId], pending: [Trade]) -> Wordings {
+  (takes, holder) = ("s{wanted}", "p{@holder(wanted)}")
+  if @traded_in.get(wanted) is some(trade) { return ["{takes} went to {holder} in {name(trade)}"] }
 
   reasons = @reasons(leg, held, pending)
   if not reasons.is_empty() { return reasons }
-  if accepts_of(@shop, Int(leg.takes)).is_empty() { return ["{holder} doesn't offer {takes}"] }
+  if accepts_of(@shop, Int(wanted)).is_empty() { return ["{holder} doesn't offer {takes}"] }
   ["{takes} would fit, but no circle with it was completed"]
 }
 

@@ -44,7 +44,8 @@ pub fn Board.find_circle(
   // The circle starts with a swap that I asked for, and its other members come after me.
   claim if result is some(legs) {
     legs[0].gives == gives
-      and accepts.has(legs[0].takes)
+      and legs[0].takes is some(takes)
+      and accepts.has(takes)
       and every i in 1..legs.size { legs[i].person > me }
   }
 

@@ -35,7 +35,7 @@ fn Market.board(self, version: Int) -> Board {
 fn Market.found(self, board: Board, gives: Int) -> List<Int> {
   me = PersonId(@holders[gives])
   circle = board.find_circle(@rota(), me, ShiftId(gives), @wanted(gives)) else return []
-  circle.map(leg => Int(leg.gives))
+  circle.filter_map(leg => leg.gives).map(id => Int(id))
 }
 
 fn ring(size: Size) -> Market {

@@ -15,7 +15,7 @@ pub type Phone {
   proposals: Int = 0,
   notices: Int = 0,
   board: Board,
-  ended: Set<Trade> = Set(),
+  pub readonly ended: Set<Trade> = Set(),
 }
   // The swap that the diary checked is the one that the store would carry out.
   claim every slot in @diary.slots {
@@ -69,15 +69,15 @@ pub spec fn Phone.refuses(self, rota: Rota, trade: Trade, letters: [Letter]) -> 
     and about == trade
     and not @diary.is_reserved_for(trade)
     and trade.leg_of(@owner) is some(leg)
-    and rota.shifts.get(Int(leg.takes)) is some(takes)
-    and @diary.bears_out(leg.gives, takes, reason)
+    and rota.lists(leg.takes)
+    and @diary.bears_out(leg.gives, rota.shift_if_any(leg.takes), reason)
 }
 
 // Whether the owner could take their part in the trade.
 spec fn Phone.has_room_for(self, rota: Rota, trade: Trade) -> Bool {
   trade.leg_of(@owner) is some(leg)
-    and rota.shifts.get(Int(leg.takes)) is some(takes)
-    and @diary.refusal(leg.gives, takes) is none
+    and rota.lists(leg.takes)
+    and @diary.refusal(leg.gives, rota.shift_if_any(leg.takes)) is none
 }
 
 // Whether a request to reserve was answered. Only a repeat, or one that was overtaken by its
@@ -181,7 +181,7 @@ fn Phone.join(edit self, rota: Rota, trade: Trade) -> List<Letter> {
 
   if @ended.has(trade) or @diary.is_reserved_for(trade) { return [] }
   leg = trade.leg_of(@owner) else panic("a trade is only sent to its members")
-  if @diary.reserve(trade, leg.gives, rota.shift(leg.takes)) is some(reason) {
+  if @diary.reserve(trade, leg.gives, rota.shift_if_any(leg.takes)) is some(reason) {
     return [:to_store(@owner, :refused(trade, reason))]
   }
 

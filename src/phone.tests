@@ -1,6 +1,6 @@
 import ./diary { Limits, Slot }
-import ./samples { shift, trade_of }
-import ./wishes { Wishes }
+import ./samples { chain_of, shift, trade_of }
+import ./wishes { Extra, Wishes }
 
 const ann = PersonId(0)
 const bo = PersonId(1)
@@ -100,4 +100,27 @@ test "an expired circle is tried again, under a new id, once the silent member i
   second.crash()
   first.hear_from(edit second)
   expect first.propose(three_days()) == announcement(swap_with_bo(2))
+}
+
+// The person keeps their shift, and would pick up one of `accepts`.
+fn picker(person: PersonId, accepts: [Int]) -> Phone {
+  diary = phone_of(person, []).diary
+  extra = Extra { at_most: 1, accepts: Wishes { shifts: accepts.map(id => ShiftId(id)) } }
+  Phone.new(person, Diary.new(Limits { ..diary.limits, extra }, diary.slots), 3)
+}
+
+test "a pending pick-up uses up the room for one, even after a crash" {
+  var phone = picker(cy, [0, 1])
+  (from_ann, from_bo) = (chain_of(1, [(0, 0)], picker: 2), chain_of(1, [(1, 1)], picker: 2))
+  expect phone.receive(three_days(), :reserve(from_ann)) == [:to_store(cy, :reserved(from_ann))]
+
+  phone.crash()
+  expect phone.receive(three_days(), :reserve(from_bo))
+    == [:to_store(cy, :refused(from_bo, :no_room([from_ann.id])))]
+
+  _ = phone.receive(three_days(), :decided(from_ann, :completed))
+  phone.crash()
+  expect phone.receive(three_days(), :reserve(from_ann)).is_empty()
+  expect phone.receive(three_days(), :reserve(from_bo))
+    == [:to_store(cy, :refused(from_bo, :no_room([])))]
 }

@@ -26,7 +26,9 @@ fn Report.new(scenario: Scenario, run: Nodes) -> Report {
   var traded_in = Map<ShiftId, TradeId>()
   for trade, decision in run.store.decisions {
     if decision.outcome is :completed {
-      for leg in trade.legs { traded_in[leg.gives] = trade.id }
+      for leg in trade.legs {
+        if leg.gives is some(id) { traded_in[id] = trade.id }
+      }
     }
   }
 
@@ -99,10 +101,16 @@ fn Report.trades(self) -> Text {
 }
 
 fn Report.legs(self, trade: Trade) -> Text {
-  trade.legs
-    .map(leg => "    {@person(leg.person)}: {@shift(leg.gives)} for {@shift(leg.takes)}\n")
-    .join("")
+  trade.printing_order().map(leg => "    {@person(leg.person)}: {@part(leg)}\n").join("")
 }
+
+fn Report.part(self, leg: Leg) -> Text {
+  (gives, takes) = (@shift_or_nothing(leg.gives), @shift_or_nothing(leg.takes))
+  if leg.takes is none { return "gives away {gives}" }
+  if leg.gives is none { "picks up {takes}" } else { "{gives} for {takes}" }
+}
+
+fn Report.shift_or_nothing(self, id: ShiftId?) -> Str { @shift(id else return "nothing") }
 
 fn seconds(at: Duration) -> Text { "{at.float_seconds().to_fixed(1)}s" }
 
@@ -145,10 +153,12 @@ spec fn takes_part(node: Node, trade: Trade) -> Bool {
 }
 
 fn Report.explain(self, leg: Leg, reason: Refusal) -> Text {
-  (person, gives, takes) = (@person(leg.person), @shift(leg.gives), @shift(leg.takes))
+  person = @person(leg.person)
+  (gives, takes) = (@shift_or_nothing(leg.gives), @shift_or_nothing(leg.takes))
   match reason {
     :not_held => {
-      rival = @traded_in.get(leg.gives) else panic("a shift only leaves by a completed trade")
+      rival = @traded_in.get(leg.gives else panic("a pick-up needs no shift to be held"))
+        else panic("a shift only leaves by a completed trade")
       "{person} had already traded {gives} in {@trade(rival)}"
     }
     :not_accepted => "{person} doesn't accept {takes} for {gives}"
@@ -164,7 +174,8 @@ fn Report.explain(self, leg: Leg, reason: Refusal) -> Text {
     }
     :too_many_minutes(week, pending) => {
       limit = @scenario.diaries[Int(leg.person)].limits.weekly_minutes
-      day = date_of(max(@scenario.rota.shift(leg.takes).from, week * minutes_per_week))
+      shift = @scenario.rota.shift_if_any(leg.takes) else panic("a give-away adds no minutes")
+      day = date_of(max(shift.from, week * minutes_per_week))
       "{takes} would put {person} over {limit} minutes in the week that includes {day}{@counting(pending)}"
     }
   }
@@ -237,9 +248,10 @@ fn Report.caught_up(self, take diary: Diary) -> Diary {
 
 // What stands in the way of an accepted replacement at the end of the run.
 fn Report.obstacle(self, diary: Diary, leg: Leg, is_offered: Bool) -> Text {
-  (takes, holder) = (@shift(leg.takes), @person(@run.store.holders[Int(leg.takes)]))
-  if @traded_in.get(leg.takes) is some(id) { return "{takes} went to {holder} in {@trade(id)}" }
-  if diary.refusal(leg.gives, @scenario.rota.shift(leg.takes)) is some(reason) {
+  wanted = leg.takes else panic("a replacement is a shift")
+  (takes, holder) = (@shift(wanted), @person(@run.store.holders[Int(wanted)]))
+  if @traded_in.get(wanted) is some(id) { return "{takes} went to {holder} in {@trade(id)}" }
+  if diary.refusal(leg.gives, @scenario.rota.shift(wanted)) is some(reason) {
     return @explain(leg, reason)
   }
 

@@ -46,11 +46,18 @@ pub fn Rota.new(take shifts: List<Shift>, take holders: List<PersonId>) -> Rota 
 pub fn Rota.shift(self, id: ShiftId) -> read Shift { @shifts[Int(id)] }
 pub fn Rota.holder(self, id: ShiftId) -> PersonId { @holders[Int(id)] }
 
+// For a part in a trade, which may take no shift.
+pub fn Rota.shift_if_any(self, id: ShiftId?) -> read Shift? { @shift(try id) }
+
 // The shifts that start on the day and aren't mine, in the order of their ids.
 pub fn Rota.colleagues_shifts(self, me: PersonId, day: Day) -> List<ShiftId> {
   first = @by_day.partition_point(id => day_of(@shift(id).from) < day)
   end = @by_day.partition_point(id => day_of(@shift(id).from) <= day)
   @by_day[first..end].filter(id => @holder(id) != me)
+}
+
+pub spec fn Rota.lists(self, shift: ShiftId?) -> Bool {
+  if shift is some(id) { Int(id) < @shifts.size }
 }
 
 // Whether the shift, if there is one, has just the times and skills published under its id.

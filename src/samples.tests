@@ -28,3 +28,16 @@ pub fn trade_of(serial: Int, stops: [(Int, Int)]) -> Trade {
 
   Trade { id: TradeId { proposer: legs[0].person, serial }, legs }
 }
+
+// The first person gives their shift away, each of the others takes the one before theirs, and
+// `picker` takes the last. The first person is the proposer.
+pub fn chain_of(serial: Int, stops: [(Int, Int)], picker: Int) -> Trade {
+  var legs = List<Leg>(), passed: ShiftId? = none
+  for (person, gives) in stops {
+    legs.push(Leg { person: PersonId(person), gives: ShiftId(gives), takes: passed })
+    passed = ShiftId(gives)
+  }
+
+  legs.push(Leg { person: PersonId(picker), gives: none, takes: passed })
+  Trade { id: TradeId { proposer: legs[0].person, serial }, legs: legs[..1] + legs[1..].reversed() }
+}

@@ -43,9 +43,12 @@ fn checked_run(shop: Scenario) -> Nodes {
     if nodes.store.decisions.size > seen {
       for entry in nodes.store.decisions.entry_list()[seen..] {
         if entry.value.outcome is not :completed { continue }
-        expect entry.key.legs.all(leg => holders[Int(leg.gives)] == leg.person)
-        expect entry.key.legs.all(leg => may_swap(shop, holders, Int(leg.gives), Int(leg.takes)))
-        for leg in entry.key.legs { holders[Int(leg.takes)] = leg.person }
+        swaps =
+          entry.key.legs.filter_map(leg => (leg.person, Int(try leg.gives), Int(try leg.takes)))
+        expect swaps.size == entry.key.legs.size
+        expect swaps.all(((person, gives, _)) => holders[gives] == person)
+        expect swaps.all(((_, gives, takes)) => may_swap(shop, holders, gives, takes))
+        for (person, _, takes) in swaps { holders[takes] = person }
       }
 
       seen = nodes.store.decisions.size

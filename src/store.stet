@@ -1,6 +1,6 @@
 // The store's node, which keeps the roster and is the only one to decide how a trade ends.
 import ./messages { Letter, ToStore }
-import ./rota { PersonId }
+import ./rota { PersonId, ShiftId }
 import ./trade { Outcome, Refusal, Trade }
 
 // The members who have reserved their shifts for a trade that isn't decided yet.
@@ -73,17 +73,22 @@ pub spec fn Store.is_last_word(self, trade: Trade, person: PersonId, now: Durati
 
 // Whether each member holds the shift that they'd give.
 pub spec fn are_held(holders: [PersonId], trade: Trade) -> Bool {
-  every leg in trade.legs { holders.get(Int(leg.gives)) == leg.person }
+  every leg in trade.legs { holds(holders, leg.person, leg.gives) }
+}
+
+// Whether the shift, if there is one, is the person's.
+pub spec fn holds(holders: [PersonId], person: PersonId, shift: ShiftId?) -> Bool {
+  if shift is some(id) { holders.get(Int(id)) == person }
 }
 
 // Whether the trade's shifts, and no others, have gone from their givers to their takers.
 pub spec fn is_traded(before: [PersonId], after: [PersonId], trade: Trade) -> Bool {
   before.size == after.size
     and every leg in trade.legs {
-      before.get(Int(leg.gives)) == leg.person and after.get(Int(leg.takes)) == leg.person
+      holds(before, leg.person, leg.gives) and holds(after, leg.person, leg.takes)
     }
     and every shift in 0..before.size {
-      after[shift] == before[shift] or any leg in trade.legs { Int(leg.takes) == shift }
+      after[shift] == before[shift] or any leg in trade.legs { leg.takes == ShiftId(shift) }
     }
 }
 
@@ -243,11 +248,13 @@ fn hand_over(edit holders: List<PersonId>, trade: Trade) {
   claim is_traded(old holders, holders, trade)
 
   // The proof that the nodes agree rules this out. It stays in case a build skips the proofs.
-  if not trade.legs.all(leg => holders.get(Int(leg.gives)) == leg.person) {
+  if trade.legs.any(leg => leg.gives is some(id) and holders.get(Int(id)) != leg.person) {
     panic("a phone reserved a shift that wasn't its owner's")
   }
 
-  for leg in trade.legs { holders[Int(leg.takes)] = leg.person }
+  for leg in trade.legs {
+    if leg.takes is some(id) { holders[Int(id)] = leg.person }
+  }
 }
 
 fn Store.hear_refusal(edit self, trade: Trade, person: PersonId, reason: Refusal, now: Duration) {

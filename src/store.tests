@@ -1,4 +1,4 @@
-import ./samples { trade_of }
+import ./samples { chain_of, trade_of }
 
 const ann = PersonId(0)
 const bo = PersonId(1)
@@ -14,6 +14,16 @@ test "the shifts move together when the last member has reserved" {
 
   store.hear_reserved(circle(), cy, 60s)
   expect store.outcome(circle()) == :completed and store.holders == [cy, ann, bo, ann]
+}
+
+test "a chain's shifts move together too, and not before the one who picks up has reserved" {
+  var store = new_store()
+  chain = chain_of(1, [(0, 3), (1, 1)], picker: 2)
+  for person in [ann, bo] { store.hear_reserved(chain, person, 1s) }
+  expect store.outcome(chain) is none and store.holders == [ann, bo, cy, ann]
+
+  store.hear_reserved(chain, cy, 2s)
+  expect store.outcome(chain) == :completed and store.holders == [ann, cy, cy, bo]
 }
 
 test "late and repeated words don't change a completed trade" {

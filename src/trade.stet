@@ -1,12 +1,13 @@
-// A circular trade, and the ways that one can end.
+// A trade in a circle or a chain, and the ways that one can end.
 import ./rota { PersonId, ShiftId, Week }
 
 pub const longest_circle = 4
 
-// One person's part in a circle.
-pub data Leg { person: PersonId, gives: ShiftId, takes: ShiftId }
+// One person's part in a trade. A give-away takes nothing, and a pick-up gives nothing.
+pub data Leg { person: PersonId, gives: ShiftId?, takes: ShiftId? }
 
-// Each person takes the next one's shift, and the last takes the first one's.
+// Each person takes the next one's shift, and the last takes the first one's. A chain is a circle
+// with one gap, where the member who gives a shift away takes nothing from the one who picks up.
 pub type Circle = List<Leg> where is_circle(it)
 
 fn is_circle(legs: [Leg]) -> Bool {
@@ -24,6 +25,12 @@ pub data Trade { id: TradeId, legs: Circle }
 
 pub fn Trade.leg_of(self, person: PersonId) -> Leg? {
   @legs.first_where(leg => leg.person == person)
+}
+
+// A circle starts with its proposer. A chain starts with its give-away, and follows the shifts.
+pub fn Trade.printing_order(self) -> List<Leg> {
+  picker = @legs.find_where(leg => leg.gives is none) else return @legs
+  (@legs[picker..] + @legs[..picker]).reversed()
 }
 
 pub spec fn Trade.has_member(self, person: PersonId) -> Bool {
