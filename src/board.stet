@@ -1,10 +1,22 @@
-// What one phone has heard of everyone's offers, and the search for circles among them. It may be
+// What one phone has heard of everyone's offers, and the search for trades among them. It may be
 // out of date, so it only suggests trades. Each member checks their own part.
 import ./rota { PersonId, Rota, ShiftId }
 import ./trade { Circle, Leg, longest_circle }
 
-// For each shift that a person offers, the shifts that they could take for it, best first.
-pub type Offers = Map<ShiftId, Set<ShiftId>>
+// The shifts that someone could take, best first. For a give-away, taking none comes after them.
+pub data Choices { shifts: Set<ShiftId> = Set(), is_give_away: Bool = false }
+
+pub fn Choices.is_empty(self) -> Bool { @shifts.is_empty() and not @is_give_away }
+
+pub fn Choices.has(self, takes: ShiftId?) -> Bool {
+  if takes is some(shift) { @shifts.has(shift) } else { @is_give_away }
+}
+
+// What a person could take for each shift that they offer, and what they could pick up.
+pub data Offers { by_shift: Map<ShiftId, Choices> = Map(), extra: Choices = Choices {} }
+
+// A member of a possible trade, with the shift that they'd give, or none if they'd pick one up.
+pub data Stop { person: PersonId, gives: ShiftId? }
 
 // Only its author raises a notice's version.
 data Notice { version: Int, offers: Offers }
@@ -13,7 +25,7 @@ data Notice { version: Int, offers: Offers }
 pub type Board { notices: List<Frozen<Notice>> }
 
 pub fn Board.new(people: Size) -> Board {
-  Board { notices: List.filled(people, Frozen.of(Notice { version: 0, offers: Map() })) }
+  Board { notices: List.filled(people, Frozen.of(Notice { version: 0, offers: Offers {} })) }
 }
 
 pub fn Board.post(edit self, person: PersonId, version: Int, take offers: Offers) {
@@ -28,80 +40,113 @@ pub fn Board.merge(edit self, other: Board) {
 
 // Ignores a person's offers until a newer notice of theirs arrives.
 pub fn Board.set_aside(edit self, person: PersonId) {
-  @post(person, @notices[Int(person)].version, Map())
+  @post(person, @notices[Int(person)].version, Offers {})
 }
 
-// Finds a shortest circle in which `me` gives `gives` for one of `accepts`. Of those, it's the one
-// with my best replacement, and then the next member's. A circle is left to its member with the
-// lowest id, so that two phones never propose the same one.
-pub fn Board.find_circle(
-  self,
-  rota: Rota,
-  me: PersonId,
-  gives: ShiftId,
-  accepts: Set<ShiftId>,
-) -> Circle? {
-  // The circle starts with a swap that I asked for, and its other members come after me.
-  claim if result is some(legs) {
-    legs[0].gives == gives
-      and legs[0].takes is some(takes)
-      and accepts.has(takes)
-      and every i in 1..legs.size { legs[i].person > me }
+// Those who come after me and could pick up a shift.
+pub fn Board.pickers(self, me: PersonId) -> List<PersonId> {
+  claim every person in result { person > me }
+
+  var pickers = List<PersonId>()
+  for id in Int(me) + 1..@notices.size {
+    if not @notices[id].offers.extra.is_empty() { pickers.push(PersonId(id)) }
   }
 
-  // A chain is the shifts after mine, each accepted for the one before it.
-  var chains: List<List<ShiftId>> = [[]]
+  pickers
+}
+
+// Finds a shortest circle in which I take one of `accepts`, or else a shortest chain that's ended
+// by me or by one of `pickers`. Of those, it's the one with my best choice, and then the next
+// member's. A trade is left to its member with the lowest id, so that two phones never propose the
+// same one.
+pub fn Board.find_trade(
+  self,
+  rota: Rota,
+  me: Stop,
+  accepts: Choices,
+  pickers: [PersonId],
+) -> Circle? {
+  claim if result is some(legs) { is_mine(legs, me, accepts) }
+
+  if @search(rota, me, accepts, pickers: []) is some(legs) { return legs }
+  if pickers.is_empty() or me.gives is none { return none }
+  @search(rota, me, accepts, pickers)
+}
+
+// Whether the trade starts with a part that I asked for, and its other members come after me.
+spec fn is_mine(legs: Circle, me: Stop, accepts: Choices) -> Bool {
+  legs[0].person == me.person
+    and legs[0].gives == me.gives
+    and accepts.has(legs[0].takes)
+    and every i in 1..legs.size { legs[i].person > me.person }
+}
+
+// A give-away leads on to each of `pickers`, as a replacement does to its holder. The shortest way
+// round never passes two pickers, since it could have gone straight to the second.
+fn Board.search(self, rota: Rota, me: Stop, accepts: Choices, pickers: [PersonId]) -> Circle? {
+  claim if result is some(legs) { is_mine(legs, me, accepts) }
+
+  // A path is the members after me, each of whom gives what the one before accepts.
+  var paths: List<List<Stop>> = [[]]
   for _ in 1..longest_circle {
-    invariant every chain in chains { can_follow(rota, me, accepts, chain) }
+    invariant every path in paths { can_follow(me.person, accepts, path) }
 
-    var longer = List<List<ShiftId>>(), reached = Map<ShiftId, List<PersonId>>()
-    for chain in chains {
-      wanted = if chain.last() is some(last) {
-        @accepted_for(rota, last) else continue
-      } else {
-        accepts
-      }
+    var longer = List<List<Stop>>(), reached = Map<Stop, List<PersonId>>()
+    for path in paths {
+      wanted = if path.last() is some(last) { @choices_of(last) else continue } else { accepts }
+      for rank in 0..wanted.shifts.size + if wanted.is_give_away { pickers.size } else { 0 } {
+        stop = wanted.stop_at(rank, rota, pickers)
+        if stop.person <= me.person or path.any(earlier => earlier.person == stop.person) {
+          continue
+        }
 
-      for shift in wanted {
-        giver = rota.holder(shift)
-        if giver <= me or chain.any(earlier => rota.holder(earlier) == giver) { continue }
-        replacements = @accepted_for(rota, shift) else continue
-        if replacements.has(gives) { return circle_of(rota, [gives] + chain + [shift]) }
+        choices = @choices_of(stop) else continue
+        if choices.has(me.gives) { return circle_of([me] + path + [stop]) }
 
-        // Two chains to a shift that start with different people are enough. In a circle of four
+        // Two paths to a stop that start with different people are enough. In a trade of four
         // only one more person follows, who can't be in both.
-        edit starters = reached.get_or_insert(shift, [])
-        starter = rota.holder(chain.first() else shift)
+        edit starters = reached.get_or_insert(stop, [])
+        starter = (path.first() else stop).person
         if starters.size == 2 or starters.has(starter) { continue }
         starters.push(starter)
-        longer.push(chain + [shift])
+        longer.push(path + [stop])
       }
     }
 
-    chains = longer
+    paths = longer
   }
 
   none
 }
 
-spec fn can_follow(rota: Rota, me: PersonId, accepts: Set<ShiftId>, chain: [ShiftId]) -> Bool {
-  (chain.is_empty() or accepts.has(chain[0]))
-    and every shift in chain { rota.holders.get(Int(shift)) is some(giver) and giver > me }
+spec fn can_follow(me: PersonId, accepts: Choices, path: [Stop]) -> Bool {
+  (path.is_empty() or accepts.has(path[0].gives)) and every stop in path { stop.person > me }
 }
 
-fn Board.accepted_for(self, rota: Rota, shift: ShiftId) -> read Set<ShiftId>? {
-  @notices[Int(rota.holder(shift))].offers.get(shift)
-}
-
-fn circle_of(rota: Rota, shifts: [ShiftId]) -> Circle {
-  claim result.size == shifts.size and result[0].takes == shifts[1]
-  claim every i, leg in result {
-    leg.gives == shifts[i] and rota.holders.get(Int(shifts[i])) == leg.person
+// The holders of the shifts come first, and then the pickers.
+fn Choices.stop_at(self, rank: Int, rota: Rota, pickers: [PersonId]) -> Stop {
+  if rank >= @shifts.size {
+    return Stop { person: pickers[rank - @shifts.size], gives: none }
   }
 
-  List.filled_by(shifts.size, i => Leg {
-    person: rota.holder(shifts[i]),
-    gives: shifts[i],
-    takes: shifts[(i + 1) % shifts.size],
+  shift = @shifts.key_at(rank)
+  Stop { person: rota.holder(shift), gives: shift }
+}
+
+fn Board.choices_of(self, stop: Stop) -> read Choices? {
+  offers = @notices[Int(stop.person)].offers
+  offers.by_shift.get(stop.gives else return offers.extra)
+}
+
+fn circle_of(stops: [Stop]) -> Circle {
+  claim result.size == stops.size and result[0].takes == stops[1].gives
+  claim every i, leg in result {
+    leg.person == stops[i].person and leg.gives == stops[i].gives
+  }
+
+  List.filled_by(stops.size, i => Leg {
+    person: stops[i].person,
+    gives: stops[i].gives,
+    takes: stops[(i + 1) % stops.size].gives,
   })
 }

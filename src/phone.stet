@@ -1,6 +1,6 @@
 // The rules that each member of staff's phone follows. A step saves its changes before its letters
 // are sent.
-import ./board { Board, Offers }
+import ./board { Board, Choices, Offers, Stop }
 import ./diary { Diary, is_harmless, slot_at }
 import ./messages { Letter, ToPhone }
 import ./rota { PersonId, Rota, ShiftId }
@@ -230,8 +230,9 @@ pub fn Phone.propose(edit self, rota: Rota) -> List<Letter> {
 
     slot = @diary.slots[at]
     gives = slot.shift?.id else continue
+    accepts = @could_take(rota, gives, slot.accepts)
     legs =
-      @board.find_circle(rota, @owner, gives, @could_take(rota, gives, slot.accepts)) else continue
+      @board.find_trade(rota, Stop { person: @owner, gives }, accepts, pickers: []) else continue
     @proposals += 1
     trade = Trade { id: TradeId { proposer: @owner, serial: @proposals }, legs }
     letters.append(@join(rota, trade))
@@ -244,11 +245,11 @@ pub fn Phone.propose(edit self, rota: Rota) -> List<Letter> {
 pub fn Phone.share_offers(edit self, rota: Rota, colleague: PersonId) -> Letter {
   claim @diary == old @diary and result is :to_phone(_, :offers(_))
 
-  var offers: Offers = Map()
+  var offers = Offers {}
   for slot in @diary.slots {
     gives = slot.shift?.id else continue
     replacements = @could_take(rota, gives, slot.accepts)
-    if not replacements.is_empty() { offers[gives] = replacements }
+    if not replacements.is_empty() { offers.by_shift[gives] = replacements }
   }
 
   @notices += 1
@@ -257,11 +258,11 @@ pub fn Phone.share_offers(edit self, rota: Rota, colleague: PersonId) -> Letter 
 }
 
 // The accepted replacements that fit just now. Nobody else learns why the others don't.
-fn Phone.could_take(self, rota: Rota, gives: ShiftId, wishes: Wishes) -> Set<ShiftId> {
-  claim every id in result {
+fn Phone.could_take(self, rota: Rota, gives: ShiftId, wishes: Wishes) -> Choices {
+  claim every id in result.shifts {
     if rota.shifts.get(Int(id)) is some(takes) { @diary.refusal(gives, takes) is none }
   }
 
   wanted = wishes.ranked(rota, @owner)
-  Set.of(wanted.filter(id => @diary.refusal(gives, rota.shift(id)) is none))
+  Choices { shifts: Set.of(wanted.filter(id => @diary.refusal(gives, rota.shift(id)) is none)) }
 }
