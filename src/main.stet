@@ -6,7 +6,7 @@ import ./report
 import ./scenario
 import ./simulation
 
-// Simulates staff phones that trade shifts in circles, and prints the new roster.
+// Simulates staff phones that trade shifts in circles and chains, and prints the new roster.
 data Options {
   file: cli.FileOrDash,  // the scenario, as JSON, or - for standard input
   seed: Int?,            // use this seed in place of the scenario's

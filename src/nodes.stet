@@ -25,7 +25,7 @@ pub type Nodes {
   }
   claim every phone in @phones { agrees(@rota, @store, phone) }
 
-  // A circle takes effect wholly or not at all, and its recorded outcome never changes.
+  // A trade takes effect wholly or not at all, and its recorded outcome never changes.
   claim accounts_for_roster(@rota, @store)
   claim every method {
     every trade, decision in old @store.decisions { @store.decisions.get(trade) == decision }
@@ -174,10 +174,10 @@ pub fn Nodes.remind(self, person: PersonId) -> List<Letter> {
   @phones[Int(person)].remind()
 }
 
-pub fn Nodes.propose(edit self, person: PersonId) -> List<Letter> {
+pub fn Nodes.propose(edit self, person: PersonId, allows_chains: Bool) -> List<Letter> {
   claim @are_sound(result)
 
-  letters = @phones[Int(person)].propose(@rota)
+  letters = @phones[Int(person)].propose(@rota, allows_chains)
   spec before = (old @phones)[Int(person)]
   spec after = @phones[Int(person)]
   proof agreement.phone_reserves(@rota, @store, before, after)

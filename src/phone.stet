@@ -4,7 +4,7 @@ import ./board { Board, Choices, Offers, Stop }
 import ./diary { Diary, is_harmless, slot_at }
 import ./messages { Letter, ToPhone }
 import ./rota { PersonId, Rota, ShiftId }
-import ./trade { Outcome, Trade, TradeId }
+import ./trade { Circle, Outcome, Trade, TradeId }
 import ./wishes { Wishes }
 
 // A crash loses `board`. The rest is saved.
@@ -203,7 +203,7 @@ fn Phone.finish(edit self, trade: Trade, outcome: Outcome) {
   if @ended.has(trade) { return }
   @ended.add(trade)
 
-  // Waiting for fresh news stops the same doomed circle from tying up shifts again and again.
+  // Waiting for fresh news stops the same doomed trade from tying up shifts again and again.
   match outcome {
     :completed => for leg in trade.legs { @board.set_aside(leg.person) }
     :collided(person, _) | :expired(person, _) => @board.set_aside(person)
@@ -220,36 +220,55 @@ pub fn Phone.remind(self) -> List<Letter> {
   @diary.pending().flat_map(trade => @announce(trade))
 }
 
-// Starts a trade for each offered shift that has a circle.
-pub fn Phone.propose(edit self, rota: Rota) -> List<Letter> {
+// Starts a trade for each offered shift that has one, and then for as many extra shifts as it can.
+pub fn Phone.propose(edit self, rota: Rota, allows_chains: Bool) -> List<Letter> {
   claim @stands_by(result) and keeps_promises(rota, old @diary, @diary)
 
+  pickers = if allows_chains { @board.pickers(@owner) } else { [] }
   var letters = List<Letter>()
   for at in 0..@diary.slots.size {
     invariant @stands_by(letters) and keeps_promises(rota, old @diary, @diary)
 
     slot = @diary.slots[at]
-    gives = slot.shift?.id else continue
-    accepts = @could_take(rota, gives, slot.accepts)
-    legs =
-      @board.find_trade(rota, Stop { person: @owner, gives }, accepts, pickers: []) else continue
-    @proposals += 1
-    trade = Trade { id: TradeId { proposer: @owner, serial: @proposals }, legs }
-    letters.append(@join(rota, trade))
+    gives = slot.offered() else continue
+    legs = @find_trade(rota, gives, slot.accepts, pickers) else continue
+    letters.append(@start(rota, legs))
+  }
+
+  while allows_chains {
+    invariant @stands_by(letters) and keeps_promises(rota, old @diary, @diary)
+
+    legs = @find_trade(rota, none, @diary.limits.extra.accepts, pickers) else break
+    letters.append(@start(rota, legs))
   }
 
   letters
+}
+
+fn Phone.find_trade(
+  self,
+  rota: Rota,
+  gives: ShiftId?,
+  wishes: Wishes,
+  pickers: [PersonId],
+) -> Circle? {
+  @board.find_trade(rota, Stop { person: @owner, gives }, @could_take(rota, gives, wishes), pickers)
+}
+
+fn Phone.start(edit self, rota: Rota, legs: Circle) -> List<Letter> {
+  @proposals += 1
+  @join(rota, Trade { id: TradeId { proposer: @owner, serial: @proposals }, legs })
 }
 
 // Brings my own notice up to date, and passes on all that I've heard.
 pub fn Phone.share_offers(edit self, rota: Rota, colleague: PersonId) -> Letter {
   claim @diary == old @diary and result is :to_phone(_, :offers(_))
 
-  var offers = Offers {}
+  var offers = Offers { extra: @could_take(rota, none, @diary.limits.extra.accepts) }
   for slot in @diary.slots {
-    gives = slot.shift?.id else continue
-    replacements = @could_take(rota, gives, slot.accepts)
-    if not replacements.is_empty() { offers.by_shift[gives] = replacements }
+    gives = slot.offered() else continue
+    choices = @could_take(rota, gives, slot.accepts)
+    if not choices.is_empty() { offers.by_shift[gives] = choices }
   }
 
   @notices += 1
@@ -257,12 +276,17 @@ pub fn Phone.share_offers(edit self, rota: Rota, colleague: PersonId) -> Letter 
   :to_phone(colleague, :offers(@board))
 }
 
-// The accepted replacements that fit just now. Nobody else learns why the others don't.
-fn Phone.could_take(self, rota: Rota, gives: ShiftId, wishes: Wishes) -> Choices {
+// The wishes that fit just now. Nobody else learns why the others don't.
+fn Phone.could_take(self, rota: Rota, gives: ShiftId?, wishes: Wishes) -> Choices {
   claim every id in result.shifts {
     if rota.shifts.get(Int(id)) is some(takes) { @diary.refusal(gives, takes) is none }
   }
 
+  claim if result.is_give_away { @diary.refusal(gives, none) is none }
+
   wanted = wishes.ranked(rota, @owner)
-  Choices { shifts: Set.of(wanted.filter(id => @diary.refusal(gives, rota.shift(id)) is none)) }
+  Choices {
+    shifts: Set.of(wanted.filter(id => @diary.refusal(gives, rota.shift(id)) is none)),
+    is_give_away: @diary.refusal(gives, none) is none,
+  }
 }

@@ -31,12 +31,12 @@ fn announcement(trade: Trade) -> List<Letter> {
 
 test "an offer is passed along by a third phone, and leads to one proposal" {
   var first = phone_of(ann, [1]), second = phone_of(bo, [0]), third = phone_of(cy, [])
-  expect first.propose(three_days()).is_empty()
+  expect first.propose(three_days(), true).is_empty()
 
   third.hear_from(edit second)
   first.hear_from(edit third)
-  expect first.propose(three_days()) == announcement(swap_with_bo(1))
-  expect first.propose(three_days()).is_empty()
+  expect first.propose(three_days(), true) == announcement(swap_with_bo(1))
+  expect first.propose(three_days(), true).is_empty()
 }
 
 test "a phone advertises its owner's replacements best first, and the proposer follows that" {
@@ -53,14 +53,14 @@ test "a phone advertises its owner's replacements best first, and the proposer f
     _ = phones[0].receive(rota, message)
   }
 
-  expect phones[0].propose(rota) == announcement(trade_of(1, [(0, 0), (1, 1), (best, best)]))
+  expect phones[0].propose(rota, true) == announcement(trade_of(1, [(0, 0), (1, 1), (best, best)]))
 }
 
 test "a replacement that doesn't fit isn't advertised" {
   var first = phone_of(ann, [1]), second = phone_of(bo, [2]), third = phone_of(cy, [0])
   first.hear_from(edit second)
   first.hear_from(edit third)
-  expect first.propose(three_days()).is_empty()
+  expect first.propose(three_days(), true).is_empty()
 }
 
 test "a second trade for a reserved shift is refused" {
@@ -92,14 +92,14 @@ test "a request that was overtaken by its outcome reserves nothing" {
 test "an expired circle is tried again, under a new id, once the silent member is heard from" {
   var first = phone_of(ann, [1]), second = phone_of(bo, [0])
   first.hear_from(edit second)
-  _ = first.propose(three_days())
+  _ = first.propose(three_days(), true)
   _ = first.receive(three_days(), :decided(swap_with_bo(1), :expired(bo, 60s)))
-  expect first.propose(three_days()).is_empty()
+  expect first.propose(three_days(), true).is_empty()
 
   first.crash()
   second.crash()
   first.hear_from(edit second)
-  expect first.propose(three_days()) == announcement(swap_with_bo(2))
+  expect first.propose(three_days(), true) == announcement(swap_with_bo(2))
 }
 
 // The person keeps their shift, and would pick up one of `accepts`.

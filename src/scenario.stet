@@ -10,7 +10,7 @@ import ./rota {
   week_of,
 }
 import ./shop_clock { ShopClock }
-import ./wishes { Wishes }
+import ./wishes { Extra, Wishes }
 
 // The names and the diaries are in the order of their ids.
 pub data Scenario {
@@ -62,6 +62,7 @@ type Name = Text
     it.chars.all(c => not c.is_unsafe_to_print()), "can't have control characters"
 
 type WholeMinute = time.TimeOfDay where it.second == 0 and it.ms == 0, "must be written as HH:MM"
+type AtMost = Int where it >= 1
 type HoldSeconds = u32 where it >= 1
 
 data ScenarioFile is Json {
@@ -91,10 +92,20 @@ data PersonEntry {
   rest_minutes: u32,
   weekly_minutes: u32,
   offers: List<OfferEntry> = [],
+  extra: ExtraEntry?,
   outages: List<OutageEntry> = [],
 }
 
-data OfferEntry { gives: Name, accepts: List<Name> = [], days: List<time.Date> = [] }
+data OfferEntry {
+  gives: Name,
+  accepts: List<Name> = [],
+  days: List<time.Date> = [],
+  give_away: Bool = false,
+}
+  where give_away or not (accepts.is_empty() and days.is_empty()),
+    "accepts can't be empty without days or give_away"
+
+data ExtraEntry { at_most: AtMost, accepts: List<Name> = [], days: List<time.Date> = [] }
   where not (accepts.is_empty() and days.is_empty()), "accepts can't be empty without days"
 
 data OutageEntry { kind: OutageKind, from_seconds: u32, until_seconds: u32? }
@@ -126,6 +137,7 @@ fn from_file(file: ScenarioFile) -> Scenario {
   claim if succeeds {
     result.diaries.size == file.people.size and every id, person in file.people {
       person.has_limits(result.diaries[id].limits)
+        and person.would_pick_up(result.diaries[id].limits.extra, file.shifts)
         and every slot in result.diaries[id].slots { person.consents_to(slot, file.shifts) }
     }
   }
@@ -144,6 +156,7 @@ fn from_file(file: ScenarioFile) -> Scenario {
     invariant diaries.size == id
     invariant every i, diary in diaries {
       file.people[i].has_limits(diary.limits)
+        and file.people[i].lists_extra(diary.limits.extra, shifts)
         and every slot in diary.slots { file.people[i].lists(slot, shifts) }
     }
 
@@ -187,6 +200,7 @@ spec fn is_timed_by(clock: ShopClock, shift: Shift) -> Bool {
 spec fn PersonEntry.has_limits(self, limits: Limits) -> Bool {
   limits.rest_minutes == @rest_minutes
     and limits.weekly_minutes == @weekly_minutes
+    and limits.extra.at_most == (@extra?.at_most else 0)
     and are_same_names(@skills, limits.skills)
 }
 
@@ -194,14 +208,20 @@ spec fn are_same_names(written: [Name], kept: [Text]) -> Bool {
   kept.size == written.size and every i, name in written { kept[i] == name }
 }
 
-// Whether the slot accepts only shifts and days that the person listed for that shift.
+// Whether the slot accepts only what the person listed for its shift. One with no shift is extra.
 spec fn PersonEntry.consents_to(self, slot: Slot, shifts: [ShiftEntry]) -> Bool {
+  shift = slot.shift else return slot.is_extra
   slot.accepts.is_empty()
-    or (slot.shift is some(shift)
-      and shifts.get(Int(shift.id)) is some(gives)
-      and any offer in @offers {
-        offer.gives == gives.id and are_written(slot.accepts, offer.accepts, offer.days, shifts)
-      })
+    or (shifts.get(Int(shift.id)) is some(gives) and any offer in @offers {
+      offer.gives == gives.id
+        and offer.give_away == slot.accepts.is_give_away
+        and are_written(slot.accepts, offer.accepts, offer.days, shifts)
+    })
+}
+
+spec fn PersonEntry.would_pick_up(self, extra: Extra, shifts: [ShiftEntry]) -> Bool {
+  entry = @extra else return extra.accepts.is_empty()
+  are_written(extra.accepts, entry.accepts, entry.days, shifts)
 }
 
 spec fn are_written(
@@ -214,13 +234,19 @@ spec fn are_written(
     and are_among(wishes.days, days)
 }
 
-// The same two, by the names' positions.
+// The same three, by the names' positions.
 spec fn PersonEntry.lists(self, slot: Slot, shifts: Names) -> Bool {
+  shift = slot.shift else return slot.is_extra
   slot.accepts.is_empty() or any offer in @offers {
-    slot.shift is some(shift)
-      and shifts.positions.get(offer.gives) == Int(shift.id)
+    shifts.positions.get(offer.gives) == Int(shift.id)
+      and offer.give_away == slot.accepts.is_give_away
       and are_listed(slot.accepts, offer.accepts, offer.days, shifts)
   }
+}
+
+spec fn PersonEntry.lists_extra(self, extra: Extra, shifts: Names) -> Bool {
+  entry = @extra else return extra.accepts.is_empty()
+  are_listed(extra.accepts, entry.accepts, entry.days, shifts)
 }
 
 spec fn are_listed(wishes: Wishes, accepts: [Name], days: [time.Date], shifts: Names) -> Bool {
@@ -288,7 +314,10 @@ fn ShiftEntry.to_shift(self, id: ShiftId, clock: ShopClock) -> Shift {
 
 fn PersonEntry.to_diary(self, me: PersonId, rota: Rota, shifts: Names) -> Diary {
   claim if succeeds { lists_shifts_of(rota, rota.holders, me, result.slots) }
-  claim if succeeds { @has_limits(result.limits) }
+  claim if succeeds {
+    @has_limits(result.limits) and @lists_extra(result.limits.extra, shifts)
+  }
+
   claim if succeeds {
     every slot in result.slots { @lists(slot, shifts) }
   }
@@ -312,12 +341,21 @@ fn PersonEntry.to_diary(self, me: PersonId, rota: Rota, shifts: Names) -> Diary 
     }
 
     slot.accepts = @to_wishes(me, offer.accepts, offer.days, rota, shifts)
+    slot.accepts.is_give_away = offer.give_away
   }
 
   limits = Limits {
     skills: @skills.map(skill => Text(skill)),
     rest_minutes: @rest_minutes,
     weekly_minutes: @weekly_minutes,
+    extra: if @extra is some(entry) {
+      Extra {
+        at_most: entry.at_most,
+        accepts: @to_wishes(me, entry.accepts, entry.days, rota, shifts),
+      }
+    } else {
+      Extra {}
+    },
   }
 
   Diary.new(limits, slots.values())
@@ -331,7 +369,9 @@ fn PersonEntry.to_wishes(
   rota: Rota,
   shifts: Names,
 ) -> Wishes {
-  claim if succeeds { are_listed(result, accepts, days, shifts) }
+  claim if succeeds {
+    are_listed(result, accepts, days, shifts) and not result.is_give_away
+  }
 
   var wishes = Wishes {}
   for name in accepts {
@@ -355,7 +395,10 @@ spec fn indexes_shifts_of(
   count: Int,
 ) -> Bool {
   every id, slot in slots {
-    slot.shift?.id == id and rota.has(slot.shift) and rota.holders.get(Int(id)) == person
+    slot.shift?.id == id
+      and not slot.is_extra
+      and rota.has(slot.shift)
+      and rota.holders.get(Int(id)) == person
   }
     and every id, holder in rota.holders {
       id >= count or holder != person or slots.has(ShiftId(id))

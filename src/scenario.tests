@@ -69,6 +69,43 @@ test "an offer's days are read in order and once each, with or without its list"
   expect wishes.covers(scenario.rota.shifts[1])
 }
 
+test "a give-away needs no replacement, and may have some" {
+  (written, shifts) = each(("", 0), (`, "accepts": []`, 0), (`, "accepts": ["night"]`, 1))
+  scenario = parse(sample.replace(`"accepts": ["night"]`, `"give_away": true` + written))
+  wishes = scenario.diaries[0].slots[0].accepts
+  expect wishes.is_give_away and wishes.shifts.size == shifts
+}
+
+test "an extra is read as an offer is, with its limit" {
+  extra = `"extra": {"at_most": 9000000000, "accepts": ["day", "day"], "days": ["2027-01-11"]},`
+  scenario = parse(sample.replace(`"name": "bo",`, `"name": "bo",` + extra))
+  accepts = Wishes { shifts: [ShiftId(0)], days: [day_of(scenario.rota.shifts[0].from)] }
+  expect scenario.diaries.map(diary => diary.limits.extra)
+    == [Extra {}, Extra { at_most: 9_000_000_000, accepts }]
+}
+
+fn complaint_about_extra(fields: Str) -> Text {
+  complaint(`"name": "bo",`, "\"name\": \"bo\", \"extra\": \{{fields}},")
+}
+
+test complaint_about_extra {
+  `"at_most": 1, "days": ["2030-01-01"]`    => "accepted"
+  `"at_most": 1, "accepts": ["night"]`      => "bo accepts night, which is their own"
+  `"at_most": 1, "accepts": ["dusk"]`       => "there's no shift called dusk"
+  `"at_most": 1, "accepts": [" day"]`       => `"people[1].extra.accepts[0]": can't start or end with a space`
+  `"at_most": 1, "accepts": [], "days": []` => `"people[1].extra": accepts can't be empty without days`
+  `"at_most": 0, "accepts": ["day"]`        => `"people[1].extra.at_most": must be at least 1`
+}
+
+test "an extra needs its limit, and only an offer can be a give-away" {
+  expect complaint_about_extra(`"accepts": ["day"]`).contains("at_most")
+  expect complaint_about_extra(`"at_most": 1, "accepts": ["day"], "give_away": true`)
+    .contains("isn't allowed here")
+  expect complaint(`"accepts": ["night"]`, `"give_away": false`) == complaint(`["night"]`, `[]`)
+  expect complaint(`"offers": [`, `"offers": [{"gives": "day", "give_away": true},`)
+    == "ann offers day twice"
+}
+
 // The message for the sample with one mistake in it.
 fn complaint(right: Str, wrong: Str) -> Text {
   _ = parse(sample.replace(right, wrong)) catch e { return e.message }
@@ -83,7 +120,7 @@ test complaint {
   `["night"]`, `["day"]`                      => "ann accepts day, which is their own"
   `"gives": "day"`, `"gives": "night"`        => "ann offers night, which is someone else's"
   `["night"]}`, `["night"]}, {"gives": "day", "accepts": ["night"]}` => "ann offers day twice"
-  `["night"]`, `[]`                           => `"people[0].offers[0]": accepts can't be empty without days`
+  `["night"]`, `[]`                           => `"people[0].offers[0]": accepts can't be empty without days or give_away`
   `"name": "bo"`, `"name": "b\no"`            => `"people[1].name": can't have control characters`
   `17:30`, `17:30:15`                         => `"shifts[0].to": must be written as HH:MM`
   `"until_seconds": 2`, `"until_seconds": 1`  => `"store_outages[0]": must end after it starts`

@@ -119,7 +119,8 @@ fn recipient(letter: Letter) -> Node {
   }
 }
 
-// Once trading has ended, the phones only see their pending trades through.
+// Circles have the first half of the trading time to themselves. Once trading has ended, the phones
+// only see their pending trades through.
 fn Simulation.tick(edit self, node: Node) -> List<Letter> {
   claim @nodes.are_sound(result)
 
@@ -128,7 +129,7 @@ fn Simulation.tick(edit self, node: Node) -> List<Letter> {
   var letters = @nodes.remind(person)
   if @now < @trading_ends and people > 1 {
     colleague = PersonId((Int(person) + @rng.between(1, people - 1)) % people)
-    letters.append(@nodes.propose(person))
+    letters.append(@nodes.propose(person, allows_chains: @now >= @trading_ends / 2))
     letters.push(@nodes.share_offers(person, colleague))
   }
 

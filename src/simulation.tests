@@ -145,7 +145,10 @@ test "a phone that's down is cut off, and works on what it knows unless it has c
     kinds = outage_kinds(shop, node, next.at)
     if node is :phone(person) and not kinds.is_empty() {
       var expected = copy simulation.nodes.phones[Int(person)]
-      if next.event is :tick(_) and not kinds.has(:crash) { _ = expected.propose(shop.rota) }
+      if next.event is :tick(_) and not kinds.has(:crash) {
+        _ = expected.propose(shop.rota, allows_chains: next.at * 2 >= shop.trading_time)
+      }
+
       scheduled = simulation.scheduled
       _ = simulation.step()
 
@@ -155,7 +158,9 @@ test "a phone that's down is cut off, and works on what it knows unless it has c
         .all(item => item.order <= scheduled or item.event is :tick(_))
 
       // A crash loses the offers that it had heard of.
-      if kinds.has(:crash) { expect device.propose(shop.rota).is_empty() }
+      if kinds.has(:crash) {
+        expect device.propose(shop.rota, allows_chains: true).is_empty()
+      }
     } else {
       _ = simulation.step()
     }
