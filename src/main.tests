@@ -376,6 +376,9 @@ test "bad input exits with 2" with scenarios {
       == CommandResult { exit_code: 2, stderr: "shift-swaps: \"x\": no such file or folder\n" }
     expect run_command("-", input: circle.replace(`["wed"]`, `["thu"]`))
       == CommandResult { exit_code: 2, stderr: "shift-swaps: there's no shift called thu\n" }
+    no_room = `"name": "bo", "extra": {"at_most": 0, "accepts": ["mon"]},`
+    expect run_command("-", input: circle.replace(`"name": "bo",`, no_room))
+      == refused(`"people[1].extra.at_most": must be at least 1`)
     expect run_command("circle --seed soon").exit_code == 2
   })
 }

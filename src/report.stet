@@ -194,14 +194,15 @@ fn Report.offers_left(self) -> Text {
     }
   }
 
-  for phone in @run.phones {
-    diary = @caught_up(phone.diary)
+  diaries = @run.phones.map(phone => @caught_up(phone.diary))
+  for id, diary in diaries {
+    owner = PersonId(id)
     for slot in diary.slots {
       gives = slot.offered() else continue
-      lines.add("  {@person(phone.owner)} keeps {@shift(gives)}\n")
-      for line in @replacements_left(phone.owner, diary, gives, slot.accepts, offered) {
-        lines.add("    {line}\n")
-      }
+      lines.add("  {@person(owner)} keeps {@shift(gives)}\n")
+      var reasons = @replacements_left(owner, diary, gives, slot.accepts, offered)
+      if slot.accepts.is_give_away { reasons.append(@pickers_left(owner, gives, diaries)) }
+      for reason in reasons { lines.add("    {reason}\n") }
     }
   }
 
@@ -235,6 +236,22 @@ fn Report.replacements_left(
   }
 
   lines
+}
+
+// A line for each colleague whose extra covers the give-away.
+fn Report.pickers_left(self, giver: PersonId, gives: ShiftId, diaries: [Diary]) -> List<Text> {
+  shift = @scenario.rota.shift(gives)
+  var lines = List<Text>()
+  for id, diary in diaries {
+    person = PersonId(id)
+    if person == giver or not diary.limits.extra.accepts.covers(shift) { continue }
+    lines.push(match diary.refusal(none, shift) {
+      some(reason) => @explain(Leg { person, gives: none, takes: gives }, reason)
+      none => "{@person(person)} could pick up {@shift(gives)}, but no chain with it was completed"
+    })
+  }
+
+  if lines.is_empty() { ["nobody wants {@shift(gives)} as an extra shift"] } else { lines }
 }
 
 // The diary as it will be once its phone has heard all that the store has decided.
