@@ -5,8 +5,9 @@ import ./network { Node }
 import ./phone { Phone }
 import ./rota { PersonId, ShiftId, date_of }
 import ./scenario { Scenario }
-import ./shops { accepts_of, weekly_minutes }
+import ./shops { agreed_to, colleagues_on, offer_of, weekly_minutes }
 import ./trade { Leg, Trade }
+import ./wishes { Wishes }
 
 // The true ways to write one line. There are several if a swap breaks several rules.
 type Wordings = List<Text>
@@ -126,6 +127,8 @@ fn Audit.reasons(self, leg: Leg, held: [ShiftId], pending: [Trade]) -> Wordings 
     for rival in pending.filter(trade => part_of(trade, leg.person).gives == gives) {
       reasons.push("{person} had reserved s{gives} for {name(rival)}")
     }
+  } else {
+    reasons = @room_reasons(leg.person, held, pending)
   }
 
   wanted = leg.takes else return reasons
@@ -158,6 +161,19 @@ fn Audit.reasons(self, leg: Leg, held: [ShiftId], pending: [Trade]) -> Wordings 
   }
 
   reasons
+}
+
+fn Audit.room_reasons(self, person: PersonId, held: [ShiftId], pending: [Trade]) -> Wordings {
+  at_most = @shop.diaries[Int(person)].limits.extra.at_most
+  picked_up =
+    held.count(id => @traded_in.get(id) is some(trade) and part_of(trade, person).gives is none)
+  rivals = pending.filter(trade => part_of(trade, person).gives is none)
+  expect picked_up + rivals.size <= at_most
+
+  full = "p{person} has no room for another extra shift"
+  if picked_up == at_most { return [full] }
+  if picked_up + rivals.size < at_most { return [] }
+  ["{full}, counting the pending {rivals.map(name).join(" and ")}"]
 }
 
 fn Audit.cuts_rest(self, person: PersonId, takes: ShiftId, beside: ShiftId) -> Bool {
@@ -261,31 +277,63 @@ fn leg_lines(trade: Trade) -> List<Text> {
   })
 }
 
-fn Audit.offer_lines(self, phone: Phone) -> List<Wordings> {
-  held = @shop.rota.shifts.map(shift => shift.id).filter(id => @holder(id) == phone.owner)
+fn Audit.held_by(self, person: PersonId) -> List<ShiftId> {
+  @shop.rota.shifts.map(shift => shift.id).filter(id => @holder(id) == person)
+}
+
+fn Audit.is_offered(self, shift: ShiftId) -> Bool { offer_of(@shop, shift) != Wishes {} }
+
+fn Audit.offer_lines(self, phone: Phone, phones: [Phone]) -> List<Wordings> {
   var lines = List<Wordings>()
-  for gives in held {
-    accepts = accepts_of(@shop, Int(gives))
-    if accepts.is_empty() or @traded_in.has(gives) { continue }
+  for gives in @held_by(phone.owner) {
+    if not @is_offered(gives) or @traded_in.has(gives) { continue }
     lines.push(["  p{phone.owner} keeps s{gives}"])
-    for takes in accepts {
-      leg = Leg { person: phone.owner, gives, takes: ShiftId(takes) }
-      lines.push(
-        @obstacles(leg, ShiftId(takes), held, @undecided(phone)).map(obstacle => "    {obstacle}")
-      )
+    for ways in @replacement_lines(phone, gives) + @picker_lines(gives, phones) {
+      lines.push(ways.map(way => "    {way}"))
     }
   }
 
   lines
 }
 
-fn Audit.obstacles(self, leg: Leg, wanted: ShiftId, held: [ShiftId], pending: [Trade]) -> Wordings {
+fn Audit.replacement_lines(self, phone: Phone, gives: ShiftId) -> List<Wordings> {
+  offer = offer_of(@shop, gives)
+  var lines = offer.shifts.map(takes => @obstacles(phone, gives, takes))
+  for day in offer.days {
+    offered = colleagues_on(@shop, phone.owner, day).filter(id => @is_offered(id))
+    if offered.is_empty() {
+      lines.push(["no colleague offers a shift on {date_of(day * 24 * 60)}"])
+    }
+
+    others = offered.filter(id => not offer.shifts.has(id))
+    lines.append(others.map(takes => @obstacles(phone, gives, takes)))
+  }
+
+  lines
+}
+
+fn Audit.picker_lines(self, shift: ShiftId, phones: [Phone]) -> List<Wordings> {
+  if not offer_of(@shop, shift).is_give_away { return [] }
+  var lines = List<Wordings>()
+  for phone in phones {
+    leg = Leg { person: phone.owner, gives: none, takes: shift }
+    if not agreed_to(@shop, leg) { continue }
+    reasons = @reasons(leg, @held_by(phone.owner), @undecided(phone))
+    could = "p{phone.owner} could pick up s{shift}, but no chain with it was completed"
+    lines.push(if reasons.is_empty() { [could] } else { reasons })
+  }
+
+  if lines.is_empty() { [["nobody wants s{shift} as an extra shift"]] } else { lines }
+}
+
+fn Audit.obstacles(self, phone: Phone, gives: ShiftId, wanted: ShiftId) -> Wordings {
   (takes, holder) = ("s{wanted}", "p{@holder(wanted)}")
   if @traded_in.get(wanted) is some(trade) { return ["{takes} went to {holder} in {name(trade)}"] }
 
-  reasons = @reasons(leg, held, pending)
+  leg = Leg { person: phone.owner, gives, takes: wanted }
+  reasons = @reasons(leg, @held_by(phone.owner), @undecided(phone))
   if not reasons.is_empty() { return reasons }
-  if accepts_of(@shop, Int(wanted)).is_empty() { return ["{holder} doesn't offer {takes}"] }
+  if not @is_offered(wanted) { return ["{holder} doesn't offer {takes}"] }
   ["{takes} would fit, but no circle with it was completed"]
 }
 
@@ -305,7 +353,7 @@ pub fn Audit.expect_true(self, report: Str, phones: [Phone]) {
   expect roster.lines()[1..].map(row => row.words().list()[2..].join(" ")) == @roster_rows()
 
   expected = @trade_lines(report, phones)
-    + section("Offers that weren't traded", phones.flat_map(phone => @offer_lines(phone)))
+    + section("Offers that weren't traded", phones.flat_map(phone => @offer_lines(phone, phones)))
     + section("Phones that are behind", phones.flat_map(phone => @behind_lines(phone)))
   lines = rest.lines()
   expect lines.size == expected.size

@@ -2,10 +2,11 @@
 import random
 import ./diary { Diary, Limits, Slot }
 import ./network { Links, Node, Outage, OutageKind }
-import ./rota { PersonId, Rota, Shift, ShiftId }
+import ./rota { Day, PersonId, Rota, Shift, ShiftId }
 import ./samples { shift }
 import ./scenario { Scenario }
-import ./wishes { Wishes }
+import ./trade { Leg }
+import ./wishes { Extra, Wishes }
 
 // The shifts run from a Friday to a Tuesday, so they're in two weeks. There are no faults.
 pub fn calm_shop(seed: Int) -> Scenario {
@@ -115,11 +116,63 @@ pub fn is_down_for_good(shop: Scenario, node: Node) -> Bool {
   shop.outages.any(outage => outage.node == node and outage.until is none)
 }
 
-pub fn accepts_of(shop: Scenario, gives: Int) -> List<Int> {
-  slots = shop.diaries[Int(shop.rota.holders[gives])].slots
-  slots
-    .filter(slot => slot.shift?.id == ShiftId(gives))
-    .flat_map(slot => slot.accepts.shifts.map(id => Int(id)))
+// The same shop with shorter lists, where people also accept days, give shifts away and pick up
+// extra ones.
+pub fn with_chains(take shop: Scenario) -> Scenario {
+  var rng = random.stream(shop.seed, 5)
+  for id in 0..shop.diaries.size {
+    var limits = copy shop.diaries[id].limits, slots = shop.diaries[id].slots
+    for edit slot in slots {
+      slot.accepts.shifts.truncate(rng.below(4))
+      slot.accepts.days = random_days(edit rng, if rng.chance(0.3) { 2 } else { 0 })
+      slot.accepts.is_give_away = rng.chance(0.3)
+    }
+
+    others =
+      shop.rota.shifts.map(other => other.id).filter(other => Int(shop.rota.holder(other)) != id)
+    accepts = Wishes {
+      shifts: rng.sample(others, min(rng.below(4), others.size)),
+      days: random_days(edit rng, rng.below(4)),
+    }
+
+    if rng.chance(0.6) and not accepts.is_empty() {
+      limits.extra = Extra { at_most: rng.between(1, 3), accepts }
+      limits.weekly_minutes += u32(rng.below(20) * 60)
+    }
+
+    shop.diaries[id] = Diary.new(limits, slots)
+  }
+
+  shop
+}
+
+// No shift starts on day 3.
+fn random_days(edit rng: random.Rng, count: Size) -> List<Day> {
+  rng.sample(List.filled_by(7, i => Day(i + 3)), count)
+}
+
+// What the shift's first holder would take for it.
+pub fn offer_of(shop: Scenario, gives: ShiftId) -> Wishes {
+  slots = shop.diaries[Int(shop.rota.holder(gives))].slots
+  slots.filter(slot => slot.shift?.id == gives)[0].accepts
+}
+
+pub fn colleagues_on(shop: Scenario, person: PersonId, day: Int) -> List<ShiftId> {
+  on_day = shop.rota.shifts.filter(other => other.from / (24 * 60) == day).map(other => other.id)
+  on_day.filter(id => shop.rota.holder(id) != person)
+}
+
+// Whether the person agreed to this part in a trade when the run began.
+pub fn agreed_to(shop: Scenario, leg: Leg) -> Bool {
+  wishes = if leg.gives is some(id) {
+    offer_of(shop, id)
+  } else {
+    shop.diaries[Int(leg.person)].limits.extra.accepts
+  }
+
+  takes = leg.takes else return wishes.is_give_away
+  wishes.shifts.has(takes)
+    or wishes.days.any(day => colleagues_on(shop, leg.person, day).has(takes))
 }
 
 // Generated shifts are in whole hours, on a clock that never changes.

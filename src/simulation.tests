@@ -4,26 +4,41 @@ import ./audit { Audit }
 import ./network { OutageKind }
 import ./phone { Phone }
 import ./report
-import ./rota { Shift }
+import ./rota { Shift, ShiftId }
 import ./shops {
-  accepts_of, calm_shop, harsh_shop, is_down_for_good, shop_with_lost_phones, stormy_shop,
-  weekly_minutes,
+  agreed_to, calm_shop, harsh_shop, is_down_for_good, shop_with_lost_phones, stormy_shop,
+  weekly_minutes, with_chains,
 }
 import ./store { Store }
+import ./trade { Leg, Trade }
 
-fn shifts_of(shop: Scenario, holders: [PersonId], person: PersonId) -> List<Shift> {
-  shop.rota.shifts.filter(shift => holders[Int(shift.id)] == person)
+// Who holds each shift, and how many extra ones each person has picked up.
+data Roster { holders: List<PersonId>, picked_up: List<Int> }
+
+fn Roster.new(shop: Scenario) -> Roster {
+  Roster { holders: shop.rota.holders, picked_up: List.filled(shop.people.size, 0) }
 }
 
-// Whether the holder of `gives` may have `takes` in its place.
-fn may_swap(shop: Scenario, holders: [PersonId], gives: Int, takes: Int) -> Bool {
-  limits = shop.diaries[Int(holders[gives])].limits
-  before = shifts_of(shop, holders, holders[gives])
-  kept = before.filter(shift => Int(shift.id) != gives)
-  new = shop.rota.shifts[takes]
-  holders[gives] == shop.rota.holders[gives]
-    and accepts_of(shop, gives).has(takes)
-    and new.skills.all(skill => limits.skills.has(skill))
+fn Roster.carry_out(edit self, trade: Trade) {
+  for leg in trade.legs {
+    if leg.takes is some(id) { @holders[Int(id)] = leg.person }
+    if leg.gives is none { @picked_up[Int(leg.person)] += 1 }
+  }
+}
+
+// Whether the person may take this part in a trade.
+fn Roster.allows(self, shop: Scenario, leg: Leg) -> Bool {
+  limits = shop.diaries[Int(leg.person)].limits
+  has_slot = match leg.gives {
+    some(id) => @holders[Int(id)] == leg.person and shop.rota.holder(id) == leg.person
+    none => @picked_up[Int(leg.person)] < limits.extra.at_most
+  }
+
+  if not (has_slot and agreed_to(shop, leg)) { return false }
+  new = shop.rota.shift(leg.takes else return true)
+  before = shop.rota.shifts.filter(shift => @holders[Int(shift.id)] == leg.person)
+  kept = before.filter(shift => shift.id != leg.gives)
+  new.skills.all(skill => limits.skills.has(skill))
     and kept.all(
       other => new.from - other.to >= limits.rest_minutes
         or other.from - new.to >= limits.rest_minutes
@@ -34,28 +49,29 @@ fn may_swap(shop: Scenario, holders: [PersonId], gives: Int, takes: Int) -> Bool
     })
 }
 
+fn is_chain(trade: Trade) -> Bool { trade.legs.any(leg => leg.takes is none) }
+
 // Runs the shop, and checks after each event that the roster has changed only by a whole, allowed
-// circle that's recorded as completed.
+// trade that's recorded as completed.
 fn checked_run(shop: Scenario) -> Nodes {
-  var simulation = Simulation.new(shop), holders = shop.rota.holders, seen = 0
+  var simulation = Simulation.new(shop), roster = Roster.new(shop), seen = 0
   while simulation.step() {
     nodes = simulation.nodes
     if nodes.store.decisions.size > seen {
       for entry in nodes.store.decisions.entry_list()[seen..] {
         if entry.value.outcome is not :completed { continue }
-        swaps =
-          entry.key.legs.filter_map(leg => (leg.person, Int(try leg.gives), Int(try leg.takes)))
-        expect swaps.size == entry.key.legs.size
-        expect swaps.all(((person, gives, _)) => holders[gives] == person)
-        expect swaps.all(((_, gives, takes)) => may_swap(shop, holders, gives, takes))
-        for (person, _, takes) in swaps { holders[takes] = person }
+        expect entry.key.legs.all(leg => roster.allows(shop, leg))
+        roster.carry_out(entry.key)
       }
 
       seen = nodes.store.decisions.size
     }
 
-    expect nodes.store.holders == holders
-    for device in nodes.phones { expect_in_step(nodes.store, device) }
+    expect nodes.store.holders == roster.holders
+    for device in nodes.phones {
+      expect_in_step(nodes.store, device)
+      expect simulation.now * 2 >= shop.trading_time or not device.diary.pending().any(is_chain)
+    }
   }
 
   simulation.nodes
@@ -76,53 +92,77 @@ fn is_settled(nodes: Nodes) -> Bool {
   nodes.phones.all(device => device.diary.pending().is_empty())
 }
 
-// Whether the shifts in `path` begin a circle that could still be traded, by phones that are up.
-fn has_circle(shop: Scenario, holders: [PersonId], path: List<Int>) -> Bool {
-  last = path[path.size - 1]
-  if is_down_for_good(shop, :phone(holders[last])) { return false }
-  accepts_of(shop, last).any(
-    next => may_swap(shop, holders, last, next)
-      and (next == path[0]
-        or (path.size < 4
-          and path.all(id => holders[id] != holders[next])
-          and has_circle(shop, holders, path + [next])))
-  )
+// Whether `legs` begin a circle or a chain that's made of `parts`.
+fn can_close(legs: List<Leg>, parts: [Leg]) -> Bool {
+  wanted = legs[legs.size - 1].takes
+  wanted == legs[0].gives
+    or (legs.size < 4
+      and parts.any(
+        next => next.gives == wanted
+          and legs.all(leg => leg.person != next.person)
+          and can_close(legs + [next], parts)
+      ))
 }
 
-fn expect_no_circle_left(shop: Scenario, nodes: Nodes) {
-  for id in 0..shop.rota.shifts.size { expect not has_circle(shop, nodes.store.holders, [id]) }
+// No circle or chain could still be traded by the phones that are up.
+fn expect_no_trade_left(shop: Scenario, nodes: Nodes) {
+  var roster = Roster.new(shop), parts = List<Leg>()
+  for trade, decision in nodes.store.decisions {
+    if decision.outcome is :completed { roster.carry_out(trade) }
+  }
+
+  var choices: List<ShiftId?> = [none]
+  for shift in shop.rota.shifts { choices.push(shift.id) }
+  for device in nodes.phones {
+    if is_down_for_good(shop, :phone(device.owner)) { continue }
+    for gives in choices {
+      legs = choices.map(takes => Leg { person: device.owner, gives, takes })
+      parts.append(legs.filter(leg => roster.allows(shop, leg)))
+    }
+  }
+
+  for leg in parts { expect not can_close([leg], parts) }
 }
 
-test "on a calm network, trading goes on until no circle is left, and nothing expires" (seed: u32) {
-  shop = calm_shop(seed)
-  nodes = checked_run(shop)
-  expect is_settled(nodes)
-  expect not nodes.store.decisions.any((_, decision) => decision.outcome is :expired(_, _))
-  expect_no_circle_left(shop, nodes)
+// The shop as it is, and with days, give-aways and extras.
+fn either_way(shop: Scenario) -> List<Scenario> { [shop, with_chains(shop)] }
+
+test "on a calm network, trading goes on until no trade is left, and nothing expires" (seed: u32) {
+  for shop in either_way(calm_shop(seed)) {
+    nodes = checked_run(shop)
+    expect is_settled(nodes)
+    expect not nodes.store.decisions.any((_, decision) => decision.outcome is :expired(_, _))
+    expect_no_trade_left(shop, nodes)
+  }
 }
 
 test "the rules hold through crashes and a bad network, and every phone catches up" (seed: u32) {
-  expect is_settled(checked_run(stormy_shop(seed)))
+  for shop in either_way(stormy_shop(seed)) { expect is_settled(checked_run(shop)) }
 }
 
-test "given time after the outages, no circle is left" (seed: u32) {
-  shop = Scenario { ..stormy_shop(seed), trading_time: 1000s, hold_time: 60s }
-  expect_no_circle_left(shop, run(shop))
+test "given time after the outages, no circle or chain is left" (seed: u32) {
+  for shop in either_way(Scenario { ..stormy_shop(seed), trading_time: 1000s, hold_time: 60s }) {
+    expect_no_trade_left(shop, run(shop))
+  }
 }
 
 test "the rules hold with late messages and lost nodes, and phones in reach catch up" (seed: u32) {
   set_time_limit(120s)
-  shop = harsh_shop(seed)
-  nodes = checked_run(shop)
-  for device in nodes.phones {
-    if is_down_for_good(shop, :store) or is_down_for_good(shop, :phone(device.owner)) { continue }
-    expect device.diary.pending().is_empty()
+  for shop in either_way(harsh_shop(seed)) {
+    for device in checked_run(shop).phones {
+      if is_down_for_good(shop, :store) or is_down_for_good(shop, :phone(device.owner)) { continue }
+      expect device.diary.pending().is_empty()
+    }
   }
 }
 
 test "phones that are down for good don't stop the others from trading" (seed: u32) {
   shop = Scenario { ..shop_with_lost_phones(seed), trading_time: 1000s, hold_time: 60s }
-  expect_no_circle_left(shop, run(shop))
+  expect_no_trade_left(shop, run(shop))
+
+  // Chains get only the second half of the time, so they need twice as much.
+  longer = with_chains(Scenario { ..shop, trading_time: 2000s })
+  expect_no_trade_left(longer, run(longer))
 }
 
 fn outage_kinds(shop: Scenario, node: Node, now: Duration) -> List<OutageKind> {
@@ -194,6 +234,35 @@ test "the generated shops reach every way for a trade to end" {
   ]
 }
 
+test "the generated shops reach every kind of chain, and every way for one to end" {
+  set_time_limit(120s)
+  var kinds = Set<Text>()
+  for seed in 0..300 {
+    for trade, decision in checked_run(with_chains(stormy_shop(seed))).store.decisions {
+      if not is_chain(trade) { continue }
+      kinds.add(match decision.outcome {
+        :completed => "chain of {trade.legs.size}"
+        :expired(_, _) => "expired"
+        :collided(_, :reserved_for(_)) => "reserved"
+        :collided(_, :not_held) => "gone"
+        :collided(_, :no_room(pending)) => if pending.is_empty() {
+          "no room"
+        } else {
+          "pending room"
+        }
+        :collided(_, :too_little_rest(_, some(_))) => "pending rest"
+        :collided(_, :too_many_minutes(_, pending)) if not pending.is_empty() => "pending minutes"
+        :collided(_, _) => continue
+      })
+    }
+  }
+
+  expect kinds.keys().sorted() == [
+    "chain of 2", "chain of 3", "chain of 4", "expired", "gone", "no room", "pending minutes",
+    "pending rest", "pending room", "reserved",
+  ]
+}
+
 test "the harsh shops reach trades that outlive a node, and words that come too late" {
   set_time_limit(120s)
   var kinds = Set<Text>()
@@ -242,7 +311,8 @@ fn cut_short(shop: Scenario) -> Scenario {
 }
 
 fn shops_to_audit(seed: Int) -> List<Scenario> {
-  [calm_shop(seed), stormy_shop(seed), harsh_shop(seed), cut_short(stormy_shop(seed))]
+  shops = [calm_shop(seed), stormy_shop(seed), harsh_shop(seed), cut_short(stormy_shop(seed))]
+  shops.flat_map(either_way)
 }
 
 test "every line of the report is true, and none is missing" (seed: u32) {
@@ -259,7 +329,7 @@ test "the audited reports reach every kind of reason" {
     expect collisions.any(line => line.contains(phrase))
   }
 
-  for phrase in ["too little rest", "would put"] {
+  for phrase in ["too little rest", "would put", "no room"] {
     lines = collisions.filter(line => line.contains(phrase))
     expect 0 < lines.count(line => line.contains("counting the pending")) < lines.size
   }
@@ -271,6 +341,9 @@ test "the audited reports reach every kind of reason" {
     "lacks the skill",
     "doesn't offer",
     "would fit",
+    "no colleague offers",
+    "could pick up",
+    "nobody wants",
     "hasn't heard",
     "down in that time: the store, p",
     "down in that time: p",
