@@ -43,6 +43,10 @@ pub fn Board.set_aside(edit self, person: PersonId) {
   @post(person, @notices[Int(person)].version, Offers {})
 }
 
+pub fn Board.is_offered(self, rota: Rota, shift: ShiftId) -> Bool {
+  @notices[Int(rota.holder(shift))].offers.by_shift.has(shift)
+}
+
 // Those who come after me and could pick up a shift.
 pub fn Board.pickers(self, me: PersonId) -> List<PersonId> {
   claim every person in result { person > me }
@@ -69,8 +73,16 @@ pub fn Board.find_trade(
   claim if result is some(legs) { is_mine(legs, me, accepts) }
 
   if @search(rota, me, accepts, pickers: []) is some(legs) { return legs }
-  if pickers.is_empty() or me.gives is none { return none }
+  if pickers.is_empty() or me.gives is none or not @is_wanted(me) { return none }
   @search(rota, me, accepts, pickers)
+}
+
+// Whether anyone after me could take my shift. That's far quicker to rule out than a chain is.
+fn Board.is_wanted(self, me: Stop) -> Bool {
+  @notices[Int(me.person) + 1..].any(
+    notice => notice.offers.extra.has(me.gives)
+      or notice.offers.by_shift.any((_, choices) => choices.has(me.gives))
+  )
 }
 
 // Whether the trade starts with a part that I asked for, and its other members come after me.
@@ -88,7 +100,7 @@ fn Board.search(self, rota: Rota, me: Stop, accepts: Choices, pickers: [PersonId
 
   // A path is the members after me, each of whom gives what the one before accepts.
   var paths: List<List<Stop>> = [[]]
-  for _ in 1..longest_circle {
+  for members in 2..longest_circle + 1 {
     invariant every path in paths { can_follow(me.person, accepts, path) }
 
     var longer = List<List<Stop>>(), reached = Map<Stop, List<PersonId>>()
@@ -102,6 +114,7 @@ fn Board.search(self, rota: Rota, me: Stop, accepts: Choices, pickers: [PersonId
 
         choices = @choices_of(stop) else continue
         if choices.has(me.gives) { return circle_of([me] + path + [stop]) }
+        if members == longest_circle { continue }
 
         // Two paths to a stop that start with different people are enough. In a trade of four
         // only one more person follows, who can't be in both.

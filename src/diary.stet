@@ -278,6 +278,11 @@ fn Diary.position(self, gives: ShiftId?) -> Size? {
   @slots.find_where(slot => slot.shift?.id == gives)
 }
 
+// Whether a trade in which the person gives this has a slot to reserve.
+pub fn Diary.is_free(self, gives: ShiftId?) -> Bool {
+  @position(gives) is some(at) and @slots[at].reservation is none
+}
+
 // Says why the person can't swap `gives` for `takes` just now, or returns none if they can. A
 // give-away takes nothing, and a pick-up gives nothing.
 pub fn Diary.refusal(self, gives: ShiftId?, takes: read Shift?) -> Refusal? {

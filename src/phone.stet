@@ -252,7 +252,8 @@ fn Phone.find_trade(
   wishes: Wishes,
   pickers: [PersonId],
 ) -> Circle? {
-  @board.find_trade(rota, Stop { person: @owner, gives }, @could_take(rota, gives, wishes), pickers)
+  accepts = @could_take(rota, gives, wishes, only_offered: true)
+  @board.find_trade(rota, Stop { person: @owner, gives }, accepts, pickers)
 }
 
 fn Phone.start(edit self, rota: Rota, legs: Circle) -> List<Letter> {
@@ -276,15 +277,23 @@ pub fn Phone.share_offers(edit self, rota: Rota, colleague: PersonId) -> Letter 
   :to_phone(colleague, :offers(@board))
 }
 
-// The wishes that fit just now. Nobody else learns why the others don't.
-fn Phone.could_take(self, rota: Rota, gives: ShiftId?, wishes: Wishes) -> Choices {
+// The wishes that fit just now. Nobody else learns why the others don't. `only_offered` saves
+// checking the shifts that I haven't heard are on offer.
+fn Phone.could_take(
+  self,
+  rota: Rota,
+  gives: ShiftId?,
+  wishes: Wishes,
+  only_offered: Bool = false,
+) -> Choices {
   claim every id in result.shifts {
     if rota.shifts.get(Int(id)) is some(takes) { @diary.refusal(gives, takes) is none }
   }
 
   claim if result.is_give_away { @diary.refusal(gives, none) is none }
 
-  wanted = wishes.ranked(rota, @owner)
+  if not @diary.is_free(gives) { return Choices {} }
+  wanted = wishes.ranked(rota, @owner).filter(id => not only_offered or @board.is_offered(rota, id))
   Choices {
     shifts: Set.of(wanted.filter(id => @diary.refusal(gives, rota.shift(id)) is none)),
     is_give_away: @diary.refusal(gives, none) is none,

@@ -1,7 +1,8 @@
 #!/usr/bin/env python3
 """Runs a large shop on a bad network through the built program, and checks the printed roster.
 
-Its optional arguments are the number of people, and the replacements that each offer accepts.
+It then does the same with whole days, give-aways and extra shifts. Its optional arguments
+are the number of people, and the replacements that each offer accepts.
 """
 import json
 import os
@@ -48,6 +49,33 @@ def make_shop(people_count, accepts_count):
     return {"shifts": shifts, "people": people, "network": network, "store_outages": [crash]}, spans
 
 
+def add_chains(shop):
+    """Offers accept three days in place of most of their lists, and half are give-aways."""
+    rng = random.Random(2)
+    dates = sorted({shift["date"] for shift in shop["shifts"]})
+    for person in shop["people"]:
+        for offer in person["offers"]:
+            offer.update(accepts=offer["accepts"][:3], days=rng.sample(dates, 3),
+                         give_away=rng.random() < 0.5)
+        if rng.random() < 0.3:
+            person["extra"] = {"at_most": rng.choice([1, 2, 2**63 - 1]),
+                               "days": rng.sample(dates, 5)}
+
+
+def covers(wishes, shift):
+    return shift["id"] in wishes.get("accepts", []) or shift["date"] in wishes.get("days", [])
+
+
+def completed_parts(report):
+    parts, is_completed = set(), False
+    for line in report.split("\n\n")[1].splitlines()[1:]:
+        if not line.startswith("    "):
+            is_completed = line.split()[1] == "completed"
+        elif is_completed:
+            parts.add(line.strip())
+    return parts
+
+
 def check(shop, spans, report):
     rows = [line.split() for line in report.split("\n\n")[0].splitlines()[1:]]
     assert sorted(row[2] for row in rows) == sorted(spans), "each shift is listed once"
@@ -56,14 +84,21 @@ def check(shop, spans, report):
     for row in rows:
         held[row[3]].append(row[2])
     starting_counts = Counter(shift["holder"] for shift in shop["shifts"])
+    parts = completed_parts(report)
 
     for person in shop["people"]:
         name, mine = person["name"], sorted(held[person["name"]], key=spans.get)
         given = [offer for offer in person["offers"] if offer["gives"] not in mine]
         taken = [shift for shift in mine if shifts[shift]["holder"] != name]
-        assert len(mine) == starting_counts[name] and len(given) == len(taken), name
+        given_away = [offer for offer in given if f"{name}: gives away {offer['gives']}" in parts]
+        picked_up = [shift for shift in taken if f"{name}: picks up {shift}" in parts]
+        assert len(mine) == starting_counts[name] - len(given_away) + len(picked_up), name
+        assert len(given) - len(given_away) == len(taken) - len(picked_up), name
+        assert all(offer.get("give_away") for offer in given_away), name
+        assert len(picked_up) <= person.get("extra", {"at_most": 0})["at_most"], name
         for shift in taken:
-            assert any(shift in offer["accepts"] for offer in given), (name, shift)
+            wishes = [person["extra"]] if shift in picked_up else given
+            assert any(covers(entry, shifts[shift]) for entry in wishes), (name, shift)
             assert set(shifts[shift]["skills"]) <= set(person["skills"]), (name, shift)
         for earlier, later in zip(mine, mine[1:]):
             assert spans[later][0] - spans[earlier][1] >= timedelta(minutes=REST_MINUTES), name
@@ -76,13 +111,20 @@ def check(shop, spans, report):
     assert "undecided" not in report and "behind" not in report
 
 
-def main():
-    people_count, accepts_count = map(int, sys.argv[1:] or [200, 30])
-    shop, spans = make_shop(people_count, accepts_count)
+def run(shop, spans):
     report = subprocess.run([os.environ["PROGRAM"], "-"], input=json.dumps(shop), text=True,
                             stdout=subprocess.PIPE, check=True).stdout
     check(shop, spans, report)
     print(len(spans), "shifts.", report.split("\n\n")[1].splitlines()[0])
+    return report
+
+
+def main():
+    people_count, accepts_count = map(int, sys.argv[1:] or [200, 30])
+    shop, spans = make_shop(people_count, accepts_count)
+    run(shop, spans)
+    add_chains(shop)
+    assert any("picks up" in part for part in completed_parts(run(shop, spans)))
 
 
 main()
