@@ -136,6 +136,7 @@ pub spec fn keeps_word(store: Store, before: Phone, after: Phone) -> Bool {
 pub proof fn phone_reserves(rota: Rota, store: Store, before: Phone, after: Phone) {
   require agrees(rota, store, before), after.owner == before.owner
   require keeps_promises(rota, before.diary, after.diary)
+  require every heard in before.ended { after.ended.has(heard) }
 
   claim agrees(rota, store, after) and keeps_word(store, before, after)
 
@@ -152,6 +153,7 @@ pub proof fn phone_settles(
 ) {
   require agrees(rota, store, before), after.owner == before.owner
   require store.outcome(trade) == outcome, carries_out(before.diary, after.diary, trade, outcome)
+  require after.ended.has(trade), every heard in before.ended { after.ended.has(heard) }
 
   claim agrees(rota, store, after) and keeps_word(store, before, after)
 

@@ -80,6 +80,14 @@ spec fn Phone.has_room_for(self, rota: Rota, trade: Trade) -> Bool {
     and @diary.refusal(leg.gives, rota.shift_if_any(leg.takes)) is none
 }
 
+// Whether the trade starts with the owner, in a part that they wouldn't refuse.
+spec fn Phone.may_start(self, rota: Rota, legs: Circle) -> Bool {
+  legs[0].person == @owner
+    and if rota.lists(legs[0].takes) {
+      @diary.refusal(legs[0].gives, rota.shift_if_any(legs[0].takes)) is none
+    }
+}
+
 // Whether a request to reserve was answered. Only a repeat, or one that was overtaken by its
 // outcome, is ignored.
 spec fn is_answered(
@@ -252,11 +260,17 @@ fn Phone.find_trade(
   wishes: Wishes,
   pickers: [PersonId],
 ) -> Circle? {
+  claim if result is some(legs) { @may_start(rota, legs) }
+
   accepts = @could_take(rota, gives, wishes, only_offered: true)
   @board.find_trade(rota, Stop { person: @owner, gives }, accepts, pickers)
 }
 
 fn Phone.start(edit self, rota: Rota, legs: Circle) -> List<Letter> {
+  proved require @may_start(rota, legs)
+
+  claim @stands_by(result) and keeps_promises(rota, old @diary, @diary)
+
   @proposals += 1
   @join(rota, Trade { id: TradeId { proposer: @owner, serial: @proposals }, legs })
 }
