@@ -269,6 +269,8 @@ pub fn Diary.is_reserved_for(self, trade: Trade) -> Bool {
 pub fn Diary.pending(self) -> List<Trade> { @slots.filter_map(slot => slot.reservation?.trade) }
 
 fn Diary.pending_pick_ups(self) -> List<TradeId> {
+  claim if @position(none) is none { @is_full(result) }
+
   @slots.filter_map(slot => if slot.is_extra { slot.reservation?.trade.id } else { none })
 }
 
@@ -334,6 +336,11 @@ fn Diary.rest_refusal(self, at: Size, takes: Shift) -> Refusal? {
 }
 
 fn Diary.minutes_refusal(self, replaced: Slot, takes: Shift, week: Week) -> Refusal? {
+  claim if result is some(reason) {
+    reason is :too_many_minutes(named, pending)
+      and @is_too_long(replaced.shift, takes, named, pending)
+  }
+
   gain = takes.seconds_in(week) - seconds_in(replaced.shift, week)
   if gain <= 0 { return none }
   room = @limits.weekly_seconds() - gain
