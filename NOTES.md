@@ -27,7 +27,7 @@ None.
 - Offers are for shifts of the starting roster, so a shift changes hands at most once in a run.
 - My shift that's listed first chooses first, so its circle of four can use up a direct swap for a
   later one.
-- Phones pass offers to anyone, so when nearly all are down, trading can end before a circle is
+- Phones pass offers to anyone, so when nearly all are down, trading can end before a trade is
   found.
 - No size of shop is refused.
 - A shift whose `to` is at or before its `from` ends on the next day, so it lasts at most 24 hours
@@ -43,7 +43,6 @@ None.
   someone offers a shift twice, offers another's or accepts their own by its id. So is an offer or an
   `extra` that lists no shift and no day, unless it's a give-away.
 - A day covers the shifts that start on it and that a colleague holds in the starting roster.
-- No chain is proposed until half of `trading_seconds` has passed.
 - Giving a shift away ranks after all of its replacements, but a shorter chain comes first. Among
   equally short chains, the order goes on to whoever gives me my shift, and so on back to the giver,
   and then to whoever picks up, in the scenario's order.

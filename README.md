@@ -1,9 +1,10 @@
 # Shift Swaps in Circles
 
 Shop assistants who can't swap shifts in pairs can often trade in a circle. This command simulates
-their phones finding circles of two to four people, and a store node recording the outcomes, on a
-network with delays, losses and crashes. It prints the new roster, which trades completed, collided
-or expired, and what stands in the way of each offer that's left.
+their phones finding circles of two to four people, or chains that pass a shift that's given away
+on to someone who'd pick one up. A store node records the outcomes, on a network with delays, losses
+and crashes. It prints the new roster, which trades completed, collided or expired, and what stands
+in the way of each offer that's left.
 
     stet build
     tmp/main examples/circle.json             # three people, no faults
@@ -24,6 +25,16 @@ members were offline or crashed meanwhile:
 
     ann#1 expired at 75.0s: the store didn't hear from bo between 11.6s and 71.6s; down in that time: the store
 
+A chain is printed from the person who gives a shift away to the one who picks one up:
+
+    ann#1 completed at 451.4s
+      ann: gives away mon
+      bo: tue for mon
+      cy: picks up tue
+
+An offer that's left gets a line for each shift that it lists, and then for each other shift that a
+colleague offered on its days. A give-away also gets one for each person whose `extra` covers it.
+
 A scenario and a seed always give the same report. The command exits with 2 for bad input, with 3 if
 its output was lost, and otherwise with 0.
 
@@ -33,16 +44,21 @@ It's a JSON file, or `-` for standard input. A field with a default may be left 
 | Field | What it holds |
 |-|-|
 | `shifts` | Each has an `id`, a `date`, `from` and `to` as HH:MM, a `holder`, and the `skills` it needs (none) |
-| `people` | Each has a `name`, `rest_minutes` between shifts, at most `weekly_minutes`, `skills` (none), `offers` (none) and their phone's `outages` (none) |
-| an offer | The shift that it `gives`, and those that it `accepts` for it, best first |
+| `people` | Each has a `name`, `rest_minutes` between shifts, at most `weekly_minutes`, `skills` (none), `offers` (none), `extra` (none) and their phone's `outages` (none) |
+| an offer | The shift that it `gives`, the shifts that it `accepts` for it (none), the `days` on which any colleague's shift will do (none), and whether its owner would also `give_away` the shift for nothing (false) |
+| an `extra` | The shifts that the person would pick up without giving one, as `accepts` (none) and `days` (none), and how many `at_most` in the whole run, which is at least 1. Swaps don't count toward that |
 | an outage | Its `kind`, which is `offline` or `crash`, `from_seconds`, and `until_seconds` (never) |
 | `time_zone` | The shop's zone, as an IANA name such as `Europe/London` (none) |
 | `store_outages` | The store's outages (none) |
 | `network` | `min_delay_ms` (20), `max_delay_ms` (500), `loss_percent` (0) and `duplicate_percent` (0) |
-| `trading_seconds` | How long the phones look for circles (900) |
+| `trading_seconds` | How long the phones look for trades (900) |
 | `settling_seconds` | How long the run then goes on, for pending trades to end (900) |
-| `hold_seconds` | How long the store waits for all of a circle to reserve (60) |
+| `hold_seconds` | How long the store waits for all of a trade's members to reserve (60) |
 | `seed` | Decides the delays, the losses and who talks to whom (1) |
+
+`accepts` is best first. The shifts of `days` come after it, in the order of `days` and then of
+`shifts`, and a repeat counts once. An offer or an `extra` has to list a shift or a day, unless it's
+a give-away.
 
 A person's name, a shift's id or a skill can't start or end with white space of any kind. Spaces
 inside one are fine, and otherwise they're compared exactly as they're written.
@@ -62,25 +78,28 @@ to 06:00 lasts 420 minutes from 2027-03-27, and 540 from 2027-10-30.
 
 ## The rules that the nodes follow
 1. Every 5 seconds, a phone passes all the offers that it has heard of to a random colleague. It
-   advertises only the replacements that its owner could take just then.
-2. The member of a circle who's listed first in the scenario proposes it. Their phone takes its
-   offered shifts in the order of `shifts`. For each, it picks the shortest circle that it has heard
-   of and that still fits, and then the best replacements, its owner's first. The
-   members reserve their shifts one after another, in the order that they're listed. Each checks
-   skills, rest and minutes against the worst way that their other pending trades could end, saves
-   the reservation, and tells the store.
+   advertises only the replacements and extra shifts that its owner could take just then, and which
+   of their shifts they'd give away.
+2. The member of a trade who's listed first in the scenario proposes it. Their phone takes its
+   offered shifts in the order of `shifts`, and then its extras. For each, it picks the shortest
+   circle that it has heard of and that still fits, and then the best replacements, its owner's
+   first. If there's no circle, and half of `trading_seconds` has passed, it picks a chain in the
+   same way. The members reserve their parts one after another, in the order that they're listed.
+   Each checks skills, rest, minutes and `at_most` against the worst way that their other pending
+   trades could end, saves the reservation, and tells the store.
 3. The store completes a trade in one step, when it has heard from every member. A trade *collides*
    if a member refuses it, and *expires* if the hold time runs out.
 4. A phone never drops a reservation by itself. It reminds the store until it hears the outcome.
 
-In src/, phone, diary and board are the phone's rules, and store is the store's. The nodes module
-puts them together, and agreement says what it means for them to agree. The network and simulation
-modules drive them. The shop_clock module turns written times into real ones.
+In src/, phone, diary, wishes and board are the phone's rules, and store is the store's. The nodes
+module puts them together, and agreement says what it means for them to agree. The network and
+simulation modules drive them. The shop_clock module turns written times into real ones.
 
 ## What's proved
 **Of reading a scenario,** once its JSON is decoded: each shift has the times, skills and holder that
-were written, and each person the skills and limits. Nobody is taken to accept a replacement that
-they didn't list for that shift. A shift really starts and ends when the shop's clock first shows
+were written, and each person the skills and limits, including `at_most`. Nobody is taken to accept
+a shift or a day that they didn't list for that offer or in their `extra`, or to give away a shift
+that they didn't say they would. A shift really starts and ends when the shop's clock first shows
 those times, and if it runs into Monday, it's divided where the clock first gets there. Rest and
 minutes below are measured between those moments. With a `time_zone`, finding them is proved for the
 years 1 to 9998, given the zone's rules, and only tested for the years 0 and 9999.
@@ -88,12 +107,14 @@ years 1 to 9998, given the zone's rules, and only tested for the years 0 and 999
 **Of the nodes together,** for every scenario that's accepted. Messages may be lost, repeated or
 delayed for any time, and any node may crash or stay down for good.
 - Every shift has exactly one holder. The store's roster is the starting one with the whole of each
-  completed trade, and no other change. A recorded outcome never changes.
+  completed circle or chain, and no other change. A recorded outcome never changes.
 - Each phone shows just the shifts that the store gives its owner, apart from completed trades that
   it still holds a reservation for.
-- In the store's final roster, each of a person's new shifts replaces one that they offered, is one
-  that they accepted for it, needs no skill that they lack, and has rest around it. No week has
-  gained minutes and ended up over their limit. That holds even if their phone is behind.
+- In the store's final roster, each of a person's new shifts either replaces one that they offered
+  and is one that they accepted for it, or is covered by their `extra`. No more than `at_most` are of
+  the second kind. Each needs no skill that they lack, and has rest around it. They've lost a shift
+  with no replacement only if it was a give-away. No week has gained minutes and ended up over their
+  limit. That holds even if their phone is behind.
 - When a trade is completed, each giver holds their shift. The store also checks that as it runs,
   and that check is proved never to fail.
 
@@ -107,14 +128,15 @@ delayed for any time, and any node may crash or stay down for good.
 - A member who asks about a trade that has ended is told how.
 
 **Of a phone's steps:**
-- It checks a swap against the shift's published times and skills, and against every way that its
-  pending trades could end. It refuses an offered, unreserved shift's swap for an accepted one only
-  if the skills, rest or minutes could be broken.
+- It checks a swap or a pick-up against the shift's published times and skills, and against every
+  way that its pending trades could end. That check never panics. It refuses an offered, unreserved
+  shift's swap for an accepted one only if the skills, rest or minutes could be broken, and a covered
+  pick-up only if they or `at_most` could be.
 - The reason that it gives for a refusal is true at that moment, including the skill, shift, week or
   rival trades that it names. It refuses only in its owner's name, and never a trade that it has
   reserved.
 - It answers each request to reserve, unless it has already reserved or heard the outcome. It tells
-  the store that it has reserved only when it has, for the very swap that the trade names, and each
+  the store that it has reserved only when it has, for the very part that the trade names, and each
   reminder covers all of its reservations.
 - Hearing a trade's outcome always ends that reservation, as the outcome says, and nothing else does.
   The phone never reserves for that trade again, even after a crash.
@@ -134,18 +156,23 @@ keeps all that was saved.
   including who refused and why, who was silent or down, and why an offer stayed. Shifts' dates and
   times are compared with the ones that were written.
 
-Also only tested are that, given time, circles are found until none is left among the phones that
-are up, and that the shortest and then the best one for a shift is proposed. So are the simulated
-network and outages, turning a date into a day of a week, looking a zone up by its name, and that a
-scenario's names, faults and settings, and all of its replacements in their order, are read as
-they're written.
+Also only tested are that, given time, circles and chains are found until none is left among the
+phones that are up, that no chain is proposed in the first half of trading, and that a circle, then
+the shortest trade and then the best one is proposed. So are the simulated network and outages,
+turning a date into a day of a week, finding a day's shifts, looking a zone up by its name, and that
+a scenario's names, faults and settings, and all of its replacements, days and give-aways in their
+order, are read as they're written.
 
 ## Size
 With the default times, 200 people with 3,200 shifts take about a second, and 2,000 with 32,000
 about a minute. Long lists of replacements that never close a circle cost the most, since every
 phone searches them again at each tick. If each person accepts the shifts of all who are listed
 after them, 250 people take 15 seconds and 500 take two minutes. 30 people who each offer 13
-Saturdays for any of a quarter's weekday shifts take 20 seconds.
+Saturdays for any of a quarter's weekday shifts take 12 seconds.
+
+A day is as long a list as it has shifts. Where offers accept three days each, half are give-aways
+and 30% of people would pick up shifts on five days, 200 people take two seconds, and 1,000 take a
+minute and 700 MB.
 
 Every 5-second tick is simulated, even when there's nothing left to do, so a run's time also grows
 with `trading_seconds` and `settling_seconds`.
