@@ -1,7 +1,10 @@
 # Notes
 
 ## Open questions
-None.
+- Should withdrawing an offer also try to call off a trade that my phone has already reserved the
+  shift for? For now it doesn't, so that trade can still take the shift after I've withdrawn. The
+  phone can't just back out, as the store may have completed the trade (rules 2 and 5). It could ask
+  the store to call it off, but that needs the network and could come too late.
 
 ## Rules that must always hold
 1. Every shift has exactly one responsible person.
@@ -16,7 +19,9 @@ None.
 7. An expiry lists as down the store and every member that was, and nobody else.
 8. I never pick up more than `at_most` extra shifts, or one that my `extra` doesn't cover, however my
    pending trades end and whatever crashes.
-9. A scenario with no `days`, `give_away` or `extra` gets the report that it got before they existed.
+9. A scenario with no `days`, `give_away`, `extra` or `withdraw_seconds` gets the report that it got
+   before they existed.
+10. Once I've withdrawn an offer, my phone never agrees to a trade for it, whatever crashes.
 
 ## Other rules
 - A starting roster is taken as given, even if it breaks someone's limits. A trade still never gives
@@ -55,9 +60,14 @@ None.
   first choice is promised.
 - A circle or chain that collided or expired is proposed again, as a new trade, if it's still possible once
   there's fresh news from the member who held it up.
+- A withdrawal comes before anything else that happens at the same moment.
+- My phone agrees to a trade when it reserves the shift, and sees that trade through even if I then
+  withdraw the offer. If it's completed, the report treats the offer as traded, and otherwise as
+  withdrawn. Until my phone hears which, a rival trade is told that the shift is reserved.
+- A `withdraw_seconds` of `null` means never, as an `until_seconds` of `null` does.
 - An offline node keeps working, and a crashed one doesn't. Messages to or from either are lost.
-- A phone's crash loses the offers that it had heard of. It keeps its shifts, its reservations and
-  the outcomes that it has heard.
+- A phone's crash loses the offers that it had heard of. It keeps its shifts, its reservations, its
+  owner's withdrawals and the outcomes that it has heard.
 - The hold time starts when the store first hears of a reservation for the trade, and starts again
   if the store crashes.
 - An expired trade names the first member, in the scenario's order, whose word didn't reach the store
