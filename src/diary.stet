@@ -25,8 +25,12 @@ pub data Slot {
 }
 
 // Any of the reservations may be completed or called off, whatever happens to the others, so the
-// claims hold for the worst mix of the two.
-pub type Diary { pub readonly limits: Limits, pub readonly slots: List<Slot> }
+// claims hold for the worst mix of the two. `withdrawn` says when each offer was taken back.
+pub type Diary {
+  pub readonly limits: Limits,
+  pub readonly slots: List<Slot>,
+  pub readonly withdrawn: Map<ShiftId, Duration> = Map(),
+}
   claim every slot in @slots {
     if slot.reservation is some(held) {
       slot.accepts.allows(held.takes) and is_qualified(@limits, held.takes)
@@ -145,6 +149,7 @@ spec fn Diary.fits(self, at: Int, takes: Shift?) -> Bool {
   slot = @slots[at]
   slot.reservation is none
     and slot.accepts.allows(takes)
+    and not @has_withdrawn(slot.shift?.id)
     and is_qualified(@limits, takes)
     and every j, other in @slots { j == at or leaves_rest(@limits, takes, other) }
     and every week: Week {
@@ -165,6 +170,7 @@ pub spec fn Diary.bears_out(self, gives: ShiftId?, takes: Shift?, reason: Refusa
     :not_held | :no_room(_) => false
     :not_accepted => not slot.accepts.allows(takes)
     :reserved_for(rival) => slot.reservation is some(held) and held.trade.id == rival
+    :withdrawn => gives is some(id) and @withdrawn.has(id) and slot.reservation is none
     :lacks_skill(skill) =>
       takes is some(shift) and shift.skills.has(skill) and not @limits.skills.has(skill)
     :too_little_rest(beside, pending) => @is_too_close(at, takes, beside, pending)
@@ -280,9 +286,13 @@ fn Diary.position(self, gives: ShiftId?) -> Size? {
   @slots.find_where(slot => slot.shift?.id == gives)
 }
 
+pub fn Diary.has_withdrawn(self, gives: ShiftId?) -> Bool {
+  gives is some(id) and @withdrawn.has(id)
+}
+
 // Whether a trade in which the person gives this has a slot to reserve.
 pub fn Diary.is_free(self, gives: ShiftId?) -> Bool {
-  @position(gives) is some(at) and @slots[at].reservation is none
+  @position(gives) is some(at) and @slots[at].reservation is none and not @has_withdrawn(gives)
 }
 
 // Says why the person can't swap `gives` for `takes` just now, or returns none if they can. A
@@ -300,7 +310,10 @@ pub fn Diary.refusal(self, gives: ShiftId?, takes: read Shift?) -> Refusal? {
     else return if gives is none { :no_room(@pending_pick_ups()) } else { :not_held }
   slot = @slots[at]
   if not slot.accepts.allows(takes) { return :not_accepted }
+
+  // A reserved shift may have changed hands already, and then withdrawing it did nothing.
   if slot.reservation is some(held) { return :reserved_for(held.trade.id) }
+  if @has_withdrawn(gives) { return :withdrawn }
   shift = try takes
   if shift.skills.first_where(skill => not @limits.skills.has(skill)) is some(skill) {
     return :lacks_skill(skill)
@@ -376,6 +389,9 @@ pub fn Diary.reserve(edit self, trade: Trade, gives: ShiftId?, takes: read Shift
   keep_vacancy(edit @slots, @limits.extra)
   none
 }
+
+// Takes back the shift's offer for good. A reservation stands, since the store may have counted it.
+pub fn Diary.withdraw(edit self, shift: ShiftId, now: Duration) { @withdrawn[shift] = now }
 
 // Ends the trade's reservation, if there is one, with the new shift or with the old.
 pub fn Diary.settle(edit self, trade: Trade, is_completed: Bool) {

@@ -167,3 +167,30 @@ test "a swap doesn't count toward at_most, and a give-away makes no room under i
   diary.settle(first(), true)
   expect diary.held() == [1, 10] and diary.refusal(none, shift(12, 81, 89)) == :no_room([])
 }
+
+test "a withdrawn shift is neither swapped nor given away, and other offers and the extra stand" {
+  var diary = picking_up(1)
+  diary.withdraw(ShiftId(0), 6s)
+  expect diary.refusal(ShiftId(0), shift(10, 57, 65)) == :withdrawn
+  expect diary.refusal(ShiftId(0), none) == :withdrawn
+  expect diary.refusal(ShiftId(1), shift(10, 57, 65)) is none
+  expect diary.refusal(none, shift(10, 57, 65)) is none
+}
+
+test "a withdrawn shift still counts toward rest and minutes" {
+  var diary = two_days(16)
+  diary.withdraw(ShiftId(0), 6s)
+  expect diary.refusal(ShiftId(1), shift(10, 18, 22)) == :too_little_rest(ShiftId(0), none)
+  expect diary.refusal(ShiftId(1), shift(11, 81, 91)) == :too_many_minutes(0, [])
+}
+
+test "a reservation outlasts a withdrawal, but the shift isn't reserved again" {
+  (is_completed, held, reason) = each((true, 10, Refusal.not_held), (false, 0, Refusal.withdrawn))
+  var diary = two_days(40)
+  expect diary.reserve(first(), ShiftId(0), shift(10, 57, 65)) is none
+  diary.withdraw(ShiftId(0), 6s)
+  expect diary.refusal(ShiftId(0), shift(11, 33, 41)) == :reserved_for(first().id)
+
+  diary.settle(first(), is_completed)
+  expect diary.held() == [held, 1] and diary.refusal(ShiftId(0), shift(11, 33, 41)) == reason
+}

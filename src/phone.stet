@@ -155,6 +155,8 @@ pub fn Phone.crash(edit self) {
   @board = Board.new(@people)
 }
 
+pub fn Phone.withdraw(edit self, shift: ShiftId, now: Duration) { @diary.withdraw(shift, now) }
+
 pub fn Phone.receive(edit self, rota: Rota, message: ToPhone) -> List<Letter> {
   claim if message is :reserve(trade) {
     is_answered(old self, self, rota, trade, result)

@@ -124,3 +124,32 @@ test "a pending pick-up uses up the room for one, even after a crash" {
   expect phone.receive(three_days(), :reserve(from_bo))
     == [:to_store(cy, :refused(from_bo, :no_room([])))]
 }
+
+test "a withdrawn offer isn't proposed, and a colleague stops once they hear of it" {
+  var first = phone_of(ann, [1]), second = phone_of(bo, [0])
+  first.hear_from(edit second)
+  if each(ann, bo) == ann {
+    first.withdraw(ShiftId(0), 6s)
+  } else {
+    second.withdraw(ShiftId(1), 6s)
+    first.hear_from(edit second)
+  }
+
+  expect first.propose(three_days(), true).is_empty()
+}
+
+test "a request for a withdrawn offer is refused, even after a crash" {
+  var phone = phone_of(bo, [0])
+  phone.withdraw(ShiftId(1), 6s)
+  phone.crash()
+  expect phone.receive(three_days(), :reserve(swap_with_bo(1)))
+    == [:to_store(bo, :refused(swap_with_bo(1), :withdrawn))]
+}
+
+test "a trade that was agreed to before the withdrawal is seen through" {
+  var phone = phone_of(ann, [1])
+  _ = phone.receive(three_days(), :reserve(swap_with_bo(1)))
+  phone.withdraw(ShiftId(0), 6s)
+  expect phone.receive(three_days(), :reserve(swap_with_bo(1))).is_empty()
+  expect phone.remind() == announcement(swap_with_bo(1))
+}

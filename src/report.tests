@@ -25,6 +25,7 @@ test explained {
   :not_held                                     => "ann had already traded mon-early in bo#1"
   :not_accepted                                 => "ann doesn't accept tue-early for mon-early"
   :reserved_for(by_bo(2))                       => "ann had reserved mon-early for bo#2"
+  :withdrawn                                    => "ann had withdrawn the offer of mon-early"
   :no_room([])                                  => "ann has no room for another extra shift"
   :no_room([by_bo(2)])                          => "ann has no room for another extra shift, counting the pending bo#2"
   :lacks_skill("keys")                          => "ann lacks the skill keys for tue-early"

@@ -52,6 +52,7 @@ pub type Refusal =
   | not_held
   | not_accepted
   | reserved_for(TradeId)
+  | withdrawn
   | no_room(pending: List<TradeId>)
   | lacks_skill(Text)
   | too_little_rest(beside: ShiftId, pending: TradeId?)
