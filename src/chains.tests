@@ -1,41 +1,12 @@
 // Whole runs with give-aways and extra shifts, from the scenario to the report.
-import ./report
-import ./scenario
-import ./simulation
+import ./runs { no_delay, person, report_for, shift }
 
-// A shift in the week of Monday 2027-01-11.
-fn shift(
-  id: Str,
-  day: Int,
-  holder: Str,
-  from: Str = "09:00",
-  to: Str = "17:00",
-  skill: Str = "",
-) -> Text {
-  """
-    \{"id": "{id}", "date": "2027-01-{day}", "from": "{from}", "to": "{to}", "holder": "{holder}",
-     "skills": [{if skill.is_empty() { "" } else { "\"{skill}\"" }}]}
-    """
-}
-
-fn person(name: Str, fields: Str, weekly_minutes: Int = 2400) -> Text {
-  "\{\"name\": \"{name}\", \"rest_minutes\": 660, \"weekly_minutes\": {weekly_minutes}, {fields}}"
-}
-
-const no_delay = `"network": {"min_delay_ms": 0, "max_delay_ms": 0},`
 const gives_away_mon = `"offers": [{"gives": "mon", "give_away": true}]`
 
 const gives_away_both =
   `"offers": [{"gives": "mon", "give_away": true}, {"gives": "tue", "give_away": true}]`
 
 const picks_up_mon = `"extra": {"at_most": 1, "accepts": ["mon"]}`
-
-fn report_for(shifts: [Text], people: [Text], settings: Str = no_delay) -> Text {
-  shop = scenario.parse(
-    "\{{settings} \"shifts\": [{shifts.join(",")}], \"people\": [{people.join(",")}]}"
-  )
-  report.render(shop, simulation.run(shop))
-}
 
 test "a shift that's given away is picked up, once half of the trading time has passed" {
   text = report_for(
