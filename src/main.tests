@@ -382,3 +382,12 @@ test "bad input exits with 2" with scenarios {
     expect run_command("circle --seed soon").exit_code == 2
   })
 }
+
+test "a bad withdraw_seconds is refused with exit 2" with scenarios {
+  source = circle.replace(`"gives": "mon",`, `"gives": "mon", "withdraw_seconds": -1,`)
+  with_tool(() => {
+    refused = run_command("-", input: source)
+    expect refused.exit_code == 2 and refused.stdout.is_empty()
+    expect refused.stderr.contains("withdraw_seconds")
+  })
+}

@@ -5,7 +5,7 @@ import ./diary { Diary }
 import ./messages { Letter, ToPhone, ToStore }
 import ./network { Node }
 import ./phone { Phone }
-import ./rota { PersonId, Rota }
+import ./rota { PersonId, Rota, ShiftId }
 import ./scenario { Scenario }
 import ./store { Store, are_held }
 import ./trade { Trade }
@@ -188,6 +188,10 @@ pub fn Nodes.share_offers(edit self, person: PersonId, colleague: PersonId) -> L
   claim @is_sound(result)
 
   @phones[Int(person)].share_offers(@rota, colleague)
+}
+
+pub fn Nodes.withdraw(edit self, shift: ShiftId, now: Duration) {
+  @phones[Int(@rota.holder(shift))].withdraw(shift, now)
 }
 
 pub fn Nodes.crash(edit self, node: Node) {

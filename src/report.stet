@@ -191,7 +191,7 @@ fn Report.offers_left(self) -> Text {
   var lines = "", offered = Set<ShiftId>()
   for diary in @scenario.diaries {
     for slot in diary.slots {
-      if slot.offered() is some(id) { offered.add(id) }
+      if slot.offered() is some(id) and @withdrawn_at(id) is none { offered.add(id) }
     }
   }
 
@@ -201,6 +201,11 @@ fn Report.offers_left(self) -> Text {
     for slot in diary.slots {
       gives = slot.offered() else continue
       lines.add("  {@person(owner)} keeps {@shift(gives)}\n")
+      if @withdrawn_at(gives) is some(at) {
+        lines.add("    withdrawn at {seconds(at)}\n")
+        continue
+      }
+
       var reasons = @replacements_left(owner, diary, gives, slot.accepts, offered)
       if slot.accepts.is_give_away { reasons.append(@pickers_left(owner, gives, diaries)) }
       for reason in reasons { lines.add("    {reason}\n") }
@@ -208,6 +213,12 @@ fn Report.offers_left(self) -> Text {
   }
 
   if lines.is_empty() { "" } else { "Offers that weren't traded\n" + lines }
+}
+
+// A withdrawal has done nothing if the shift went in a trade that was agreed to before it.
+fn Report.withdrawn_at(self, shift: ShiftId) -> Duration? {
+  if @traded_in.has(shift) { return none }
+  @run.phones[Int(@scenario.rota.holder(shift))].diary.withdrawn.get(shift)
 }
 
 // A line for each shift that the offer lists, and then for each other offered shift on its days.

@@ -12,12 +12,16 @@ import ./rota {
 import ./shop_clock { ShopClock }
 import ./wishes { Extra, Wishes }
 
+// The shift's first holder takes back their offer of it.
+pub data Withdrawal { shift: ShiftId, at: Duration }
+
 // The names and the diaries are in the order of their ids.
 pub data Scenario {
   people: List<Text>,
   shift_names: List<Text>,
   rota: Rota,
   diaries: List<Diary>,
+  withdrawals: List<Withdrawal> = [],
   links: Links,
   outages: List<Outage>,
   seed: Int,
@@ -101,6 +105,7 @@ data OfferEntry {
   accepts: List<Name> = [],
   days: List<time.Date> = [],
   give_away: Bool = false,
+  withdraw_seconds: u32?,
 }
   where give_away or not (accepts.is_empty() and days.is_empty()),
     "accepts can't be empty without days or give_away"
@@ -169,6 +174,7 @@ fn from_file(file: ScenarioFile) -> Scenario {
     shift_names: shifts.positions.keys(),
     rota,
     diaries,
+    withdrawals: withdrawals_of(file.people, shifts),
     links: file.network,
     outages,
     seed: file.seed,
@@ -403,6 +409,16 @@ spec fn indexes_shifts_of(
     and every id, holder in rota.holders {
       id >= count or holder != person or slots.has(ShiftId(id))
     }
+}
+
+fn withdrawals_of(people: [PersonEntry], shifts: Names) -> List<Withdrawal> {
+  var withdrawals = List<Withdrawal>()
+  for offer in people.flat_map(person => person.offers) {
+    at = Duration.from_seconds(offer.withdraw_seconds else continue)
+    withdrawals.push(Withdrawal { shift: ShiftId(shifts.position(offer.gives)), at })
+  }
+
+  withdrawals
 }
 
 fn OutageEntry.to_outage(self, node: Node) -> Outage {

@@ -84,6 +84,25 @@ test "an extra is read as an offer is, with its limit" {
     == [Extra {}, Extra { at_most: 9_000_000_000, accepts }]
 }
 
+fn withdrawing_at(seconds: Str) -> Text {
+  sample.replace(`"gives": "day",`, "\"gives\": \"day\", \"withdraw_seconds\": {seconds},")
+}
+
+test "a withdrawal's time is read as an outage's is" {
+  seconds = each(0, 6, 4_294_967_295)
+  expect parse(withdrawing_at("{seconds}")).withdrawals
+    == [Withdrawal { shift: ShiftId(0), at: seconds * 1s }]
+  expect parse(sample).withdrawals.is_empty()
+    and parse(withdrawing_at("null")).withdrawals.is_empty()
+}
+
+test "a bad time for a withdrawal is refused, and an extra can't have one" {
+  seconds = each("-1", "1.5", "4294967296", `"6"`, "true", "[6]")
+  expect complaint(sample, withdrawing_at(seconds)).contains("people[0].offers[0].withdraw_seconds")
+  expect complaint_about_extra(`"at_most": 1, "accepts": ["day"], "withdraw_seconds": 6`)
+    .contains("isn't allowed here")
+}
+
 fn complaint_about_extra(fields: Str) -> Text {
   complaint(`"name": "bo",`, "\"name\": \"bo\", \"extra\": \{{fields}},")
 }

@@ -4,13 +4,13 @@ import ./agreement { is_fair }
 import ./messages { Letter }
 import ./network { Network, Node }
 import ./nodes { Nodes }
-import ./rota { PersonId }
+import ./rota { PersonId, ShiftId }
 import ./scenario { Scenario }
 
 // How often each node acts by itself.
 const tick_period = 5s
 
-type Event = tick(Node) | crash(Node) | arrival(Letter)
+type Event = tick(Node) | crash(Node) | withdrawal(ShiftId) | arrival(Letter)
 
 // Events at the same time happen in the order in which they were scheduled.
 data Scheduled { at: Duration, order: Int, event: Event }
@@ -73,6 +73,11 @@ fn Simulation.new(scenario: Scenario) -> Simulation {
     ends: scenario.trading_time + scenario.settling_time,
   }
 
+  // These are scheduled first, so that each comes before all else that happens at its moment.
+  for withdrawal in scenario.withdrawals {
+    simulation.schedule(withdrawal.at, :withdrawal(withdrawal.shift))
+  }
+
   for outage in scenario.outages {
     if outage.kind is :crash { simulation.schedule(outage.from, :crash(outage.node)) }
   }
@@ -104,6 +109,7 @@ fn Simulation.step(edit self) -> Bool {
       @schedule(@now + tick_period, :tick(node))
     }
     :crash(node) => @nodes.crash(node)
+    :withdrawal(shift) => @nodes.withdraw(shift, @now)  // It counts even if the phone is down.
     :arrival(letter) => if @network.is_connected(recipient(letter), @now) {
       @send(recipient(letter), @nodes.deliver(letter, @now))
     }

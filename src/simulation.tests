@@ -179,6 +179,7 @@ test "a phone that's down is cut off, and works on what it knows unless it has c
   while simulation.agenda.peek() is some(next) {
     node = match next.event {
       :tick(actor) | :crash(actor) => actor
+      :withdrawal(shift) => :phone(shop.rota.holder(shift))
       :arrival(letter) => recipient(letter)
     }
 
@@ -294,7 +295,7 @@ fn audited_report(shop: Scenario) -> Text {
     match next.event {
       :arrival(letter) => audit.see_arrival(letter, next.at, simulation.nodes.phones)
       :tick(:store) => audit.see_store_tick(next.at)
-      :tick(:phone(_)) | :crash(_) => {}
+      :tick(:phone(_)) | :crash(_) | :withdrawal(_) => {}
     }
 
     _ = simulation.step()

@@ -1,0 +1,174 @@
+// Whole runs in which offers are withdrawn, from the scenario to the report.
+import ./runs { no_delay, person, report_for, shift }
+
+// Ann would swap mon for bo's tue. With no delay, she proposes that at 6.4s. Each one's offer gets
+// these further fields.
+fn swap_report(anns: Str = "", bos: Str = "", settings: Str = no_delay) -> Text {
+  report_for(
+    [shift("mon", 11, "ann"), shift("tue", 12, "bo")],
+    [
+      person("ann", `"offers": [{` + anns + `"gives": "mon", "accepts": ["tue"]}]`),
+      person("bo", `"offers": [{` + bos + `"gives": "tue", "accepts": ["mon"]}]`),
+    ],
+    settings,
+  )
+}
+
+test "a phone proposes nothing with a withdrawn offer" {
+  text = swap_report(anns: `"withdraw_seconds": 6,`)
+  expect text == """
+    Roster
+      2027-01-11  09:00-17:00  mon  ann
+      2027-01-12  09:00-17:00  tue  bo
+
+    Trades: 0 completed, 0 collided, 0 expired
+
+    Offers that weren't traded
+      ann keeps mon
+        withdrawn at 6.0s
+      bo keeps tue
+        ann doesn't offer mon
+
+    """
+}
+
+test "a colleague who hasn't heard of the withdrawal collides with it" {
+  text = swap_report(bos: `"withdraw_seconds": 6,`)
+  expect text == """
+    Roster
+      2027-01-11  09:00-17:00  mon  ann
+      2027-01-12  09:00-17:00  tue  bo
+
+    Trades: 0 completed, 1 collided, 0 expired
+      ann#1 collided at 6.4s: bo had withdrawn the offer of tue
+        ann: mon for tue
+        bo: tue for mon
+
+    Offers that weren't traded
+      ann keeps mon
+        bo doesn't offer tue
+      bo keeps tue
+        withdrawn at 6.0s
+
+    """
+}
+
+test "a withdrawal does nothing once the shift has changed hands" {
+  text = swap_report(bos: `"withdraw_seconds": 100,`)
+  expect text == """
+    Roster
+      2027-01-11  09:00-17:00  mon  bo   from ann, in ann#1
+      2027-01-12  09:00-17:00  tue  ann  from bo, in ann#1
+
+    Trades: 1 completed, 0 collided, 0 expired
+      ann#1 completed at 6.4s
+        ann: mon for tue
+        bo: tue for mon
+
+    """
+}
+
+test "a give-away that's withdrawn during a crash is off, and the other offer stands" {
+  text = report_for(
+    [shift("mon", 11, "ann"), shift("tue", 12, "ann")],
+    [
+      person(
+        "ann",
+        `"offers": [{"gives": "mon", "give_away": true, "withdraw_seconds": 300},`
+          + `{"gives": "tue", "give_away": true}],`
+          + `"outages": [{"kind": "crash", "from_seconds": 200, "until_seconds": 400}]`,
+      ),
+      person("bo", `"offers": [], "extra": {"at_most": 2, "accepts": ["mon", "tue"]}`),
+    ],
+  )
+  expect text == """
+    Roster
+      2027-01-11  09:00-17:00  mon  ann
+      2027-01-12  09:00-17:00  tue  bo   from ann, in ann#1
+
+    Trades: 1 completed, 0 collided, 0 expired
+      ann#1 completed at 451.4s
+        ann: gives away tue
+        bo: picks up tue
+
+    Offers that weren't traded
+      ann keeps mon
+        withdrawn at 300.0s
+
+    """
+}
+
+test "a withdrawn shift isn't offered on its day, and its owner's extra stands" {
+  text = report_for(
+    [shift("mon", 11, "ann"), shift("tue", 12, "bo"), shift("wed", 13, "ann")],
+    [
+      person(
+        "ann",
+        `"offers": [{"gives": "mon", "days": ["2027-01-12"]}, {"gives": "wed", "give_away": true}]`,
+      ),
+      person(
+        "bo",
+        `"offers": [{"gives": "tue", "days": ["2027-01-11"], "withdraw_seconds": 0}],`
+          + `"extra": {"at_most": 1, "accepts": ["wed"]}`,
+      ),
+    ],
+  )
+  expect text == """
+    Roster
+      2027-01-11  09:00-17:00  mon  ann
+      2027-01-12  09:00-17:00  tue  bo
+      2027-01-13  09:00-17:00  wed  bo   from ann, in ann#1
+
+    Trades: 1 completed, 0 collided, 0 expired
+      ann#1 completed at 451.4s
+        ann: gives away wed
+        bo: picks up wed
+
+    Offers that weren't traded
+      ann keeps mon
+        no colleague offers a shift on 2027-01-12
+      bo keeps tue
+        withdrawn at 0.0s
+
+    """
+}
+
+test "a withdrawal counts until the end of the settling time, and not at it" {
+  text = report_for(
+    [shift("mon", 11, "ann"), shift("tue", 12, "bo"), shift("wed", 13, "cy")],
+    [
+      person("ann", `"offers": [{"gives": "mon", "accepts": ["tue"], "withdraw_seconds": 1799}]`),
+      person("bo", `"offers": [{"gives": "tue", "accepts": ["wed"], "withdraw_seconds": 1800}]`),
+      person("cy", `"offers": []`),
+    ],
+  )
+  expect text == """
+    Roster
+      2027-01-11  09:00-17:00  mon  ann
+      2027-01-12  09:00-17:00  tue  bo
+      2027-01-13  09:00-17:00  wed  cy
+
+    Trades: 0 completed, 0 collided, 0 expired
+
+    Offers that weren't traded
+      ann keeps mon
+        withdrawn at 1799.0s
+      bo keeps tue
+        cy doesn't offer wed
+
+    """
+}
+
+test "a trade that was agreed to before the withdrawal can still be completed" {
+  late_store =
+    no_delay + `"store_outages": [{"kind": "crash", "from_seconds": 0, "until_seconds": 50}],`
+  text = swap_report(`"withdraw_seconds": 7,`, `"withdraw_seconds": 7,`, late_store)
+  expect text.contains("ann#1 completed at 5") and text == swap_report(settings: late_store)
+}
+
+test "an offer is withdrawn even if its trade is left undecided" {
+  no_store = no_delay + `"store_outages": [{"kind": "crash", "from_seconds": 0}],`
+  text = swap_report(bos: `"withdraw_seconds": 7,`, settings: no_store)
+  expect text.contains("ann#1 was undecided")
+  expect text.ends_with("  bo keeps tue\n    withdrawn at 7.0s\n")
+}
