@@ -5,7 +5,7 @@ import ./network { Node }
 import ./phone { Phone }
 import ./rota { PersonId, ShiftId, date_of }
 import ./scenario { Scenario }
-import ./shops { agreed_to, colleagues_on, offer_of, weekly_minutes }
+import ./shops { agreed_to, colleagues_on, offer_of, weekly_minutes, withdrawn_by }
 import ./trade { Leg, Trade }
 import ./wishes { Wishes }
 
@@ -50,7 +50,15 @@ pub fn Audit.see_arrival(edit self, letter: Letter, now: Duration, phones: [Phon
       diary = phones[Int(to)].diary
       if diary.pending().has(trade) { return }
       held = diary.slots.filter_map(slot => slot.shift?.id)
-      reasons = @reasons(part_of(trade, to), held, diary.pending())
+      leg = part_of(trade, to)
+      is_free = not diary.pending().any(rival => part_of(rival, to).gives == leg.gives)
+      reasons: Wordings = match leg.gives {
+        some(id) if held.has(id) and is_free and withdrawn_by(@shop, id, now) is not none => [
+          "p{to} had withdrawn the offer of s{id}",
+        ]
+        else => @reasons(leg, held, diary.pending())
+      }
+
       @grounds.get_or_insert((trade, to), []).append(reasons)
     }
     :to_phone(to, :decided(trade, _)) if not @is_down(:phone(to), now) => @told.add((trade, to))
@@ -281,13 +289,21 @@ fn Audit.held_by(self, person: PersonId) -> List<ShiftId> {
   @shop.rota.shifts.map(shift => shift.id).filter(id => @holder(id) == person)
 }
 
-fn Audit.is_offered(self, shift: ShiftId) -> Bool { offer_of(@shop, shift) != Wishes {} }
+fn Audit.is_offered(self, shift: ShiftId) -> Bool {
+  @traded_in.has(shift)
+    or (offer_of(@shop, shift) != Wishes {} and withdrawn_by(@shop, shift) is none)
+}
 
 fn Audit.offer_lines(self, phone: Phone, phones: [Phone]) -> List<Wordings> {
   var lines = List<Wordings>()
   for gives in @held_by(phone.owner) {
-    if not @is_offered(gives) or @traded_in.has(gives) { continue }
+    if offer_of(@shop, gives) == Wishes {} or @traded_in.has(gives) { continue }
     lines.push(["  p{phone.owner} keeps s{gives}"])
+    if withdrawn_by(@shop, gives) is some(at) {
+      lines.push(["    withdrawn at {seconds(at)}"])
+      continue
+    }
+
     for ways in @replacement_lines(phone, gives) + @picker_lines(gives, phones) {
       lines.push(ways.map(way => "    {way}"))
     }

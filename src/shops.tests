@@ -4,7 +4,7 @@ import ./diary { Diary, Limits, Slot }
 import ./network { Links, Node, Outage, OutageKind }
 import ./rota { Day, PersonId, Rota, Shift, ShiftId }
 import ./samples { shift }
-import ./scenario { Scenario }
+import ./scenario { Scenario, Withdrawal }
 import ./trade { Leg }
 import ./wishes { Extra, Wishes }
 
@@ -144,6 +144,25 @@ pub fn with_chains(take shop: Scenario) -> Scenario {
   }
 
   shop
+}
+
+// The same shop, where some offers are withdrawn while circles or chains are being traded, and some
+// around the end of the run.
+pub fn with_withdrawals(take shop: Scenario) -> Scenario {
+  var rng = random.stream(shop.seed, 6)
+  starts = [0s, 0s, shop.trading_time / 2, max(shop.trading_time + shop.settling_time - 15s, 0s)]
+  for id in shop.rota.shifts.map(offered => offered.id) {
+    if offer_of(shop, id) == Wishes {} or rng.chance(0.6) { continue }
+    shop.withdrawals.push(Withdrawal { shift: id, at: starts[rng.below(4)] + rng.below(30) * 1s })
+  }
+
+  shop
+}
+
+// When the offer was withdrawn, if that's before the run's end, and by `now` if that's given.
+pub fn withdrawn_by(shop: Scenario, gives: ShiftId?, now: Duration? = none) -> Duration? {
+  at = try shop.withdrawals.first_where(withdrawal => withdrawal.shift == gives)?.at
+  if at <= (now else at) and at < shop.trading_time + shop.settling_time { at } else { none }
 }
 
 // No shift starts on day 3.

@@ -1,16 +1,19 @@
 // The rules of NOTES.md for the nodes together. The checks here work from the rosters alone, and
 // use none of the diary's arithmetic.
 import ./audit { Audit }
+import ./diary { Diary }
 import ./network { OutageKind }
 import ./phone { Phone }
 import ./report
 import ./rota { Shift, ShiftId }
+import ./scenario { Withdrawal }
 import ./shops {
   agreed_to, calm_shop, harsh_shop, is_down_for_good, shop_with_lost_phones, stormy_shop,
-  weekly_minutes, with_chains,
+  weekly_minutes, with_chains, with_withdrawals, withdrawn_by,
 }
 import ./store { Store }
-import ./trade { Leg, Trade }
+import ./trade { Leg, Trade, TradeId }
+import ./wishes { Wishes }
 
 // Who holds each shift, and how many extra ones each person has picked up.
 data Roster { holders: List<PersonId>, picked_up: List<Int> }
@@ -52,9 +55,10 @@ fn Roster.allows(self, shop: Scenario, leg: Leg) -> Bool {
 fn is_chain(trade: Trade) -> Bool { trade.legs.any(leg => leg.takes is none) }
 
 // Runs the shop, and checks after each event that the roster has changed only by a whole, allowed
-// trade that's recorded as completed.
+// trade that's recorded as completed, and that no withdrawn shift has been reserved.
 fn checked_run(shop: Scenario) -> Nodes {
   var simulation = Simulation.new(shop), roster = Roster.new(shop), seen = 0
+  var agreed = Set<(TradeId, ShiftId?)>()
   while simulation.step() {
     nodes = simulation.nodes
     if nodes.store.decisions.size > seen {
@@ -71,6 +75,11 @@ fn checked_run(shop: Scenario) -> Nodes {
     for device in nodes.phones {
       expect_in_step(nodes.store, device)
       expect simulation.now * 2 >= shop.trading_time or not device.diary.pending().any(is_chain)
+      for slot in device.diary.slots {
+        part = ((slot.reservation else continue).trade.id, slot.shift?.id)
+        expect agreed.has(part) or withdrawn_by(shop, slot.shift?.id, simulation.now) is none
+        agreed.add(part)
+      }
     }
   }
 
@@ -116,6 +125,7 @@ fn expect_no_trade_left(shop: Scenario, nodes: Nodes) {
   for device in nodes.phones {
     if is_down_for_good(shop, :phone(device.owner)) { continue }
     for gives in choices {
+      if withdrawn_by(shop, gives) is not none { continue }
       legs = choices.map(takes => Leg { person: device.owner, gives, takes })
       parts.append(legs.filter(leg => roster.allows(shop, leg)))
     }
@@ -124,11 +134,13 @@ fn expect_no_trade_left(shop: Scenario, nodes: Nodes) {
   for leg in parts { expect not can_close([leg], parts) }
 }
 
-// The shop as it is, and with days, give-aways and extras.
-fn either_way(shop: Scenario) -> List<Scenario> { [shop, with_chains(shop)] }
+// The shop as it is, with days, give-aways and extras, and then with withdrawals too.
+fn every_way(shop: Scenario) -> List<Scenario> {
+  [shop, with_chains(shop), with_withdrawals(with_chains(shop))]
+}
 
 test "on a calm network, trading goes on until no trade is left, and nothing expires" (seed: u32) {
-  for shop in either_way(calm_shop(seed)) {
+  for shop in every_way(calm_shop(seed)) {
     nodes = checked_run(shop)
     expect is_settled(nodes)
     expect not nodes.store.decisions.any((_, decision) => decision.outcome is :expired(_, _))
@@ -137,18 +149,18 @@ test "on a calm network, trading goes on until no trade is left, and nothing exp
 }
 
 test "the rules hold through crashes and a bad network, and every phone catches up" (seed: u32) {
-  for shop in either_way(stormy_shop(seed)) { expect is_settled(checked_run(shop)) }
+  for shop in every_way(stormy_shop(seed)) { expect is_settled(checked_run(shop)) }
 }
 
 test "given time after the outages, no circle or chain is left" (seed: u32) {
-  for shop in either_way(Scenario { ..stormy_shop(seed), trading_time: 1000s, hold_time: 60s }) {
+  for shop in every_way(Scenario { ..stormy_shop(seed), trading_time: 1000s, hold_time: 60s }) {
     expect_no_trade_left(shop, run(shop))
   }
 }
 
 test "the rules hold with late messages and lost nodes, and phones in reach catch up" (seed: u32) {
   set_time_limit(120s)
-  for shop in either_way(harsh_shop(seed)) {
+  for shop in every_way(harsh_shop(seed)) {
     for device in checked_run(shop).phones {
       if is_down_for_good(shop, :store) or is_down_for_good(shop, :phone(device.owner)) { continue }
       expect device.diary.pending().is_empty()
@@ -206,6 +218,91 @@ test "a phone that's down is cut off, and works on what it knows unless it has c
       _ = simulation.step()
     }
   }
+}
+
+// When each offered shift is first reserved, whether by its owner's proposal or a colleague's.
+fn first_reservations(shop: Scenario) -> Map<ShiftId, Duration> {
+  var simulation = Simulation.new(shop), times = Map<ShiftId, Duration>()
+  while simulation.step() {
+    for device in simulation.nodes.phones {
+      for slot in device.diary.slots {
+        if slot.reservation is not none and slot.shift is some(held) and not times.has(held.id) {
+          times[held.id] = simulation.now
+        }
+      }
+    }
+  }
+
+  times
+}
+
+test "a withdrawal counts from its very moment, and no sooner" (seed: u32) {
+  shop = with_chains(stormy_shop(seed))
+  for entry in first_reservations(shop).entry_list().last_items(2) {
+    (shift, at) = (entry.key, entry.value)
+    in_time = Scenario { ..shop, withdrawals: [Withdrawal { shift, at }] }
+    too_late = Scenario { ..shop, withdrawals: [Withdrawal { shift, at: at + 1ms }] }
+    expect not first_reservations(in_time).has(shift)
+    expect first_reservations(too_late).get(shift) == at
+  }
+}
+
+test "withdrawing each shift as it changes hands leaves the report as it was" (seed: u32) {
+  shop = with_chains(harsh_shop(seed))
+  nodes = run(shop)
+  var withdrawing = copy shop
+  for trade, decision in nodes.store.decisions {
+    if decision.outcome is not :completed { continue }
+    for shift in trade.legs.filter_map(leg => leg.gives) {
+      withdrawing.withdrawals.push(Withdrawal { shift, at: decision.at })
+    }
+  }
+
+  expect report.render(withdrawing, run(withdrawing)) == report.render(shop, nodes)
+}
+
+test "offers that are withdrawn at the start lead to the trades that no offer would" (seed: u32) {
+  var withdrawing = with_withdrawals(with_chains(stormy_shop(seed)))
+  for edit withdrawal in withdrawing.withdrawals { withdrawal.at = 0s }
+
+  var without = Scenario { ..withdrawing, withdrawals: [] }
+  for edit diary in without.diaries {
+    var slots = diary.slots.filter(slot => not slot.is_extra)
+    for edit slot in slots {
+      if withdrawn_by(withdrawing, slot.shift?.id) is not none { slot.accepts = Wishes {} }
+    }
+
+    diary = Diary.new(diary.limits, slots)
+  }
+
+  expect run(withdrawing).store == run(without).store
+}
+
+test "the generated shops reach every end for a trade whose shift is withdrawn meanwhile" {
+  var kinds = Set<Text>()
+  for seed in 0..150 {
+    var simulation = Simulation.new(with_withdrawals(with_chains(stormy_shop(seed))))
+    var overtaken = List<Trade>()
+    while simulation.agenda.peek() is some(next) {
+      if next.event is :withdrawal(shift) {
+        pending = simulation.nodes.phones[Int(simulation.nodes.rota.holder(shift))].diary.pending()
+        undecided = pending.filter(trade => not simulation.nodes.store.decisions.has(trade))
+        overtaken.append(undecided.filter(trade => trade.legs.any(leg => leg.gives == shift)))
+      }
+
+      _ = simulation.step()
+    }
+
+    for outcome in overtaken.filter_map(trade => simulation.nodes.store.outcome(trade)) {
+      kinds.add(match outcome {
+        :completed => "completed"
+        :expired(_, _) => "expired"
+        :collided(_, _) => "collided"
+      })
+    }
+  }
+
+  expect kinds.keys().sorted() == ["collided", "completed", "expired"]
 }
 
 test "a seed repeats its run" (seed: u32) {
@@ -313,7 +410,7 @@ fn cut_short(shop: Scenario) -> Scenario {
 
 fn shops_to_audit(seed: Int) -> List<Scenario> {
   shops = [calm_shop(seed), stormy_shop(seed), harsh_shop(seed), cut_short(stormy_shop(seed))]
-  shops.flat_map(either_way)
+  shops.flat_map(every_way)
 }
 
 test "every line of the report is true, and none is missing" (seed: u32) {
@@ -326,7 +423,9 @@ test "the audited reports reach every kind of reason" {
   set_time_limit(120s)
   text = List.filled_by(1000, seed => shops_to_audit(seed).map(audited_report).join("")).join("")
   collisions = text.lines().filter(line => line.contains(" collided at "))
-  for phrase in ["already traded", "had reserved", "already taken", "already due"] {
+  for phrase in [
+    "already traded", "had reserved", "already taken", "already due", "had withdrawn",
+  ] {
     expect collisions.any(line => line.contains(phrase))
   }
 
@@ -345,6 +444,7 @@ test "the audited reports reach every kind of reason" {
     "no colleague offers",
     "could pick up",
     "nobody wants",
+    "withdrawn at",
     "hasn't heard",
     "down in that time: the store, p",
     "down in that time: p",
