@@ -62,10 +62,26 @@ pub type Diary {
     }
   }
 
+  // No other step withdraws an offer, or changes when one was.
+  claim every method except [withdraw] { @withdrawn == old @withdrawn }
+
   // Whatever is done to a diary, and in whatever order, it does its owner no harm.
   claim every method {
     @limits == old @limits and is_harmless(@limits, old @slots, @slots)
   }
+
+  // A withdrawal is for good, and its shift gets no new reservation.
+  claim every method { honors_withdrawals(old self, self) }
+
+pub spec fn honors_withdrawals(before: Diary, after: Diary) -> Bool {
+  every id, _ in before.withdrawn { after.withdrawn.has(id) } and every i, slot in after.slots {
+    if slot.reservation is not none
+        and slot.shift is some(shift)
+        and before.withdrawn.has(shift.id) {
+      before.slots.get(i) == slot
+    }
+  }
+}
 
 spec fn extra_slots(slots: [Slot]) -> Int { slots.count(slot => slot.is_extra) }
 

@@ -38,6 +38,15 @@ pub type Nodes {
     @rota == old @rota and @starting_diaries == old @starting_diaries
   }
 
+  // A shift that's withdrawn goes in no trade that its owner hadn't agreed to by then.
+  claim every method {
+    every trade: Trade {
+      every person: PersonId {
+        if (old self).is_shut_out(trade, person) { @is_shut_out(trade, person) }
+      }
+    }
+  }
+
   // Only a member is ever named as having refused a trade.
   claim every trade, decision in @store.decisions {
     if decision.outcome is :collided(person, _) { trade.has_member(person) }
@@ -67,6 +76,17 @@ pub spec fn Nodes.are_sound(self, letters: [Letter]) -> Bool {
 
 spec fn Nodes.has_reserved(self, person: PersonId, trade: Trade) -> Bool {
   @phones.get(Int(person)) is some(phone) and phone.diary.is_reserved_for(trade)
+}
+
+// Whether the person has withdrawn the shift that they'd give, and the trade has neither reserved
+// it nor been completed.
+spec fn Nodes.is_shut_out(self, trade: Trade, person: PersonId) -> Bool {
+  @phones.get(Int(person)) is some(phone)
+    and trade.leg_of(person) is some(leg)
+    and leg.gives is some(id)
+    and phone.diary.withdrawn.has(id)
+    and not phone.diary.is_reserved_for(trade)
+    and not @store.is_completed(trade)
 }
 
 pub spec fn Nodes.is_for(self, scenario: Scenario) -> Bool {
@@ -191,6 +211,8 @@ pub fn Nodes.share_offers(edit self, person: PersonId, colleague: PersonId) -> L
 }
 
 pub fn Nodes.withdraw(edit self, shift: ShiftId, now: Duration) {
+  claim @phones[Int(@rota.holders[Int(shift)])].diary.withdrawn.get(shift) == now
+
   @phones[Int(@rota.holder(shift))].withdraw(shift, now)
 }
 

@@ -1,7 +1,7 @@
 // The rules that each member of staff's phone follows. A step saves its changes before its letters
 // are sent.
 import ./board { Board, Choices, Offers, Stop }
-import ./diary { Diary, is_harmless, slot_at }
+import ./diary { Diary, honors_withdrawals, is_harmless, slot_at }
 import ./messages { Letter, ToPhone }
 import ./rota { PersonId, Rota, ShiftId }
 import ./trade { Circle, Outcome, Trade, TradeId }
@@ -35,6 +35,10 @@ pub type Phone {
 
   claim every method { @owner == old @owner and @diary.limits == old @diary.limits }
   claim every method { is_harmless(@diary.limits, old @diary.slots, @diary.slots) }
+
+  // Once an offer is withdrawn, nothing makes the phone agree to a trade for it, not even a crash.
+  claim every method { honors_withdrawals(old @diary, @diary) }
+  claim every method except [withdraw] { @diary.withdrawn == old @diary.withdrawn }
 
   // A trade counts as ended only once its outcome has arrived.
   claim every method except [receive, finish] {
@@ -155,7 +159,14 @@ pub fn Phone.crash(edit self) {
   @board = Board.new(@people)
 }
 
-pub fn Phone.withdraw(edit self, shift: ShiftId, now: Duration) { @diary.withdraw(shift, now) }
+pub fn Phone.withdraw(edit self, shift: ShiftId, now: Duration) {
+  claim @diary.slots == old @diary.slots
+  claim every id: ShiftId {
+    @diary.withdrawn.get(id) == if id == shift { now } else { (old @diary.withdrawn).get(id) }
+  }
+
+  @diary.withdraw(shift, now)
+}
 
 pub fn Phone.receive(edit self, rota: Rota, message: ToPhone) -> List<Letter> {
   claim if message is :reserve(trade) {

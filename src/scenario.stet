@@ -147,6 +147,8 @@ fn from_file(file: ScenarioFile) -> Scenario {
     }
   }
 
+  claim if succeeds { file.lists_just(result.withdrawals) }
+
   clock = clock_in(file.time_zone)
   people = Names.new("person", file.people.map(person => Text(person.name)))
   shifts = Names.new("shift", file.shifts.map(shift => Text(shift.id)))
@@ -174,7 +176,7 @@ fn from_file(file: ScenarioFile) -> Scenario {
     shift_names: shifts.positions.keys(),
     rota,
     diaries,
-    withdrawals: withdrawals_of(file.people, shifts),
+    withdrawals: file.to_withdrawals(shifts),
     links: file.network,
     outages,
     seed: file.seed,
@@ -228,6 +230,27 @@ spec fn PersonEntry.consents_to(self, slot: Slot, shifts: [ShiftEntry]) -> Bool 
 spec fn PersonEntry.would_pick_up(self, extra: Extra, shifts: [ShiftEntry]) -> Bool {
   entry = @extra else return extra.accepts.is_empty()
   are_written(extra.accepts, entry.accepts, entry.days, shifts)
+}
+
+// Whether each withdrawal that was written is there, with its shift and its time, and no other is.
+spec fn ScenarioFile.lists_just(self, withdrawals: [Withdrawal]) -> Bool {
+  every person in @people {
+    every offer in person.offers {
+      offer.withdraw_seconds is none
+        or any withdrawal in withdrawals { offer.asks_for(withdrawal, @shifts) }
+    }
+  }
+    and every withdrawal in withdrawals {
+      any person in @people {
+        any offer in person.offers { offer.asks_for(withdrawal, @shifts) }
+      }
+    }
+}
+
+spec fn OfferEntry.asks_for(self, withdrawal: Withdrawal, shifts: [ShiftEntry]) -> Bool {
+  shifts.get(Int(withdrawal.shift))?.id == @gives
+    and @withdraw_seconds is some(seconds)
+    and withdrawal.at == Int(seconds) * 1s
 }
 
 spec fn are_written(
@@ -411,9 +434,13 @@ spec fn indexes_shifts_of(
     }
 }
 
-fn withdrawals_of(people: [PersonEntry], shifts: Names) -> List<Withdrawal> {
+fn ScenarioFile.to_withdrawals(self, shifts: Names) -> List<Withdrawal> {
+  proved require every name, position in shifts.positions { @shifts.get(position)?.id == name }
+
+  claim if succeeds { @lists_just(result) }
+
   var withdrawals = List<Withdrawal>()
-  for offer in people.flat_map(person => person.offers) {
+  for offer in @people.flat_map(person => person.offers) {
     at = Duration.from_seconds(offer.withdraw_seconds else continue)
     withdrawals.push(Withdrawal { shift: ShiftId(shifts.position(offer.gives)), at })
   }
