@@ -1,12 +1,13 @@
 #!/usr/bin/env python3
 """Runs a large shop on a bad network through the built program, and checks the printed roster.
 
-It then does the same with whole days, give-aways and extra shifts. Its optional arguments
-are the number of people, and the replacements that each offer accepts.
+It then does the same with whole days, give-aways and extra shifts, and then with withdrawals too.
+Its optional arguments are the number of people, and the replacements that each offer accepts.
 """
 import json
 import os
 import random
+import re
 import subprocess
 import sys
 from collections import Counter
@@ -62,6 +63,15 @@ def add_chains(shop):
                                "days": rng.sample(dates, 5)}
 
 
+def add_withdrawals(shop):
+    """A third of the offers are withdrawn: at once, among the circles or among the chains."""
+    rng = random.Random(3)
+    for person in shop["people"]:
+        for offer in person["offers"]:
+            if rng.random() < 1 / 3:
+                offer["withdraw_seconds"] = rng.choice([0, 10, 20, 40, 450, 460, 480])
+
+
 def covers(wishes, shift):
     return shift["id"] in wishes.get("accepts", []) or shift["date"] in wishes.get("days", [])
 
@@ -85,6 +95,7 @@ def check(shop, spans, report):
         held[row[3]].append(row[2])
     starting_counts = Counter(shift["holder"] for shift in shop["shifts"])
     parts = completed_parts(report)
+    withdrawn = dict(re.findall(r"keeps (\S+)\n    withdrawn at (\d+)\.0s\n(?!    )", report))
 
     for person in shop["people"]:
         name, mine = person["name"], sorted(held[person["name"]], key=spans.get)
@@ -96,6 +107,11 @@ def check(shop, spans, report):
         assert len(given) - len(given_away) == len(taken) - len(picked_up), name
         assert all(offer.get("give_away") for offer in given_away), name
         assert len(picked_up) <= person.get("extra", {"at_most": 0})["at_most"], name
+        assert all(offer.get("withdraw_seconds") != 0 for offer in given), name
+        for offer in person["offers"]:
+            is_withdrawn = "withdraw_seconds" in offer and offer not in given
+            expected = str(offer["withdraw_seconds"]) if is_withdrawn else None
+            assert withdrawn.get(offer["gives"]) == expected, offer
         for shift in taken:
             wishes = [person["extra"]] if shift in picked_up else given
             assert any(covers(entry, shifts[shift]) for entry in wishes), (name, shift)
@@ -125,6 +141,8 @@ def main():
     run(shop, spans)
     add_chains(shop)
     assert any("picks up" in part for part in completed_parts(run(shop, spans)))
+    add_withdrawals(shop)
+    assert "had withdrawn the offer" in run(shop, spans)
 
 
 main()
