@@ -34,6 +34,10 @@ A chain is printed from the person who gives a shift away to the one who picks o
 
 An offer that's left gets a line for each shift that it lists, and then for each other shift that a
 colleague offered on its days. A give-away also gets one for each person whose `extra` covers it.
+A withdrawn offer gets just one line, and under colleagues' offers its shift counts as not offered:
+
+    bo keeps tue
+      withdrawn at 6.0s
 
 A scenario and a seed always give the same report. The command exits with 2 for bad input, with 3 if
 its output was lost, and otherwise with 0.
@@ -45,7 +49,7 @@ It's a JSON file, or `-` for standard input. A field with a default may be left 
 |-|-|
 | `shifts` | Each has an `id`, a `date`, `from` and `to` as HH:MM, a `holder`, and the `skills` it needs (none) |
 | `people` | Each has a `name`, `rest_minutes` between shifts, at most `weekly_minutes`, `skills` (none), `offers` (none), `extra` (none) and their phone's `outages` (none) |
-| an offer | The shift that it `gives`, the shifts that it `accepts` for it (none), the `days` on which any colleague's shift will do (none), and whether its owner would also `give_away` the shift for nothing (false) |
+| an offer | The shift that it `gives`, the shifts that it `accepts` for it (none), the `days` on which any colleague's shift will do (none), whether its owner would also `give_away` the shift for nothing (false), and `withdraw_seconds`, when they take the offer back (never) |
 | an `extra` | The shifts that the person would pick up without giving one, as `accepts` (none) and `days` (none), and how many `at_most` in the whole run, which is at least 1. Swaps don't count toward that |
 | an outage | Its `kind`, which is `offline` or `crash`, `from_seconds`, and `until_seconds` (never) |
 | `time_zone` | The shop's zone, as an IANA name such as `Europe/London` (none) |
@@ -59,6 +63,15 @@ It's a JSON file, or `-` for standard input. A field with a default may be left 
 `accepts` is best first. The shifts of `days` come after it, in the order of `days` and then of
 `shifts`, and a repeat counts once. An offer or an `extra` has to list a shift or a day, unless it's
 a give-away.
+
+`withdraw_seconds` is in whole seconds from the start of the run, like an outage's `from_seconds`.
+From that moment the whole offer is off, with its `days` and its give-away, even if the phone is
+offline or crashed. The person's other offers and their `extra` stand. It does nothing if the shift
+has already changed hands, or at or after the end of the run, which includes `settling_seconds`. **A
+trade that the phone has already reserved the shift for can still be completed.** Colleagues only
+find out as offers are passed along, and if they ask for the shift meanwhile, their trade collides:
+
+    ann#1 collided at 6.4s: bo had withdrawn the offer of tue
 
 A person's name, a shift's id or a skill can't start or end with white space of any kind. Spaces
 inside one are fine, and otherwise they're compared exactly as they're written.
@@ -90,19 +103,21 @@ to 06:00 lasts 420 minutes from 2027-03-27, and 540 from 2027-10-30.
 3. The store completes a trade in one step, when it has heard from every member. A trade *collides*
    if a member refuses it, and *expires* if the hold time runs out.
 4. A phone never drops a reservation by itself. It reminds the store until it hears the outcome.
+5. Once an offer is withdrawn, its phone doesn't advertise it, propose with it or reserve its shift.
 
 In src/, phone, diary, wishes and board are the phone's rules, and store is the store's. The nodes
 module puts them together, and agreement says what it means for them to agree. The network and
 simulation modules drive them. The shop_clock module turns written times into real ones.
 
 ## What's proved
-**Of reading a scenario,** once its JSON is decoded: each shift has the times, skills and holder that
-were written, and each person the skills and limits, including `at_most`. Nobody is taken to accept
-a shift or a day that they didn't list for that offer or in their `extra`, or to give away a shift
-that they didn't say they would. A shift really starts and ends when the shop's clock first shows
-those times, and if it runs into Monday, it's divided where the clock first gets there. Rest and
-minutes below are measured between those moments. With a `time_zone`, finding them is proved for the
-years 1 to 9998, given the zone's rules, and only tested for the years 0 and 9999.
+**Of reading a scenario,** once its JSON is decoded: each shift has the times, skills and holder
+that were written, and each person the skills and limits, including `at_most`. Nobody is taken to
+accept a shift or a day that they didn't list for that offer or in their `extra`, or to give away a
+shift that they didn't say they would. The withdrawals are just those that were written, each with
+its shift and its time. A shift really starts and ends when the shop's clock first shows its times,
+and if it runs into Monday, it's divided where the clock first gets there. Rest and minutes below
+are measured between those moments. With a `time_zone`, finding them is proved for the years 1 to
+9998, given the zone's rules, and only tested for the years 0 and 9999.
 
 **Of the nodes together,** for every scenario that's accepted. Messages may be lost, repeated or
 delayed for any time, and any node may crash or stay down for good.
@@ -115,6 +130,9 @@ delayed for any time, and any node may crash or stay down for good.
   the second kind. Each needs no skill that they lack, and has rest around it. They've lost a shift
   with no replacement only if it was a give-away. No week has gained minutes and ended up over their
   limit. That holds even if their phone is behind.
+- Once a phone has been told of a withdrawal, it never makes a new reservation for that shift, even
+  after a crash, and no trade takes the shift unless it had it reserved by then. That the simulation
+  tells the phone at the written moment is only tested.
 - When a trade is completed, each giver holds their shift. The store also checks that as it runs,
   and that check is proved never to fail.
 
@@ -129,9 +147,9 @@ delayed for any time, and any node may crash or stay down for good.
 
 **Of a phone's steps:**
 - It checks a swap or a pick-up against the shift's published times and skills, and against every
-  way that its pending trades could end. That check never panics. It refuses an offered, unreserved
-  shift's swap for an accepted one only if the skills, rest or minutes could be broken, and a covered
-  pick-up only if they or `at_most` could be.
+  way that its pending trades could end. That check never panics. If a shift is on offer, and neither
+  withdrawn nor reserved, it refuses a swap for an accepted one only if the skills, rest or minutes
+  could be broken. It refuses a covered pick-up only if they or `at_most` could be.
 - The reason that it gives for a refusal is true at that moment, including the skill, shift, week or
   rival trades that it names. It refuses only in its owner's name, and never a trade that it has
   reserved.
@@ -157,11 +175,11 @@ keeps all that was saved.
   times are compared with the ones that were written.
 
 Also only tested are that, given time, circles and chains are found until none is left among the
-phones that are up, that no chain is proposed in the first half of trading, and that a circle, then
-the shortest trade and then the best one is proposed. So are the simulated network and outages,
-turning a date into a day of a week, finding a day's shifts, looking a zone up by its name, and that
-a scenario's names, faults and settings, and all of its replacements, days and give-aways in their
-order, are read as they're written.
+phones that are up, that no chain is proposed in the first half of trading, that a withdrawn offer
+is no longer advertised, and that a circle, then the shortest trade and then the best one is
+proposed. So are the simulated network and outages, turning a date into a day of a week, finding a
+day's shifts, looking a zone up by its name, and that a scenario's names, faults and settings, and
+all of its replacements, days and give-aways in their order, are read as they're written.
 
 ## Size
 With the default times, 200 people with 3,200 shifts take about a second, and 2,000 with 32,000
