@@ -248,6 +248,7 @@ pub fn Phone.propose(edit self, rota: Rota, allows_chains: Bool) -> List<Letter>
   pickers = if allows_chains { @board.pickers(@owner) } else { [] }
   var letters = List<Letter>()
   for at in 0..@diary.slots.size {
+    // Each new trade leaves the earlier ones reserved, so their letters stay true.
     invariant @stands_by(letters) and keeps_promises(rota, old @diary, @diary)
 
     slot = @diary.slots[at]
