@@ -130,19 +130,20 @@ delayed for any time, and any node may crash or stay down for good.
   the second kind. Each needs no skill that they lack, and has rest around it. They've lost a shift
   with no replacement only if it was a give-away. No week has gained minutes and ended up over their
   limit. That holds even if their phone is behind.
-- Once a phone has been told of a withdrawal, it never makes a new reservation for that shift, even
-  after a crash, and no trade takes the shift unless it had it reserved by then. That the simulation
-  tells the phone at the written moment is only tested.
-- When a trade is completed, each giver holds their shift. The store also checks that as it runs,
-  and that check is proved never to fail.
+- Once someone has withdrawn an offer, their phone never reserves that shift again, even after a
+  crash. Only a trade that it had already reserved the shift for can still take it, and that may be
+  much later if the phone is offline. That the withdrawal happens at `withdraw_seconds` is only
+  tested.
+- A trade is completed only if each member still holds the shift that they're giving.
 
 **Of the store's steps:**
-- It completes a trade just when every member's own word has reached it in time. All of that trade's
-  shifts then move together. It never announces an outcome that it hasn't recorded.
+- It completes a trade just when every member has told it, before the deadline, that they've
+  reserved, and it hasn't lost that in a crash. All of that trade's shifts then move together.
+- It never announces an outcome that it hasn't recorded.
 - It records a collision only on a member's refusal, with that member's name and reason.
-- A member's word gives an undecided trade a deadline, which only a crash puts off. Each tick expires
-  just the trades whose deadline has come, and records that deadline and a member who hadn't been
-  counted.
+- A trade's deadline is one hold time after the store first hears of a reservation for it, and only
+  the store's crash puts that off. Each tick expires just the trades whose deadline has come, and
+  records that deadline and a member whom the store was still waiting for.
 - A member who asks about a trade that has ended is told how.
 
 **Of a phone's steps:**
@@ -153,6 +154,8 @@ delayed for any time, and any node may crash or stay down for good.
 - The reason that it gives for a refusal is true at that moment, including the skill, shift, week or
   rival trades that it names. It refuses only in its owner's name, and never a trade that it has
   reserved.
+- Both of those rules rely on the phone finding the offered shift among its owner's, which is only
+  tested. If it missed one, it would wrongly refuse the trade, as if the shift had gone.
 - It answers each request to reserve, unless it has already reserved or heard the outcome. It tells
   the store that it has reserved only when it has, for the very part that the trade names, and each
   reminder covers all of its reservations.
@@ -162,10 +165,10 @@ delayed for any time, and any node may crash or stay down for good.
 **Of the report:** given a hold time, it finds the store and every member that was down for any of
 it, and nobody else. That it's given the right times, and prints the names in order, is only tested.
 
-**Where the proofs stop.** They start from the decoded JSON, and apart from that list they end at
-the nodes' final state. They don't say that anything is ever traded, or that a run ends without a
-panic. No message is forged or corrupted. Saving is simulated: a crash comes between two steps, and
-keeps all that was saved.
+**Where the proofs stop.** They start from the decoded JSON and end at the nodes' final state, so
+all that they cover of the report is who was down. They don't say that anything is ever traded, or
+that a run ends without a panic. They assume that no message is forged or corrupted. Saving is
+simulated: a crash comes between two steps, and keeps all that was saved.
 
 **Only tested,** in generated shops with crashes, lost nodes and messages that outlast the hold time:
 - That a phone which can reach the store does catch up. Each step of that is proved above, but not
@@ -174,12 +177,15 @@ keeps all that was saved.
   including who refused and why, who was silent or down, and why an offer stayed. Shifts' dates and
   times are compared with the ones that were written.
 
-Also only tested are that, given time, circles and chains are found until none is left among the
-phones that are up, that no chain is proposed in the first half of trading, that a withdrawn offer
-is no longer advertised, and that a circle, then the shortest trade and then the best one is
-proposed. So are the simulated network and outages, turning a date into a day of a week, finding a
-day's shifts, looking a zone up by its name, and that a scenario's names, faults and settings, and
-all of its replacements, days and give-aways in their order, are read as they're written.
+**Also only tested:**
+- Given enough time, circles and chains are found until none is left among the phones that are up.
+  The default time may not be enough if several phones are down, or many want the same trade.
+- A phone proposes a circle before a chain, then the shortest trade, and then the best one. It
+  proposes no chain in the first half of trading, and stops advertising a withdrawn offer.
+- A scenario's names, faults and settings are read as they're written, and none of its replacements,
+  days or give-aways is dropped or put out of order.
+- The simulated network and outages, turning a date into a day of a week, finding a day's shifts,
+  and looking a zone up by its name.
 
 ## Size
 With the default times, 200 people with 3,200 shifts take about a second, and 2,000 with 32,000
