@@ -172,3 +172,105 @@ test "an offer is withdrawn even if its trade is left undecided" {
   expect text.contains("ann#1 was undecided")
   expect text.ends_with("  bo keeps tue\n    withdrawn at 7.0s\n")
 }
+
+test "a give-away that only an offline phone knew of is called off" {
+  text = report_for(
+    [shift("mon", 11, "ann")],
+    [
+      person(
+        "ann",
+        `"offers": [{"gives": "mon", "give_away": true, "withdraw_seconds": 500}],`
+          + `"outages": [{"kind": "offline", "from_seconds": 100, "until_seconds": 1500}]`,
+      ),
+      person("bo", `"extra": {"at_most": 1, "accepts": ["mon"]}`),
+    ],
+  )
+  expect text == """
+    Roster
+      2027-01-11  09:00-17:00  mon  ann
+
+    Trades: 0 completed, 1 collided, 0 expired
+      ann#1 collided at 1501.4s: ann had withdrawn the offer of mon
+        ann: gives away mon
+        bo: picks up mon
+
+    Offers that weren't traded
+      ann keeps mon
+        withdrawn at 500.0s
+
+    """
+}
+
+fn store_offline_until(seconds: Int) -> Text {
+  outage = "\{\"kind\": \"offline\", \"from_seconds\": 5, \"until_seconds\": {seconds}}"
+  "{no_delay} \"store_outages\": [{outage}],"
+}
+
+test "a member who didn't propose the trade can call it off too" {
+  text = swap_report(bos: `"withdraw_seconds": 10,`, settings: store_offline_until(400))
+  expect text == """
+    Roster
+      2027-01-11  09:00-17:00  mon  ann
+      2027-01-12  09:00-17:00  tue  bo
+
+    Trades: 0 completed, 1 collided, 0 expired
+      ann#1 collided at 404.1s: bo had withdrawn the offer of tue
+        ann: mon for tue
+        bo: tue for mon
+
+    Offers that weren't traded
+      ann keeps mon
+        bo doesn't offer tue
+      bo keeps tue
+        withdrawn at 10.0s
+
+    """
+}
+
+test "a withdrawal during a crash calls the trade off once the phone is back" {
+  text = report_for(
+    [shift("mon", 11, "ann"), shift("tue", 12, "bo")],
+    [
+      person(
+        "ann",
+        `"offers": [{"gives": "mon", "accepts": ["tue"], "withdraw_seconds": 20}],`
+          + `"outages": [{"kind": "crash", "from_seconds": 7, "until_seconds": 100}]`,
+      ),
+      person("bo", `"offers": [{"gives": "tue", "accepts": ["mon"]}]`),
+    ],
+    store_offline_until(50),
+  )
+  expect text == """
+    Roster
+      2027-01-11  09:00-17:00  mon  ann
+      2027-01-12  09:00-17:00  tue  bo
+
+    Trades: 0 completed, 1 collided, 0 expired
+      ann#1 collided at 101.4s: ann had withdrawn the offer of mon
+        ann: mon for tue
+        bo: tue for mon
+
+    Offers that weren't traded
+      ann keeps mon
+        withdrawn at 20.0s
+      bo keeps tue
+        ann doesn't offer mon
+
+    """
+}
+
+test "a withdrawal that came too late is reported, unless it was after the completion" {
+  slow = `"network": {"min_delay_ms": 1000, "max_delay_ms": 1000},`
+  text = swap_report(`"withdraw_seconds": 7,`, `"withdraw_seconds": 9,`, slow)
+  expect text == """
+    Roster
+      2027-01-11  09:00-17:00  mon  bo   from ann, in ann#1
+      2027-01-12  09:00-17:00  tue  ann  from bo, in ann#1
+
+    Trades: 1 completed, 0 collided, 0 expired
+      ann#1 completed at 8.4s
+        ann: mon for tue; withdrawn too late, at 7.0s
+        bo: tue for mon
+
+    """
+}
