@@ -65,13 +65,23 @@ pub fn Audit.see_arrival(edit self, letter: Letter, now: Duration, phones: [Phon
     :to_store(from, message) if not @is_down(:store, now) => match message {
       :reserved(trade) if not @endings.has(trade) => @hear_word(trade, Word { from, at: now })
       :refused(trade, _) if not @endings.has(trade) => {
-        reasons = @grounds.get((trade, from)) else panic("a member refuses only when they're asked")
+        reasons = @grounds.get((trade, from)) else panic("a member refuses only when they're asked or have withdrawn")
         ways = reasons.map(reason => "collided at {seconds(now)}: {reason}")
         @endings[trade] = Ending { at: now, ways }
       }
       else => {}
     }
     else => {}
+  }
+}
+
+// A phone may ask to call off each trade that it has reserved a withdrawn shift for.
+pub fn Audit.see_phone_tick(edit self, phone: Phone, now: Duration) {
+  for trade in phone.diary.pending() {
+    gives = part_of(trade, phone.owner).gives else continue
+    if withdrawn_by(@shop, gives, now) is none { continue }
+    reason = "p{phone.owner} had withdrawn the offer of s{gives}"
+    @grounds.get_or_insert((trade, phone.owner), []).push_unique(reason)
   }
 }
 
@@ -263,14 +273,14 @@ fn Audit.trade_lines(self, report: Str, phones: [Phone]) -> List<Wordings> {
     .sorted_by(trade => (endings[trade].at, report.find_bytes("\n  {name(trade)} ") else 0))
   for trade in trades {
     lines.push(endings[trade].ways.map(way => "  {name(trade)} {way}"))
-    lines.append(leg_lines(trade).map(line => ["    {line}"]))
+    lines.append(@leg_lines(trade).map(line => ["    {line}"]))
   }
 
   lines
 }
 
 // A chain is followed from the shift that's given away, through whoever takes each one.
-fn leg_lines(trade: Trade) -> List<Text> {
+fn Audit.leg_lines(self, trade: Trade) -> List<Text> {
   var parts = trade.legs.filter(leg => leg.takes is none)
   while parts.last()?.gives is some(passed) {
     parts.append(trade.legs.filter(leg => leg.takes == passed))
@@ -278,11 +288,18 @@ fn leg_lines(trade: Trade) -> List<Text> {
 
   if parts.is_empty() { parts = trade.legs }
   parts.map(leg => match (leg.gives, leg.takes) {
-    (some(gives), some(takes)) => "p{leg.person}: s{gives} for s{takes}"
-    (some(gives), none) => "p{leg.person}: gives away s{gives}"
+    (some(gives), some(takes)) => "p{leg.person}: s{gives} for s{takes}{@late_note(trade, gives)}"
+    (some(gives), none) => "p{leg.person}: gives away s{gives}{@late_note(trade, gives)}"
     (none, some(takes)) => "p{leg.person}: picks up s{takes}"
     (none, none) => panic("every member gives or takes a shift")
   })
+}
+
+// It's owed whenever a shift went although it had been withdrawn by then.
+fn Audit.late_note(self, trade: Trade, gives: ShiftId) -> Text {
+  if @traded_in.get(gives) != trade { return "" }
+  at = withdrawn_by(@shop, gives, @endings[trade].at) else return ""
+  "; withdrawn too late, at {seconds(at)}"
 }
 
 fn Audit.held_by(self, person: PersonId) -> List<ShiftId> {

@@ -74,6 +74,19 @@ pub spec fn Nodes.are_sound(self, letters: [Letter]) -> Bool {
   every letter in letters { @is_sound(letter) }
 }
 
+// Whether none of the letters tells anyone that its sender agrees to give a shift that they've
+// withdrawn. Asking the next member to reserve says that too.
+pub spec fn Nodes.may_send(self, sender: Node, letters: [Letter]) -> Bool {
+  :phone(person) = sender else return true
+  every letter in letters {
+    if letter is :to_store(_, :reserved(trade)) | :to_phone(_, :reserve(trade)) {
+      @phones.get(Int(person)) is some(phone)
+        and trade.leg_of(person) is some(leg)
+        and if leg.gives is some(id) { not phone.diary.withdrawn.has(id) }
+    }
+  }
+}
+
 spec fn Nodes.has_reserved(self, person: PersonId, trade: Trade) -> Bool {
   @phones.get(Int(person)) is some(phone) and phone.diary.is_reserved_for(trade)
 }
@@ -111,6 +124,7 @@ pub fn Nodes.deliver(edit self, letter: Letter, now: Duration) -> List<Letter> {
   proved require @is_sound(letter)
 
   claim @are_sound(result)
+  claim if letter is :to_phone(to, _) { @may_send(:phone(to), result) }
 
   match letter {
     :to_store(from, message) => @deliver_to_store(from, message, now)
@@ -161,7 +175,7 @@ fn Nodes.deliver_to_store(
 fn Nodes.deliver_to_phone(edit self, to: PersonId, message: ToPhone) -> List<Letter> {
   proved require @is_sound(:to_phone(to, message))
 
-  claim @are_sound(result)
+  claim @are_sound(result) and @may_send(:phone(to), result)
 
   letters = @phones[Int(to)].receive(@rota, message)
   spec before = (old @phones)[Int(to)]
@@ -189,13 +203,13 @@ pub fn Nodes.tick_store(edit self, now: Duration) -> List<Letter> {
 }
 
 pub fn Nodes.remind(self, person: PersonId) -> List<Letter> {
-  claim @are_sound(result)
+  claim @are_sound(result) and @may_send(:phone(person), result)
 
   @phones[Int(person)].remind()
 }
 
 pub fn Nodes.propose(edit self, person: PersonId, allows_chains: Bool) -> List<Letter> {
-  claim @are_sound(result)
+  claim @are_sound(result) and @may_send(:phone(person), result)
 
   letters = @phones[Int(person)].propose(@rota, allows_chains)
   spec before = (old @phones)[Int(person)]

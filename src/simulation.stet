@@ -128,7 +128,7 @@ fn recipient(letter: Letter) -> Node {
 // Circles have the first half of the trading time to themselves. Once trading has ended, the phones
 // only see their pending trades through.
 fn Simulation.tick(edit self, node: Node) -> List<Letter> {
-  claim @nodes.are_sound(result)
+  claim @nodes.are_sound(result) and @nodes.may_send(node, result)
 
   :phone(person) = node else return @nodes.tick_store(@now)
   people = @nodes.phones.size
@@ -144,6 +144,9 @@ fn Simulation.tick(edit self, node: Node) -> List<Letter> {
 
 fn Simulation.send(edit self, sender: Node, letters: [Letter]) {
   proved require @nodes.are_sound(letters)
+
+  // Every letter leaves from here, so nobody is ever said to agree to give a withdrawn shift.
+  proved require @nodes.may_send(sender, letters)
 
   for letter in letters {
     for at in @network.arrivals(sender, @now) { @schedule(at, :arrival(letter)) }

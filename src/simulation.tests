@@ -392,7 +392,8 @@ fn audited_report(shop: Scenario) -> Text {
     match next.event {
       :arrival(letter) => audit.see_arrival(letter, next.at, simulation.nodes.phones)
       :tick(:store) => audit.see_store_tick(next.at)
-      :tick(:phone(_)) | :crash(_) | :withdrawal(_) => {}
+      :tick(:phone(person)) => audit.see_phone_tick(simulation.nodes.phones[Int(person)], next.at)
+      :crash(_) | :withdrawal(_) => {}
     }
 
     _ = simulation.step()
@@ -445,6 +446,7 @@ test "the audited reports reach every kind of reason" {
     "could pick up",
     "nobody wants",
     "withdrawn at",
+    "withdrawn too late",
     "hasn't heard",
     "down in that time: the store, p",
     "down in that time: p",
