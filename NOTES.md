@@ -1,10 +1,7 @@
 # Notes
 
 ## Open questions
-- Should withdrawing an offer also try to call off a trade that my phone has already reserved the
-  shift for? For now it doesn't, so that trade can still take the shift after I've withdrawn. The
-  phone can't just back out, as the store may have completed the trade (rules 2 and 5). It could ask
-  the store to call it off, but that needs the network and could come too late.
+None.
 
 ## Rules that must always hold
 1. Every shift has exactly one responsible person.
@@ -21,7 +18,11 @@
    pending trades end and whatever crashes.
 9. A scenario with no `days`, `give_away`, `extra` or `withdraw_seconds` gets the report that it got
    before they existed.
-10. Once I've withdrawn an offer, my phone never agrees to a trade for it, whatever crashes.
+10. Once I've withdrawn an offer, my phone never again tells anyone that I agree to a trade for it,
+    whatever crashes.
+11. Calling a trade off never undoes one that the store has completed, and never leaves my phone and
+    the store disagreeing once they're back in touch.
+12. If a shift goes although I'd withdrawn it by then, the report says so.
 
 ## Other rules
 - A starting roster is taken as given, even if it breaks someone's limits. A trade still never gives
@@ -61,9 +62,12 @@
 - A circle or chain that collided or expired is proposed again, as a new trade, if it's still possible once
   there's fresh news from the member who held it up.
 - A withdrawal comes before anything else that happens at the same moment.
-- My phone agrees to a trade when it reserves the shift, and sees that trade through even if I then
-  withdraw the offer. If it's completed, the report treats the offer as traded, and otherwise as
-  withdrawn. Until my phone hears which, a rival trade is told that the shift is reserved.
+- If I withdraw a shift that's reserved and its trade is still completed, the report treats the offer
+  as traded, and otherwise as withdrawn. Until my phone hears which, a rival trade is told that the
+  shift is reserved.
+- A trade that's past its hold time, but hasn't expired yet, still collides if it's called off.
+- Whether a withdrawal came too late or after the completion goes by the exact times, and not the
+  printed ones.
 - A `withdraw_seconds` of `null` means never, as an `until_seconds` of `null` does.
 - An offline node keeps working, and a crashed one doesn't. Messages to or from either are lost.
 - A phone's crash loses the offers that it had heard of. It keeps its shifts, its reservations, its

@@ -67,11 +67,17 @@ a give-away.
 `withdraw_seconds` is in whole seconds from the start of the run, like an outage's `from_seconds`.
 From that moment the whole offer is off, with its `days` and its give-away, even if the phone is
 offline or crashed. The person's other offers and their `extra` stand. It does nothing if the shift
-has already changed hands, or at or after the end of the run, which includes `settling_seconds`. **A
-trade that the phone has already reserved the shift for can still be completed.** Colleagues only
-find out as offers are passed along, and if they ask for the shift meanwhile, their trade collides:
+has already changed hands, or at or after the end of the run, which includes `settling_seconds`.
+Colleagues only find out as offers are passed along, and if they ask for the shift meanwhile, their
+trade collides. So does a trade that the phone has already reserved the shift for, once the phone
+has asked the store to call it off:
 
     ann#1 collided at 6.4s: bo had withdrawn the offer of tue
+
+**If the store completes that trade first, it stands.** That takes the phone's word from before the
+withdrawal. A member who withdrew at or before the moment of completion has that added to their line:
+
+    ann: mon for tue; withdrawn too late, at 7.0s
 
 A person's name, a shift's id or a skill can't start or end with white space of any kind. Spaces
 inside one are fine, and otherwise they're compared exactly as they're written.
@@ -104,6 +110,8 @@ to 06:00 lasts 420 minutes from 2027-03-27, and 540 from 2027-10-30.
    if a member refuses it, and *expires* if the hold time runs out.
 4. A phone never drops a reservation by itself. It reminds the store until it hears the outcome.
 5. Once an offer is withdrawn, its phone doesn't advertise it, propose with it or reserve its shift.
+   If the shift is already reserved, then in place of each reminder the phone asks the store to call
+   that trade off, which counts as refusing it. The shift stays reserved until it hears the outcome.
 
 In src/, phone, diary, wishes and board are the phone's rules, and store is the store's. The nodes
 module puts them together, and agreement says what it means for them to agree. The network and
@@ -131,9 +139,9 @@ delayed for any time, and any node may crash or stay down for good.
   with no replacement only if it was a give-away. No week has gained minutes and ended up over their
   limit. That holds even if their phone is behind.
 - Once someone has withdrawn an offer, their phone never reserves that shift again, even after a
-  crash. Only a trade that it had already reserved the shift for can still take it, and that may be
-  much later if the phone is offline. That the withdrawal happens at `withdraw_seconds` is only
-  tested.
+  crash. Nor does it tell the store that it has reserved it, or ask a colleague to join a trade for
+  it. Only a trade that it had already reserved the shift for can still take it. That the withdrawal
+  happens at `withdraw_seconds` is only tested.
 - A trade is completed only if each member still holds the shift that they're giving.
 
 **Of the store's steps:**
@@ -152,13 +160,13 @@ delayed for any time, and any node may crash or stay down for good.
   withdrawn nor reserved, it refuses a swap for an accepted one only if the skills, rest or minutes
   could be broken. It refuses a covered pick-up only if they or `at_most` could be.
 - The reason that it gives for a refusal is true at that moment, including the skill, shift, week or
-  rival trades that it names. It refuses only in its owner's name, and never a trade that it has
-  reserved.
+  rival trades that it names. It refuses only in its owner's name, and a trade that it has reserved
+  only if that shift has since been withdrawn.
 - Both of those rules rely on the phone finding the offered shift among its owner's, which is only
   tested. If it missed one, it would wrongly refuse the trade, as if the shift had gone.
 - It answers each request to reserve, unless it has already reserved or heard the outcome. It tells
-  the store that it has reserved only when it has, for the very part that the trade names, and each
-  reminder covers all of its reservations.
+  the store that it has reserved only when it has, for the very part that the trade names. Each
+  reminder covers all of its reservations, and asks to call off just those of withdrawn shifts.
 - Hearing a trade's outcome always ends that reservation, as the outcome says, and nothing else does.
   The phone never reserves for that trade again, even after a crash.
 
@@ -174,8 +182,9 @@ simulated: a crash comes between two steps, and keeps all that was saved.
 - That a phone which can reach the store does catch up. Each step of that is proved above, but not
   that the steps are taken.
 - That the printed report is true. Each line of it is compared with what the run's messages show,
-  including who refused and why, who was silent or down, and why an offer stayed. Shifts' dates and
-  times are compared with the ones that were written.
+  including who refused and why, who was silent or down, who withdrew too late, and why an offer
+  stayed. Shifts' dates and times are compared with the ones that were written.
+- That withdrawing a shift after it has changed hands leaves the whole report as it was.
 
 **Also only tested:**
 - Given enough time, circles and chains are found until none is left among the phones that are up.

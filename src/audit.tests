@@ -65,7 +65,8 @@ pub fn Audit.see_arrival(edit self, letter: Letter, now: Duration, phones: [Phon
     :to_store(from, message) if not @is_down(:store, now) => match message {
       :reserved(trade) if not @endings.has(trade) => @hear_word(trade, Word { from, at: now })
       :refused(trade, _) if not @endings.has(trade) => {
-        reasons = @grounds.get((trade, from)) else panic("a member refuses only when they're asked or have withdrawn")
+        reasons = @grounds.get((trade, from))
+          else panic("a member refuses only when they're asked or have withdrawn")
         ways = reasons.map(reason => "collided at {seconds(now)}: {reason}")
         @endings[trade] = Ending { at: now, ways }
       }

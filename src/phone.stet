@@ -52,13 +52,18 @@ pub type Phone {
 
   claim every trade in @ended { not @diary.is_reserved_for(trade) }
 
-// The store is told that a shift is reserved only if it is, and only in the owner's name. Only a
-// member of such a trade is asked to join it. No letter is an outcome or a refusal.
+// Whether the trade has a reservation, and not of a shift that has since been withdrawn.
+spec fn Phone.agrees_to(self, trade: Trade) -> Bool {
+  @diary.is_reserved_for(trade) and not @has_withdrawn_from(trade)
+}
+
+// The store is told that the owner agrees to a trade only if they do, and only in their name. Only
+// a member of such a trade is asked to join it. No letter is an outcome or a refusal.
 pub spec fn Phone.stands_by(self, letters: [Letter]) -> Bool {
   every letter in letters {
     match letter {
-      :to_store(from, :reserved(trade)) => from == @owner and @diary.is_reserved_for(trade)
-      :to_phone(to, :reserve(trade)) => @diary.is_reserved_for(trade) and trade.has_member(to)
+      :to_store(from, :reserved(trade)) => from == @owner and @agrees_to(trade)
+      :to_phone(to, :reserve(trade)) => @agrees_to(trade) and trade.has_member(to)
       :to_phone(_, :offers(_)) => true
       :to_store(_, :refused(_, _)) | :to_phone(_, :decided(_, _)) => false
     }
@@ -75,6 +80,15 @@ pub spec fn Phone.refuses(self, rota: Rota, trade: Trade, letters: [Letter]) -> 
     and trade.leg_of(@owner) is some(leg)
     and rota.lists(leg.takes)
     and @diary.bears_out(leg.gives, rota.shift_if_any(leg.takes), reason)
+}
+
+// Whether the letter asks, in the owner's name, to call off a trade that has reserved a shift which
+// they've since withdrawn.
+pub spec fn Phone.calls_off(self, letter: Letter) -> Bool {
+  letter is :to_store(from, :refused(trade, :withdrawn))
+    and from == @owner
+    and @diary.is_reserved_for(trade)
+    and @has_withdrawn_from(trade)
 }
 
 // Whether the owner could take their part in the trade.
@@ -112,6 +126,11 @@ spec fn is_answered(
 
 spec fn announces(letters: [Letter], person: PersonId, trade: Trade) -> Bool {
   letters.has(:to_store(person, :reserved(trade)))
+}
+
+// Whether a letter to the store names the trade, which gets its outcome in reply.
+spec fn asks_about(letters: [Letter], trade: Trade) -> Bool {
+  any letter in letters { letter is :to_store(_, message) and message.trade() == trade }
 }
 
 // No limit, offer or shift has changed, and no reservation has been given up. A new one was checked
@@ -212,9 +231,7 @@ fn Phone.join(edit self, rota: Rota, trade: Trade) -> List<Letter> {
 // Tells the store that my shift is reserved, and asks the next member to reserve theirs.
 fn Phone.announce(self, trade: Trade) -> List<Letter> {
   var letters: List<Letter> = [:to_store(@owner, :reserved(trade))]
-  if trade.reserving_order().first_where(member => member > @owner) is some(next) {
-    letters.push(:to_phone(next, :reserve(trade)))
-  }
+  if trade.member_after(@owner) is some(next) { letters.push(:to_phone(next, :reserve(trade))) }
 
   letters
 }
@@ -231,14 +248,27 @@ fn Phone.finish(edit self, trade: Trade, outcome: Outcome) {
   }
 }
 
-// Announces each pending trade again. The store answers with the outcome once there is one.
+// Announces each pending trade again, or asks the store to call it off if its shift has been
+// withdrawn. The store answers either with the outcome once there is one. Until then the shift
+// stays reserved, since the trade may have been completed.
 pub fn Phone.remind(self) -> List<Letter> {
-  claim @stands_by(result)
+  claim every letter in result { @stands_by([letter]) or @calls_off(letter) }
   claim every slot in @diary.slots {
-    if slot.reservation is some(held) { announces(result, @owner, held.trade) }
+    if slot.reservation is some(held) { asks_about(result, held.trade) }
   }
 
-  @diary.pending().flat_map(trade => @announce(trade))
+  @diary.pending().flat_map(trade => @reminder(trade))
+}
+
+fn Phone.reminder(self, trade: Trade) -> List<Letter> {
+  claim asks_about(result, trade)
+
+  if not @has_withdrawn_from(trade) { return @announce(trade) }
+  [:to_store(@owner, :refused(trade, :withdrawn))]
+}
+
+fn Phone.has_withdrawn_from(self, trade: Trade) -> Bool {
+  @diary.has_withdrawn(trade.leg_of(@owner)?.gives)
 }
 
 // Starts a trade for each offered shift that has one, and then for as many extra shifts as it can.

@@ -146,10 +146,16 @@ test "a request for a withdrawn offer is refused, even after a crash" {
     == [:to_store(bo, :refused(swap_with_bo(1), :withdrawn))]
 }
 
-test "a trade that was agreed to before the withdrawal is seen through" {
+test "after a withdrawal, a phone asks to call its trade off until it hears the outcome" {
+  (outcome, held) = each((Outcome.completed, 1), (Outcome.collided(ann, :withdrawn), 0))
   var phone = phone_of(ann, [1])
   _ = phone.receive(three_days(), :reserve(swap_with_bo(1)))
   phone.withdraw(ShiftId(0), 6s)
+  phone.crash()
   expect phone.receive(three_days(), :reserve(swap_with_bo(1))).is_empty()
-  expect phone.remind() == announcement(swap_with_bo(1))
+  expect phone.remind() == [:to_store(ann, :refused(swap_with_bo(1), :withdrawn))]
+  expect phone.diary.pending() == [swap_with_bo(1)]
+
+  _ = phone.receive(three_days(), :decided(swap_with_bo(1), outcome))
+  expect phone.remind().is_empty() and phone.diary.slots[0].shift?.id == ShiftId(held)
 }

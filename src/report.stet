@@ -101,7 +101,17 @@ fn Report.trades(self) -> Text {
 }
 
 fn Report.legs(self, trade: Trade) -> Text {
-  trade.printing_order().map(leg => "    {@person(leg.person)}: {@part(leg)}\n").join("")
+  trade.printing_order()
+    .map(leg => "    {@person(leg.person)}: {@part(leg)}{@late_withdrawal(trade, leg)}\n")
+    .join("")
+}
+
+// A note for a member whose shift went although they'd withdrawn it by then.
+fn Report.late_withdrawal(self, trade: Trade, leg: Leg) -> Text {
+  decision = @run.store.decisions.get(trade) else return ""
+  at = @run.phones[Int(leg.person)].diary.withdrawn.get(leg.gives else return "") else return ""
+  if decision.outcome is not :completed or at > decision.at { return "" }
+  "; withdrawn too late, at {seconds(at)}"
 }
 
 fn Report.part(self, leg: Leg) -> Text {
@@ -215,7 +225,7 @@ fn Report.offers_left(self) -> Text {
   if lines.is_empty() { "" } else { "Offers that weren't traded\n" + lines }
 }
 
-// A withdrawal has done nothing if the shift went in a trade that was agreed to before it.
+// An offer whose shift went all the same counts as traded, and not as withdrawn.
 fn Report.withdrawn_at(self, shift: ShiftId) -> Duration? {
   if @traded_in.has(shift) { return none }
   @run.phones[Int(@scenario.rota.holder(shift))].diary.withdrawn.get(shift)

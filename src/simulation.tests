@@ -247,18 +247,31 @@ test "a withdrawal counts from its very moment, and no sooner" (seed: u32) {
   }
 }
 
-test "withdrawing each shift as it changes hands leaves the report as it was" (seed: u32) {
-  shop = with_chains(harsh_shop(seed))
-  nodes = run(shop)
-  var withdrawing = copy shop
-  for trade, decision in nodes.store.decisions {
+// The same shop, where each shift that's traded is withdrawn this long after it changes hands.
+fn withdrawing_traded(take shop: Scenario, delay: Duration) -> Scenario {
+  for trade, decision in run(shop).store.decisions {
     if decision.outcome is not :completed { continue }
     for shift in trade.legs.filter_map(leg => leg.gives) {
-      withdrawing.withdrawals.push(Withdrawal { shift, at: decision.at })
+      shop.withdrawals.push(Withdrawal { shift, at: decision.at + delay })
     }
   }
 
-  expect report.render(withdrawing, run(withdrawing)) == report.render(shop, nodes)
+  shop
+}
+
+test "withdrawing each shift just after it changes hands leaves the report as it was" (seed: u32) {
+  shop = with_chains(harsh_shop(seed))
+  withdrawing = withdrawing_traded(shop, 1ms)
+  expect report.render(withdrawing, run(withdrawing)) == report.render(shop, run(shop))
+}
+
+test "withdrawing each shift as it changes hands only adds a note to its line" (seed: u32) {
+  shop = with_chains(harsh_shop(seed))
+  withdrawing = withdrawing_traded(shop, 0s)
+  text = audited_report(withdrawing)
+  cut = text.lines().map(line => line.cut_text("; withdrawn too late, at "))
+  expect cut.count(parts => parts.1 is not none) == withdrawing.withdrawals.size
+  expect cut.map(parts => parts.0) == report.render(shop, run(shop)).lines()
 }
 
 test "offers that are withdrawn at the start lead to the trades that no offer would" (seed: u32) {

@@ -46,6 +46,11 @@ pub fn Trade.reserving_order(self) -> List<PersonId> {
   @legs.map(leg => leg.person).sorted()
 }
 
+// Who the person asks to reserve, once they have.
+pub fn Trade.member_after(self, person: PersonId) -> PersonId? {
+  @reserving_order().first_where(member => member > person)
+}
+
 // Why a person can't take their part in a trade. `pending` names their other trades that are in the
 // way, if the shifts that they already hold aren't reason enough.
 pub type Refusal =

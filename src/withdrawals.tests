@@ -159,11 +159,12 @@ test "a withdrawal counts until the end of the settling time, and not at it" {
     """
 }
 
-test "a trade that was agreed to before the withdrawal can still be completed" {
+test "a trade that was agreed to is called off if the store hasn't completed it" {
   late_store =
     no_delay + `"store_outages": [{"kind": "crash", "from_seconds": 0, "until_seconds": 50}],`
   text = swap_report(`"withdraw_seconds": 7,`, `"withdraw_seconds": 7,`, late_store)
-  expect text.contains("ann#1 completed at 5") and text == swap_report(settings: late_store)
+  expect text.contains("ann#1 collided at 51.4s: ann had withdrawn the offer of mon")
+  expect swap_report(settings: late_store).contains("ann#1 completed at 5")
 }
 
 test "an offer is withdrawn even if its trade is left undecided" {

@@ -82,7 +82,7 @@ def completed_parts(report):
         if not line.startswith("    "):
             is_completed = line.split()[1] == "completed"
         elif is_completed:
-            parts.add(line.strip())
+            parts.add(line.strip().split("; withdrawn too late")[0])
     return parts
 
 
