@@ -252,6 +252,52 @@ test "an unknown time zone is refused, and so is a name for the machine's own" w
   })
 }
 
+// bo works until 22:00 before London's clocks go forward, and would pick up 09:00 the next day.
+fn spring_pick_up(zone: Str) -> CommandResult {
+  source = """
+    \{"time_zone": "{zone}", "network": \{"min_delay_ms": 0, "max_delay_ms": 0},
+     "shifts": [
+      \{"id": "sat", "date": "2027-03-27", "from": "14:00", "to": "22:00", "holder": "bo"},
+      \{"id": "sun", "date": "2027-03-28", "from": "09:00", "to": "17:00", "holder": "ann"}],
+     "people": [
+      \{"name": "ann", "rest_minutes": 660, "weekly_minutes": 2400,
+       "offers": [\{"gives": "sun", "give_away": true}]},
+      \{"name": "bo", "rest_minutes": 660, "weekly_minutes": 2400,
+       "extra": \{"at_most": 1, "accepts": ["sun"]}}]}
+    """
+  run_command("-", input: source)
+}
+
+fn refused_as_no_place(zone: Str) -> CommandResult {
+  refused(
+    "the time zone {zone} doesn't say where the shop is, so give a name such as Europe/London"
+  )
+}
+
+test "GMT is refused, since a London shop that wrote it could lose an hour of rest" with scenarios {
+  with_tool(() => {
+    expect spring_pick_up("GMT") == refused_as_no_place("GMT")
+    expect spring_pick_up("Europe/London").stdout.contains("bo would have too little rest")
+  })
+}
+
+test "UTC is accepted, and its clocks don't change" with scenarios {
+  expected = """
+    Roster
+      2027-03-27  14:00-22:00  sat  bo
+      2027-03-28  09:00-17:00  sun  bo  from ann, in ann#1
+
+    Trades: 1 completed, 0 collided, 0 expired
+      ann#1 completed at 451.4s
+        ann: gives away sun
+        bo: picks up sun
+
+    """
+  with_tool(() => {
+    expect spring_pick_up("UTC") == CommandResult { stdout: expected }
+  })
+}
+
 test "the hour that the clocks skip isn't rest" with scenarios {
   expected = """
     Roster
