@@ -196,3 +196,19 @@ test "spaces inside a name are kept, and tell names apart" {
   scenario = parse(sample.replace(`"ann"`, `"b o"`).replace(`"bo"`, `"b  o"`))
   expect scenario.people == ["b o", "b  o"]
 }
+
+fn is_accepted_zone(name: Str) -> Bool {
+  _ = parse("\{\"shifts\": [], \"people\": [], \"time_zone\": \"{name}\"}") catch _ { return false }
+  true
+}
+
+// A name such as EST or CET is used in places whose clocks change on different days, or not at all.
+test "a zone is accepted just if it's a place, or plainly a clock that never changes" {
+  year_one = time.Date { year: 1, month: 1, day: 1 }.start_of_day()
+  for name in tzdata.names() {
+    expect is_accepted_zone(name) == (name == "UTC" or name.contains("/"))
+    if not is_accepted_zone(name) { continue }
+    rules = tzdata.load(name) else panic("the zone is listed")
+    expect (rules.next_change(year_one) is none) == (name == "UTC" or name.starts_with("Etc/"))
+  }
+}
