@@ -17,7 +17,7 @@ None.
 8. I never pick up more than `at_most` extra shifts, or one that my `extra` doesn't cover, however my
    pending trades end and whatever crashes.
 9. A scenario with no `days`, `give_away`, `extra` or `withdraw_seconds` gets the report that it got
-   before they existed.
+   before they existed, unless its zone's name is now refused.
 10. Once I've withdrawn an offer, my phone never again tells anyone that I agree to a trade for it,
     whatever crashes.
 11. Calling a trade off never undoes one that the store has completed, and never leaves my phone and

@@ -91,7 +91,10 @@ Dates and times are written and printed as the shop's clock shows them, and week
 to 06:00 lasts 420 minutes from 2027-03-27, and 540 from 2027-10-30.
 - A time that the clock shows twice means the first of the two.
 - A scenario is refused if its zone is unknown, or a shift starts or ends at a time that's skipped.
-- Without `time_zone`, the clocks never change, so a shop whose clocks do change needs to give it.
+- A zone's name has to have a slash, unless it's `UTC`. One such as `GMT` or `EST` is refused, since
+  nobody can tell which place it means.
+- The clocks of `UTC` and the `Etc/` zones never change, and nor do they without `time_zone`. So a
+  shop whose clocks do change needs to give its place, such as `Europe/London`.
 - The machine's own zone never matters. The zones are built into the program, so if a country
   changes its rules, it has to be rebuilt with a newer Stet.
 
@@ -194,7 +197,7 @@ simulated: a crash comes between two steps, and keeps all that was saved.
 - A scenario's names, faults and settings are read as they're written, and none of its replacements,
   days or give-aways is dropped or put out of order.
 - The simulated network and outages, turning a date into a day of a week, finding a day's shifts,
-  and looking a zone up by its name.
+  and looking a zone up by its name, or refusing that name.
 
 ## Size
 With the default times, 200 people with 3,200 shifts take about a second, and 2,000 with 32,000

@@ -246,9 +246,14 @@ const spring_weekend: List<Text> = [
 ]
 
 test "an unknown time zone is refused, and so is a name for the machine's own" with scenarios {
-  zone = each("Europe/Londres", "europe/london", "", "localtime", "/etc/localtime")
   with_tool(() => {
-    expect swap_in(zone, spring_weekend) == refused("there's no time zone called {zone}")
+    for zone in ["Europe/Londres", "europe/london", "/etc/localtime"] {
+      expect swap_in(zone, spring_weekend) == refused("there's no time zone called {zone}")
+    }
+
+    for zone in ["", "localtime", "utc"] {
+      expect swap_in(zone, spring_weekend) == refused_as_no_place(zone)
+    }
   })
 }
 

@@ -318,6 +318,11 @@ fn clock_in(time_zone: Text?) -> ShopClock {
   claim if succeeds { (result.zone is none) == (time_zone is none) }
 
   name = time_zone else return ShopClock { zone: none }
+  if name != "UTC" and not name.contains("/") {
+    advice = "give a name such as Europe/London"
+    fail Invalid { message: "the time zone {name} doesn't say where the shop is, so {advice}" }
+  }
+
   zone = tzdata.load(name) else fail Invalid { message: "there's no time zone called {name}" }
   ShopClock { zone }
 }
