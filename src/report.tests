@@ -1,6 +1,7 @@
 import time
 import ./audit { Audit }
 import ./network { Outage, OutageKind }
+import ./runs { person, report_for, shift }
 import ./samples { trade_of }
 import ./shops { stormy_shop }
 import ./simulation
@@ -106,6 +107,39 @@ test "an expiry lists just those who were down, by the exact times" (
   expect Report.new(shop, run).ending(trade, :expired(PersonId(1), 80s), 85s)
     == "expired at 85.0s: the store didn't hear from bo between 20.0s and 80.0s"
       + Audit.new(shop).down_note(trade, 20s, 80s)
+}
+
+// The hold runs from 8.05s to 68.05s.
+test "a hold of 60 seconds is printed as 60 seconds" {
+  text = report_for(
+    [shift("mon", 11, "ann"), shift("tue", 12, "bo")],
+    [
+      person("ann", `"offers": [{"gives": "mon", "accepts": ["tue"]}]`),
+      person(
+        "bo",
+        `"offers": [{"gives": "tue", "accepts": ["mon"]}],`
+          + `"outages": [{"kind": "offline", "from_seconds": 6, "until_seconds": 100}]`,
+      ),
+    ],
+    `"trading_seconds": 60, "network": {"min_delay_ms": 1692, "max_delay_ms": 1692},`,
+  )
+  expect text == """
+    Roster
+      2027-01-11  09:00-17:00  mon  ann
+      2027-01-12  09:00-17:00  tue  bo
+
+    Trades: 0 completed, 0 collided, 1 expired
+      ann#1 expired at 70.0s: the store didn't hear from bo between 8.1s and 68.1s; down in that time: bo
+        ann: mon for tue
+        bo: tue for mon
+
+    Offers that weren't traded
+      ann keeps mon
+        tue would fit, but no circle with it was completed
+      bo keeps tue
+        mon would fit, but no circle with it was completed
+
+    """
 }
 
 test "a replacement that its holder doesn't offer is pointed out" {
