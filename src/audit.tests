@@ -29,7 +29,12 @@ pub type Audit {
 pub fn Audit.new(shop: Scenario) -> Audit { Audit { shop } }
 
 fn name(trade: Trade) -> Text { "p{trade.id.proposer}#{trade.id.serial}" }
-fn seconds(at: Duration) -> Text { "{at.float_seconds().to_fixed(1)}s" }
+
+// It's rounded as on paper: up if the next digit is 5 or more.
+fn seconds(at: Duration) -> Text {
+  rounded = at.ms() - at.ms() % 100 + if at.ms() / 10 % 10 >= 5 { 100 } else { 0 }
+  "{rounded / 1000}.{rounded / 100 % 10}s"
+}
 
 fn part_of(trade: Trade, person: PersonId) -> Leg {
   trade.legs.first_where(leg => leg.person == person) else panic("only members take part")

@@ -109,6 +109,15 @@ test "an expiry lists just those who were down, by the exact times" (
       + Audit.new(shop).down_note(trade, 20s, 80s)
 }
 
+test "a time is printed to the nearest tenth of a second, and a half rounds up" (whole: u32) {
+  for ms in 0..1000 {
+    exact = Int(whole) * 1000 + ms
+    (digits, some(tenth)) = seconds(exact * 1ms).cut('.') else panic("a time has a point")
+    printed = "{digits}{tenth.trim_suffix("s")}00".to_int() else panic("a time is a number")
+    expect exact - 50 < printed <= exact + 50
+  }
+}
+
 // The hold runs from 8.05s to 68.05s.
 test "a hold of 60 seconds is printed as 60 seconds" {
   text = report_for(
