@@ -17,7 +17,7 @@ None.
 8. I never pick up more than `at_most` extra shifts, or one that my `extra` doesn't cover, however my
    pending trades end and whatever crashes.
 9. A scenario with no `days`, `give_away`, `extra` or `withdraw_seconds` gets the report that it got
-   before they existed, unless its zone's name is now refused.
+   before they existed, unless its zone's name is now refused, or half a tenth was rounded down.
 10. Once I've withdrawn an offer, my phone never again tells anyone that I agree to a trade for it,
     whatever crashes.
 11. Calling a trade off never undoes one that the store has completed, and never leaves my phone and
@@ -61,6 +61,7 @@ None.
   first choice is promised.
 - A circle or chain that collided or expired is proposed again, as a new trade, if it's still possible once
   there's fresh news from the member who held it up.
+- Times in a run are printed to the nearest tenth of a second, and exactly half a tenth rounds up.
 - A withdrawal comes before anything else that happens at the same moment.
 - If I withdraw a shift that's reserved and its trade is still completed, the report treats the offer
   as traded, and otherwise as withdrawn. Until my phone hears which, a rival trade is told that the

@@ -122,7 +122,11 @@ fn Report.part(self, leg: Leg) -> Text {
 
 fn Report.shift_or_nothing(self, id: ShiftId?) -> Str { @shift(id else return "nothing") }
 
-fn seconds(at: Duration) -> Text { "{at.float_seconds().to_fixed(1)}s" }
+// Half a tenth rounds up, which a float couldn't be trusted to do.
+fn seconds(at: Duration) -> Text {
+  tenths = (at.ms() + 50) / 100
+  "{tenths / 10}.{tenths % 10}s"
+}
 
 fn Report.ending(self, trade: Trade, outcome: Outcome, at: Duration) -> Text {
   when = seconds(at)
