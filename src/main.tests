@@ -421,6 +421,22 @@ test "an empty shop has an empty roster" with scenarios {
   })
 }
 
+test "the help goes to standard output" with scenarios {
+  expected = """
+    usage: shift-swaps [options] SCENARIO
+    Simulates staff phones that trade shifts in circles and chains, and prints the new roster.
+      SCENARIO  the scenario, as JSON, or - for standard input
+      --seed N  use this seed in place of the scenario's
+      -h, --help
+
+    """
+  with_tool(() => {
+    for option in ["--help", "-h"] {
+      expect run_command(option) == CommandResult { stdout: expected }
+    }
+  })
+}
+
 test "bad input exits with 2" with scenarios {
   with_tool(() => {
     expect run_command("x")

@@ -26,10 +26,12 @@ grep -qF '1 completed' no_zone
 sed 's|^{|{"time_zone": "Europe/London", |' night.json | TZ=UTC "$PROGRAM" - > london
 grep -qF 'tue would put ann over 480 minutes' london
 
-code=0
-"$PROGRAM" shop.json > /dev/full 2> errors || code=$?
-test "$code" = 3
-grep -qF 'the output is incomplete' errors
+for argument in shop.json --help; do
+  code=0
+  "$PROGRAM" "$argument" > /dev/full 2> errors || code=$?
+  test "$code" = 3
+  grep -qF 'the output is incomplete' errors
+done
 
 # The program gets its input only once the reader of its output has gone.
 mkfifo input output
