@@ -15,6 +15,12 @@ data Options {
 Options is cli.Cli { file as "SCENARIO" }
 
 fn main() -> u8 {
+  // Lost output exits with 3. Only write_stdout says when it's lost, so nothing else may print.
+  claim if io.write_stdout failed { result == 3 }
+  claim never uses Stdout except [io.write_stdout, cli.read, cli.report]
+  claim before cli.read<Options>(prints_help: prints) { not prints }
+  claim before cli.report(problem) { problem.reason is not :help }
+
   options = cli.read<Options>("shift-swaps") catch e { return cli.report(e) }
   source = io.reader_or_stdin(options.file.path()).read_all() catch e {
     return io.report(2, "shift-swaps: {e}")
