@@ -176,9 +176,11 @@ delayed for any time, and any node may crash or stay down for good.
 **Of the report:** given a hold time, it finds the store and every member that was down for any of
 it, and nobody else. That it's given the right times, and prints the names in order, is only tested.
 
-**Where the proofs stop.** They start from the decoded JSON and end at the nodes' final state, so
-all that they cover of the report is who was down. They don't say that anything is ever traded, or
-that a run ends without a panic. They assume that no message is forged or corrupted. Saving is
+**Of the command:** if the report or the help can't be written, it exits with 3.
+
+**Where the other proofs stop.** They start from the decoded JSON and end at the nodes' final state,
+so all that they cover of the report is who was down. They don't say that anything is ever traded,
+or that a run ends without a panic. They assume that no message is forged or corrupted. Saving is
 simulated: a crash comes between two steps, and keeps all that was saved.
 
 **Only tested,** in generated shops with crashes, lost nodes and messages that outlast the hold time:

@@ -21,7 +21,11 @@ fn main() -> u8 {
   claim before cli.read<Options>(prints_help: prints) { not prints }
   claim before cli.report(problem) { problem.reason is not :help }
 
-  options = cli.read<Options>("shift-swaps") catch e { return cli.report(e) }
+  options = cli.read<Options>("shift-swaps", prints_help: false) catch e {
+    if e.reason is not :help { return cli.report(e) }
+    return print(e.help.map(line => "{line}\n").join(""))
+  }
+
   source = io.reader_or_stdin(options.file.path()).read_all() catch e {
     return io.report(2, "shift-swaps: {e}")
   }
@@ -31,7 +35,11 @@ fn main() -> u8 {
   }
 
   if options.seed is some(seed) { shop.seed = seed }
-  text = report.render(shop, simulation.run(shop))
+  print(report.render(shop, simulation.run(shop)))
+}
+
+// Returns the exit code.
+fn print(text: Str) -> u8 {
   io.write_stdout(text) catch e {
     return io.report(3, "shift-swaps: the output is incomplete: {e}")
   }
