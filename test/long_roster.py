@@ -47,5 +47,29 @@ def test_give_aways(numbers, counts):
     assert f"\nTrades: {counts}\n" in run(shop)
 
 
+def test_offers_that_stay(numbers, everyones, offered):
+    """Nobody has the skill for the offered shifts, so the phones look until trading ends."""
+    shop = make_shop(**everyones)
+    for shift in offer(shop, numbers, **offered):
+        shift["skills"] = ["keys"]
+    report = run(shop)
+    assert "\nTrades: 0 completed, 0 collided, 0 expired\n" in report
+    assert report.count(" keeps ") == len(numbers)
+
+
+def test_no_two_shifts_alike():
+    shop, plain = make_shop(extra=ANY_DAY), make_shop()
+    for shift in shop["shifts"] + plain["shifts"]:
+        number = int(shift["holder"][1:])
+        shift.update({"from": f"09:{number % 60:02}", "to": f"17:{number // 60:02}"})
+    assert run(shop) == run(plain)
+
+
 test_no_offers()
+test_no_two_shifts_alike()
 test_give_aways(range(10), "10 completed, 22 collided, 0 expired")
+
+# Those who are listed first propose, so here they all compete, and their diaries keep changing.
+test_give_aways(range(190, 200), "10 completed, 1279 collided, 0 expired")
+test_offers_that_stay(range(10, 200, 20), {"extra": ANY_DAY}, {"give_away": True})
+test_offers_that_stay(range(200), {}, {"days": DAYS})
