@@ -195,7 +195,8 @@ simulated: a crash comes between two steps, and keeps all that was saved.
 - Given enough time, circles and chains are found until none is left among the phones that are up.
   The default time may not be enough if several phones are down, or many want the same trade.
 - A phone proposes a circle before a chain, then the shortest trade, and then the best one. It
-  proposes no chain in the first half of trading, and stops advertising a withdrawn offer.
+  proposes no chain in the first half of trading. It advertises just what its owner could take at
+  that moment, and so no withdrawn offer.
 - A scenario's names, faults and settings are read as they're written, and none of its replacements,
   days or give-aways is dropped or put out of order.
 - The simulated network and outages, turning a date into a day of a week, finding a day's shifts,
@@ -211,6 +212,11 @@ Saturdays for any of a quarter's weekday shifts take 12 seconds.
 A day is as long a list as it has shifts. Where offers accept three days each, half are give-aways
 and 30% of people would pick up shifts on five days, 200 people take two seconds, and 1,000 take a
 minute and 700 MB.
+
+A phone checks its owner's lists again only when their shifts, reservations or withdrawals change.
+200 people who'd each pick up shifts on any day of 26 weeks take two seconds and 140 MB. If most of
+them compete for ten give-aways, they take five seconds and 500 MB, or 20 seconds if no two shifts
+on a day have the same times.
 
 Every 5-second tick is simulated, even when there's nothing left to do, so a run's time also grows
 with `trading_seconds` and `settling_seconds`.

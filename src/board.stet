@@ -19,17 +19,17 @@ pub data Offers { by_shift: Map<ShiftId, Choices> = Map(), extra: Choices = Choi
 pub data Stop { person: PersonId, gives: ShiftId? }
 
 // Only its author raises a notice's version.
-data Notice { version: Int, offers: Offers }
+data Notice { version: Int, offers: Frozen<Offers> }
 
 // It has a notice for each person.
-pub type Board { notices: List<Frozen<Notice>> }
+pub type Board { notices: List<Notice> }
 
 pub fn Board.new(people: Size) -> Board {
-  Board { notices: List.filled(people, Frozen.of(Notice { version: 0, offers: Offers {} })) }
+  Board { notices: List.filled(people, Notice { version: 0, offers: Frozen.of(Offers {}) }) }
 }
 
-pub fn Board.post(edit self, person: PersonId, version: Int, take offers: Offers) {
-  @notices[Int(person)] = Frozen.of(Notice { version, offers })
+pub fn Board.post(edit self, person: PersonId, version: Int, take offers: Frozen<Offers>) {
+  @notices[Int(person)] = Notice { version, offers }
 }
 
 pub fn Board.merge(edit self, other: Board) {
@@ -40,7 +40,7 @@ pub fn Board.merge(edit self, other: Board) {
 
 // Ignores a person's offers until a newer notice of theirs arrives.
 pub fn Board.set_aside(edit self, person: PersonId) {
-  @post(person, @notices[Int(person)].version, Offers {})
+  @post(person, @notices[Int(person)].version, Frozen.of(Offers {}))
 }
 
 pub fn Board.is_offered(self, rota: Rota, shift: ShiftId) -> Bool {

@@ -43,7 +43,7 @@ fn Market.board(self, version: Int) -> Board {
       if holder == person { offers.by_shift[ShiftId(id)] = @wanted(@giving(id)) }
     }
 
-    board.post(PersonId(person), version, offers)
+    board.post(PersonId(person), version, Frozen.of(offers))
   }
 
   board

@@ -1,5 +1,5 @@
 // One person's shifts and reservations, and the check that lets them into a trade.
-import ./rota { Shift, ShiftId, Week, are_apart }
+import ./rota { Rota, Shift, ShiftId, Week, are_apart }
 import ./trade { Refusal, Trade, TradeId }
 import ./wishes { Extra, Wishes }
 
@@ -162,9 +162,13 @@ pub proof fn any_mix_is_harmless(diary: Diary, after: [Slot]) {
 
 // Whether the shift in slot `at` can be swapped for `takes`, whatever the other trades do.
 spec fn Diary.fits(self, at: Int, takes: Shift?) -> Bool {
+  @slots[at].accepts.allows(takes) and @has_room(at, takes)
+}
+
+// The same, whether or not `takes` is accepted. Its id plays no part in this.
+spec fn Diary.has_room(self, at: Int, takes: Shift?) -> Bool {
   slot = @slots[at]
   slot.reservation is none
-    and slot.accepts.allows(takes)
     and not @has_withdrawn(slot.shift?.id)
     and is_qualified(@limits, takes)
     and every j, other in @slots { j == at or leaves_rest(@limits, takes, other) }
@@ -338,6 +342,31 @@ pub fn Diary.refusal(self, gives: ShiftId?, takes: read Shift?) -> Refusal? {
   @rest_refusal(at, shift)
     else @minutes_refusal(slot, shift, shift.week)
     else @minutes_refusal(slot, shift, shift.week + 1)
+}
+
+// Those of `wanted` that the person could take for `gives` just now, in the same order. Many shifts
+// have the same times and skills, so each such pattern is checked once.
+pub fn Diary.fitting(self, rota: Rota, gives: ShiftId?, wanted: [ShiftId]) -> Set<ShiftId> {
+  claim every id in result {
+    if rota.shifts.get(Int(id)) is some(takes) { @refusal(gives, takes) is none }
+  }
+
+  at = @position(gives) else return Set()
+  var fitting = Set<ShiftId>(), answers = Map<Shift, Bool>()
+  for id in wanted {
+    invariant every checked, is_fit in answers { is_fit == @has_room(at, checked) }
+    invariant every found in fitting {
+      rota.shifts.get(Int(found)) is some(shift) and @fits(at, shift)
+    }
+
+    takes = rota.shift(id)
+    if not @slots[at].accepts.covers(takes) { continue }
+    pattern = Shift { ..takes, id: ShiftId(0) }
+    prove @has_room(at, pattern) == @has_room(at, takes)
+    if answers.get_or_insert_by(pattern, () => @refusal(gives, takes) is none) { fitting.add(id) }
+  }
+
+  fitting
 }
 
 fn Diary.rest_refusal(self, at: Size, takes: Shift) -> Refusal? {

@@ -1,3 +1,4 @@
+import ./rota { PersonId }
 import ./samples { shift, trade_of }
 
 // Its owner accepts any of the shifts 10 to 13 for each of theirs, and needs 11 hours of rest.
@@ -80,6 +81,14 @@ test "someone who starts over their limit may trade, but not for more" {
   diary = two_days(10)
   expect diary.refusal(ShiftId(0), shift(10, 33, 41)) is none
   expect diary.refusal(ShiftId(0), shift(10, 33, 42)) == :too_many_minutes(0, [])
+}
+
+test "shifts at the same time are told apart by their skills, and by whether they're accepted" {
+  shifts = List.filled_by(15, id => shift(id, 57, 65, if id == 11 { ["keys"] } else { [] }))
+  rota = Rota.new(shifts, List.filled(15, PersonId(1)))
+  (wanted, fitting) = each(([13, 11, 14, 10], [13, 10]), ([14, 11, 10, 12], [10, 12]))
+  expect two_days(40).fitting(rota, ShiftId(0), wanted.map(id => ShiftId(id))).map(id => Int(id))
+    == fitting
 }
 
 // The same days, where Monday may also be given away.

@@ -5,9 +5,11 @@ import ./diary { Diary, honors_withdrawals, is_harmless, slot_at }
 import ./messages { Letter, ToPhone }
 import ./rota { PersonId, Rota, ShiftId }
 import ./trade { Circle, Outcome, Trade, TradeId }
-import ./wishes { Wishes }
 
-// A crash loses `board`. The rest is saved.
+// All that the owner could take, and the diary that it was worked out from.
+data Advert { diary: Diary, offers: Frozen<Offers> }
+
+// A crash loses `board` and `advert`. The rest is saved.
 pub type Phone {
   pub readonly owner: PersonId,
   pub readonly diary: Diary,
@@ -15,6 +17,7 @@ pub type Phone {
   proposals: Int = 0,
   notices: Int = 0,
   board: Board,
+  advert: Advert? = none,
   pub readonly ended: Set<Trade> = Set(),
 }
   // The swap that the diary checked is the one that the store would carry out.
@@ -176,6 +179,7 @@ pub fn Phone.crash(edit self) {
   claim @diary == old @diary
 
   @board = Board.new(@people)
+  @advert = none
 }
 
 pub fn Phone.withdraw(edit self, shift: ShiftId, now: Duration) {
@@ -275,38 +279,42 @@ fn Phone.has_withdrawn_from(self, trade: Trade) -> Bool {
 pub fn Phone.propose(edit self, rota: Rota, allows_chains: Bool) -> List<Letter> {
   claim @stands_by(result) and keeps_promises(rota, old @diary, @diary)
 
+  offers = @current_offers(rota)
   pickers = if allows_chains { @board.pickers(@owner) } else { [] }
   var letters = List<Letter>()
   for at in 0..@diary.slots.size {
     // Each new trade leaves the earlier ones reserved, so their letters stay true.
     invariant @stands_by(letters) and keeps_promises(rota, old @diary, @diary)
 
-    slot = @diary.slots[at]
-    gives = slot.offered() else continue
-    legs = @find_trade(rota, gives, slot.accepts, pickers) else continue
+    gives = @diary.slots[at].offered() else continue
+    choices = offers.by_shift.get(gives) else continue
+    legs = @find_trade(rota, gives, choices, pickers) else continue
     letters.append(@start(rota, legs))
   }
 
   while allows_chains {
     invariant @stands_by(letters) and keeps_promises(rota, old @diary, @diary)
 
-    legs = @find_trade(rota, none, @diary.limits.extra.accepts, pickers) else break
+    legs = @find_trade(rota, none, offers.extra, pickers) else break
     letters.append(@start(rota, legs))
   }
 
   letters
 }
 
+// `choices` are checked again, since a trade that was started in this step may rule some out.
 fn Phone.find_trade(
   self,
   rota: Rota,
   gives: ShiftId?,
-  wishes: Wishes,
+  choices: Choices,
   pickers: [PersonId],
 ) -> Circle? {
   claim if result is some(legs) { @may_start(rota, legs) }
 
-  accepts = @could_take(rota, gives, wishes, only_offered: true)
+  if not @diary.is_free(gives) { return none }
+  offered = choices.shifts.filter(id => @board.is_offered(rota, id))
+  accepts = @could_take(rota, gives, offered.keys())
   @board.find_trade(rota, Stop { person: @owner, gives }, accepts, pickers)
 }
 
@@ -323,37 +331,42 @@ fn Phone.start(edit self, rota: Rota, legs: Circle) -> List<Letter> {
 pub fn Phone.share_offers(edit self, rota: Rota, colleague: PersonId) -> Letter {
   claim @diary == old @diary and result is :to_phone(_, :offers(_))
 
-  var offers = Offers { extra: @could_take(rota, none, @diary.limits.extra.accepts) }
-  for slot in @diary.slots {
-    gives = slot.offered() else continue
-    choices = @could_take(rota, gives, slot.accepts)
-    if not choices.is_empty() { offers.by_shift[gives] = choices }
-  }
-
+  offers = @current_offers(rota)
   @notices += 1
   @board.post(@owner, @notices, offers)
   :to_phone(colleague, :offers(@board))
 }
 
-// The wishes that fit just now. Nobody else learns why the others don't. `only_offered` saves
-// checking the shifts that I haven't heard are on offer.
-fn Phone.could_take(
-  self,
-  rota: Rota,
-  gives: ShiftId?,
-  wishes: Wishes,
-  only_offered: Bool = false,
-) -> Choices {
+// A list of days can cover the whole roster, so it's only checked again once the diary has changed.
+fn Phone.current_offers(edit self, rota: Rota) -> Frozen<Offers> {
+  if @advert is some(advert) and advert.diary == @diary { return advert.offers }
+  var offers = Offers {}
+  if @diary.is_free(none) {
+    offers.extra = @could_take(rota, none, @diary.limits.extra.accepts.ranked(rota, @owner))
+  }
+
+  for slot in @diary.slots {
+    gives = slot.offered() else continue
+    if not @diary.is_free(gives) { continue }
+    choices = @could_take(rota, gives, slot.accepts.ranked(rota, @owner))
+    if not choices.is_empty() { offers.by_shift[gives] = choices }
+  }
+
+  shared = Frozen.of(offers)
+  @advert = Advert { diary: @diary, offers: shared }
+  shared
+}
+
+// Those of `wanted` that fit just now. Nobody else learns why the others don't.
+fn Phone.could_take(self, rota: Rota, gives: ShiftId?, wanted: [ShiftId]) -> Choices {
   claim every id in result.shifts {
     if rota.shifts.get(Int(id)) is some(takes) { @diary.refusal(gives, takes) is none }
   }
 
   claim if result.is_give_away { @diary.refusal(gives, none) is none }
 
-  if not @diary.is_free(gives) { return Choices {} }
-  wanted = wishes.ranked(rota, @owner).filter(id => not only_offered or @board.is_offered(rota, id))
   Choices {
-    shifts: Set.of(wanted.filter(id => @diary.refusal(gives, rota.shift(id)) is none)),
+    shifts: @diary.fitting(rota, gives, wanted),
     is_give_away: @diary.refusal(gives, none) is none,
   }
 }

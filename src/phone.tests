@@ -1,5 +1,8 @@
+import random
 import ./diary { Limits, Slot }
 import ./samples { chain_of, shift, trade_of }
+import ./shops { calm_shop, with_chains }
+import ./trade { Leg }
 import ./wishes { Extra, Wishes }
 
 const ann = PersonId(0)
@@ -158,4 +161,51 @@ test "after a withdrawal, a phone asks to call its trade off until it hears the 
 
   _ = phone.receive(three_days(), :decided(swap_with_bo(1), outcome))
   expect phone.remind().is_empty() and phone.diary.slots[0].shift?.id == ShiftId(held)
+}
+
+// Each part in a trade that the diary would take, best first for each shift, checked one by one.
+fn open_parts(rota: Rota, owner: PersonId, diary: Diary) -> List<Leg> {
+  var parts = List<Leg>()
+  for slot in diary.slots {
+    var wanted = Set<ShiftId?>()
+    for id in slot.accepts.ranked(rota, owner) { wanted.add(id) }
+    wanted.add(none)
+    for takes in wanted {
+      if diary.refusal(slot.shift?.id, rota.shift_if_any(takes)) is none {
+        parts.push_unique(Leg { person: owner, gives: slot.shift?.id, takes })
+      }
+    }
+  }
+
+  parts
+}
+
+fn choices_as_parts(person: PersonId, gives: ShiftId?, choices: Choices) -> List<Leg> {
+  var parts = choices.shifts.keys().map(takes => Leg { person, gives, takes })
+  if choices.is_give_away { parts.push(Leg { person, gives, takes: none }) }
+  parts
+}
+
+test "a phone advertises just what its owner could take, however their diary changes" (seed: u32) {
+  var rng = random.new(seed)
+  shop = with_chains(calm_shop(seed))
+  colleague = PersonId(shop.people.size - 1)
+  var phone = Phone.new(ann, shop.diaries[0], shop.people.size)
+  for serial in 0..20 {
+    offers = phone.current_offers(shop.rota)
+    parts = open_parts(shop.rota, ann, phone.diary)
+    for_shifts =
+      offers.by_shift.entry_list().flat_map(entry => choices_as_parts(ann, entry.key, entry.value))
+    expect for_shifts == parts.filter(leg => leg.gives is not none)
+    expect choices_as_parts(ann, none, offers.extra) == parts.filter(leg => leg.gives is none)
+
+    if rng.chance(0.5) and rng.choice(phone.diary.pending()) is some(trade) {
+      outcome: Outcome = if rng.chance(0.3) { :completed } else { :expired(colleague, 60s) }
+      _ = phone.receive(shop.rota, :decided(trade, outcome))
+    } else if rng.choice(parts) is some(leg) {
+      legs: List<Leg> = [leg, Leg { person: colleague, gives: leg.takes, takes: leg.gives }]
+      if rng.chance(0.1) and leg.gives is some(id) { phone.withdraw(id, 0s) }
+      _ = phone.receive(shop.rota, :reserve(Trade { id: TradeId { proposer: ann, serial }, legs }))
+    }
+  }
 }

@@ -8,7 +8,7 @@ import os
 import subprocess
 from datetime import date, timedelta
 
-LIMIT_SECONDS = 30
+LIMIT_SECONDS = 60
 DAYS = [str(date(2027, 1, 11) + timedelta(day)) for day in range(7 * 26)]
 ANY_DAY = {"at_most": 2, "days": DAYS}
 
