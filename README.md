@@ -74,8 +74,9 @@ has asked the store to call it off:
 
     ann#1 collided at 6.4s: bo had withdrawn the offer of tue
 
-**If the store completes that trade first, it stands.** That takes the phone's word from before the
-withdrawal. A member who withdrew at or before the moment of completion has that added to their line:
+**If the store completes that trade first, it stands.** It can only do so if the phone told it before
+the withdrawal that the shift was reserved. A member who withdrew at or before the moment of
+completion has that added to their line:
 
     ann: mon for tue; withdrawn too late, at 7.0s
 
