@@ -1,5 +1,6 @@
 // These tests run the real main on a simulated machine.
-import server/scenarios { CommandResult, run_command }
+import server/scenarios { CommandResult, run_command, write_file }
+import ./runs { Offer, Person, Shift, Shop, refused }
 
 const circle: Str = embed "../examples/circle.json"
 const stormy: Str = embed "../examples/stormy.json"
@@ -220,10 +221,6 @@ fn swap_in(zone: Str, shifts: [Text], ann_weekly_minutes: Int = 2400) -> Command
        "offers": [\{"gives": "{last}", "accepts": ["{first}"]}]}]}
     """
   run_command("-", input: source)
-}
-
-fn refused(message: Str) -> CommandResult {
-  CommandResult { exit_code: 2, stderr: "shift-swaps: {message}\n" }
 }
 
 test "a shift can't start or end at a time that the clock skips" with scenarios {
@@ -456,5 +453,53 @@ test "a bad withdraw_seconds is refused with exit 2" with scenarios {
     refused = run_command("-", input: source)
     expect refused.exit_code == 2 and refused.stdout.is_empty()
     expect refused.stderr.contains("withdraw_seconds")
+  })
+}
+
+test "a shift can't end at 24:00" with scenarios {
+  shop = Shop {
+    shifts: [Shift { id: "eve", date: "2027-01-12", from: "16:00", to: "24:00", holder: "bo" }],
+    people: [Person { name: "bo" }],
+  }
+
+  ended = shop.run()
+  expect ended.exit_code == 2 and ended.stdout.is_empty() and ended.stderr.contains("shifts[0].to")
+}
+
+test "--seed takes the place of the scenario's seed" with scenarios {
+  shop = Shop {
+    seed: 7,
+    shifts: [
+      Shift { id: "mon", date: "2027-01-11", holder: "ann" },
+      Shift { id: "tue", date: "2027-01-12", holder: "bo" },
+      Shift { id: "wed", date: "2027-01-13", holder: "cy" },
+      Shift { id: "thu", date: "2027-01-14", holder: "dee" },
+    ],
+    people: [
+      Person { name: "ann", offers: [Offer { gives: "mon", accepts: ["wed"] }] },
+      Person { name: "bo", offers: [Offer { gives: "tue", accepts: ["thu"] }] },
+      Person { name: "cy", offers: [Offer { gives: "wed", accepts: ["tue"] }] },
+      Person { name: "dee", offers: [Offer { gives: "thu", accepts: ["mon"] }] },
+    ],
+  }
+
+  expected = """
+    Roster
+      2027-01-11  09:00-17:00  mon  dee  from ann, in ann#1
+      2027-01-12  09:00-17:00  tue  cy   from bo, in ann#1
+      2027-01-13  09:00-17:00  wed  ann  from cy, in ann#1
+      2027-01-14  09:00-17:00  thu  bo   from dee, in ann#1
+
+    Trades: 1 completed, 0 collided, 0 expired
+      ann#1 completed at 8.8s
+        ann: mon for wed
+        cy: wed for tue
+        bo: tue for thu
+        dee: thu for mon
+
+    """
+  with_tool(() => {
+    write_file("shop.json", shop.to_json())
+    expect run_command("shop.json --seed 2") == CommandResult { stdout: expected }
   })
 }

@@ -1,5 +1,6 @@
 // Whole runs in which offers are withdrawn, from the scenario to the report.
-import ./runs { no_delay, person, report_for, shift }
+import server/scenarios
+import ./runs { Extra, Offer, Person, Shift, Shop, no_delay, offline, person, report_for, shift }
 
 // Ann would swap mon for bo's tue. With no delay, she proposes that at 6.4s. Each one's offer gets
 // these further fields.
@@ -272,6 +273,51 @@ test "a withdrawal that came too late is reported, unless it was after the compl
       ann#1 completed at 8.4s
         ann: mon for tue; withdrawn too late, at 7.0s
         bo: tue for mon
+
+    """
+}
+
+// The delays are random here, so ann#2's time depends on every draw that was made before it.
+test "calling a trade off takes as many of the network's draws as a reminder does" with scenarios {
+  shop = Shop {
+    store_outages: [offline(from: 0, until: 100)],
+    shifts: [
+      Shift { id: "mon", date: "2027-01-11", holder: "ann" },
+      Shift { id: "tue", date: "2027-01-12", holder: "bo" },
+      Shift { id: "wed", date: "2027-01-13", holder: "bo" },
+    ],
+    people: [
+      Person {
+        name: "ann",
+        offers: [Offer { gives: "mon", accepts: ["tue"], withdraw_seconds: 30 }],
+        extra: Extra { at_most: 1, accepts: ["wed"] },
+      },
+      Person {
+        name: "bo",
+        offers: [Offer { gives: "tue", accepts: ["mon"] }, Offer { gives: "wed", give_away: true }],
+      },
+    ],
+  }
+
+  expect shop.report() == """
+    Roster
+      2027-01-11  09:00-17:00  mon  ann
+      2027-01-12  09:00-17:00  tue  bo
+      2027-01-13  09:00-17:00  wed  ann  from bo, in ann#2
+
+    Trades: 1 completed, 1 collided, 0 expired
+      ann#1 collided at 101.7s: ann had withdrawn the offer of mon
+        ann: mon for tue
+        bo: tue for mon
+      ann#2 completed at 451.6s
+        bo: gives away wed
+        ann: picks up wed
+
+    Offers that weren't traded
+      ann keeps mon
+        withdrawn at 30.0s
+      bo keeps tue
+        ann doesn't offer mon
 
     """
 }
