@@ -1,22 +1,22 @@
 // Whole runs with give-aways and extra shifts, from the scenario to the report.
-import ./runs { no_delay, person, report_for, shift }
+import server/scenarios
+import ./runs { Extra, Offer, Person, Shift, Shop, crash, delay_ms }
 
-const gives_away_mon = `"offers": [{"gives": "mon", "give_away": true}]`
-
-const gives_away_both =
-  `"offers": [{"gives": "mon", "give_away": true}, {"gives": "tue", "give_away": true}]`
-
-const picks_up_mon = `"extra": {"at_most": 1, "accepts": ["mon"]}`
-
-test "a shift that's given away is picked up, once half of the trading time has passed" {
-  text = report_for(
-    [shift("mon", 11, "ann"), shift("tue", 12, "ann")],
-    [
-      person("ann", gives_away_mon),
-      person("bo", `"extra": {"at_most": 2, "days": ["2027-01-11", "2027-01-12"]}`),
+test "a shift that's given away is picked up, once half of the trading time has passed"
+    with scenarios {
+  shop = Shop {
+    network: delay_ms(0),
+    shifts: [
+      Shift { id: "mon", date: "2027-01-11", holder: "ann" },
+      Shift { id: "tue", date: "2027-01-12", holder: "ann" },
     ],
-  )
-  expect text == """
+    people: [
+      Person { name: "ann", offers: [Offer { gives: "mon", give_away: true }] },
+      Person { name: "bo", extra: Extra { at_most: 2, days: ["2027-01-11", "2027-01-12"] } },
+    ],
+  }
+
+  expect shop.report() == """
     Roster
       2027-01-11  09:00-17:00  mon  bo   from ann, in ann#1
       2027-01-12  09:00-17:00  tue  ann
@@ -29,16 +29,24 @@ test "a shift that's given away is picked up, once half of the trading time has 
     """
 }
 
-test "a chain of four is proposed from its middle, and printed from its give-away" {
-  shifts = [shift("mon", 11, "ann"), shift("tue", 12, "bo"), shift("wed", 13, "cy")]
-  people = [
-    person("bo", `"offers": [{"gives": "tue", "days": ["2027-01-11"]}]`),
-    person("dee", `"extra": {"at_most": 1, "accepts": ["wed"]}`),
-    person("ann", gives_away_mon),
-    person("cy", `"offers": [{"gives": "wed", "accepts": ["tue"]}]`),
-  ]
-  text = report_for(shifts, people, no_delay + `"trading_seconds": 600,`)
-  expect text == """
+test "a chain of four is proposed from its middle, and printed from its give-away" with scenarios {
+  shop = Shop {
+    network: delay_ms(0),
+    trading_seconds: 600,
+    shifts: [
+      Shift { id: "mon", date: "2027-01-11", holder: "ann" },
+      Shift { id: "tue", date: "2027-01-12", holder: "bo" },
+      Shift { id: "wed", date: "2027-01-13", holder: "cy" },
+    ],
+    people: [
+      Person { name: "bo", offers: [Offer { gives: "tue", days: ["2027-01-11"] }] },
+      Person { name: "dee", extra: Extra { at_most: 1, accepts: ["wed"] } },
+      Person { name: "ann", offers: [Offer { gives: "mon", give_away: true }] },
+      Person { name: "cy", offers: [Offer { gives: "wed", accepts: ["tue"] }] },
+    ],
+  }
+
+  expect shop.report() == """
     Roster
       2027-01-11  09:00-17:00  mon  bo   from ann, in bo#1
       2027-01-12  09:00-17:00  tue  cy   from bo, in bo#1
@@ -54,16 +62,24 @@ test "a chain of four is proposed from its middle, and printed from its give-awa
     """
 }
 
-test "a circle goes before a chain" {
-  text = report_for(
-    [shift("mon", 11, "ann"), shift("tue", 12, "bo")],
-    [
-      person("ann", `"offers": [{"gives": "mon", "days": ["2027-01-12"], "give_away": true}]`),
-      person("bo", `"offers": [{"gives": "tue", "accepts": ["mon"]}]`),
-      person("cy", picks_up_mon),
+test "a circle goes before a chain" with scenarios {
+  shop = Shop {
+    network: delay_ms(0),
+    shifts: [
+      Shift { id: "mon", date: "2027-01-11", holder: "ann" },
+      Shift { id: "tue", date: "2027-01-12", holder: "bo" },
     ],
-  )
-  expect text == """
+    people: [
+      Person {
+        name: "ann",
+        offers: [Offer { gives: "mon", days: ["2027-01-12"], give_away: true }],
+      },
+      Person { name: "bo", offers: [Offer { gives: "tue", accepts: ["mon"] }] },
+      Person { name: "cy", extra: Extra { at_most: 1, accepts: ["mon"] } },
+    ],
+  }
+
+  expect shop.report() == """
     Roster
       2027-01-11  09:00-17:00  mon  bo   from ann, in ann#1
       2027-01-12  09:00-17:00  tue  ann  from bo, in ann#1
@@ -76,16 +92,26 @@ test "a circle goes before a chain" {
     """
 }
 
-test "a give-away has to be completed before its minutes go to an extra shift" {
-  text = report_for(
-    [shift("mon", 11, "ann"), shift("wed", 13, "bo")],
-    [
-      person("bo", `"offers": [{"gives": "wed", "give_away": true}],` + picks_up_mon, 480),
-      person("ann", gives_away_mon),
-      person("cy", `"extra": {"at_most": 1, "accepts": ["wed"]}`),
+test "a give-away has to be completed before its minutes go to an extra shift" with scenarios {
+  shop = Shop {
+    network: delay_ms(0),
+    shifts: [
+      Shift { id: "mon", date: "2027-01-11", holder: "ann" },
+      Shift { id: "wed", date: "2027-01-13", holder: "bo" },
     ],
-  )
-  expect text == """
+    people: [
+      Person {
+        name: "bo",
+        weekly_minutes: 480,
+        offers: [Offer { gives: "wed", give_away: true }],
+        extra: Extra { at_most: 1, accepts: ["mon"] },
+      },
+      Person { name: "ann", offers: [Offer { gives: "mon", give_away: true }] },
+      Person { name: "cy", extra: Extra { at_most: 1, accepts: ["wed"] } },
+    ],
+  }
+
+  expect shop.report() == """
     Roster
       2027-01-11  09:00-17:00  mon  bo  from ann, in bo#2
       2027-01-13  09:00-17:00  wed  cy  from bo, in bo#1
@@ -101,30 +127,53 @@ test "a give-away has to be completed before its minutes go to an extra shift" {
     """
 }
 
-test "a pending pick-up is named when it leaves no room for another" {
-  text = report_for(
-    [shift("mon", 11, "ann"), shift("tue", 12, "ann")],
-    [
-      person("ann", gives_away_both),
-      person("cy", `"extra": {"at_most": 1, "accepts": ["tue", "mon"]}`),
+test "a pending pick-up is named when it leaves no room for another" with scenarios {
+  shop = Shop {
+    network: delay_ms(0),
+    shifts: [
+      Shift { id: "mon", date: "2027-01-11", holder: "ann" },
+      Shift { id: "tue", date: "2027-01-12", holder: "ann" },
     ],
-  )
+    people: [
+      Person {
+        name: "ann",
+        offers: [Offer { gives: "mon", give_away: true }, Offer { gives: "tue", give_away: true }],
+      },
+      Person { name: "cy", extra: Extra { at_most: 1, accepts: ["tue", "mon"] } },
+    ],
+  }
+
+  text = shop.report()
   expect text.contains(
     "ann#2 collided at 451.4s: cy has no room for another extra shift, counting the pending ann#1\n"
   )
   expect text.contains("1 completed, 1 collided")
 }
 
-test "a phone picks up as many as it may in one turn, best first, after its offered shifts" {
-  shifts = [shift("mon", 11, "ann"), shift("tue", 12, "ann"), shift("fri", 15, "bo")]
-  text = report_for(shifts, [
-    person(
-      "bo",
-      `"extra": {"at_most": 2, "accepts": ["tue", "mon"]}, "offers": [{"gives": "fri", "give_away": true}]`,
-    ),
-    person("ann", gives_away_both + `, "extra": {"at_most": 1, "accepts": ["fri"]}`),
-  ])
-  expect text.ends_with("""
+test "a phone picks up as many as it may in one turn, best first, after its offered shifts"
+    with scenarios {
+  shop = Shop {
+    network: delay_ms(0),
+    shifts: [
+      Shift { id: "mon", date: "2027-01-11", holder: "ann" },
+      Shift { id: "tue", date: "2027-01-12", holder: "ann" },
+      Shift { id: "fri", date: "2027-01-15", holder: "bo" },
+    ],
+    people: [
+      Person {
+        name: "bo",
+        offers: [Offer { gives: "fri", give_away: true }],
+        extra: Extra { at_most: 2, accepts: ["tue", "mon"] },
+      },
+      Person {
+        name: "ann",
+        offers: [Offer { gives: "mon", give_away: true }, Offer { gives: "tue", give_away: true }],
+        extra: Extra { at_most: 1, accepts: ["fri"] },
+      },
+    ],
+  }
+
+  expect shop.report().ends_with("""
     Trades: 3 completed, 0 collided, 0 expired
       bo#1 completed at 451.4s
         bo: gives away fri
@@ -139,15 +188,24 @@ test "a phone picks up as many as it may in one turn, best first, after its offe
     """)
 }
 
-test "someone with room for one shift takes their best choice, and the other is kept" {
-  text = report_for(
-    [shift("mon", 11, "ann"), shift("tue", 12, "ann")],
-    [
-      person("bo", `"extra": {"at_most": 1, "accepts": ["tue"], "days": ["2027-01-11"]}`),
-      person("ann", gives_away_both),
+test "someone with room for one shift takes their best choice, and the other is kept"
+    with scenarios {
+  shop = Shop {
+    network: delay_ms(0),
+    shifts: [
+      Shift { id: "mon", date: "2027-01-11", holder: "ann" },
+      Shift { id: "tue", date: "2027-01-12", holder: "ann" },
     ],
-  )
-  expect text == """
+    people: [
+      Person { name: "bo", extra: Extra { at_most: 1, accepts: ["tue"], days: ["2027-01-11"] } },
+      Person {
+        name: "ann",
+        offers: [Offer { gives: "mon", give_away: true }, Offer { gives: "tue", give_away: true }],
+      },
+    ],
+  }
+
+  expect shop.report() == """
     Roster
       2027-01-11  09:00-17:00  mon  ann
       2027-01-12  09:00-17:00  tue  bo   from ann, in bo#1
@@ -164,15 +222,21 @@ test "someone with room for one shift takes their best choice, and the other is 
     """
 }
 
-test "a chain expires as a circle does" {
-  text = report_for(
-    [shift("mon", 11, "ann")],
-    [
-      person("ann", gives_away_mon),
-      person("bo", picks_up_mon + `, "outages": [{"kind": "crash", "from_seconds": 400}]`),
+test "a chain expires as a circle does" with scenarios {
+  shop = Shop {
+    network: delay_ms(0),
+    shifts: [Shift { id: "mon", date: "2027-01-11", holder: "ann" }],
+    people: [
+      Person { name: "ann", offers: [Offer { gives: "mon", give_away: true }] },
+      Person {
+        name: "bo",
+        extra: Extra { at_most: 1, accepts: ["mon"] },
+        outages: [crash(from: 400)],
+      },
     ],
-  )
-  expect text == """
+  }
+
+  expect shop.report() == """
     Roster
       2027-01-11  09:00-17:00  mon  ann
 
@@ -188,33 +252,53 @@ test "a chain expires as a circle does" {
     """
 }
 
-test "an offer that's left has lines for its list, then its days, and then those who'd pick it up" {
-  shifts = [
-    shift("sun", 10, "cy", "15:00", "23:00"),
-    shift("mon", 11, "ann", skill: "keys"),
-    shift("tue-early", 12, "bo", "06:00", "14:00"),
-    shift("tue-late", 12, "cy", "14:00", "22:00"),
-    shift("wed", 13, "cy", skill: "bakery"),
-    shift("thu", 14, "bo"),
-    shift("fri", 15, "dee"),
-  ]
-  people = [
-    person(
-      "ann",
-      `"skills": ["keys"], "offers": [{"gives": "mon", "accepts": ["thu"],`
-        + `"days": ["2027-01-13", "2027-01-15", "2027-01-12"], "give_away": true}]`,
-    ),
-    person("bo", `"offers": [{"gives": "tue-early", "give_away": true}],` + picks_up_mon),
-    person(
-      "cy",
-      `"skills": ["keys", "bakery"], "offers": [{"gives": "wed", "accepts": ["fri"]}],`
-        + `"extra": {"at_most": 1, "days": ["2027-01-11"]}`,
-    ),
-    person("dee", `"skills": ["keys"],` + picks_up_mon, 900),
-    person("eve", `"skills": ["bakery"], "extra": {"at_most": 1, "accepts": ["wed"]}`),
-  ]
-  text = report_for(shifts, people, settings: "")
-  expect text == """
+test "an offer that's left has lines for its list, then its days, and then those who'd pick it up"
+    with scenarios {
+  shop = Shop {
+    shifts: [
+      Shift { id: "sun", date: "2027-01-10", from: "15:00", to: "23:00", holder: "cy" },
+      Shift { id: "mon", date: "2027-01-11", holder: "ann", skills: ["keys"] },
+      Shift { id: "tue-early", date: "2027-01-12", from: "06:00", to: "14:00", holder: "bo" },
+      Shift { id: "tue-late", date: "2027-01-12", from: "14:00", to: "22:00", holder: "cy" },
+      Shift { id: "wed", date: "2027-01-13", holder: "cy", skills: ["bakery"] },
+      Shift { id: "thu", date: "2027-01-14", holder: "bo" },
+      Shift { id: "fri", date: "2027-01-15", holder: "dee" },
+    ],
+    people: [
+      Person {
+        name: "ann",
+        skills: ["keys"],
+        offers: [
+          Offer {
+            gives: "mon",
+            accepts: ["thu"],
+            days: ["2027-01-13", "2027-01-15", "2027-01-12"],
+            give_away: true,
+          },
+        ],
+      },
+      Person {
+        name: "bo",
+        offers: [Offer { gives: "tue-early", give_away: true }],
+        extra: Extra { at_most: 1, accepts: ["mon"] },
+      },
+      Person {
+        name: "cy",
+        skills: ["keys", "bakery"],
+        offers: [Offer { gives: "wed", accepts: ["fri"] }],
+        extra: Extra { at_most: 1, days: ["2027-01-11"] },
+      },
+      Person {
+        name: "dee",
+        skills: ["keys"],
+        weekly_minutes: 900,
+        extra: Extra { at_most: 1, accepts: ["mon"] },
+      },
+      Person { name: "eve", skills: ["bakery"], extra: Extra { at_most: 1, accepts: ["wed"] } },
+    ],
+  }
+
+  expect shop.report() == """
     Roster
       2027-01-10  15:00-23:00  sun        cy
       2027-01-11  09:00-17:00  mon        ann
@@ -243,8 +327,18 @@ test "an offer that's left has lines for its list, then its days, and then those
     """
 }
 
-test "my own extra doesn't cover the shift that I give away" {
-  extra = `, "extra": {"at_most": 1, "days": ["2027-01-11"]}`
-  expect report_for([shift("mon", 11, "ann")], [person("ann", gives_away_mon + extra)])
-    .ends_with("  ann keeps mon\n    nobody wants mon as an extra shift\n")
+test "my own extra doesn't cover the shift that I give away" with scenarios {
+  shop = Shop {
+    network: delay_ms(0),
+    shifts: [Shift { id: "mon", date: "2027-01-11", holder: "ann" }],
+    people: [
+      Person {
+        name: "ann",
+        offers: [Offer { gives: "mon", give_away: true }],
+        extra: Extra { at_most: 1, days: ["2027-01-11"] },
+      },
+    ],
+  }
+
+  expect shop.report().ends_with("  ann keeps mon\n    nobody wants mon as an extra shift\n")
 }
