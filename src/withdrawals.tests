@@ -1,23 +1,11 @@
 // Whole runs in which offers are withdrawn, from the scenario to the report.
 import server/scenarios
-import ./runs { Extra, Offer, Person, Shift, Shop, no_delay, offline, person, report_for, shift }
+import ./runs { Extra, Offer, Person, Shift, Shop, crash, delay_ms, offline, swap_of_two }
 
-// Ann would swap mon for bo's tue. With no delay, she proposes that at 6.4s. Each one's offer gets
-// these further fields.
-fn swap_report(anns: Str = "", bos: Str = "", settings: Str = no_delay) -> Text {
-  report_for(
-    [shift("mon", 11, "ann"), shift("tue", 12, "bo")],
-    [
-      person("ann", `"offers": [{` + anns + `"gives": "mon", "accepts": ["tue"]}]`),
-      person("bo", `"offers": [{` + bos + `"gives": "tue", "accepts": ["mon"]}]`),
-    ],
-    settings,
-  )
-}
-
-test "a phone proposes nothing with a withdrawn offer" {
-  text = swap_report(anns: `"withdraw_seconds": 6,`)
-  expect text == """
+test "a phone proposes nothing with a withdrawn offer" with scenarios {
+  var shop = swap_of_two()
+  shop.person("ann").offers[0].withdraw_seconds = 6
+  expect shop.report() == """
     Roster
       2027-01-11  09:00-17:00  mon  ann
       2027-01-12  09:00-17:00  tue  bo
@@ -33,9 +21,10 @@ test "a phone proposes nothing with a withdrawn offer" {
     """
 }
 
-test "a colleague who hasn't heard of the withdrawal collides with it" {
-  text = swap_report(bos: `"withdraw_seconds": 6,`)
-  expect text == """
+test "a colleague who hasn't heard of the withdrawal collides with it" with scenarios {
+  var shop = swap_of_two()
+  shop.person("bo").offers[0].withdraw_seconds = 6
+  expect shop.report() == """
     Roster
       2027-01-11  09:00-17:00  mon  ann
       2027-01-12  09:00-17:00  tue  bo
@@ -54,9 +43,10 @@ test "a colleague who hasn't heard of the withdrawal collides with it" {
     """
 }
 
-test "a withdrawal does nothing once the shift has changed hands" {
-  text = swap_report(bos: `"withdraw_seconds": 100,`)
-  expect text == """
+test "a withdrawal does nothing once the shift has changed hands" with scenarios {
+  var shop = swap_of_two()
+  shop.person("bo").offers[0].withdraw_seconds = 100
+  expect shop.report() == """
     Roster
       2027-01-11  09:00-17:00  mon  bo   from ann, in ann#1
       2027-01-12  09:00-17:00  tue  ann  from bo, in ann#1
@@ -69,20 +59,28 @@ test "a withdrawal does nothing once the shift has changed hands" {
     """
 }
 
-test "a give-away that's withdrawn during a crash is off, and the other offer stands" {
-  text = report_for(
-    [shift("mon", 11, "ann"), shift("tue", 12, "ann")],
-    [
-      person(
-        "ann",
-        `"offers": [{"gives": "mon", "give_away": true, "withdraw_seconds": 300},`
-          + `{"gives": "tue", "give_away": true}],`
-          + `"outages": [{"kind": "crash", "from_seconds": 200, "until_seconds": 400}]`,
-      ),
-      person("bo", `"offers": [], "extra": {"at_most": 2, "accepts": ["mon", "tue"]}`),
+test "a give-away that's withdrawn during a crash is off, and the other offer stands"
+    with scenarios {
+  shop = Shop {
+    network: delay_ms(0),
+    shifts: [
+      Shift { id: "mon", date: "2027-01-11", holder: "ann" },
+      Shift { id: "tue", date: "2027-01-12", holder: "ann" },
     ],
-  )
-  expect text == """
+    people: [
+      Person {
+        name: "ann",
+        offers: [
+          Offer { gives: "mon", give_away: true, withdraw_seconds: 300 },
+          Offer { gives: "tue", give_away: true },
+        ],
+        outages: [crash(from: 200, until: 400)],
+      },
+      Person { name: "bo", extra: Extra { at_most: 2, accepts: ["mon", "tue"] } },
+    ],
+  }
+
+  expect shop.report() == """
     Roster
       2027-01-11  09:00-17:00  mon  ann
       2027-01-12  09:00-17:00  tue  bo   from ann, in ann#1
@@ -99,22 +97,31 @@ test "a give-away that's withdrawn during a crash is off, and the other offer st
     """
 }
 
-test "a withdrawn shift isn't offered on its day, and its owner's extra stands" {
-  text = report_for(
-    [shift("mon", 11, "ann"), shift("tue", 12, "bo"), shift("wed", 13, "ann")],
-    [
-      person(
-        "ann",
-        `"offers": [{"gives": "mon", "days": ["2027-01-12"]}, {"gives": "wed", "give_away": true}]`,
-      ),
-      person(
-        "bo",
-        `"offers": [{"gives": "tue", "days": ["2027-01-11"], "withdraw_seconds": 0}],`
-          + `"extra": {"at_most": 1, "accepts": ["wed"]}`,
-      ),
+test "a withdrawn shift isn't offered on its day, and its owner's extra stands" with scenarios {
+  shop = Shop {
+    network: delay_ms(0),
+    shifts: [
+      Shift { id: "mon", date: "2027-01-11", holder: "ann" },
+      Shift { id: "tue", date: "2027-01-12", holder: "bo" },
+      Shift { id: "wed", date: "2027-01-13", holder: "ann" },
     ],
-  )
-  expect text == """
+    people: [
+      Person {
+        name: "ann",
+        offers: [
+          Offer { gives: "mon", days: ["2027-01-12"] },
+          Offer { gives: "wed", give_away: true },
+        ],
+      },
+      Person {
+        name: "bo",
+        offers: [Offer { gives: "tue", days: ["2027-01-11"], withdraw_seconds: 0 }],
+        extra: Extra { at_most: 1, accepts: ["wed"] },
+      },
+    ],
+  }
+
+  expect shop.report() == """
     Roster
       2027-01-11  09:00-17:00  mon  ann
       2027-01-12  09:00-17:00  tue  bo
@@ -134,16 +141,28 @@ test "a withdrawn shift isn't offered on its day, and its owner's extra stands" 
     """
 }
 
-test "a withdrawal counts until the end of the settling time, and not at it" {
-  text = report_for(
-    [shift("mon", 11, "ann"), shift("tue", 12, "bo"), shift("wed", 13, "cy")],
-    [
-      person("ann", `"offers": [{"gives": "mon", "accepts": ["tue"], "withdraw_seconds": 1799}]`),
-      person("bo", `"offers": [{"gives": "tue", "accepts": ["wed"], "withdraw_seconds": 1800}]`),
-      person("cy", `"offers": []`),
+test "a withdrawal counts until the end of the settling time, and not at it" with scenarios {
+  shop = Shop {
+    network: delay_ms(0),
+    shifts: [
+      Shift { id: "mon", date: "2027-01-11", holder: "ann" },
+      Shift { id: "tue", date: "2027-01-12", holder: "bo" },
+      Shift { id: "wed", date: "2027-01-13", holder: "cy" },
     ],
-  )
-  expect text == """
+    people: [
+      Person {
+        name: "ann",
+        offers: [Offer { gives: "mon", accepts: ["tue"], withdraw_seconds: 1799 }],
+      },
+      Person {
+        name: "bo",
+        offers: [Offer { gives: "tue", accepts: ["wed"], withdraw_seconds: 1800 }],
+      },
+      Person { name: "cy" },
+    ],
+  }
+
+  expect shop.report() == """
     Roster
       2027-01-11  09:00-17:00  mon  ann
       2027-01-12  09:00-17:00  tue  bo
@@ -160,34 +179,38 @@ test "a withdrawal counts until the end of the settling time, and not at it" {
     """
 }
 
-test "a trade that was agreed to is called off if the store hasn't completed it" {
-  late_store =
-    no_delay + `"store_outages": [{"kind": "crash", "from_seconds": 0, "until_seconds": 50}],`
-  text = swap_report(`"withdraw_seconds": 7,`, `"withdraw_seconds": 7,`, late_store)
-  expect text.contains("ann#1 collided at 51.4s: ann had withdrawn the offer of mon")
-  expect swap_report(settings: late_store).contains("ann#1 completed at 5")
+test "a trade that was agreed to is called off if the store hasn't completed it" with scenarios {
+  var shop = Shop { ..swap_of_two(), store_outages: [crash(from: 0, until: 50)] }
+  expect shop.report().contains("ann#1 completed at 5")
+
+  shop.person("ann").offers[0].withdraw_seconds = 7
+  shop.person("bo").offers[0].withdraw_seconds = 7
+  expect shop.report().contains("ann#1 collided at 51.4s: ann had withdrawn the offer of mon")
 }
 
-test "an offer is withdrawn even if its trade is left undecided" {
-  no_store = no_delay + `"store_outages": [{"kind": "crash", "from_seconds": 0}],`
-  text = swap_report(bos: `"withdraw_seconds": 7,`, settings: no_store)
+test "an offer is withdrawn even if its trade is left undecided" with scenarios {
+  var shop = Shop { ..swap_of_two(), store_outages: [crash(from: 0)] }
+  shop.person("bo").offers[0].withdraw_seconds = 7
+  text = shop.report()
   expect text.contains("ann#1 was undecided")
   expect text.ends_with("  bo keeps tue\n    withdrawn at 7.0s\n")
 }
 
-test "a give-away that only an offline phone knew of is called off" {
-  text = report_for(
-    [shift("mon", 11, "ann")],
-    [
-      person(
-        "ann",
-        `"offers": [{"gives": "mon", "give_away": true, "withdraw_seconds": 500}],`
-          + `"outages": [{"kind": "offline", "from_seconds": 100, "until_seconds": 1500}]`,
-      ),
-      person("bo", `"extra": {"at_most": 1, "accepts": ["mon"]}`),
+test "a give-away that only an offline phone knew of is called off" with scenarios {
+  shop = Shop {
+    network: delay_ms(0),
+    shifts: [Shift { id: "mon", date: "2027-01-11", holder: "ann" }],
+    people: [
+      Person {
+        name: "ann",
+        offers: [Offer { gives: "mon", give_away: true, withdraw_seconds: 500 }],
+        outages: [offline(from: 100, until: 1500)],
+      },
+      Person { name: "bo", extra: Extra { at_most: 1, accepts: ["mon"] } },
     ],
-  )
-  expect text == """
+  }
+
+  expect shop.report() == """
     Roster
       2027-01-11  09:00-17:00  mon  ann
 
@@ -203,14 +226,10 @@ test "a give-away that only an offline phone knew of is called off" {
     """
 }
 
-fn store_offline_until(seconds: Int) -> Text {
-  outage = "\{\"kind\": \"offline\", \"from_seconds\": 5, \"until_seconds\": {seconds}}"
-  "{no_delay} \"store_outages\": [{outage}],"
-}
-
-test "a member who didn't propose the trade can call it off too" {
-  text = swap_report(bos: `"withdraw_seconds": 10,`, settings: store_offline_until(400))
-  expect text == """
+test "a member who didn't propose the trade can call it off too" with scenarios {
+  var shop = Shop { ..swap_of_two(), store_outages: [offline(from: 5, until: 400)] }
+  shop.person("bo").offers[0].withdraw_seconds = 10
+  expect shop.report() == """
     Roster
       2027-01-11  09:00-17:00  mon  ann
       2027-01-12  09:00-17:00  tue  bo
@@ -229,20 +248,11 @@ test "a member who didn't propose the trade can call it off too" {
     """
 }
 
-test "a withdrawal during a crash calls the trade off once the phone is back" {
-  text = report_for(
-    [shift("mon", 11, "ann"), shift("tue", 12, "bo")],
-    [
-      person(
-        "ann",
-        `"offers": [{"gives": "mon", "accepts": ["tue"], "withdraw_seconds": 20}],`
-          + `"outages": [{"kind": "crash", "from_seconds": 7, "until_seconds": 100}]`,
-      ),
-      person("bo", `"offers": [{"gives": "tue", "accepts": ["mon"]}]`),
-    ],
-    store_offline_until(50),
-  )
-  expect text == """
+test "a withdrawal during a crash calls the trade off once the phone is back" with scenarios {
+  var shop = Shop { ..swap_of_two(), store_outages: [offline(from: 5, until: 50)] }
+  shop.person("ann").offers[0].withdraw_seconds = 20
+  shop.person("ann").outages = [crash(from: 7, until: 100)]
+  expect shop.report() == """
     Roster
       2027-01-11  09:00-17:00  mon  ann
       2027-01-12  09:00-17:00  tue  bo
@@ -261,10 +271,12 @@ test "a withdrawal during a crash calls the trade off once the phone is back" {
     """
 }
 
-test "a withdrawal that came too late is reported, unless it was after the completion" {
-  slow = `"network": {"min_delay_ms": 1000, "max_delay_ms": 1000},`
-  text = swap_report(`"withdraw_seconds": 7,`, `"withdraw_seconds": 9,`, slow)
-  expect text == """
+test "a withdrawal that came too late is reported, unless it was after the completion"
+    with scenarios {
+  var shop = Shop { ..swap_of_two(), network: delay_ms(1000) }
+  shop.person("ann").offers[0].withdraw_seconds = 7
+  shop.person("bo").offers[0].withdraw_seconds = 9
+  expect shop.report() == """
     Roster
       2027-01-11  09:00-17:00  mon  bo   from ann, in ann#1
       2027-01-12  09:00-17:00  tue  ann  from bo, in ann#1
