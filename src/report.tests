@@ -1,9 +1,10 @@
 import time
+import server/scenarios
 import ./audit { Audit }
 import ./network { Outage, OutageKind }
-import ./runs { person, report_for, shift }
+import ./runs { Offer, Person, Shift, Shop, delay_ms, offline, swap_of_two }
 import ./samples { trade_of }
-import ./shops { stormy_shop }
+import ./shops { cut_short, stormy_shop }
 import ./simulation
 
 const stormy: [u8] = embed "../examples/stormy.json"
@@ -40,11 +41,10 @@ test explained {
   :too_many_minutes(week, [by_bo(2), by_bo(3)]) => "tue-early would put ann over 2400 minutes in the week that includes 2027-01-12, counting the pending bo#2 and bo#3"
 }
 
-// The runs are cut short, so that some trades are undecided and some phones are behind.
 test "the printed roster is the starting one with just the trades that are printed as completed" (
   seed: u32,
 ) {
-  shop = Scenario { ..stormy_shop(seed), trading_time: (seed % 150) * 1s, settling_time: 0s }
+  shop = cut_short(stormy_shop(seed))
   run = simulation.run(shop)
   text = render(shop, run)
   sections = text.split_text("\n\n").list()
@@ -66,7 +66,7 @@ test "the printed roster is the starting one with just the trades that are print
 }
 
 test "every trade that was started is listed once, with the store's outcome" (seed: u32) {
-  shop = Scenario { ..stormy_shop(seed), trading_time: (seed % 150) * 1s, settling_time: 0s }
+  shop = cut_short(stormy_shop(seed))
   run = simulation.run(shop)
   text = render(shop, run)
   lines = text.lines()
@@ -119,20 +119,10 @@ test "a time is printed to the nearest tenth of a second, and a half rounds up" 
 }
 
 // The hold runs from 8.05s to 68.05s.
-test "a hold of 60 seconds is printed as 60 seconds" {
-  text = report_for(
-    [shift("mon", 11, "ann"), shift("tue", 12, "bo")],
-    [
-      person("ann", `"offers": [{"gives": "mon", "accepts": ["tue"]}]`),
-      person(
-        "bo",
-        `"offers": [{"gives": "tue", "accepts": ["mon"]}],`
-          + `"outages": [{"kind": "offline", "from_seconds": 6, "until_seconds": 100}]`,
-      ),
-    ],
-    `"trading_seconds": 60, "network": {"min_delay_ms": 1692, "max_delay_ms": 1692},`,
-  )
-  expect text == """
+test "a hold of 60 seconds is printed as 60 seconds" with scenarios {
+  var shop = Shop { ..swap_of_two(), network: delay_ms(1692), trading_seconds: 60 }
+  shop.person("bo").outages = [offline(from: 6, until: 100)]
+  expect shop.report() == """
     Roster
       2027-01-11  09:00-17:00  mon  ann
       2027-01-12  09:00-17:00  tue  bo
@@ -151,31 +141,54 @@ test "a hold of 60 seconds is printed as 60 seconds" {
     """
 }
 
-test "a replacement that its holder doesn't offer is pointed out" {
-  shop = scenario.parse(stormy.replace(`{"gives": "tue-early", "accepts": ["wed-late"]},`, ""))
-  expect render(shop, simulation.run(shop))
-    .contains("  ann keeps mon-early\n    bo doesn't offer tue-early\n")
+test "a replacement that its holder doesn't offer is pointed out" with scenarios {
+  var shop = Shop.from_json(stormy)
+  shop.person("bo").offers.retain(offer => offer.gives != "tue-early")
+  expect shop.report().contains("  ann keeps mon-early\n    bo doesn't offer tue-early\n")
 }
 
-test "each day gets a line for each other shift that a colleague offered, or says there's none" {
-  source = """
-    \{"shifts": [
-      \{"id": "mon", "date": "2027-01-11", "from": "09:00", "to": "17:00", "holder": "ann"},
-      \{"id": "late", "date": "2027-01-12", "from": "14:00", "to": "22:00", "holder": "bo"},
-      \{"id": "early", "date": "2027-01-12", "from": "03:00", "to": "11:00", "holder": "bo"},
-      \{"id": "kept", "date": "2027-01-12", "from": "09:00", "to": "17:00", "holder": "cy"},
-      \{"id": "wed", "date": "2027-01-13", "from": "09:00", "to": "17:00", "holder": "cy"}],
-     "people": [
-      \{"name": "ann", "rest_minutes": 0, "weekly_minutes": 480, "offers": [
-        \{"gives": "mon", "accepts": ["wed"],
-         "days": ["2027-01-13", "2027-01-11", "2027-01-12", "2027-01-11"]}]},
-      \{"name": "bo", "rest_minutes": 0, "weekly_minutes": 960, "offers": [
-        \{"gives": "late", "days": ["2027-01-12"]}, \{"gives": "early", "days": ["2027-01-14"]}]},
-      \{"name": "cy", "rest_minutes": 0, "weekly_minutes": 960, "offers": [
-        \{"gives": "wed", "days": ["2027-01-14"]}]}]}
-    """
-  shop = scenario.parse(source)
-  expect render(shop, simulation.run(shop)).ends_with("""
+test "each day gets a line for each other shift that a colleague offered, or says there's none"
+    with scenarios {
+  shop = Shop {
+    shifts: [
+      Shift { id: "mon", date: "2027-01-11", holder: "ann" },
+      Shift { id: "late", date: "2027-01-12", from: "14:00", to: "22:00", holder: "bo" },
+      Shift { id: "early", date: "2027-01-12", from: "03:00", to: "11:00", holder: "bo" },
+      Shift { id: "kept", date: "2027-01-12", holder: "cy" },
+      Shift { id: "wed", date: "2027-01-13", holder: "cy" },
+    ],
+    people: [
+      Person {
+        name: "ann",
+        rest_minutes: 0,
+        weekly_minutes: 480,
+        offers: [
+          Offer {
+            gives: "mon",
+            accepts: ["wed"],
+            days: ["2027-01-13", "2027-01-11", "2027-01-12", "2027-01-11"],
+          },
+        ],
+      },
+      Person {
+        name: "bo",
+        rest_minutes: 0,
+        weekly_minutes: 960,
+        offers: [
+          Offer { gives: "late", days: ["2027-01-12"] },
+          Offer { gives: "early", days: ["2027-01-14"] },
+        ],
+      },
+      Person {
+        name: "cy",
+        rest_minutes: 0,
+        weekly_minutes: 960,
+        offers: [Offer { gives: "wed", days: ["2027-01-14"] }],
+      },
+    ],
+  }
+
+  expect shop.report().ends_with("""
     Offers that weren't traded
       ann keeps mon
         wed would fit, but no circle with it was completed
@@ -201,13 +214,13 @@ test "a shift's date and times are printed as they were written" (
   date: time.Date,
   from: (Hours, Minutes),
   to: (Hours, Minutes),
-) {
-  source = """
-    \{"people": [\{"name": "ann", "rest_minutes": 0, "weekly_minutes": 0}],
-     "shifts": [\{"id": "only", "holder": "ann",
-       "date": "{date}", "from": "{written(from)}", "to": "{written(to)}"}]}
-    """
-  shop = scenario.parse(source)
-  expect render(shop, simulation.run(shop)).lines()[1]
-    == "  {date}  {written(from)}-{written(to)}  only  ann"
+) with scenarios {
+  shop = Shop {
+    shifts: [
+      Shift { id: "only", date: "{date}", from: written(from), to: written(to), holder: "ann" },
+    ],
+    people: [Person { name: "ann", rest_minutes: 0, weekly_minutes: 0 }],
+  }
+
+  expect shop.report().lines()[1] == "  {date}  {written(from)}-{written(to)}  only  ann"
 }

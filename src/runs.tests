@@ -3,9 +3,6 @@
 import json { Json }
 import server/scenarios { CommandResult, run_command }
 import ./main
-import ./report
-import ./scenario
-import ./simulation
 
 // A setting that's none is left out, so that it gets the program's default.
 pub data Shop {
@@ -48,7 +45,13 @@ pub data Offer {
 
 pub data Extra { at_most: Int, accepts: List<Text> = [], days: List<Text> = [] }
 pub data Outage { kind: Text, from_seconds: Int, until_seconds: Int? }
-pub data Network { min_delay_ms: Int, max_delay_ms: Int }
+
+pub data Network {
+  min_delay_ms: Int,
+  max_delay_ms: Int,
+  loss_percent: Int? = none,
+  duplicate_percent: Int? = none,
+}
 
 Shop is Json { omits_defaults = true }
 Offer is Json { omits_defaults = true }
@@ -104,32 +107,4 @@ pub fn swap_of_two() -> Shop {
 // How the command ends if it refuses a scenario.
 pub fn refused(message: Str) -> CommandResult {
   CommandResult { exit_code: 2, stderr: "shift-swaps: {message}\n" }
-}
-
-// A shift in the week of Monday 2027-01-11.
-pub fn shift(
-  id: Str,
-  day: Int,
-  holder: Str,
-  from: Str = "09:00",
-  to: Str = "17:00",
-  skill: Str = "",
-) -> Text {
-  """
-    \{"id": "{id}", "date": "2027-01-{day}", "from": "{from}", "to": "{to}", "holder": "{holder}",
-     "skills": [{if skill.is_empty() { "" } else { "\"{skill}\"" }}]}
-    """
-}
-
-pub fn person(name: Str, fields: Str, weekly_minutes: Int = 2400) -> Text {
-  "\{\"name\": \"{name}\", \"rest_minutes\": 660, \"weekly_minutes\": {weekly_minutes}, {fields}}"
-}
-
-pub const no_delay = `"network": {"min_delay_ms": 0, "max_delay_ms": 0},`
-
-pub fn report_for(shifts: [Text], people: [Text], settings: Str = no_delay) -> Text {
-  shop = scenario.parse(
-    "\{{settings} \"shifts\": [{shifts.join(",")}], \"people\": [{people.join(",")}]}"
-  )
-  report.render(shop, simulation.run(shop))
 }

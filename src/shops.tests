@@ -116,6 +116,12 @@ pub fn is_down_for_good(shop: Scenario, node: Node) -> Bool {
   shop.outages.any(outage => outage.node == node and outage.until is none)
 }
 
+// The same shop, stopped in the middle of trading. Some trades are left undecided, and some phones
+// are behind.
+pub fn cut_short(shop: Scenario) -> Scenario {
+  Scenario { ..shop, trading_time: (shop.seed % 150) * 1s, settling_time: 0s }
+}
+
 // The same shop with shorter lists, where people also accept days, give shifts away and pick up
 // extra ones.
 pub fn with_chains(take shop: Scenario) -> Scenario {

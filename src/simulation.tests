@@ -8,7 +8,7 @@ import ./report
 import ./rota { Shift, ShiftId }
 import ./scenario { Withdrawal }
 import ./shops {
-  agreed_to, calm_shop, harsh_shop, is_down_for_good, shop_with_lost_phones, stormy_shop,
+  agreed_to, calm_shop, cut_short, harsh_shop, is_down_for_good, shop_with_lost_phones, stormy_shop,
   weekly_minutes, with_chains, with_withdrawals, withdrawn_by,
 }
 import ./store { Store }
@@ -415,11 +415,6 @@ fn audited_report(shop: Scenario) -> Text {
   text = report.render(shop, simulation.nodes)
   audit.expect_true(text, simulation.nodes.phones)
   text
-}
-
-// It stops in the middle of trading, so that offers are left with trades still pending.
-fn cut_short(shop: Scenario) -> Scenario {
-  Scenario { ..shop, trading_time: (shop.seed % 150) * 1s, settling_time: 0s }
 }
 
 fn shops_to_audit(seed: Int) -> List<Scenario> {
