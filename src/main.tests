@@ -10,14 +10,6 @@ fn with_tool(scene: fn()) {
   scenarios.run(main, autostart: false, files: [("circle", circle), ("stormy", stormy)], scene)
 }
 
-// Runs the circle of three with more top-level settings, and with these outages of one person's
-// phone.
-fn circle_with(settings: Str, outages: Str = "", person: Str = "cy") -> Text {
-  source = circle.replace(`"people":`, "{settings} \"people\":")
-  name = "\"name\": \"{person}\","
-  run_command("-", input: source.replace(name, "{name} \"outages\": [{outages}],")).stdout
-}
-
 test "three people who can't swap in pairs trade in a circle" with scenarios {
   expected = """
     Roster
@@ -41,165 +33,6 @@ test "overlapping circles collide, and one with a crashed phone expires" with sc
   with_tool(() => {
     expect run_command("stormy") == CommandResult { stdout: stormy_report }
     expect run_command("stormy --seed 2").stdout.contains("ann#1 completed")
-  })
-}
-
-test "nothing moves if the store never comes back" with scenarios {
-  with_tool(() => {
-    text = circle_with(`"store_outages": [{"kind": "crash", "from_seconds": 0}],`)
-    expect text.contains("0 completed, 0 collided, 0 expired, 1 undecided\n  ann#1 was undecided")
-    expect not text.contains("from")
-  })
-}
-
-// Every message takes 4 seconds here, so cy's word has left at 26s, and the outcome hasn't arrived.
-test "a trade stands if a member's phone dies after it has reserved" with scenarios {
-  with_tool(() => {
-    text = circle_with(
-      `"network": {"min_delay_ms": 4000, "max_delay_ms": 4000},`,
-      `{"kind": "crash", "from_seconds": 26}`,
-    )
-    expect text.contains("mon  cy   from ann, in ann#1")
-    expect not text.contains("cy keeps wed")
-    expect text.ends_with("Phones that are behind\n  cy hasn't heard how ann#1 ended\n")
-  })
-}
-
-// cy hears at 31s that the trade has expired, and bo's request for it arrives after the crash.
-test "a phone that heard an outcome and then crashed isn't said to be behind" with scenarios {
-  with_tool(() => {
-    text = circle_with(
-      `"network": {"min_delay_ms": 6000, "max_delay_ms": 6000}, "hold_seconds": 1,`,
-      `{"kind": "crash", "from_seconds": 32, "until_seconds": 33},`
-        + `{"kind": "offline", "from_seconds": 36}`,
-    )
-    expect text.contains("ann#1 expired at 25.0s")
-    expect text.lines().filter(line => line.contains("hasn't heard")).is_empty()
-  })
-}
-
-// The words of ann, bo and cy reach the store at 20.4s, 24.4s and 28.4s, all within the hold time.
-// After the crash, a reminder from bo starts it again at 28.1s.
-test "a member whose word the store lost is only said to be silent after that" with scenarios {
-  with_tool(() => {
-    text = circle_with(
-      `"network": {"min_delay_ms": 4000, "max_delay_ms": 4000},`
-        + `"store_outages": [{"kind": "crash", "from_seconds": 27, "until_seconds": 28}],`,
-      `{"kind": "offline", "from_seconds": 20}`,
-      person: "ann",
-    )
-    expect text.lines().filter(line => line.contains("expired at")) == [
-      "  ann#1 expired at 90.0s: the store didn't hear from ann between 28.1s and 88.1s"
-        + "; down in that time: ann",
-    ]
-  })
-}
-
-test "an expiry says that the store was down" with scenarios {
-  expected = """
-    Roster
-      2027-01-11  09:00-17:00  mon  cy   from ann, in ann#2
-      2027-01-12  09:00-17:00  tue  ann  from bo, in ann#2
-      2027-01-13  22:00-06:00  wed  bo   from cy, in ann#2
-
-    Trades: 1 completed, 0 collided, 1 expired
-      ann#1 expired at 75.0s: the store didn't hear from bo between 11.6s and 71.6s; down in that time: the store
-        ann: mon for tue
-        bo: tue for wed
-        cy: wed for mon
-      ann#2 completed at 217.5s
-        ann: mon for tue
-        bo: tue for wed
-        cy: wed for mon
-
-    """
-  with_tool(() => {
-    expect circle_with("\"store_outages\": [{outage("offline", 12, 200)}],") == expected
-  })
-}
-
-fn outage(kind: Str, from: Int, until: Int) -> Text {
-  "\{\"kind\": \"{kind}\", \"from_seconds\": {from}, \"until_seconds\": {until}}"
-}
-
-// ann is down twice, bo only after the hold time, and dev isn't in the trade.
-test "an expiry lists the members who were down in its hold time, each once" with scenarios {
-  var source = circle.replace(
-    `"people": [`,
-    """
-      "network": \{"min_delay_ms": 4000, "max_delay_ms": 4000},
-      "store_outages": [{outage("offline", 22, 200)}], "people": [
-      """,
-  )
-  (others, _) = source.cut_last(']')
-  source = others + `, {"name": "dev", "rest_minutes": 660, "weekly_minutes": 2400}]}`
-  outages = [
-    ("ann", outage("crash", 60, 65) + "," + outage("offline", 70, 75)),
-    ("bo", outage("offline", 81, 100)),
-    ("cy", outage("offline", 40, 90)),
-    ("dev", outage("crash", 30, 50)),
-  ]
-  for (person, entries) in outages {
-    name = "\"name\": \"{person}\","
-    source = source.replace(name, "{name} \"outages\": [{entries}],")
-  }
-
-  expected = """
-    Roster
-      2027-01-11  09:00-17:00  mon  cy   from ann, in ann#2
-      2027-01-12  09:00-17:00  tue  ann  from bo, in ann#2
-      2027-01-13  22:00-06:00  wed  bo   from cy, in ann#2
-
-    Trades: 1 completed, 0 collided, 1 expired
-      ann#1 expired at 85.0s: the store didn't hear from bo between 20.4s and 80.4s; down in that time: the store, ann, cy
-        ann: mon for tue
-        bo: tue for wed
-        cy: wed for mon
-      ann#2 completed at 243.4s
-        ann: mon for tue
-        bo: tue for wed
-        cy: wed for mon
-
-    """
-  with_tool(() => {
-    expect run_command("-", input: source) == CommandResult { stdout: expected }
-  })
-}
-
-// ann can swap with bo or with cy. Her phone only starts once theirs have heard from each other.
-const two_choices = """
-  \{"shifts": [
-    \{"id": "mon", "date": "2027-01-11", "from": "09:00", "to": "17:00", "holder": "ann"},
-    \{"id": "tue", "date": "2027-01-12", "from": "09:00", "to": "17:00", "holder": "bo"},
-    \{"id": "wed", "date": "2027-01-13", "from": "09:00", "to": "17:00", "holder": "cy"}],
-   "people": [
-    \{"name": "ann", "rest_minutes": 660, "weekly_minutes": 2400,
-     "offers": [\{"gives": "mon", "accepts": CHOICES}],
-     "outages": [\{"kind": "crash", "from_seconds": 0, "until_seconds": 200}]},
-    \{"name": "bo", "rest_minutes": 660, "weekly_minutes": 2400,
-     "offers": [\{"gives": "tue", "accepts": ["mon"]}]},
-    \{"name": "cy", "rest_minutes": 660, "weekly_minutes": 2400,
-     "offers": [\{"gives": "wed", "accepts": ["mon"]}]}]}
-  """
-
-test "a day's shifts rank after the listed ones, and in the order of the days" with scenarios {
-  (choices, best) = each(
-    (`["wed"], "days": ["2027-01-12"]`, "wed"),
-    (`[], "days": ["2027-01-12", "2027-01-13"]`, "tue"),
-    (`[], "days": ["2027-01-14", "2027-01-13", "2027-01-12"]`, "wed"),
-  )
-  with_tool(() => {
-    text = run_command("-", input: two_choices.replace("CHOICES", choices)).stdout
-    expect text.contains("1 completed, 0 collided") and text.contains("ann: mon for {best}\n")
-  })
-}
-
-test "a phone that has heard of two swaps takes the one that's listed first" with scenarios {
-  (best, other) = each(("tue", "wed"), ("wed", "tue"))
-  with_tool(() => {
-    source = two_choices.replace("CHOICES", "[\"{best}\", \"{other}\"]")
-    text = run_command("-", input: source).stdout
-    expect text.contains("1 completed, 0 collided") and text.contains("ann: mon for {best}\n")
   })
 }
 

@@ -104,6 +104,11 @@ pub fn swap_of_two() -> Shop {
   }
 }
 
+// ann, bo and cy would trade mon, tue and wed in a circle.
+pub fn circle_of_three() -> Shop { Shop.from_json(circle_example) }
+
+const circle_example: [u8] = embed "../examples/circle.json"
+
 // How the command ends if it refuses a scenario.
 pub fn refused(message: Str) -> CommandResult {
   CommandResult { exit_code: 2, stderr: "shift-swaps: {message}\n" }
