@@ -4,9 +4,8 @@ import random
 import time
 import tzdata
 import zone { LocalTime }
-import ./report
-import ./scenario
-import ./simulation
+import server/scenarios
+import ./runs { Offer, Person, Shift, Shop, delay_ms }
 
 const quarter_minutes = 15
 
@@ -65,43 +64,53 @@ fn fullest_week(quarters: [Quarter], worked: [Span], new: [Span]) -> Int {
 
 fn on_clock(at: LocalTime) -> Text { "{at.time.hour.zero_pad(2)}:{at.time.minute.zero_pad(2)}" }
 
-fn entry(id: Str, holder: Str, quarters: [Quarter], span: Span) -> Text {
+fn written(id: Str, holder: Str, quarters: [Quarter], span: Span) -> Shift {
   (from, to) = (quarters[span.start].shown, quarters[span.end].shown)
-  """
-    \{"id": "{id}", "holder": "{holder}",
-     "date": "{from.date}", "from": "{on_clock(from)}", "to": "{on_clock(to)}"}
-    """
-}
-
-fn printed(quarters: [Quarter], span: Span) -> Text {
-  (from, to) = (quarters[span.start].shown, quarters[span.end].shown)
-  "  {from.date}  {on_clock(from)}-{on_clock(to)}  "
+  Shift { id, date: "{from.date}", from: on_clock(from), to: on_clock(to), holder }
 }
 
 // ann offers two shifts of another year for `early` and `late`, unless she has `early` already.
 // Messages are slow, so that her two trades are pending together.
-fn shop_source(name: Str, shifts: [Text], has_early: Bool, rest: Int, weekly: Int) -> Text {
-  (ann_offer, bo_offer) = if has_early {
-    ("", "")
-  } else {
-    (`{"gives": "one", "accepts": ["early"]},`, `{"gives": "early", "accepts": ["one"]}`)
+fn shop_around(time_zone: Str, early: Shift, late: Shift) -> Shop {
+  var shop = Shop {
+    time_zone,
+    network: delay_ms(9000),
+    shifts: [
+      early,
+      late,
+      Shift { id: "one", date: "2000-06-01", from: "09:00", to: "10:00", holder: "ann" },
+      Shift { id: "two", date: "2000-07-01", from: "09:00", to: "10:00", holder: "ann" },
+    ],
+    people: [
+      Person { name: "ann", offers: [Offer { gives: "two", accepts: ["late"] }] },
+      Person { name: "bo", rest_minutes: 0, weekly_minutes: 60 },
+      Person {
+        name: "cy",
+        rest_minutes: 0,
+        weekly_minutes: 60,
+        offers: [Offer { gives: "late", accepts: ["two"] }],
+      },
+    ],
   }
 
-  """
-    \{"time_zone": "{name}", "network": \{"min_delay_ms": 9000, "max_delay_ms": 9000},
-     "shifts": [{shifts.join(", ")},
-      \{"id": "one", "holder": "ann", "date": "2000-06-01", "from": "09:00", "to": "10:00"},
-      \{"id": "two", "holder": "ann", "date": "2000-07-01", "from": "09:00", "to": "10:00"}],
-     "people": [
-      \{"name": "ann", "rest_minutes": {rest}, "weekly_minutes": {weekly},
-       "offers": [{ann_offer} \{"gives": "two", "accepts": ["late"]}]},
-      \{"name": "bo", "rest_minutes": 0, "weekly_minutes": 60, "offers": [{bo_offer}]},
-      \{"name": "cy", "rest_minutes": 0, "weekly_minutes": 60,
-       "offers": [\{"gives": "late", "accepts": ["two"]}]}]}
-    """
+  if early.holder == "bo" {
+    shop.person("ann").offers.insert(0, Offer { gives: "one", accepts: ["early"] })
+    shop.person("bo").offers.push(Offer { gives: "early", accepts: ["one"] })
+  }
+
+  shop
 }
 
-test "limits can be met to the minute that really passes, and never broken" (seed: u32) {
+// Who the report's roster gives the shift to. Its date and times have to be as they were written.
+fn printed_holder(report: Str, shift: Shift) -> Text {
+  start = "  {shift.date}  {shift.from}-{shift.to}  {shift.id} "
+  row = report.lines().first_where(line => line.starts_with(start))
+    else panic("the shift is printed as it was written")
+  row.words().list()[3]
+}
+
+test "limits can be met to the minute that really passes, and never broken" (seed: u32)
+    with scenarios {
   set_time_limit(120s)
   (name, year) = each(
     ("Europe/London", 2027),
@@ -117,23 +126,20 @@ test "limits can be met to the minute that really passes, and never broken" (see
   quarters = quarters_around(name, year, rng.chance(0.5))
   (early, late) = two_spans(edit rng, quarters)
   has_early = rng.chance(0.5)
-  shifts = [
-    entry("early", if has_early { "ann" } else { "bo" }, quarters, early),
-    entry("late", "cy", quarters, late),
-  ]
+  var shop = shop_around(
+    name,
+    written("early", if has_early { "ann" } else { "bo" }, quarters, early),
+    written("late", "cy", quarters, late),
+  )
 
   rest = (late.start - early.end) * quarter_minutes
   new: List<Span> = if has_early { [late] } else { [early, late] }
   weekly = fullest_week(quarters, [early, late], new)
   for (more_rest, fewer_minutes) in [(0, 0), (1, 0), (0, 1)] {
-    source = shop_source(name, shifts, has_early, rest + more_rest, weekly - fewer_minutes)
-    shop = scenario.parse(source)
-    nodes = simulation.run(shop)
-    has_both = nodes.store.holders[..2].all(holder => Int(holder) == 0)
-    expect has_both == (more_rest == 0 and fewer_minutes == 0)
-
-    text = report.render(shop, nodes)
-    expect text.contains(printed(quarters, early) + "early")
-    expect text.contains(printed(quarters, late) + "late")
+    shop.person("ann").rest_minutes = rest + more_rest
+    shop.person("ann").weekly_minutes = weekly - fewer_minutes
+    report = shop.report()
+    holders = shop.shifts[..2].map(shift => printed_holder(report, shift))
+    expect (holders == ["ann", "ann"]) == (more_rest == 0 and fewer_minutes == 0)
   }
 }

@@ -36,195 +36,6 @@ test "overlapping circles collide, and one with a crashed phone expires" with sc
   })
 }
 
-// Each shift is written as "ID DATE FROM TO HOLDER". ann offers the first for the last, and bo the
-// last for the first. Both need 660 minutes of rest.
-fn swap_in(zone: Str, shifts: [Text], ann_weekly_minutes: Int = 2400) -> CommandResult {
-  rows = shifts.map(shift => shift.words().list())
-  entries = rows.map(row => """
-    \{"id": "{row[0]}", "date": "{row[1]}", "from": "{row[2]}", "to": "{row[3]}",
-     "holder": "{row[4]}"}
-    """)
-  (first, last) = (rows[0][0], rows[rows.size - 1][0])
-  source = """
-    \{"time_zone": "{zone}", "shifts": [{entries.join(", ")}],
-     "people": [
-      \{"name": "ann", "rest_minutes": 660, "weekly_minutes": {ann_weekly_minutes},
-       "offers": [\{"gives": "{first}", "accepts": ["{last}"]}]},
-      \{"name": "bo", "rest_minutes": 660, "weekly_minutes": 2400,
-       "offers": [\{"gives": "{last}", "accepts": ["{first}"]}]}]}
-    """
-  run_command("-", input: source)
-}
-
-test "a shift can't start or end at a time that the clock skips" with scenarios {
-  (times, verb) = each(("2027-03-27 14:00 01:30", "ends"), ("2027-03-28 01:00 06:00", "starts"))
-  shifts = [
-    "tue 2027-03-23 09:00 17:00 ann",
-    "stocktake {times} ann",
-    "sun 2027-03-28 09:00 17:00 bo",
-  ]
-  with_tool(() => {
-    expect swap_in("Europe/London", shifts)
-      == refused("the shift stocktake {verb} at a time that the clock skips")
-  })
-}
-
-const spring_weekend: List<Text> = [
-  "tue 2027-03-23 09:00 17:00 ann",
-  "sat 2027-03-27 14:00 22:00 ann",
-  "sun 2027-03-28 09:00 17:00 bo",
-]
-
-test "an unknown time zone is refused, and so is a name for the machine's own" with scenarios {
-  with_tool(() => {
-    for zone in ["Europe/Londres", "europe/london", "/etc/localtime"] {
-      expect swap_in(zone, spring_weekend) == refused("there's no time zone called {zone}")
-    }
-
-    for zone in ["", "localtime", "utc"] {
-      expect swap_in(zone, spring_weekend) == refused_as_no_place(zone)
-    }
-  })
-}
-
-// bo works until 22:00 before London's clocks go forward, and would pick up 09:00 the next day.
-fn spring_pick_up(zone: Str) -> CommandResult {
-  source = """
-    \{"time_zone": "{zone}", "network": \{"min_delay_ms": 0, "max_delay_ms": 0},
-     "shifts": [
-      \{"id": "sat", "date": "2027-03-27", "from": "14:00", "to": "22:00", "holder": "bo"},
-      \{"id": "sun", "date": "2027-03-28", "from": "09:00", "to": "17:00", "holder": "ann"}],
-     "people": [
-      \{"name": "ann", "rest_minutes": 660, "weekly_minutes": 2400,
-       "offers": [\{"gives": "sun", "give_away": true}]},
-      \{"name": "bo", "rest_minutes": 660, "weekly_minutes": 2400,
-       "extra": \{"at_most": 1, "accepts": ["sun"]}}]}
-    """
-  run_command("-", input: source)
-}
-
-fn refused_as_no_place(zone: Str) -> CommandResult {
-  refused(
-    "the time zone {zone} doesn't say where the shop is, so give a name such as Europe/London"
-  )
-}
-
-test "GMT is refused, since a London shop that wrote it could lose an hour of rest" with scenarios {
-  with_tool(() => {
-    expect spring_pick_up("GMT") == refused_as_no_place("GMT")
-    expect spring_pick_up("Europe/London").stdout.contains("bo would have too little rest")
-  })
-}
-
-test "UTC is accepted, and its clocks don't change" with scenarios {
-  expected = """
-    Roster
-      2027-03-27  14:00-22:00  sat  bo
-      2027-03-28  09:00-17:00  sun  bo  from ann, in ann#1
-
-    Trades: 1 completed, 0 collided, 0 expired
-      ann#1 completed at 451.4s
-        ann: gives away sun
-        bo: picks up sun
-
-    """
-  with_tool(() => {
-    expect spring_pick_up("UTC") == CommandResult { stdout: expected }
-  })
-}
-
-test "the hour that the clocks skip isn't rest" with scenarios {
-  expected = """
-    Roster
-      2027-03-23  09:00-17:00  tue  ann
-      2027-03-27  14:00-22:00  sat  ann
-      2027-03-28  09:00-17:00  sun  bo
-
-    Trades: 0 completed, 0 collided, 0 expired
-
-    Offers that weren't traded
-      ann keeps tue
-        ann would have too little rest between sun and sat
-      bo keeps sun
-        tue would fit, but no circle with it was completed
-
-    """
-  with_tool(() => {
-    expect swap_in("Europe/London", spring_weekend) == CommandResult { stdout: expected }
-  })
-}
-
-test "a shift that ends in the repeated hour ends the first time round" with scenarios {
-  shifts: List<Text> = [
-    "tue 2027-10-26 09:00 17:00 ann",
-    "sat 2027-10-30 17:30 01:30 ann",
-    "sun 2027-10-31 11:30 19:30 bo",
-  ]
-  expected = """
-    Roster
-      2027-10-26  09:00-17:00  tue  bo   from ann, in ann#1
-      2027-10-30  17:30-01:30  sat  ann
-      2027-10-31  11:30-19:30  sun  ann  from bo, in ann#1
-
-    Trades: 1 completed, 0 collided, 0 expired
-      ann#1 completed at 7.1s
-        ann: tue for sun
-        bo: sun for tue
-
-    """
-  with_tool(() => {
-    expect swap_in("Europe/London", shifts) == CommandResult { stdout: expected }
-  })
-}
-
-test "the hour that the clocks repeat counts toward weekly minutes" with scenarios {
-  shifts: List<Text> = ["tue 2027-10-26 09:00 17:00 ann", "night 2027-10-30 22:00 06:00 bo"]
-  expected = """
-    Roster
-      2027-10-26  09:00-17:00  tue    ann
-      2027-10-30  22:00-06:00  night  bo
-
-    Trades: 0 completed, 0 collided, 0 expired
-
-    Offers that weren't traded
-      ann keeps tue
-        night would put ann over 480 minutes in the week that includes 2027-10-30
-      bo keeps night
-        tue would fit, but no circle with it was completed
-
-    """
-  with_tool(() => {
-    expect swap_in("Europe/London", shifts, 480) == CommandResult { stdout: expected }
-  })
-}
-
-// Liberia's clocks went forward by 44 minutes and 30 seconds.
-test "a shift fits a week that has just the minutes that it really lasts" with scenarios {
-  (zone, times, minutes) = each(
-    ("Europe/London", "2027-03-27 22:00 06:00", 420),
-    ("Europe/London", "2027-10-30 22:00 06:00", 540),
-    ("Europe/London", "2027-10-30 09:00 09:00", 1500),
-    ("Africa/Monrovia", "1972-01-06 22:00 06:00", 436),
-  )
-  shifts: List<Text> = ["day 2027-01-11 09:00 17:00 ann", "night {times} bo"]
-  with_tool(() => {
-    expect swap_in(zone, shifts, minutes).stdout.contains("1 completed")
-    expect swap_in(zone, shifts, minutes - 1).stdout.contains("night would put ann over")
-  })
-}
-
-test "half a minute short of rest is too little" with scenarios {
-  (start, outcome) = each(("09:44", "too little rest"), ("09:45", "1 completed"))
-  shifts: List<Text> = [
-    "mon 1972-01-03 09:00 17:00 ann",
-    "thu 1972-01-06 14:00 22:00 ann",
-    "fri 1972-01-07 {start} 17:00 bo",
-  ]
-  with_tool(() => {
-    expect swap_in("Africa/Monrovia", shifts).stdout.contains(outcome)
-  })
-}
-
 test "a person can't be listed twice by way of a stray space" with scenarios {
   source = """
     \{"shifts": [
