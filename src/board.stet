@@ -1,7 +1,7 @@
 // What one phone has heard of everyone's offers, and the search for trades among them. It may be
 // out of date, so it only suggests trades. Each member checks their own part.
 import ./rota { PersonId, Rota, ShiftId }
-import ./trade { Circle, Leg, longest_circle }
+import ./trade { Legs, Leg, max_members }
 
 // The shifts that someone could take, best first. For a give-away, taking none comes after them.
 pub data Choices { shifts: Set<ShiftId> = Set(), is_give_away: Bool = false }
@@ -69,7 +69,7 @@ pub fn Board.find_trade(
   me: Stop,
   accepts: Choices,
   pickers: [PersonId],
-) -> Circle? {
+) -> Legs? {
   claim if result is some(legs) { is_mine(legs, me, accepts) }
 
   if @search(rota, me, accepts, pickers: []) is some(legs) { return legs }
@@ -86,7 +86,7 @@ fn Board.is_wanted(self, me: Stop) -> Bool {
 }
 
 // Whether the trade starts with a part that I asked for, and its other members come after me.
-spec fn is_mine(legs: Circle, me: Stop, accepts: Choices) -> Bool {
+spec fn is_mine(legs: Legs, me: Stop, accepts: Choices) -> Bool {
   legs[0].person == me.person
     and legs[0].gives == me.gives
     and accepts.has(legs[0].takes)
@@ -95,12 +95,12 @@ spec fn is_mine(legs: Circle, me: Stop, accepts: Choices) -> Bool {
 
 // A give-away leads on to each of `pickers`, as a replacement does to its holder. The shortest way
 // round never passes two pickers, since it could have gone straight to the second.
-fn Board.search(self, rota: Rota, me: Stop, accepts: Choices, pickers: [PersonId]) -> Circle? {
+fn Board.search(self, rota: Rota, me: Stop, accepts: Choices, pickers: [PersonId]) -> Legs? {
   claim if result is some(legs) { is_mine(legs, me, accepts) }
 
   // A path is the members after me, each of whom gives what the one before accepts.
   var paths: List<List<Stop>> = [[]]
-  for members in 2..longest_circle + 1 {
+  for members in 2..max_members + 1 {
     invariant every path in paths { can_follow(me.person, accepts, path) }
 
     var longer = List<List<Stop>>(), reached = Map<Stop, List<PersonId>>()
@@ -113,8 +113,8 @@ fn Board.search(self, rota: Rota, me: Stop, accepts: Choices, pickers: [PersonId
         }
 
         choices = @choices_of(stop) else continue
-        if choices.has(me.gives) { return circle_of([me] + path + [stop]) }
-        if members == longest_circle { continue }
+        if choices.has(me.gives) { return legs_through([me] + path + [stop]) }
+        if members == max_members { continue }
 
         // Two paths to a stop that start with different people are enough. In a trade of four
         // only one more person follows, who can't be in both.
@@ -151,7 +151,7 @@ fn Board.choices_of(self, stop: Stop) -> read Choices? {
   offers.by_shift.get(stop.gives else return offers.extra)
 }
 
-fn circle_of(stops: [Stop]) -> Circle {
+fn legs_through(stops: [Stop]) -> Legs {
   claim result.size == stops.size and result[0].takes == stops[1].gives
   claim every i, leg in result {
     leg.person == stops[i].person and leg.gives == stops[i].gives

@@ -4,7 +4,7 @@ import ./board { Board, Choices, Offers, Stop }
 import ./diary { Diary, honors_withdrawals, is_harmless, slot_at }
 import ./messages { Letter, ToPhone }
 import ./rota { PersonId, Rota, ShiftId }
-import ./trade { Circle, Outcome, Trade, TradeId }
+import ./trade { Legs, Outcome, Trade, TradeId }
 
 // All that the owner could take, and the diary that it was worked out from.
 data Advert { diary: Diary, offers: Frozen<Offers> }
@@ -102,7 +102,7 @@ spec fn Phone.has_room_for(self, rota: Rota, trade: Trade) -> Bool {
 }
 
 // Whether the trade starts with the owner, in a part that they wouldn't refuse.
-spec fn Phone.may_start(self, rota: Rota, legs: Circle) -> Bool {
+spec fn Phone.may_start(self, rota: Rota, legs: Legs) -> Bool {
   legs[0].person == @owner
     and if rota.lists(legs[0].takes) {
       @diary.refusal(legs[0].gives, rota.shift_if_any(legs[0].takes)) is none
@@ -309,7 +309,7 @@ fn Phone.find_trade(
   gives: ShiftId?,
   choices: Choices,
   pickers: [PersonId],
-) -> Circle? {
+) -> Legs? {
   claim if result is some(legs) { @may_start(rota, legs) }
 
   if not @diary.is_free(gives) { return none }
@@ -318,7 +318,7 @@ fn Phone.find_trade(
   @board.find_trade(rota, Stop { person: @owner, gives }, accepts, pickers)
 }
 
-fn Phone.start(edit self, rota: Rota, legs: Circle) -> List<Letter> {
+fn Phone.start(edit self, rota: Rota, legs: Legs) -> List<Letter> {
   proved require @may_start(rota, legs)
 
   claim @stands_by(result) and keeps_promises(rota, old @diary, @diary)

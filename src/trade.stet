@@ -1,27 +1,28 @@
 // A trade in a circle or a chain, and the ways that one can end.
 import ./rota { PersonId, ShiftId, Week }
 
-pub const longest_circle = 4
+pub const max_members = 4
 
 // One person's part in a trade. A give-away takes nothing, and a pick-up gives nothing.
 pub data Leg { person: PersonId, gives: ShiftId?, takes: ShiftId? }
 
-// Each person takes the next one's shift, and the last takes the first one's. A chain is a circle
-// with one gap, where the member who gives a shift away takes nothing from the one who picks up.
-pub type Circle = List<Leg> where is_circle(it)
+// All the parts of a circle or a chain. Each member takes what the next one gives, and the last
+// takes what the first gives. In a circle that's always a shift. A chain has one gap, where the
+// member who gives a shift away takes nothing from the one who picks up.
+pub type Legs = List<Leg> where form_a_trade(it)
 
-fn is_circle(legs: [Leg]) -> Bool {
-  2 <= legs.size <= longest_circle and every i in 0..legs.size {
+fn form_a_trade(legs: [Leg]) -> Bool {
+  2 <= legs.size <= max_members and every i in 0..legs.size {
     legs[i].takes == legs[if i + 1 == legs.size { 0 } else { i + 1 }].gives and every j in 0..i {
       legs[i].person != legs[j].person and legs[i].gives != legs[j].gives
     }
   }
 }
 
-// Each attempt at a circle gets a new id, so that late messages about one can't affect the next.
+// Each attempt at a trade gets a new id, so that late messages about one can't affect the next.
 pub data TradeId { proposer: PersonId, serial: Int }
 
-pub data Trade { id: TradeId, legs: Circle }
+pub data Trade { id: TradeId, legs: Legs }
 
 pub fn Trade.leg_of(self, person: PersonId) -> Leg? {
   @legs.first_where(leg => leg.person == person)

@@ -5,12 +5,12 @@ fn leg(person: Int, gives: Int, takes: Int) -> Leg {
 }
 
 test "a circle closes, and has nobody and no shift twice" {
-  expect is_circle([leg(0, 5, 6), leg(1, 6, 7), leg(2, 7, 5)])
-  expect not is_circle([])
-  expect not is_circle([leg(0, 5, 5)])
-  expect not is_circle([leg(0, 5, 6), leg(1, 6, 7)])
-  expect not is_circle([leg(0, 5, 6), leg(0, 6, 5)])
-  expect not is_circle([leg(0, 5, 5), leg(1, 5, 5)])
+  expect form_a_trade([leg(0, 5, 6), leg(1, 6, 7), leg(2, 7, 5)])
+  expect not form_a_trade([])
+  expect not form_a_trade([leg(0, 5, 5)])
+  expect not form_a_trade([leg(0, 5, 6), leg(1, 6, 7)])
+  expect not form_a_trade([leg(0, 5, 6), leg(0, 6, 5)])
+  expect not form_a_trade([leg(0, 5, 5), leg(1, 5, 5)])
 }
 
 test "shifts are reserved in one order, whichever way the circle runs" {
@@ -20,9 +20,9 @@ test "shifts are reserved in one order, whichever way the circle runs" {
 test "a chain has just one gap" {
   gives_away = Leg { ..leg(0, 5, 0), takes: none }
   picks_up = Leg { ..leg(1, 0, 5), gives: none }
-  expect is_circle([gives_away, picks_up])
-  expect not is_circle([gives_away, leg(1, 6, 5)])
-  expect not is_circle([
+  expect form_a_trade([gives_away, picks_up])
+  expect not form_a_trade([gives_away, leg(1, 6, 5)])
+  expect not form_a_trade([
     gives_away,
     Leg { ..leg(1, 0, 6), gives: none },
     Leg { ..leg(2, 6, 0), takes: none },
