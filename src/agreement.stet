@@ -20,7 +20,7 @@ pub spec fn agrees(rota: Rota, store: Store, phone: Phone) -> Bool {
   shows_roster(store, phone)
     and follows_rota(rota, phone)
     and backs_polls(store, phone)
-    and withdraws_traded(store, phone)
+    and never_trades_twice(store, phone)
 }
 
 // The shifts that are due to the phone are just those that the store gives its owner, each once.
@@ -63,7 +63,7 @@ pub spec fn backs_polls(store: Store, phone: Phone) -> Bool {
 
 // A shift that has been traded is never free to reserve again, and nothing is reserved again for a
 // completed trade, even if a late request for it reaches a phone that has crashed.
-spec fn withdraws_traded(store: Store, phone: Phone) -> Bool {
+spec fn never_trades_twice(store: Store, phone: Phone) -> Bool {
   every trade: Trade {
     if store.is_completed(trade) and trade.leg_of(phone.owner) is some(leg) {
       (phone.diary.is_reserved_for(trade) or phone.ended.has(trade))
@@ -182,7 +182,7 @@ pub proof fn store_completes(rota: Rota, before: Store, after: Store, phone: Pho
     slot.is_reserved_for(trade) or due_shift(after, slot) == due_shift(before, slot)
   }
 
-  prove withdraws_traded(after, phone)
+  prove never_trades_twice(after, phone)
   prove shows_roster(after, phone)
 }
 

@@ -152,7 +152,7 @@ fn Audit.reasons(self, leg: Leg, held: [ShiftId], pending: [Trade]) -> Wordings 
       reasons.push("{person} had reserved s{gives} for {name(rival)}")
     }
   } else {
-    reasons = @room_reasons(leg.person, held, pending)
+    reasons = @at_most_reasons(leg.person, held, pending)
   }
 
   wanted = leg.takes else return reasons
@@ -187,7 +187,7 @@ fn Audit.reasons(self, leg: Leg, held: [ShiftId], pending: [Trade]) -> Wordings 
   reasons
 }
 
-fn Audit.room_reasons(self, person: PersonId, held: [ShiftId], pending: [Trade]) -> Wordings {
+fn Audit.at_most_reasons(self, person: PersonId, held: [ShiftId], pending: [Trade]) -> Wordings {
   at_most = @shop.diaries[Int(person)].limits.extra.at_most
   picked_up =
     held.count(id => @traded_in.get(id) is some(trade) and part_of(trade, person).gives is none)

@@ -160,13 +160,14 @@ pub proof fn any_mix_is_harmless(diary: Diary, after: [Slot]) {
   claim is_harmless(diary.limits, diary.slots, after)
 }
 
-// Whether the shift in slot `at` can be swapped for `takes`, whatever the other trades do.
-spec fn Diary.fits(self, at: Int, takes: Shift?) -> Bool {
-  @slots[at].accepts.allows(takes) and @has_room(at, takes)
+// Whether the person accepts `takes` for the shift in slot `at`, and is able to make that swap.
+spec fn Diary.is_willing_and_able(self, at: Int, takes: Shift?) -> Bool {
+  @slots[at].accepts.allows(takes) and @is_able(at, takes)
 }
 
-// The same, whether or not `takes` is accepted. Its id plays no part in this.
-spec fn Diary.has_room(self, at: Int, takes: Shift?) -> Bool {
+// Whether slot `at` is neither reserved nor withdrawn, and the person has the skills, the rest and
+// the minutes for `takes` in it, whatever their other trades do. The shift's id plays no part.
+spec fn Diary.is_able(self, at: Int, takes: Shift?) -> Bool {
   slot = @slots[at]
   slot.reservation is none
     and not @has_withdrawn(slot.shift?.id)
@@ -182,12 +183,12 @@ spec fn Diary.has_room(self, at: Int, takes: Shift?) -> Bool {
 pub spec fn Diary.bears_out(self, gives: ShiftId?, takes: Shift?, reason: Refusal) -> Bool {
   at = @position(gives) else {
     if gives is not none { return reason is :not_held }
-    return reason is :no_room(pending) and @is_full(pending)
+    return reason is :at_most_reached(pending) and @has_reached_at_most(pending)
   }
 
   slot = @slots[at]
   match reason {
-    :not_held | :no_room(_) => false
+    :not_held | :at_most_reached(_) => false
     :not_accepted => not slot.accepts.allows(takes)
     :reserved_for(rival) => slot.reservation is some(held) and held.trade.id == rival
     :withdrawn => gives is some(id) and @withdrawn.has(id) and slot.reservation is none
@@ -199,8 +200,8 @@ pub spec fn Diary.bears_out(self, gives: ShiftId?, takes: Shift?, reason: Refusa
 }
 
 // Whether the shifts that the person has picked up, or may yet, come to `at_most`. Pending trades
-// are blamed only if there would be room without them, and then they're just the pick-ups.
-spec fn Diary.is_full(self, pending: [TradeId]) -> Bool {
+// are blamed only if it isn't reached without them, and then they're just the pick-ups.
+spec fn Diary.has_reached_at_most(self, pending: [TradeId]) -> Bool {
   picked_up = @slots.count(slot => slot.is_extra and slot.shift is not none)
   @slots.count(slot => slot.is_extra and (slot.shift is not none or slot.reservation is not none))
       == @limits.extra.at_most
@@ -295,7 +296,7 @@ pub fn Diary.is_reserved_for(self, trade: Trade) -> Bool {
 pub fn Diary.pending(self) -> List<Trade> { @slots.filter_map(slot => slot.reservation?.trade) }
 
 fn Diary.pending_pick_ups(self) -> List<TradeId> {
-  claim if @position(none) is none { @is_full(result) }
+  claim if @position(none) is none { @has_reached_at_most(result) }
 
   @slots.filter_map(slot => if slot.is_extra { slot.reservation?.trade.id } else { none })
 }
@@ -311,7 +312,7 @@ pub fn Diary.has_withdrawn(self, gives: ShiftId?) -> Bool {
 }
 
 // Whether a trade in which the person gives this has a slot to reserve.
-pub fn Diary.is_free(self, gives: ShiftId?) -> Bool {
+pub fn Diary.has_slot_to_reserve(self, gives: ShiftId?) -> Bool {
   @position(gives) is some(at) and @slots[at].reservation is none and not @has_withdrawn(gives)
 }
 
@@ -321,13 +322,13 @@ pub fn Diary.refusal(self, gives: ShiftId?, takes: read Shift?) -> Refusal? {
   claim never panics
 
   // A swap is refused only if it could break a rule.
-  claim (result is none) == (@position(gives) is some(at) and @fits(at, takes))
+  claim (result is none) == (@position(gives) is some(at) and @is_willing_and_able(at, takes))
 
   // The reason that's given is true.
   claim if result is some(reason) { @bears_out(gives, takes, reason) }
 
   at = @position(gives)
-    else return if gives is none { :no_room(@pending_pick_ups()) } else { :not_held }
+    else return if gives is none { :at_most_reached(@pending_pick_ups()) } else { :not_held }
   slot = @slots[at]
   if not slot.accepts.allows(takes) { return :not_accepted }
 
@@ -346,27 +347,30 @@ pub fn Diary.refusal(self, gives: ShiftId?, takes: read Shift?) -> Refusal? {
 
 // Those of `wanted` that the person could take for `gives` just now, in the same order. Many shifts
 // have the same times and skills, so each such pattern is checked once.
-pub fn Diary.fitting(self, rota: Rota, gives: ShiftId?, wanted: [ShiftId]) -> Set<ShiftId> {
+pub fn Diary.takeable_shifts(self, rota: Rota, gives: ShiftId?, wanted: [ShiftId]) -> Set<ShiftId> {
   claim every id in result {
     if rota.shifts.get(Int(id)) is some(takes) { @refusal(gives, takes) is none }
   }
 
   at = @position(gives) else return Set()
-  var fitting = Set<ShiftId>(), answers = Map<Shift, Bool>()
+  var takeable = Set<ShiftId>(), answers = Map<Shift, Bool>()
   for id in wanted {
-    invariant every checked, is_fit in answers { is_fit == @has_room(at, checked) }
-    invariant every found in fitting {
-      rota.shifts.get(Int(found)) is some(shift) and @fits(at, shift)
+    invariant every checked, answer in answers { answer == @is_able(at, checked) }
+    invariant every found in takeable {
+      rota.shifts.get(Int(found)) is some(shift) and @is_willing_and_able(at, shift)
     }
 
     takes = rota.shift(id)
     if not @slots[at].accepts.covers(takes) { continue }
+
+    // With one id for all, shifts that have the same times and skills are the same key in
+    // `answers`. The id only matters to whether a shift is accepted, which was checked above.
     pattern = Shift { ..takes, id: ShiftId(0) }
-    prove @has_room(at, pattern) == @has_room(at, takes)
-    if answers.get_or_insert_by(pattern, () => @refusal(gives, takes) is none) { fitting.add(id) }
+    prove @is_able(at, pattern) == @is_able(at, takes)
+    if answers.get_or_insert_by(pattern, () => @refusal(gives, takes) is none) { takeable.add(id) }
   }
 
-  fitting
+  takeable
 }
 
 fn Diary.rest_refusal(self, at: Size, takes: Shift) -> Refusal? {

@@ -86,9 +86,11 @@ test "someone who starts over their limit may trade, but not for more" {
 test "shifts at the same time are told apart by their skills, and by whether they're accepted" {
   shifts = List.filled_by(15, id => shift(id, 57, 65, if id == 11 { ["keys"] } else { [] }))
   rota = Rota.new(shifts, List.filled(15, PersonId(1)))
-  (wanted, fitting) = each(([13, 11, 14, 10], [13, 10]), ([14, 11, 10, 12], [10, 12]))
-  expect two_days(40).fitting(rota, ShiftId(0), wanted.map(id => ShiftId(id))).map(id => Int(id))
-    == fitting
+  (wanted, takeable) = each(([13, 11, 14, 10], [13, 10]), ([14, 11, 10, 12], [10, 12]))
+  expect two_days(40)
+      .takeable_shifts(rota, ShiftId(0), wanted.map(id => ShiftId(id)))
+      .map(id => Int(id))
+    == takeable
 }
 
 // The same days, where Monday may also be given away.
@@ -138,7 +140,7 @@ test "a pick-up has to be covered, and needs the skills, rest and minutes" {
   expect diary.refusal(none, shift(10, 57, 65, ["keys"])) == :lacks_skill("keys")
   expect diary.refusal(none, shift(10, 27, 35)) == :too_little_rest(ShiftId(0), none)
   expect diary.refusal(none, shift(10, 57, 66)) == :too_many_minutes(0, [])
-  expect two_days(40).refusal(none, shift(10, 57, 65)) == :no_room([])
+  expect two_days(40).refusal(none, shift(10, 57, 65)) == :at_most_reached([])
 }
 
 test "a pending pick-up counts toward rest and minutes, for swaps too" {
@@ -154,16 +156,17 @@ test "pending pick-ups count toward at_most, until they're called off" {
   var diary = picking_up(2)
   expect diary.reserve(first(), none, shift(10, 33, 41)) is none
   expect diary.reserve(second(), none, shift(11, 57, 65)) is none
-  expect diary.refusal(none, shift(12, 81, 89)) == :no_room([first().id, second().id])
+  expect diary.refusal(none, shift(12, 81, 89)) == :at_most_reached([first().id, second().id])
 
   diary.settle(first(), true)
-  expect diary.refusal(none, shift(12, 81, 89)) == :no_room([second().id])
+  expect diary.refusal(none, shift(12, 81, 89)) == :at_most_reached([second().id])
 
   diary.settle(second(), false)
   expect diary.reserve(second(), none, shift(12, 81, 89)) is none
 
   diary.settle(second(), true)
-  expect diary.held() == [0, 1, 10, 12] and diary.refusal(none, shift(11, 57, 65)) == :no_room([])
+  expect diary.held() == [0, 1, 10, 12]
+    and diary.refusal(none, shift(11, 57, 65)) == :at_most_reached([])
 }
 
 test "a swap doesn't count toward at_most, and a give-away makes no room under it" {
@@ -174,7 +177,7 @@ test "a swap doesn't count toward at_most, and a give-away makes no room under i
 
   expect diary.reserve(first(), ShiftId(0), none) is none
   diary.settle(first(), true)
-  expect diary.held() == [1, 10] and diary.refusal(none, shift(12, 81, 89)) == :no_room([])
+  expect diary.held() == [1, 10] and diary.refusal(none, shift(12, 81, 89)) == :at_most_reached([])
 }
 
 test "a withdrawn shift is neither swapped nor given away, and other offers and the extra stand" {

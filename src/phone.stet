@@ -15,7 +15,7 @@ pub type Phone {
   pub readonly diary: Diary,
   people: Size,
   proposals: Int = 0,
-  notices: Int = 0,
+  notice_version: Int = 0,
   board: Board,
   advert: Advert? = none,
   pub readonly ended: Set<Trade> = Set(),
@@ -95,7 +95,7 @@ pub spec fn Phone.calls_off(self, letter: Letter) -> Bool {
 }
 
 // Whether the owner could take their part in the trade.
-spec fn Phone.has_room_for(self, rota: Rota, trade: Trade) -> Bool {
+spec fn Phone.can_join(self, rota: Rota, trade: Trade) -> Bool {
   trade.leg_of(@owner) is some(leg)
     and rota.lists(leg.takes)
     and @diary.refusal(leg.gives, rota.shift_if_any(leg.takes)) is none
@@ -120,7 +120,7 @@ spec fn is_answered(
 ) -> Bool {
   if before.ended.has(trade) or before.diary.is_reserved_for(trade) {
     letters.is_empty() and after.diary == before.diary
-  } else if before.has_room_for(rota, trade) {
+  } else if before.can_join(rota, trade) {
     after.stands_by(letters) and announces(letters, before.owner, trade)
   } else {
     after.refuses(rota, trade, letters) and after.diary == before.diary
@@ -312,7 +312,7 @@ fn Phone.find_trade(
 ) -> Legs? {
   claim if result is some(legs) { @may_start(rota, legs) }
 
-  if not @diary.is_free(gives) { return none }
+  if not @diary.has_slot_to_reserve(gives) { return none }
   offered = choices.shifts.filter(id => @board.is_offered(rota, id))
   accepts = @could_take(rota, gives, offered.keys())
   @board.find_trade(rota, Stop { person: @owner, gives }, accepts, pickers)
@@ -332,8 +332,8 @@ pub fn Phone.share_offers(edit self, rota: Rota, colleague: PersonId) -> Letter 
   claim @diary == old @diary and result is :to_phone(_, :offers(_))
 
   offers = @current_offers(rota)
-  @notices += 1
-  @board.post(@owner, @notices, offers)
+  @notice_version += 1
+  @board.post(@owner, @notice_version, offers)
   :to_phone(colleague, :offers(@board))
 }
 
@@ -341,13 +341,13 @@ pub fn Phone.share_offers(edit self, rota: Rota, colleague: PersonId) -> Letter 
 fn Phone.current_offers(edit self, rota: Rota) -> Frozen<Offers> {
   if @advert is some(advert) and advert.diary == @diary { return advert.offers }
   var offers = Offers {}
-  if @diary.is_free(none) {
+  if @diary.has_slot_to_reserve(none) {
     offers.extra = @could_take(rota, none, @diary.limits.extra.accepts.ranked(rota, @owner))
   }
 
   for slot in @diary.slots {
     gives = slot.offered() else continue
-    if not @diary.is_free(gives) { continue }
+    if not @diary.has_slot_to_reserve(gives) { continue }
     choices = @could_take(rota, gives, slot.accepts.ranked(rota, @owner))
     if not choices.is_empty() { offers.by_shift[gives] = choices }
   }
@@ -357,7 +357,7 @@ fn Phone.current_offers(edit self, rota: Rota) -> Frozen<Offers> {
   shared
 }
 
-// Those of `wanted` that fit just now. Nobody else learns why the others don't.
+// Those of `wanted` that the owner could take just now. Nobody else learns why not the others.
 fn Phone.could_take(self, rota: Rota, gives: ShiftId?, wanted: [ShiftId]) -> Choices {
   claim every id in result.shifts {
     if rota.shifts.get(Int(id)) is some(takes) { @diary.refusal(gives, takes) is none }
@@ -366,7 +366,7 @@ fn Phone.could_take(self, rota: Rota, gives: ShiftId?, wanted: [ShiftId]) -> Cho
   claim if result.is_give_away { @diary.refusal(gives, none) is none }
 
   Choices {
-    shifts: @diary.fitting(rota, gives, wanted),
+    shifts: @diary.takeable_shifts(rota, gives, wanted),
     is_give_away: @diary.refusal(gives, none) is none,
   }
 }

@@ -119,13 +119,13 @@ test "a pending pick-up uses up the room for one, even after a crash" {
 
   phone.crash()
   expect phone.receive(three_days(), :reserve(from_bo))
-    == [:to_store(cy, :refused(from_bo, :no_room([from_ann.id])))]
+    == [:to_store(cy, :refused(from_bo, :at_most_reached([from_ann.id])))]
 
   _ = phone.receive(three_days(), :decided(from_ann, :completed))
   phone.crash()
   expect phone.receive(three_days(), :reserve(from_ann)).is_empty()
   expect phone.receive(three_days(), :reserve(from_bo))
-    == [:to_store(cy, :refused(from_bo, :no_room([])))]
+    == [:to_store(cy, :refused(from_bo, :at_most_reached([])))]
 }
 
 test "a withdrawn offer isn't proposed, and a colleague stops once they hear of it" {

@@ -178,7 +178,7 @@ fn Report.explain(self, leg: Leg, reason: Refusal) -> Text {
     :not_accepted => "{person} doesn't accept {takes} for {gives}"
     :reserved_for(rival) => "{person} had reserved {gives} for {@trade(rival)}"
     :withdrawn => "{person} had withdrawn the offer of {gives}"
-    :no_room(pending) => "{person} has no room for another extra shift{@counting(pending)}"
+    :at_most_reached(pending) => "{person} has no room for another extra shift{@counting(pending)}"
     :lacks_skill(skill) => "{person} lacks the skill {skill} for {takes}"
     :too_little_rest(beside, some(rival)) if beside == leg.takes =>
       "{person} was already due to take {takes} in {@trade(rival)}"

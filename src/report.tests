@@ -28,8 +28,8 @@ test explained {
   :not_accepted                                 => "ann doesn't accept tue-early for mon-early"
   :reserved_for(by_bo(2))                       => "ann had reserved mon-early for bo#2"
   :withdrawn                                    => "ann had withdrawn the offer of mon-early"
-  :no_room([])                                  => "ann has no room for another extra shift"
-  :no_room([by_bo(2)])                          => "ann has no room for another extra shift, counting the pending bo#2"
+  :at_most_reached([])                          => "ann has no room for another extra shift"
+  :at_most_reached([by_bo(2)])                  => "ann has no room for another extra shift, counting the pending bo#2"
   :lacks_skill("keys")                          => "ann lacks the skill keys for tue-early"
   :too_little_rest(ShiftId(2), none)            => "ann had already taken tue-early"
   :too_little_rest(ShiftId(2), by_bo(2))        => "ann was already due to take tue-early in bo#2"

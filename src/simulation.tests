@@ -356,7 +356,7 @@ test "the generated shops reach every kind of chain, and every way for one to en
         :expired(_, _) => "expired"
         :collided(_, :reserved_for(_)) => "reserved"
         :collided(_, :not_held) => "gone"
-        :collided(_, :no_room(pending)) => if pending.is_empty() {
+        :collided(_, :at_most_reached(pending)) => if pending.is_empty() {
           "no room"
         } else {
           "pending room"

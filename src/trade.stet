@@ -59,7 +59,7 @@ pub type Refusal =
   | not_accepted
   | reserved_for(TradeId)
   | withdrawn
-  | no_room(pending: List<TradeId>)
+  | at_most_reached(pending: List<TradeId>)
   | lacks_skill(Text)
   | too_little_rest(beside: ShiftId, pending: TradeId?)
   | too_many_minutes(week: Week, pending: List<TradeId>)
