@@ -264,11 +264,21 @@ pub fn Phone.remind(self) -> List<Letter> {
   @diary.pending().flat_map(trade => @reminder(trade))
 }
 
+// If the letter that calls a trade off changes, change `letters_left_out` with it.
 fn Phone.reminder(self, trade: Trade) -> List<Letter> {
   claim asks_about(result, trade)
 
   if not @has_withdrawn_from(trade) { return @announce(trade) }
   [:to_store(@owner, :refused(trade, :withdrawn))]
+}
+
+// How many letters were left out by sending this one in place of an announcement. It's 0 unless the
+// letter calls a trade off. The simulation draws random numbers for those letters too, so this has
+// to recognize whatever `reminder` sends for a withdrawn shift.
+pub fn Phone.letters_left_out(self, letter: Letter) -> Int {
+  :to_store(_, :refused(trade, _)) = letter else return 0
+  if not @diary.is_reserved_for(trade) { return 0 }  // It answers a request, and is no reminder.
+  @announce(trade).size - @reminder(trade).size
 }
 
 fn Phone.has_withdrawn_from(self, trade: Trade) -> Bool {

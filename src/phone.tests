@@ -163,6 +163,26 @@ test "after a withdrawal, a phone asks to call its trade off until it hears the 
   expect phone.remind().is_empty() and phone.diary.slots[0].shift?.id == ShiftId(held)
 }
 
+test "a call-off and the letters that it leaves out are as many as the reminder had" {
+  // ann asks bo to join, but bo has nobody to ask.
+  (person, wanted, left_out) = each((ann, 1, 1), (bo, 0, 0))
+  var phone = phone_of(person, [wanted])
+  _ = phone.receive(three_days(), :reserve(swap_with_bo(1)))
+  reminder = phone.remind()
+  expect reminder.all(letter => phone.letters_left_out(letter) == 0)
+
+  phone.withdraw(ShiftId(Int(person)), 6s)
+  expect phone.remind().map(letter => phone.letters_left_out(letter)) == [left_out]
+  expect reminder.size == 1 + left_out
+}
+
+test "refusing a request for a withdrawn offer leaves no letter out" {
+  var phone = phone_of(ann, [1])
+  phone.withdraw(ShiftId(0), 6s)
+  refusal = phone.receive(three_days(), :reserve(swap_with_bo(1)))
+  expect refusal.map(letter => phone.letters_left_out(letter)) == [0]
+}
+
 // Each part in a trade that the diary would take, best first for each shift, checked one by one.
 fn open_parts(rota: Rota, owner: PersonId, diary: Diary) -> List<Leg> {
   var parts = List<Leg>()

@@ -151,15 +151,11 @@ fn Simulation.send(edit self, sender: Node, letters: [Letter]) {
   for letter in letters {
     for at in @network.arrivals(sender, @now) { @schedule(at, :arrival(letter)) }
 
-    // The request that isn't sent still takes its turn at the network's dice. Otherwise a
-    // withdrawal after its trade was completed would change the fate of every later letter.
-    if @replaces_request(letter) { _ = @network.arrivals(sender, @now) }
+    // The letters that a call-off leaves out still take their turns at the network's dice. If they
+    // didn't, a withdrawal after its trade was completed would change every later letter's fate.
+    :phone(person) = sender else continue
+    for _ in 0..@nodes.phones[Int(person)].letters_left_out(letter) {
+      _ = @network.arrivals(sender, @now)
+    }
   }
-}
-
-// Whether the letter calls a trade off, where a reminder would also have asked the next member.
-fn Simulation.replaces_request(self, letter: Letter) -> Bool {
-  letter is :to_store(from, :refused(trade, _))
-    and @nodes.phones[Int(from)].diary.is_reserved_for(trade)
-    and trade.member_after(from) is not none
 }
