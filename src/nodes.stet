@@ -230,6 +230,11 @@ pub fn Nodes.withdraw(edit self, shift: ShiftId, now: Duration) {
   @phones[Int(@rota.holder(shift))].withdraw(shift, now)
 }
 
+// When the shift's first holder withdrew their offer of it, even if it had changed hands by then.
+pub fn Nodes.withdrawn_at(self, shift: ShiftId) -> Duration? {
+  @phones[Int(@rota.holder(shift))].diary.withdrawn.get(shift)
+}
+
 pub fn Nodes.crash(edit self, node: Node) {
   match node {
     :store => {

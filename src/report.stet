@@ -102,16 +102,23 @@ fn Report.trades(self) -> Text {
 
 fn Report.legs(self, trade: Trade) -> Text {
   trade.printing_order()
-    .map(leg => "    {@person(leg.person)}: {@part(leg)}{@late_withdrawal(trade, leg)}\n")
+    .map(leg => "    {@person(leg.person)}: {@part(leg)}{@late_withdrawal_note(trade, leg)}\n")
     .join("")
 }
 
-// A note for a member whose shift went although they'd withdrawn it by then.
-fn Report.late_withdrawal(self, trade: Trade, leg: Leg) -> Text {
-  decision = @run.store.decisions.get(trade) else return ""
-  at = @run.phones[Int(leg.person)].diary.withdrawn.get(leg.gives else return "") else return ""
-  if decision.outcome is not :completed or at > decision.at { return "" }
-  "; withdrawn too late, at {seconds(at)}"
+fn Report.late_withdrawal_note(self, trade: Trade, leg: Leg) -> Text {
+  withdrawn_at = @run.withdrawn_at(leg.gives else return "")
+  if withdrawn_at is some(at) and @was_too_late(at, trade) {
+    "; withdrawn too late, at {seconds(at)}"
+  } else {
+    ""
+  }
+}
+
+// A withdrawal was too late if the trade was completed all the same, at that moment or after it.
+// One that came after the completion did nothing, and isn't mentioned.
+fn Report.was_too_late(self, withdrawn_at: Duration, trade: Trade) -> Bool {
+  @run.store.completed_at(trade) is some(completed_at) and withdrawn_at <= completed_at
 }
 
 fn Report.part(self, leg: Leg) -> Text {
@@ -205,7 +212,7 @@ fn Report.offers_left(self) -> Text {
   var lines = "", offered = Set<ShiftId>()
   for diary in @scenario.diaries {
     for slot in diary.slots {
-      if slot.offered() is some(id) and @withdrawn_at(id) is none { offered.add(id) }
+      if slot.offered() is some(id) and @withdrawn_in_time(id) is none { offered.add(id) }
     }
   }
 
@@ -215,7 +222,7 @@ fn Report.offers_left(self) -> Text {
     for slot in diary.slots {
       gives = slot.offered() else continue
       lines.add("  {@person(owner)} keeps {@shift(gives)}\n")
-      if @withdrawn_at(gives) is some(at) {
+      if @withdrawn_in_time(gives) is some(at) {
         lines.add("    withdrawn at {seconds(at)}\n")
         continue
       }
@@ -229,10 +236,9 @@ fn Report.offers_left(self) -> Text {
   if lines.is_empty() { "" } else { "Offers that weren't traded\n" + lines }
 }
 
-// An offer whose shift went all the same counts as traded, and not as withdrawn.
-fn Report.withdrawn_at(self, shift: ShiftId) -> Duration? {
-  if @traded_in.has(shift) { return none }
-  @run.phones[Int(@scenario.rota.holder(shift))].diary.withdrawn.get(shift)
+// When the offer was withdrawn, unless its shift went all the same. Then it counts as traded.
+fn Report.withdrawn_in_time(self, shift: ShiftId) -> Duration? {
+  if @traded_in.has(shift) { none } else { @run.withdrawn_at(shift) }
 }
 
 // A line for each shift that the offer lists, and then for each other offered shift on its days.

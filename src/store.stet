@@ -59,6 +59,11 @@ pub fn Store.new(holders: [PersonId], hold_time: Duration) -> Store {
 
 pub fn Store.outcome(self, trade: Trade) -> Outcome? { @decisions.get(trade)?.outcome }
 
+pub fn Store.completed_at(self, trade: Trade) -> Duration? {
+  decision = try @decisions.get(trade)
+  if decision.outcome is :completed { decision.at } else { none }
+}
+
 pub spec fn Store.is_completed(self, trade: Trade) -> Bool {
   @decisions.get(trade) is some(decision) and decision.outcome is :completed
 }
