@@ -1,7 +1,10 @@
 // One person's shifts and reservations, and the check that lets them into a trade.
+// diary_spec.stet defines the terms that the claims use.
 import ./rota { Rota, Shift, ShiftId, Week, are_apart }
 import ./trade { Refusal, Trade, TradeId }
 import ./wishes { Extra, Wishes }
+
+part diary_spec
 
 pub data Limits {
   skills: List<Text>,
@@ -9,8 +12,6 @@ pub data Limits {
   weekly_minutes: u32,
   extra: Extra = Extra {},
 }
-
-fn Limits.weekly_seconds(self) -> Int { Int(@weekly_minutes) * 60 }
 
 // A give-away takes nothing.
 pub data Reservation { trade: Trade, takes: Shift? }
@@ -31,6 +32,7 @@ pub type Diary {
   pub readonly slots: List<Slot>,
   pub readonly withdrawn: Map<ShiftId, Duration> = Map(),
 }
+  // What a pending trade would bring is accepted, needs no missing skill and has rest around it.
   claim every slot in @slots {
     if slot.reservation is some(held) {
       slot.accepts.allows(held.takes) and is_qualified(@limits, held.takes)
@@ -45,6 +47,7 @@ pub type Diary {
     }
   }
 
+  // No week can gain minutes and end up over the limit.
   claim every week: Week {
     most_seconds(@slots, week) <= max(@limits.weekly_seconds(), seconds(@slots, week))
   }
@@ -73,205 +76,7 @@ pub type Diary {
   // A withdrawal is for good, and its shift gets no new reservation.
   claim every method { honors_withdrawals(old self, self) }
 
-pub spec fn honors_withdrawals(before: Diary, after: Diary) -> Bool {
-  every id, _ in before.withdrawn { after.withdrawn.has(id) } and every i, slot in after.slots {
-    if slot.reservation is not none
-        and slot.shift is some(shift)
-        and before.withdrawn.has(shift.id) {
-      before.slots.get(i) == slot
-    }
-  }
-}
-
-spec fn extra_slots(slots: [Slot]) -> Int { slots.count(slot => slot.is_extra) }
-
-// A slot that's yet to be added counts as a vacant one.
-pub spec fn slot_at(limits: Limits, slots: [Slot], i: Int) -> Slot {
-  slots.get(i) else Slot { shift: none, accepts: limits.extra.accepts, is_extra: true }
-}
-
-spec fn is_qualified(limits: Limits, takes: Shift?) -> Bool {
-  if takes is some(shift) {
-    every skill in shift.skills { limits.skills.has(skill) }
-  }
-}
-
-spec fn clash(limits: Limits, a: Shift?, b: Shift?) -> Bool {
-  a is some(one) and b is some(other) and not are_apart(one, other, limits.rest_minutes)
-}
-
-// Whether there's rest between the shift and whichever one ends up in the slot.
-spec fn leaves_rest(limits: Limits, shift: Shift?, slot: Slot) -> Bool {
-  not clash(limits, shift, slot.shift)
-    and if slot.reservation is some(held) { not clash(limits, shift, held.takes) }
-}
-
-fn seconds_in(shift: read Shift?, week: Week) -> Int {
-  if shift is some(worked) { worked.seconds_in(week) } else { 0 }
-}
-
-spec fn seconds(slots: [Slot], week: Week) -> Int {
-  slots.sum(slot => seconds_in(slot.shift, week))
-}
-
-spec fn most_seconds(slots: [Slot], week: Week) -> Int {
-  slots.sum(slot => slot.most_seconds_in(week))
-}
-
-// Each new shift replaces one that it was accepted for, or is one of the few that the person would
-// pick up. It needs no skill that they lack, and leaves rest before and after all their others.
-// Only a give-away leaves its slot empty. No week gains minutes and ends up over the limit.
-pub spec fn is_harmless(limits: Limits, before: [Slot], after: [Slot]) -> Bool {
-  after.size >= before.size
-    and extra_slots(after) <= limits.extra.at_most
-    and every i, slot in after {
-      was = slot_at(limits, before, i)
-      slot.is_extra == was.is_extra
-        and if slot.shift == was.shift {
-          slot.accepts.is_empty() or slot.accepts == was.accepts
-        } else {
-          was.accepts.allows(slot.shift)
-            and slot.accepts.is_empty()
-            and is_qualified(limits, slot.shift)
-            and every j, other in after {
-              if j != i and slot.shift is some(new) and other.shift is some(beside) {
-                beside.start - new.end >= Int(limits.rest_minutes) * 1m
-                  or new.start - beside.end >= Int(limits.rest_minutes) * 1m
-              }
-            }
-        }
-    }
-    and every week: Week {
-      seconds(after, week) <= max(limits.weekly_minutes * 60, seconds(before, week))
-    }
-}
-
-// Any of the pending trades may be completed together.
-pub proof fn any_mix_is_harmless(diary: Diary, after: [Slot]) {
-  require after.size == diary.slots.size
-  require every i, slot in diary.slots {
-    after[i] == slot
-      or (slot.reservation is some(held)
-        and after[i].shift == held.takes
-        and after[i].accepts.is_empty()
-        and after[i].is_extra == slot.is_extra)
-  }
-
-  claim is_harmless(diary.limits, diary.slots, after)
-}
-
-// Whether the person accepts `takes` for the shift in slot `at`, and is able to make that swap.
-spec fn Diary.is_willing_and_able(self, at: Int, takes: Shift?) -> Bool {
-  @slots[at].accepts.allows(takes) and @is_able(at, takes)
-}
-
-// Whether slot `at` is neither reserved nor withdrawn, and the person has the skills, the rest and
-// the minutes for `takes` in it, whatever their other trades do. The shift's id plays no part.
-spec fn Diary.is_able(self, at: Int, takes: Shift?) -> Bool {
-  slot = @slots[at]
-  slot.reservation is none
-    and not @has_withdrawn(slot.shift?.id)
-    and is_qualified(@limits, takes)
-    and every j, other in @slots { j == at or leaves_rest(@limits, takes, other) }
-    and every week: Week {
-      gain = seconds_in(takes, week) - seconds_in(slot.shift, week)
-      gain <= 0 or most_seconds(@slots, week) + gain <= @limits.weekly_seconds()
-    }
-}
-
-// Whether all that `reason` says about swapping `gives` for `takes` is so.
-pub spec fn Diary.bears_out(self, gives: ShiftId?, takes: Shift?, reason: Refusal) -> Bool {
-  at = @position(gives) else {
-    if gives is not none { return reason is :not_held }
-    return reason is :at_most_reached(pending) and @has_reached_at_most(pending)
-  }
-
-  slot = @slots[at]
-  match reason {
-    :not_held | :at_most_reached(_) => false
-    :not_accepted => not slot.accepts.allows(takes)
-    :reserved_for(rival) => slot.reservation is some(held) and held.trade.id == rival
-    :withdrawn => gives is some(id) and @withdrawn.has(id) and slot.reservation is none
-    :lacks_skill(skill) =>
-      takes is some(shift) and shift.skills.has(skill) and not @limits.skills.has(skill)
-    :too_little_rest(beside, pending) => @is_too_close(at, takes, beside, pending)
-    :too_many_minutes(week, pending) => @is_too_long(slot.shift, takes, week, pending)
-  }
-}
-
-// Whether the shifts that the person has picked up, or may yet, come to `at_most`. Pending trades
-// are blamed only if it isn't reached without them, and then they're just the pick-ups.
-spec fn Diary.has_reached_at_most(self, pending: [TradeId]) -> Bool {
-  picked_up = @slots.count(slot => slot.is_extra and slot.shift is not none)
-  @slots.count(slot => slot.is_extra and (slot.shift is not none or slot.reservation is not none))
-      == @limits.extra.at_most
-    and pending.is_empty() == (picked_up == @limits.extra.at_most)
-    and every id: TradeId {
-      pending.has(id) == any slot in @slots { slot.is_extra and slot.reservation?.trade.id == id }
-    }
-}
-
-// Whether `takes` leaves too little rest around `beside`, which the person holds in another slot,
-// or would get by the pending trade.
-spec fn Diary.is_too_close(
-  self,
-  at: Int,
-  takes: Shift?,
-  beside: ShiftId,
-  pending: TradeId?,
-) -> Bool {
-  any j, other in @slots {
-    j != at and match pending {
-      none => other.shift?.id == beside and clash(@limits, takes, other.shift)
-      some(rival) => other.reservation is some(held)
-        and held.trade.id == rival
-        and held.takes?.id == beside
-        and clash(@limits, takes, held.takes)
-    }
-  }
-}
-
-// Whether the swap adds minutes that take the week over its limit. Pending trades are blamed only
-// if it would fit without them, and then they're just the ones that add minutes to that week.
-spec fn Diary.is_too_long(
-  self,
-  gives: Shift?,
-  takes: Shift?,
-  week: Week,
-  pending: [TradeId],
-) -> Bool {
-  gain = seconds_in(takes, week) - seconds_in(gives, week)
-  gain > 0
-    and most_seconds(@slots, week) + gain > @limits.weekly_seconds()
-    and if seconds(@slots, week) + gain > @limits.weekly_seconds() {
-      pending.is_empty()
-    } else {
-      every id: TradeId {
-        pending.has(id) == any slot in @slots { slot.gains_by(id, week) }
-      }
-    }
-}
-
-spec fn Slot.gains_by(self, id: TradeId, week: Week) -> Bool {
-  @reservation is some(held)
-    and held.trade.id == id
-    and seconds_in(held.takes, week) > seconds_in(@shift, week)
-}
-
-fn Slot.most_seconds_in(self, week: Week) -> Int {
-  held = @reservation else return seconds_in(@shift, week)
-  max(seconds_in(@shift, week), seconds_in(held.takes, week))
-}
-
-fn Slot.is_vacant(self) -> Bool { @is_extra and @shift is none and @reservation is none }
-
-pub fn Slot.offered(self) -> ShiftId? {
-  if @accepts.is_empty() { none } else { @shift?.id }
-}
-
-pub fn Slot.is_reserved_for(self, trade: Trade) -> Bool {
-  @reservation is some(held) and held.trade == trade
-}
+// ---- The steps ----
 
 pub fn Diary.new(limits: Limits, take slots: List<Slot>) -> Diary {
   require slots.all(slot => slot.reservation is none and not slot.is_extra)
@@ -279,6 +84,42 @@ pub fn Diary.new(limits: Limits, take slots: List<Slot>) -> Diary {
   keep_vacancy(edit slots, limits.extra)
   Diary { limits, slots }
 }
+
+// Sets `gives` aside for the trade, or says why it can't be.
+pub fn Diary.reserve(edit self, trade: Trade, gives: ShiftId?, takes: read Shift?) -> Refusal? {
+  claim result == (old self).refusal(gives, takes)
+  claim if result is none {
+    (old self).position(gives) is some(at)
+      and @slots.size >= (old @slots).size
+      and every i, slot in @slots {
+        was = slot_at(@limits, old @slots, i)
+        slot
+          == if i == at { Slot { ..was, reservation: Reservation { trade, takes } } } else { was }
+      }
+  } else {
+    @slots == old @slots
+  }
+
+  if @refusal(gives, takes) is some(reason) { return reason }
+  at = @position(gives) else panic("a trade that has no slot is refused")
+  @slots[at].reservation = Reservation { trade, takes }
+  keep_vacancy(edit @slots, @limits.extra)
+  none
+}
+
+// Ends the trade's reservation, if there is one, with the new shift or with the old.
+pub fn Diary.settle(edit self, trade: Trade, is_completed: Bool) {
+  claim match (old @slots).find_where(slot => slot.is_reserved_for(trade)) {
+    some(at) => @slots == (old @slots).with_item_at(at, (old @slots)[at].settled(is_completed))
+    none => @slots == old @slots
+  }
+
+  at = @slots.find_where(slot => slot.is_reserved_for(trade)) else return
+  @slots[at] = @slots[at].settled(is_completed)
+}
+
+// Takes back the shift's offer for good. A reservation stands, since the store may have counted it.
+pub fn Diary.withdraw(edit self, shift: ShiftId, now: Duration) { @withdrawn[shift] = now }
 
 // Adds a slot for the next shift to be picked up, if there's none and there's room for one.
 fn keep_vacancy(edit slots: List<Slot>, extra: Extra) {
@@ -289,32 +130,7 @@ fn keep_vacancy(edit slots: List<Slot>, extra: Extra) {
   slots.push(Slot { shift: none, accepts: extra.accepts, is_extra: true })
 }
 
-pub fn Diary.is_reserved_for(self, trade: Trade) -> Bool {
-  @slots.any(slot => slot.is_reserved_for(trade))
-}
-
-pub fn Diary.pending(self) -> List<Trade> { @slots.filter_map(slot => slot.reservation?.trade) }
-
-fn Diary.pending_pick_ups(self) -> List<TradeId> {
-  claim if @position(none) is none { @has_reached_at_most(result) }
-
-  @slots.filter_map(slot => if slot.is_extra { slot.reservation?.trade.id } else { none })
-}
-
-// The slot with the shift that's given, or a vacant one if none is.
-fn Diary.position(self, gives: ShiftId?) -> Size? {
-  if gives is none { return @slots.find_where(slot => slot.is_vacant()) }
-  @slots.find_where(slot => slot.shift?.id == gives)
-}
-
-pub fn Diary.has_withdrawn(self, gives: ShiftId?) -> Bool {
-  gives is some(id) and @withdrawn.has(id)
-}
-
-// Whether a trade in which the person gives this has a slot to reserve.
-pub fn Diary.has_slot_to_reserve(self, gives: ShiftId?) -> Bool {
-  @position(gives) is some(at) and @slots[at].reservation is none and not @has_withdrawn(gives)
-}
+// ---- The check that lets its owner into a trade ----
 
 // Says why the person can't swap `gives` for `takes` just now, or returns none if they can. A
 // give-away takes nothing, and a pick-up gives nothing.
@@ -343,34 +159,6 @@ pub fn Diary.refusal(self, gives: ShiftId?, takes: read Shift?) -> Refusal? {
   @rest_refusal(at, shift)
     else @minutes_refusal(slot, shift, shift.week)
     else @minutes_refusal(slot, shift, shift.week + 1)
-}
-
-// Those of `wanted` that the person could take for `gives` just now, in the same order. Many shifts
-// have the same times and skills, so each such pattern is checked once.
-pub fn Diary.takeable_shifts(self, rota: Rota, gives: ShiftId?, wanted: [ShiftId]) -> Set<ShiftId> {
-  claim every id in result {
-    if rota.shifts.get(Int(id)) is some(takes) { @refusal(gives, takes) is none }
-  }
-
-  at = @position(gives) else return Set()
-  var takeable = Set<ShiftId>(), answers = Map<Shift, Bool>()
-  for id in wanted {
-    invariant every checked, answer in answers { answer == @is_able(at, checked) }
-    invariant every found in takeable {
-      rota.shifts.get(Int(found)) is some(shift) and @is_willing_and_able(at, shift)
-    }
-
-    takes = rota.shift(id)
-    if not @slots[at].accepts.covers(takes) { continue }
-
-    // With one id for all, shifts that have the same times and skills are the same key in
-    // `answers`. The id only matters to whether a shift is accepted, which was checked above.
-    pattern = Shift { ..takes, id: ShiftId(0) }
-    prove @is_able(at, pattern) == @is_able(at, takes)
-    if answers.get_or_insert_by(pattern, () => @refusal(gives, takes) is none) { takeable.add(id) }
-  }
-
-  takeable
 }
 
 fn Diary.rest_refusal(self, at: Size, takes: Shift) -> Refusal? {
@@ -417,40 +205,73 @@ fn Diary.minutes_refusal(self, replaced: Slot, takes: Shift, week: Week) -> Refu
   :too_many_minutes(week, longer.filter_map(slot => slot.reservation?.trade.id))
 }
 
-// Sets `gives` aside for the trade, or says why it can't be.
-pub fn Diary.reserve(edit self, trade: Trade, gives: ShiftId?, takes: read Shift?) -> Refusal? {
-  claim result == (old self).refusal(gives, takes)
-  claim if result is none {
-    (old self).position(gives) is some(at)
-      and @slots.size >= (old @slots).size
-      and every i, slot in @slots {
-        was = slot_at(@limits, old @slots, i)
-        slot
-          == if i == at { Slot { ..was, reservation: Reservation { trade, takes } } } else { was }
-      }
-  } else {
-    @slots == old @slots
+// Those of `wanted` that the person could take for `gives` just now, in the same order. Many shifts
+// have the same times and skills, so each such pattern is checked once.
+pub fn Diary.takeable_shifts(self, rota: Rota, gives: ShiftId?, wanted: [ShiftId]) -> Set<ShiftId> {
+  claim every id in result {
+    if rota.shifts.get(Int(id)) is some(takes) { @refusal(gives, takes) is none }
   }
 
-  if @refusal(gives, takes) is some(reason) { return reason }
-  at = @position(gives) else panic("a trade that has no slot is refused")
-  @slots[at].reservation = Reservation { trade, takes }
-  keep_vacancy(edit @slots, @limits.extra)
-  none
+  at = @position(gives) else return Set()
+  var takeable = Set<ShiftId>(), answers = Map<Shift, Bool>()
+  for id in wanted {
+    invariant every checked, answer in answers { answer == @is_able(at, checked) }
+    invariant every found in takeable {
+      rota.shifts.get(Int(found)) is some(shift) and @is_willing_and_able(at, shift)
+    }
+
+    takes = rota.shift(id)
+    if not @slots[at].accepts.covers(takes) { continue }
+
+    // With one id for all, shifts that have the same times and skills are the same key in
+    // `answers`. The id only matters to whether a shift is accepted, which was checked above.
+    pattern = Shift { ..takes, id: ShiftId(0) }
+    prove @is_able(at, pattern) == @is_able(at, takes)
+    if answers.get_or_insert_by(pattern, () => @refusal(gives, takes) is none) { takeable.add(id) }
+  }
+
+  takeable
 }
 
-// Takes back the shift's offer for good. A reservation stands, since the store may have counted it.
-pub fn Diary.withdraw(edit self, shift: ShiftId, now: Duration) { @withdrawn[shift] = now }
+// ---- Looking things up ----
 
-// Ends the trade's reservation, if there is one, with the new shift or with the old.
-pub fn Diary.settle(edit self, trade: Trade, is_completed: Bool) {
-  claim match (old @slots).find_where(slot => slot.is_reserved_for(trade)) {
-    some(at) => @slots == (old @slots).with_item_at(at, (old @slots)[at].settled(is_completed))
-    none => @slots == old @slots
-  }
+// The slot with the shift that's given, or a vacant one if none is.
+fn Diary.position(self, gives: ShiftId?) -> Size? {
+  if gives is none { return @slots.find_where(slot => slot.is_vacant()) }
+  @slots.find_where(slot => slot.shift?.id == gives)
+}
 
-  at = @slots.find_where(slot => slot.is_reserved_for(trade)) else return
-  @slots[at] = @slots[at].settled(is_completed)
+// Whether a trade in which the person gives this has a slot to reserve.
+pub fn Diary.has_slot_to_reserve(self, gives: ShiftId?) -> Bool {
+  @position(gives) is some(at) and @slots[at].reservation is none and not @has_withdrawn(gives)
+}
+
+pub fn Diary.has_withdrawn(self, gives: ShiftId?) -> Bool {
+  gives is some(id) and @withdrawn.has(id)
+}
+
+pub fn Diary.is_reserved_for(self, trade: Trade) -> Bool {
+  @slots.any(slot => slot.is_reserved_for(trade))
+}
+
+pub fn Diary.pending(self) -> List<Trade> { @slots.filter_map(slot => slot.reservation?.trade) }
+
+fn Diary.pending_pick_ups(self) -> List<TradeId> {
+  claim if @position(none) is none { @has_reached_at_most(result) }
+
+  @slots.filter_map(slot => if slot.is_extra { slot.reservation?.trade.id } else { none })
+}
+
+// ---- Slots and their time ----
+
+pub fn Slot.offered(self) -> ShiftId? {
+  if @accepts.is_empty() { none } else { @shift?.id }
+}
+
+fn Slot.is_vacant(self) -> Bool { @is_extra and @shift is none and @reservation is none }
+
+pub fn Slot.is_reserved_for(self, trade: Trade) -> Bool {
+  @reservation is some(held) and held.trade == trade
 }
 
 pub fn Slot.settled(self, is_completed: Bool) -> Slot {
@@ -460,3 +281,14 @@ pub fn Slot.settled(self, is_completed: Bool) -> Slot {
 
   Slot { ..self, reservation: none }
 }
+
+fn Slot.most_seconds_in(self, week: Week) -> Int {
+  held = @reservation else return seconds_in(@shift, week)
+  max(seconds_in(@shift, week), seconds_in(held.takes, week))
+}
+
+fn seconds_in(shift: read Shift?, week: Week) -> Int {
+  if shift is some(worked) { worked.seconds_in(week) } else { 0 }
+}
+
+fn Limits.weekly_seconds(self) -> Int { Int(@weekly_minutes) * 60 }
