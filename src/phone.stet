@@ -1,10 +1,12 @@
 // The rules that each member of staff's phone follows. A step saves its changes before its letters
-// are sent.
+// are sent. phone_spec.stet defines the terms that the claims use.
 import ./board { Board, Choices, Offers, Stop }
 import ./diary { Diary, honors_withdrawals, is_harmless, slot_at }
 import ./messages { Letter, ToPhone }
 import ./rota { PersonId, Rota, ShiftId }
 import ./trade { Legs, Outcome, Trade, TradeId }
+
+part phone_spec
 
 // All that the owner could take, and the diary that it was worked out from.
 data Advert { diary: Diary, offers: Frozen<Offers> }
@@ -55,119 +57,7 @@ pub type Phone {
 
   claim every trade in @ended { not @diary.is_reserved_for(trade) }
 
-// Whether the trade has a reservation, and not of a shift that has since been withdrawn.
-spec fn Phone.agrees_to(self, trade: Trade) -> Bool {
-  @diary.is_reserved_for(trade) and not @has_withdrawn_from(trade)
-}
-
-// The store is told that the owner agrees to a trade only if they do, and only in their name. Only
-// a member of such a trade is asked to join it. No letter is an outcome or a refusal.
-pub spec fn Phone.stands_by(self, letters: [Letter]) -> Bool {
-  every letter in letters {
-    match letter {
-      :to_store(from, :reserved(trade)) => from == @owner and @agrees_to(trade)
-      :to_phone(to, :reserve(trade)) => @agrees_to(trade) and trade.has_member(to)
-      :to_phone(_, :offers(_)) => true
-      :to_store(_, :refused(_, _)) | :to_phone(_, :decided(_, _)) => false
-    }
-  }
-}
-
-// Whether the letters are one refusal, in the owner's name and for a true reason, of a trade that
-// they're in and haven't reserved.
-pub spec fn Phone.refuses(self, rota: Rota, trade: Trade, letters: [Letter]) -> Bool {
-  letters is [:to_store(from, :refused(about, reason))]
-    and from == @owner
-    and about == trade
-    and not @diary.is_reserved_for(trade)
-    and trade.leg_of(@owner) is some(leg)
-    and rota.lists(leg.takes)
-    and @diary.bears_out(leg.gives, rota.shift_if_any(leg.takes), reason)
-}
-
-// Whether the letter asks, in the owner's name, to call off a trade that has reserved a shift which
-// they've since withdrawn.
-pub spec fn Phone.calls_off(self, letter: Letter) -> Bool {
-  letter is :to_store(from, :refused(trade, :withdrawn))
-    and from == @owner
-    and @diary.is_reserved_for(trade)
-    and @has_withdrawn_from(trade)
-}
-
-// Whether the owner could take their part in the trade.
-spec fn Phone.can_join(self, rota: Rota, trade: Trade) -> Bool {
-  trade.leg_of(@owner) is some(leg)
-    and rota.lists(leg.takes)
-    and @diary.refusal(leg.gives, rota.shift_if_any(leg.takes)) is none
-}
-
-// Whether the trade starts with the owner, in a part that they wouldn't refuse.
-spec fn Phone.may_start(self, rota: Rota, legs: Legs) -> Bool {
-  legs[0].person == @owner
-    and if rota.lists(legs[0].takes) {
-      @diary.refusal(legs[0].gives, rota.shift_if_any(legs[0].takes)) is none
-    }
-}
-
-// Whether a request to reserve was answered. Only a repeat, or one that was overtaken by its
-// outcome, is ignored.
-spec fn is_answered(
-  before: Phone,
-  after: Phone,
-  rota: Rota,
-  trade: Trade,
-  letters: [Letter],
-) -> Bool {
-  if before.ended.has(trade) or before.diary.is_reserved_for(trade) {
-    letters.is_empty() and after.diary == before.diary
-  } else if before.can_join(rota, trade) {
-    after.stands_by(letters) and announces(letters, before.owner, trade)
-  } else {
-    after.refuses(rota, trade, letters) and after.diary == before.diary
-  }
-}
-
-spec fn announces(letters: [Letter], person: PersonId, trade: Trade) -> Bool {
-  letters.has(:to_store(person, :reserved(trade)))
-}
-
-// Whether a letter to the store names the trade, which gets its outcome in reply.
-spec fn asks_about(letters: [Letter], trade: Trade) -> Bool {
-  any letter in letters { letter is :to_store(_, message) and message.trade() == trade }
-}
-
-// No limit, offer or shift has changed, and no reservation has been given up. A new one was checked
-// against the very times and skills that the rota gives its shift.
-pub spec fn keeps_promises(rota: Rota, before: Diary, after: Diary) -> Bool {
-  after.limits == before.limits
-    and after.slots.size >= before.slots.size
-    and every i, now in after.slots {
-      slot = slot_at(before.limits, before.slots, i)
-      now.shift == slot.shift
-        and now.accepts == slot.accepts
-        and (now.reservation == slot.reservation
-          or (slot.reservation is none and now.reservation is some(held) and rota.has(held.takes)))
-    }
-}
-
-// Whether the trade's reservation has ended as the outcome says, and nothing else has changed.
-pub spec fn carries_out(before: Diary, after: Diary, trade: Trade, outcome: Outcome) -> Bool {
-  after.limits == before.limits
-    and after.slots.size == before.slots.size
-    and every i, slot in before.slots {
-      now = after.slots[i]
-      if slot.reservation is some(held) and held.trade == trade {
-        now.reservation is none
-          and if outcome is :completed {
-            now.shift == held.takes and now.accepts.is_empty()
-          } else {
-            now.shift == slot.shift and now.accepts == slot.accepts
-          }
-      } else {
-        now == slot
-      }
-    }
-}
+// ---- Starting, crashing and withdrawing an offer ----
 
 pub fn Phone.new(owner: PersonId, take diary: Diary, people: Size) -> Phone {
   require diary.slots.all(slot => slot.reservation is none)
@@ -190,6 +80,108 @@ pub fn Phone.withdraw(edit self, shift: ShiftId, now: Duration) {
 
   @diary.withdraw(shift, now)
 }
+
+// ---- Passing offers along ----
+
+// Brings my own notice up to date, and passes on all that I've heard.
+pub fn Phone.share_offers(edit self, rota: Rota, colleague: PersonId) -> Letter {
+  claim @diary == old @diary and result is :to_phone(_, :offers(_))
+
+  offers = @current_offers(rota)
+  @notice_version += 1
+  @board.post(@owner, @notice_version, offers)
+  :to_phone(colleague, :offers(@board))
+}
+
+// A list of days can cover the whole roster, so it's only checked again once the diary has changed.
+fn Phone.current_offers(edit self, rota: Rota) -> Frozen<Offers> {
+  if @advert is some(advert) and advert.diary == @diary { return advert.offers }
+  var offers = Offers {}
+  if @diary.has_slot_to_reserve(none) {
+    offers.extra = @could_take(rota, none, @diary.limits.extra.accepts.ranked(rota, @owner))
+  }
+
+  for slot in @diary.slots {
+    gives = slot.offered() else continue
+    if not @diary.has_slot_to_reserve(gives) { continue }
+    choices = @could_take(rota, gives, slot.accepts.ranked(rota, @owner))
+    if not choices.is_empty() { offers.by_shift[gives] = choices }
+  }
+
+  shared = Frozen.of(offers)
+  @advert = Advert { diary: @diary, offers: shared }
+  shared
+}
+
+// Those of `wanted` that the owner could take just now. Nobody else learns why not the others.
+fn Phone.could_take(self, rota: Rota, gives: ShiftId?, wanted: [ShiftId]) -> Choices {
+  claim every id in result.shifts {
+    if rota.shifts.get(Int(id)) is some(takes) { @diary.refusal(gives, takes) is none }
+  }
+
+  claim if result.is_give_away { @diary.refusal(gives, none) is none }
+
+  Choices {
+    shifts: @diary.takeable_shifts(rota, gives, wanted),
+    is_give_away: @diary.refusal(gives, none) is none,
+  }
+}
+
+// ---- Proposing trades ----
+
+// Starts a trade for each offered shift that has one, and then for as many extra shifts as it can.
+pub fn Phone.propose(edit self, rota: Rota, allows_chains: Bool) -> List<Letter> {
+  claim @stands_by(result) and keeps_promises(rota, old @diary, @diary)
+
+  offers = @current_offers(rota)
+  pickers = if allows_chains { @board.pickers(@owner) } else { [] }
+  var letters = List<Letter>()
+  for at in 0..@diary.slots.size {
+    // Each new trade leaves the earlier ones reserved, so their letters stay true.
+    invariant @stands_by(letters) and keeps_promises(rota, old @diary, @diary)
+
+    gives = @diary.slots[at].offered() else continue
+    choices = offers.by_shift.get(gives) else continue
+    legs = @find_trade(rota, gives, choices, pickers) else continue
+    letters.append(@start(rota, legs))
+  }
+
+  while allows_chains {
+    invariant @stands_by(letters) and keeps_promises(rota, old @diary, @diary)
+
+    legs = @find_trade(rota, none, offers.extra, pickers) else break
+    letters.append(@start(rota, legs))
+  }
+
+  letters
+}
+
+// `choices` are checked again, since a trade that was started in this step may rule some out.
+fn Phone.find_trade(
+  self,
+  rota: Rota,
+  gives: ShiftId?,
+  choices: Choices,
+  pickers: [PersonId],
+) -> Legs? {
+  claim if result is some(legs) { @may_start(rota, legs) }
+
+  if not @diary.has_slot_to_reserve(gives) { return none }
+  offered = choices.shifts.filter(id => @board.is_offered(rota, id))
+  accepts = @could_take(rota, gives, offered.keys())
+  @board.find_trade(rota, Stop { person: @owner, gives }, accepts, pickers)
+}
+
+fn Phone.start(edit self, rota: Rota, legs: Legs) -> List<Letter> {
+  proved require @may_start(rota, legs)
+
+  claim @stands_by(result) and keeps_promises(rota, old @diary, @diary)
+
+  @proposals += 1
+  @join(rota, Trade { id: TradeId { proposer: @owner, serial: @proposals }, legs })
+}
+
+// ---- Answering letters ----
 
 pub fn Phone.receive(edit self, rota: Rota, message: ToPhone) -> List<Letter> {
   claim if message is :reserve(trade) {
@@ -252,6 +244,8 @@ fn Phone.finish(edit self, trade: Trade, outcome: Outcome) {
   }
 }
 
+// ---- Reminding the store, or calling a trade off ----
+
 // Announces each pending trade again, or asks the store to call it off if its shift has been
 // withdrawn. The store answers either with the outcome once there is one. Until then the shift
 // stays reserved, since the trade may have been completed.
@@ -283,100 +277,4 @@ pub fn Phone.letters_left_out(self, letter: Letter) -> Int {
 
 fn Phone.has_withdrawn_from(self, trade: Trade) -> Bool {
   @diary.has_withdrawn(trade.leg_of(@owner)?.gives)
-}
-
-// Starts a trade for each offered shift that has one, and then for as many extra shifts as it can.
-pub fn Phone.propose(edit self, rota: Rota, allows_chains: Bool) -> List<Letter> {
-  claim @stands_by(result) and keeps_promises(rota, old @diary, @diary)
-
-  offers = @current_offers(rota)
-  pickers = if allows_chains { @board.pickers(@owner) } else { [] }
-  var letters = List<Letter>()
-  for at in 0..@diary.slots.size {
-    // Each new trade leaves the earlier ones reserved, so their letters stay true.
-    invariant @stands_by(letters) and keeps_promises(rota, old @diary, @diary)
-
-    gives = @diary.slots[at].offered() else continue
-    choices = offers.by_shift.get(gives) else continue
-    legs = @find_trade(rota, gives, choices, pickers) else continue
-    letters.append(@start(rota, legs))
-  }
-
-  while allows_chains {
-    invariant @stands_by(letters) and keeps_promises(rota, old @diary, @diary)
-
-    legs = @find_trade(rota, none, offers.extra, pickers) else break
-    letters.append(@start(rota, legs))
-  }
-
-  letters
-}
-
-// `choices` are checked again, since a trade that was started in this step may rule some out.
-fn Phone.find_trade(
-  self,
-  rota: Rota,
-  gives: ShiftId?,
-  choices: Choices,
-  pickers: [PersonId],
-) -> Legs? {
-  claim if result is some(legs) { @may_start(rota, legs) }
-
-  if not @diary.has_slot_to_reserve(gives) { return none }
-  offered = choices.shifts.filter(id => @board.is_offered(rota, id))
-  accepts = @could_take(rota, gives, offered.keys())
-  @board.find_trade(rota, Stop { person: @owner, gives }, accepts, pickers)
-}
-
-fn Phone.start(edit self, rota: Rota, legs: Legs) -> List<Letter> {
-  proved require @may_start(rota, legs)
-
-  claim @stands_by(result) and keeps_promises(rota, old @diary, @diary)
-
-  @proposals += 1
-  @join(rota, Trade { id: TradeId { proposer: @owner, serial: @proposals }, legs })
-}
-
-// Brings my own notice up to date, and passes on all that I've heard.
-pub fn Phone.share_offers(edit self, rota: Rota, colleague: PersonId) -> Letter {
-  claim @diary == old @diary and result is :to_phone(_, :offers(_))
-
-  offers = @current_offers(rota)
-  @notice_version += 1
-  @board.post(@owner, @notice_version, offers)
-  :to_phone(colleague, :offers(@board))
-}
-
-// A list of days can cover the whole roster, so it's only checked again once the diary has changed.
-fn Phone.current_offers(edit self, rota: Rota) -> Frozen<Offers> {
-  if @advert is some(advert) and advert.diary == @diary { return advert.offers }
-  var offers = Offers {}
-  if @diary.has_slot_to_reserve(none) {
-    offers.extra = @could_take(rota, none, @diary.limits.extra.accepts.ranked(rota, @owner))
-  }
-
-  for slot in @diary.slots {
-    gives = slot.offered() else continue
-    if not @diary.has_slot_to_reserve(gives) { continue }
-    choices = @could_take(rota, gives, slot.accepts.ranked(rota, @owner))
-    if not choices.is_empty() { offers.by_shift[gives] = choices }
-  }
-
-  shared = Frozen.of(offers)
-  @advert = Advert { diary: @diary, offers: shared }
-  shared
-}
-
-// Those of `wanted` that the owner could take just now. Nobody else learns why not the others.
-fn Phone.could_take(self, rota: Rota, gives: ShiftId?, wanted: [ShiftId]) -> Choices {
-  claim every id in result.shifts {
-    if rota.shifts.get(Int(id)) is some(takes) { @diary.refusal(gives, takes) is none }
-  }
-
-  claim if result.is_give_away { @diary.refusal(gives, none) is none }
-
-  Choices {
-    shifts: @diary.takeable_shifts(rota, gives, wanted),
-    is_give_away: @diary.refusal(gives, none) is none,
-  }
 }
