@@ -1,9 +1,8 @@
 // What it means for a phone to agree with the store, and why each kind of step keeps that true.
 // Nothing here runs.
-import ./diary { Diary, Slot, is_harmless, slot_at }
+import ./diary { Diary, Slot, is_harmless, matches_roster, slot_at }
 import ./phone { Phone, carries_out, keeps_promises }
 import ./rota { Rota, Shift, ShiftId }
-import ./scenario { lists_shifts_of }
 import ./store { Store, are_held, holds, is_traded }
 import ./trade { Outcome, Trade }
 
@@ -108,7 +107,7 @@ spec fn due_slots(store: Store, phone: Phone) -> [Slot] {
 // they started with. That doesn't wait for the phone to hear of its trades.
 pub spec fn is_fair(rota: Rota, store: Store, phone: Phone, start: Diary) -> Bool {
   due = due_slots(store, phone)
-  lists_shifts_of(rota, store.holders, phone.owner, due)
+  matches_roster(rota, store.holders, phone.owner, due)
     and is_harmless(start.limits, start.slots, due)
 }
 

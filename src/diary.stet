@@ -1,6 +1,6 @@
 // One person's shifts and reservations, and the check that lets them into a trade.
 // diary_spec.stet defines the terms that the claims use.
-import ./rota { Rota, Shift, ShiftId, Week, are_apart }
+import ./rota { PersonId, Rota, Shift, ShiftId, Week, are_apart }
 import ./trade { Refusal, Trade, TradeId }
 import ./wishes { Extra, Wishes }
 

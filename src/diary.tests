@@ -1,4 +1,3 @@
-import ./rota { PersonId }
 import ./samples { shift, trade_of }
 
 // Its owner accepts any of the shifts 10 to 13 for each of theirs, and needs 11 hours of rest.

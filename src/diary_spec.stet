@@ -194,3 +194,26 @@ spec fn Slot.gains_by(self, id: TradeId, week: Week) -> Bool {
     and held.trade.id == id
     and seconds_in(held.takes, week) > seconds_in(@shift, week)
 }
+
+// ---- How a diary compares with a roster ----
+
+// Whether the slots have just the shifts that `holders` gives the person, each once and as it
+// was published.
+pub spec fn matches_roster(
+  rota: Rota,
+  holders: [PersonId],
+  person: PersonId,
+  slots: [Slot],
+) -> Bool {
+  every slot in slots {
+    if slot.shift is some(shift) { rota.has(shift) and holders.get(Int(shift.id)) == person }
+  }
+    and every i, slot in slots {
+      every j, other in slots {
+        i == j or slot.shift is none or slot.shift?.id != other.shift?.id
+      }
+    }
+    and every id, holder in holders {
+      holder != person or any slot in slots { slot.shift is some(shift) and Int(shift.id) == id }
+    }
+}

@@ -2,8 +2,8 @@
 import cli
 import io
 import system
+import ./reader
 import ./report
-import ./scenario
 import ./simulation
 
 // Simulates staff phones that trade shifts in circles and chains, and prints the new roster.
@@ -30,7 +30,7 @@ fn main() -> u8 {
     return io.report(2, "shift-swaps: {e}")
   }
 
-  var shop = scenario.parse(source) catch e {
+  var shop = reader.parse(source) catch e {
     return io.report(2, "shift-swaps: {system.unquoted_line(e.message)}")
   }
 

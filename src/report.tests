@@ -2,6 +2,7 @@ import time
 import server/scenarios
 import ./audit { Audit }
 import ./network { Outage, OutageKind }
+import ./reader
 import ./runs { Offer, Person, Shift, Shop, delay_ms, offline, swap_of_two }
 import ./samples { trade_of }
 import ./shops { cut_short, stormy_shop }
@@ -11,7 +12,7 @@ const stormy: [u8] = embed "../examples/stormy.json"
 
 // Explains why ann can't swap mon-early for tue-early.
 fn explained(reason: Refusal) -> Text {
-  shop = scenario.parse(stormy)
+  shop = reader.parse(stormy)
   run = simulation.run(Scenario { ..shop, trading_time: 0s, settling_time: 0s })
   var report = Report.new(shop, run)
   report.traded_in[ShiftId(0)] = by_bo(1)
@@ -93,7 +94,7 @@ type Party = Int where -1 <= it < 5  // It's the store or one of the first five 
 test "an expiry lists just those who were down, by the exact times" (
   drawn: List<(Party, OutageKind, Edge, Edge)>,
 ) {
-  var shop = Scenario { ..scenario.parse(stormy), trading_time: 0s, settling_time: 0s }
+  var shop = Scenario { ..reader.parse(stormy), trading_time: 0s, settling_time: 0s }
   shop.outages = drawn.map(((party, kind, from, until)) => Outage {
     node: if party < 0 { :store } else { :phone(PersonId(party)) },
     kind,
