@@ -44,16 +44,16 @@ fn from_file(file: ScenarioFile) -> Scenario {
   claim if succeeds {
     result.diaries.size == file.people.size and every id, person in file.people {
       person.has_limits(result.diaries[id].limits)
-        and person.would_pick_up(result.diaries[id].limits.extra, file.shifts)
-        and every slot in result.diaries[id].slots { person.consents_to(slot, file.shifts) }
+        and person.consents_to_extra(result.diaries[id].limits.extra, file.shifts)
+        and every slot in result.diaries[id].slots { person.consents_to_slot(slot, file.shifts) }
     }
   }
 
-  claim if succeeds { file.lists_just(result.withdrawals) }
+  claim if succeeds { file.has_just_withdrawals(result.withdrawals) }
 
   clock = clock_in(file.time_zone)
   people = Names.new("person", file.people.map(person => Text(person.name)))
-  shifts = Names.new("shift", file.shifts.map(shift => Text(shift.id)))
+  shifts = ShiftIndex.new(file.shifts)
   rota = Rota.new(
     List.filled_by(file.shifts.size, id => file.shifts[id].to_shift(ShiftId(id), clock)),
     file.shifts.map(shift => PersonId(people.position(shift.holder))),
@@ -65,8 +65,8 @@ fn from_file(file: ScenarioFile) -> Scenario {
     invariant diaries.size == id
     invariant every i, diary in diaries {
       file.people[i].has_limits(diary.limits)
-        and file.people[i].lists_extra(diary.limits.extra, shifts)
-        and every slot in diary.slots { file.people[i].lists(slot, shifts) }
+        and file.people[i].consents_to_extra(diary.limits.extra, file.shifts)
+        and every slot in diary.slots { file.people[i].consents_to_slot(slot, file.shifts) }
     }
 
     diaries.push(person.to_diary(PersonId(id), rota, shifts))
@@ -75,7 +75,7 @@ fn from_file(file: ScenarioFile) -> Scenario {
 
   Scenario {
     people: people.positions.keys(),
-    shift_names: shifts.positions.keys(),
+    shift_names: shifts.names.positions.keys(),
     rota,
     diaries,
     withdrawals: file.to_withdrawals(shifts),
@@ -111,6 +111,21 @@ fn Names.position(self, name: Str) -> Size {
   @positions.get(name) else fail Invalid { message: "there's no {@noun} called {name}" }
 }
 
+// Finds the file's shifts by their names. It keeps their entries so that the claims can speak of
+// what was written.
+type ShiftIndex { entries: [ShiftEntry], names: Names }
+  claim every name, position in @names.positions { @entries.get(position)?.id == name }
+
+fn ShiftIndex.new(entries: [ShiftEntry]) -> ShiftIndex {
+  ShiftIndex { entries, names: Names.new("shift", entries.map(entry => Text(entry.id))) }
+}
+
+fn ShiftIndex.id_of(self, name: Str) -> ShiftId {
+  claim if succeeds { @entries.get(Int(result))?.id == name }
+
+  ShiftId(@names.position(name))
+}
+
 // The zones are built in, so that a scenario gives the same report on any machine.
 fn clock_in(time_zone: Text?) -> ShopClock {
   claim if succeeds { (result.zone is none) == (time_zone is none) }
@@ -144,14 +159,14 @@ fn ShiftEntry.to_shift(self, id: ShiftId, clock: ShopClock) -> Shift {
   Shift { id, from, to, week, start, week_break, end, skills: @skills.map(skill => Text(skill)) }
 }
 
-fn PersonEntry.to_diary(self, me: PersonId, rota: Rota, shifts: Names) -> Diary {
+fn PersonEntry.to_diary(self, me: PersonId, rota: Rota, shifts: ShiftIndex) -> Diary {
   claim if succeeds { matches_roster(rota, rota.holders, me, result.slots) }
   claim if succeeds {
-    @has_limits(result.limits) and @lists_extra(result.limits.extra, shifts)
+    @has_limits(result.limits) and @consents_to_extra(result.limits.extra, shifts.entries)
   }
 
   claim if succeeds {
-    every slot in result.slots { @lists(slot, shifts) }
+    every slot in result.slots { @consents_to_slot(slot, shifts.entries) }
   }
 
   var slots = Map<ShiftId, Slot>()
@@ -164,9 +179,9 @@ fn PersonEntry.to_diary(self, me: PersonId, rota: Rota, shifts: Names) -> Diary 
 
   for offer in @offers {
     invariant indexes_shifts_of(rota, me, slots, rota.shifts.size)
-    invariant every _, slot in slots { @lists(slot, shifts) }
+    invariant every _, slot in slots { @consents_to_slot(slot, shifts.entries) }
 
-    edit slot = slots.get(ShiftId(shifts.position(offer.gives)))
+    edit slot = slots.get(shifts.id_of(offer.gives))
       else fail Invalid { message: "{@name} offers {offer.gives}, which is someone else's" }
     if not slot.accepts.is_empty() {
       fail Invalid { message: "{@name} offers {offer.gives} twice" }
@@ -199,15 +214,15 @@ fn PersonEntry.to_wishes(
   accepts: [Name],
   days: [time.Date],
   rota: Rota,
-  shifts: Names,
+  shifts: ShiftIndex,
 ) -> Wishes {
   claim if succeeds {
-    are_listed(result, accepts, days, shifts) and not result.is_give_away
+    are_written(result, accepts, days, shifts.entries) and not result.is_give_away
   }
 
   var wishes = Wishes {}
   for name in accepts {
-    id = ShiftId(shifts.position(name))
+    id = shifts.id_of(name)
     if rota.holder(id) == me {
       fail Invalid { message: "{@name} accepts {name}, which is their own" }
     }
@@ -219,15 +234,15 @@ fn PersonEntry.to_wishes(
   wishes
 }
 
-fn ScenarioFile.to_withdrawals(self, shifts: Names) -> List<Withdrawal> {
-  proved require every name, position in shifts.positions { @shifts.get(position)?.id == name }
+fn ScenarioFile.to_withdrawals(self, shifts: ShiftIndex) -> List<Withdrawal> {
+  proved require shifts.entries == @shifts
 
-  claim if succeeds { @lists_just(result) }
+  claim if succeeds { @has_just_withdrawals(result) }
 
   var withdrawals = List<Withdrawal>()
   for offer in @people.flat_map(person => person.offers) {
     at = Duration.from_seconds(offer.withdraw_seconds else continue)
-    withdrawals.push(Withdrawal { shift: ShiftId(shifts.position(offer.gives)), at })
+    withdrawals.push(Withdrawal { shift: shifts.id_of(offer.gives), at })
   }
 
   withdrawals

@@ -37,7 +37,7 @@ spec fn PersonEntry.has_limits(self, limits: Limits) -> Bool {
 }
 
 // Whether the slot accepts only what the person listed for its shift. One with no shift is extra.
-spec fn PersonEntry.consents_to(self, slot: Slot, shifts: [ShiftEntry]) -> Bool {
+spec fn PersonEntry.consents_to_slot(self, slot: Slot, shifts: [ShiftEntry]) -> Bool {
   shift = slot.shift else return slot.is_extra
   slot.accepts.is_empty()
     or (shifts.get(Int(shift.id)) is some(gives) and any offer in @offers {
@@ -47,11 +47,13 @@ spec fn PersonEntry.consents_to(self, slot: Slot, shifts: [ShiftEntry]) -> Bool 
     })
 }
 
-spec fn PersonEntry.would_pick_up(self, extra: Extra, shifts: [ShiftEntry]) -> Bool {
+// Whether `extra` covers only what the person wrote in theirs, and nothing if they have none.
+spec fn PersonEntry.consents_to_extra(self, extra: Extra, shifts: [ShiftEntry]) -> Bool {
   entry = @extra else return extra.accepts.is_empty()
   are_written(extra.accepts, entry.accepts, entry.days, shifts)
 }
 
+// Whether each shift and each day of the wishes was written in `accepts` or `days`.
 spec fn are_written(
   wishes: Wishes,
   accepts: [Name],
@@ -60,27 +62,6 @@ spec fn are_written(
 ) -> Bool {
   every id in wishes.shifts { shifts.get(Int(id)) is some(takes) and accepts.has(takes.id) }
     and are_among(wishes.days, days)
-}
-
-// The same three, by the names' positions.
-spec fn PersonEntry.lists(self, slot: Slot, shifts: Names) -> Bool {
-  shift = slot.shift else return slot.is_extra
-  slot.accepts.is_empty() or any offer in @offers {
-    shifts.positions.get(offer.gives) == Int(shift.id)
-      and offer.give_away == slot.accepts.is_give_away
-      and are_listed(slot.accepts, offer.accepts, offer.days, shifts)
-  }
-}
-
-spec fn PersonEntry.lists_extra(self, extra: Extra, shifts: Names) -> Bool {
-  entry = @extra else return extra.accepts.is_empty()
-  are_listed(extra.accepts, entry.accepts, entry.days, shifts)
-}
-
-spec fn are_listed(wishes: Wishes, accepts: [Name], days: [time.Date], shifts: Names) -> Bool {
-  every id in wishes.shifts {
-    any name in accepts { shifts.positions.get(name) == Int(id) }
-  } and are_among(wishes.days, days)
 }
 
 spec fn are_among(days: [Day], dates: [time.Date]) -> Bool {
@@ -110,7 +91,7 @@ spec fn indexes_shifts_of(
 // ---- Withdrawals ----
 
 // Whether each withdrawal that was written is there, with its shift and its time, and no other is.
-spec fn ScenarioFile.lists_just(self, withdrawals: [Withdrawal]) -> Bool {
+spec fn ScenarioFile.has_just_withdrawals(self, withdrawals: [Withdrawal]) -> Bool {
   every person in @people {
     every offer in person.offers {
       offer.withdraw_seconds is none
