@@ -88,6 +88,178 @@ fn from_file(file: ScenarioFile) -> Scenario {
   }
 }
 
+// ---- Shifts ----
+
+// The zones are built in, so that a scenario gives the same report on any machine.
+fn clock_in(time_zone: Text?) -> ShopClock {
+  claim if succeeds { (result.zone is none) == (time_zone is none) }
+
+  name = time_zone else return ShopClock { zone: none }
+  if name != "UTC" and not name.contains("/") {
+    advice = "give a name such as Europe/London"
+    fail Invalid { message: "the time zone {name} doesn't say where the shop is, so {advice}" }
+  }
+
+  zone = tzdata.load(name) else fail Invalid { message: "there's no time zone called {name}" }
+  ShopClock { zone }
+}
+
+// A shift that ends at or before its starting time ends on the next day.
+fn ShiftEntry.to_shift(self, id: ShiftId, clock: ShopClock) -> Shift {
+  claim if succeeds {
+    result.id == id and @describes(result) and is_timed_by(clock, result)
+  }
+
+  from = midnight_of(@date) + @from.hour * 60 + @from.minute
+  var to = midnight_of(@date) + @to.hour * 60 + @to.minute
+  if to <= from { to += minutes_per_day }
+  start = clock.first_showing(from)
+    else fail Invalid { message: "the shift {@id} starts at a time that the clock skips" }
+  end = clock.first_showing(to)
+    else fail Invalid { message: "the shift {@id} ends at a time that the clock skips" }
+
+  week = week_of(from)
+  week_break = if to > (week + 1) * minutes_per_week { clock.start_of(week + 1) } else { end }
+  Shift { id, from, to, week, start, week_break, end, skills: @skills.map(skill => Text(skill)) }
+}
+
+// ---- People ----
+
+fn PersonEntry.to_diary(self, me: PersonId, rota: Rota, shifts: ShiftIndex) -> Diary {
+  claim if succeeds { matches_roster(rota, rota.holders, me, result.slots) }
+  claim if succeeds {
+    @has_limits(result.limits) and @consents_to_extra(result.limits.extra, shifts.entries)
+  }
+
+  claim if succeeds {
+    every slot in result.slots { @consents_to_slot(slot, shifts.entries) }
+  }
+
+  var slots = starting_slots(me, rota)
+  @add_offers(edit slots, me, rota, shifts)
+  Diary.new(@to_limits(me, rota, shifts), slots.values())
+}
+
+// A slot for each shift that the person holds, with nothing on offer yet.
+fn starting_slots(me: PersonId, rota: Rota) -> Map<ShiftId, Slot> {
+  claim indexes_shifts_of(rota, me, result, rota.shifts.size)
+  claim every _, slot in result { slot.accepts.is_empty() }
+
+  var slots = Map<ShiftId, Slot>()
+  for done, shift in rota.shifts {
+    invariant indexes_shifts_of(rota, me, slots, done)
+    invariant every _, slot in slots { slot.accepts.is_empty() }
+
+    if rota.holder(shift.id) == me { slots[shift.id] = Slot { shift } }
+  }
+
+  slots
+}
+
+// Fails unless each offer is of a different one of the person's own shifts.
+fn PersonEntry.add_offers(
+  self,
+  edit slots: Map<ShiftId, Slot>,
+  me: PersonId,
+  rota: Rota,
+  shifts: ShiftIndex,
+) {
+  proved require indexes_shifts_of(rota, me, slots, rota.shifts.size)
+  proved require every _, slot in slots { slot.accepts.is_empty() }
+
+  claim if succeeds { indexes_shifts_of(rota, me, slots, rota.shifts.size) }
+  claim if succeeds {
+    every _, slot in slots { @consents_to_slot(slot, shifts.entries) }
+  }
+
+  for offer in @offers {
+    invariant indexes_shifts_of(rota, me, slots, rota.shifts.size)
+    invariant every _, slot in slots { @consents_to_slot(slot, shifts.entries) }
+
+    edit slot = slots.get(shifts.id_of(offer.gives))
+      else fail Invalid { message: "{@name} offers {offer.gives}, which is someone else's" }
+    if not slot.accepts.is_empty() {
+      fail Invalid { message: "{@name} offers {offer.gives} twice" }
+    }
+
+    slot.accepts = @to_wishes(me, offer.accepts, offer.days, rota, shifts)
+    slot.accepts.is_give_away = offer.give_away
+  }
+}
+
+fn PersonEntry.to_limits(self, me: PersonId, rota: Rota, shifts: ShiftIndex) -> Limits {
+  claim if succeeds {
+    @has_limits(result) and @consents_to_extra(result.extra, shifts.entries)
+  }
+
+  Limits {
+    skills: @skills.map(skill => Text(skill)),
+    rest_minutes: @rest_minutes,
+    weekly_minutes: @weekly_minutes,
+    extra: if @extra is some(entry) {
+      Extra {
+        at_most: entry.at_most,
+        accepts: @to_wishes(me, entry.accepts, entry.days, rota, shifts),
+      }
+    } else {
+      Extra {}
+    },
+  }
+}
+
+fn PersonEntry.to_wishes(
+  self,
+  me: PersonId,
+  accepts: [Name],
+  days: [time.Date],
+  rota: Rota,
+  shifts: ShiftIndex,
+) -> Wishes {
+  claim if succeeds {
+    are_written(result, accepts, days, shifts.entries) and not result.is_give_away
+  }
+
+  var wishes = Wishes {}
+  for name in accepts {
+    id = shifts.id_of(name)
+    if rota.holder(id) == me {
+      fail Invalid { message: "{@name} accepts {name}, which is their own" }
+    }
+
+    wishes.shifts.push_unique(id)
+  }
+
+  for date in days { wishes.days.push_unique(day_of(midnight_of(date))) }
+  wishes
+}
+
+// ---- Withdrawals and outages ----
+
+fn ScenarioFile.to_withdrawals(self, shifts: ShiftIndex) -> List<Withdrawal> {
+  proved require shifts.entries == @shifts
+
+  claim if succeeds { @has_just_withdrawals(result) }
+
+  var withdrawals = List<Withdrawal>()
+  for offer in @people.flat_map(person => person.offers) {
+    at = Duration.from_seconds(offer.withdraw_seconds else continue)
+    withdrawals.push(Withdrawal { shift: shifts.id_of(offer.gives), at })
+  }
+
+  withdrawals
+}
+
+fn OutageEntry.to_outage(self, node: Node) -> Outage {
+  Outage {
+    node,
+    kind: @kind,
+    from: Duration.from_seconds(@from_seconds),
+    until: @until_seconds.map(seconds => Duration.from_seconds(seconds)),
+  }
+}
+
+// ---- Looking names up ----
+
 type Names { noun: Text, positions: Map<Text, Size> }
 
 fn Names.new(noun: Str, names: [Text]) -> Names {
@@ -124,135 +296,4 @@ fn ShiftIndex.id_of(self, name: Str) -> ShiftId {
   claim if succeeds { @entries.get(Int(result))?.id == name }
 
   ShiftId(@names.position(name))
-}
-
-// The zones are built in, so that a scenario gives the same report on any machine.
-fn clock_in(time_zone: Text?) -> ShopClock {
-  claim if succeeds { (result.zone is none) == (time_zone is none) }
-
-  name = time_zone else return ShopClock { zone: none }
-  if name != "UTC" and not name.contains("/") {
-    advice = "give a name such as Europe/London"
-    fail Invalid { message: "the time zone {name} doesn't say where the shop is, so {advice}" }
-  }
-
-  zone = tzdata.load(name) else fail Invalid { message: "there's no time zone called {name}" }
-  ShopClock { zone }
-}
-
-// A shift that ends at or before its starting time ends on the next day.
-fn ShiftEntry.to_shift(self, id: ShiftId, clock: ShopClock) -> Shift {
-  claim if succeeds {
-    result.id == id and @describes(result) and is_timed_by(clock, result)
-  }
-
-  from = midnight_of(@date) + @from.hour * 60 + @from.minute
-  var to = midnight_of(@date) + @to.hour * 60 + @to.minute
-  if to <= from { to += minutes_per_day }
-  start = clock.first_showing(from)
-    else fail Invalid { message: "the shift {@id} starts at a time that the clock skips" }
-  end = clock.first_showing(to)
-    else fail Invalid { message: "the shift {@id} ends at a time that the clock skips" }
-
-  week = week_of(from)
-  week_break = if to > (week + 1) * minutes_per_week { clock.start_of(week + 1) } else { end }
-  Shift { id, from, to, week, start, week_break, end, skills: @skills.map(skill => Text(skill)) }
-}
-
-fn PersonEntry.to_diary(self, me: PersonId, rota: Rota, shifts: ShiftIndex) -> Diary {
-  claim if succeeds { matches_roster(rota, rota.holders, me, result.slots) }
-  claim if succeeds {
-    @has_limits(result.limits) and @consents_to_extra(result.limits.extra, shifts.entries)
-  }
-
-  claim if succeeds {
-    every slot in result.slots { @consents_to_slot(slot, shifts.entries) }
-  }
-
-  var slots = Map<ShiftId, Slot>()
-  for done, shift in rota.shifts {
-    invariant indexes_shifts_of(rota, me, slots, done)
-    invariant every _, slot in slots { slot.accepts.is_empty() }
-
-    if rota.holder(shift.id) == me { slots[shift.id] = Slot { shift } }
-  }
-
-  for offer in @offers {
-    invariant indexes_shifts_of(rota, me, slots, rota.shifts.size)
-    invariant every _, slot in slots { @consents_to_slot(slot, shifts.entries) }
-
-    edit slot = slots.get(shifts.id_of(offer.gives))
-      else fail Invalid { message: "{@name} offers {offer.gives}, which is someone else's" }
-    if not slot.accepts.is_empty() {
-      fail Invalid { message: "{@name} offers {offer.gives} twice" }
-    }
-
-    slot.accepts = @to_wishes(me, offer.accepts, offer.days, rota, shifts)
-    slot.accepts.is_give_away = offer.give_away
-  }
-
-  limits = Limits {
-    skills: @skills.map(skill => Text(skill)),
-    rest_minutes: @rest_minutes,
-    weekly_minutes: @weekly_minutes,
-    extra: if @extra is some(entry) {
-      Extra {
-        at_most: entry.at_most,
-        accepts: @to_wishes(me, entry.accepts, entry.days, rota, shifts),
-      }
-    } else {
-      Extra {}
-    },
-  }
-
-  Diary.new(limits, slots.values())
-}
-
-fn PersonEntry.to_wishes(
-  self,
-  me: PersonId,
-  accepts: [Name],
-  days: [time.Date],
-  rota: Rota,
-  shifts: ShiftIndex,
-) -> Wishes {
-  claim if succeeds {
-    are_written(result, accepts, days, shifts.entries) and not result.is_give_away
-  }
-
-  var wishes = Wishes {}
-  for name in accepts {
-    id = shifts.id_of(name)
-    if rota.holder(id) == me {
-      fail Invalid { message: "{@name} accepts {name}, which is their own" }
-    }
-
-    wishes.shifts.push_unique(id)
-  }
-
-  for date in days { wishes.days.push_unique(day_of(midnight_of(date))) }
-  wishes
-}
-
-fn ScenarioFile.to_withdrawals(self, shifts: ShiftIndex) -> List<Withdrawal> {
-  proved require shifts.entries == @shifts
-
-  claim if succeeds { @has_just_withdrawals(result) }
-
-  var withdrawals = List<Withdrawal>()
-  for offer in @people.flat_map(person => person.offers) {
-    at = Duration.from_seconds(offer.withdraw_seconds else continue)
-    withdrawals.push(Withdrawal { shift: shifts.id_of(offer.gives), at })
-  }
-
-  withdrawals
-}
-
-fn OutageEntry.to_outage(self, node: Node) -> Outage {
-  Outage {
-    node,
-    kind: @kind,
-    from: Duration.from_seconds(@from_seconds),
-    until: @until_seconds.map(seconds => Duration.from_seconds(seconds)),
-  }
 }
