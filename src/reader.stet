@@ -142,14 +142,11 @@ fn PersonEntry.to_diary(self, me: PersonId, rota: Rota, shifts: ShiftIndex) -> D
 
 // A slot for each shift that the person holds, with nothing on offer yet.
 fn starting_slots(me: PersonId, rota: Rota) -> Map<ShiftId, Slot> {
-  claim indexes_shifts_of(rota, me, result, rota.shifts.size)
+  claim indexes_shifts_of(rota, me, result)
   claim every _, slot in result { slot.accepts.is_empty() }
 
   var slots = Map<ShiftId, Slot>()
-  for done, shift in rota.shifts {
-    invariant indexes_shifts_of(rota, me, slots, done)
-    invariant every _, slot in slots { slot.accepts.is_empty() }
-
+  for shift in rota.shifts {
     if rota.holder(shift.id) == me { slots[shift.id] = Slot { shift } }
   }
 
@@ -164,16 +161,16 @@ fn PersonEntry.add_offers(
   rota: Rota,
   shifts: ShiftIndex,
 ) {
-  proved require indexes_shifts_of(rota, me, slots, rota.shifts.size)
+  proved require indexes_shifts_of(rota, me, slots)
   proved require every _, slot in slots { slot.accepts.is_empty() }
 
-  claim if succeeds { indexes_shifts_of(rota, me, slots, rota.shifts.size) }
+  claim if succeeds { indexes_shifts_of(rota, me, slots) }
   claim if succeeds {
     every _, slot in slots { @consents_to_slot(slot, shifts.entries) }
   }
 
   for offer in @offers {
-    invariant indexes_shifts_of(rota, me, slots, rota.shifts.size)
+    invariant indexes_shifts_of(rota, me, slots)
     invariant every _, slot in slots { @consents_to_slot(slot, shifts.entries) }
 
     edit slot = slots.get(shifts.id_of(offer.gives))

@@ -70,22 +70,14 @@ spec fn are_among(days: [Day], dates: [time.Date]) -> Bool {
   }
 }
 
-// Whether the slots are for the person's shifts among the first `count`, each under its own id.
-spec fn indexes_shifts_of(
-  rota: Rota,
-  person: PersonId,
-  slots: Map<ShiftId, Slot>,
-  count: Int,
-) -> Bool {
+// Whether the slots are for just the person's shifts, each under its own id.
+spec fn indexes_shifts_of(rota: Rota, person: PersonId, slots: Map<ShiftId, Slot>) -> Bool {
   every id, slot in slots {
     slot.shift?.id == id
       and not slot.is_extra
       and rota.has(slot.shift)
       and rota.holders.get(Int(id)) == person
-  }
-    and every id, holder in rota.holders {
-      id >= count or holder != person or slots.has(ShiftId(id))
-    }
+  } and every id, holder in rota.holders { holder != person or slots.has(ShiftId(id)) }
 }
 
 // ---- Withdrawals ----
