@@ -5,6 +5,7 @@ import ./runs { Extra, Offer, Person, Shift, Shop, circle_of_three, refused, swa
 const circle: Str = embed "../examples/circle.json"
 const stormy: Str = embed "../examples/stormy.json"
 const stormy_report: Str = embed "../test/stormy.out"
+const readme: Str = embed "../README.md"
 
 fn with_tool(scene: fn()) {
   scenarios.run(main, autostart: false, files: [("circle", circle), ("stormy", stormy)], scene)
@@ -26,6 +27,13 @@ test "three people who can't swap in pairs trade in a circle" with scenarios {
     """
   with_tool(() => {
     expect run_command("circle") == CommandResult { stdout: expected }
+  })
+}
+
+test "README.md's first run shows the whole scenario and its whole report" with scenarios {
+  with_tool(() => {
+    expect readme.contains("```json\n{circle}```")
+    expect readme.contains("```text\n{run_command("circle").stdout}```")
   })
 }
 
